@@ -1,0 +1,28 @@
+// The task cards, and the parts of the product that they name.
+import json { Json }
+import ./people { PersonId }
+
+pub type PartId = distinct Int
+pub type CardId = distinct Int
+
+pub data Part is Json { key id: PartId, name: Text }
+
+pub table Stage | title: Str {
+  ready         | "Ready"
+  building      | "Building"
+  review        | "Review"
+  done          | "Done"
+}
+
+pub data Card is Json {
+  key id: CardId,
+  title: Text,
+  parts: List<PartId> = [],
+  stage: Stage = :ready,
+  // People who built some of it on days that weren't recorded here.
+  other_builders: List<PersonId> = [],
+  // A card that's taken off the board is kept, since people still know what it taught them.
+  is_removed: Bool = false,
+}
+
+pub fn Card.is_in(self, stage: Stage) -> Bool { @stage == stage and not @is_removed }
