@@ -1,0 +1,85 @@
+// Everything that a team keeps: its people, its cards, and a record of who built what.
+import json { Json }
+import time { Date }
+import ./cards { Card, CardId, Part, PartId }
+import ./people { Person, PersonId }
+import ./plans { Plan }
+
+// Pairs that were confirmed. A day has several sessions if the team paired again partway through.
+pub data Session is Json {
+  date: Date,
+  plan: Plan,
+  // The cards that it took from Ready, which go back there if it's taken back.
+  started: List<CardId> = [],
+}
+
+pub type DayCount = Int where 1 <= it <= 999, "Enter from 1 to 999 days."
+pub type HourCount = Int where 1 <= it <= 23, "Enter from 1 to 23 hours."
+
+pub data Settings is Json {
+  half_life: DayCount = 60,
+  days_to_know: DayCount = 3,
+  least_shared_hours: HourCount = 3,
+}
+
+pub data Board is Json {
+  people: List<Person> = [],
+  parts: List<Part> = [],
+  cards: List<Card> = [],        // The most urgent comes first.
+  sessions: List<Session> = [],  // They're in the order in which they were confirmed.
+  settings: Settings = Settings {},
+}
+
+pub fn Board.team(self) -> List<Person> { @people.filter(person => not person.has_left) }
+
+pub fn Board.person(self, id: PersonId) -> edit Person? { @people.first_where(it => it.id == id) }
+
+pub fn Board.card(self, id: CardId) -> edit Card? { @cards.first_where(it => it.id == id) }
+
+pub fn Board.name_of(self, id: PersonId) -> Text { @person(id)?.name else "Someone" }
+
+pub fn Board.parts_of(self, card: Card) -> List<Part> {
+  @parts.filter(part => card.parts.has(part.id))
+}
+
+pub fn Board.sessions_on(self, date: Date) -> List<Session> {
+  @sessions.filter(session => session.date == date)
+}
+
+// The pairs that new ones on this date would follow. They're "yesterday's pairs", though on a
+// Monday they're Friday's, and partway through a day they're that morning's.
+pub fn Board.last_session(self, date: Date) -> Session? {
+  claim (result is none)
+    == every session in @sessions { session.date.day_number() > date.day_number() }
+  claim if result is some(last) {
+    @sessions.has(last)
+      and last.date.day_number() <= date.day_number()
+      and every other in @sessions {
+        not (last.date.day_number() < other.date.day_number() <= date.day_number())
+      }
+  }
+
+  var latest: read Session? = none
+  for session in @sessions {
+    day = session.date.day_number()
+    if day > date.day_number() { continue }
+    if latest is some(found) and day < found.date.day_number() { continue }
+    latest = session
+  }
+
+  latest
+}
+
+pub fn Board.has_built(self, person: PersonId, card: Card) -> Bool {
+  card.other_builders.has(person) or @sessions.any(session => session.plan.is_on(person, card.id))
+}
+
+// Today, or else the next day that someone works, so that a weekend shows Monday's pairs.
+pub fn Board.working_day(self, today: Date) -> Date {
+  for ahead in 0..7 {
+    date = today.plus_days(ahead) else break
+    if @people.any(person => person.is_due(date)) { return date }
+  }
+
+  today
+}

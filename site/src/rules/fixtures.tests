@@ -1,0 +1,56 @@
+// A small team for the tests to share.
+import time { Date }
+import ./boards { Board, Session }
+import ./cards { Card, CardId, Part, PartId, Stage }
+import ./people { Person, PersonId }
+import ./plans { Plan }
+
+pub const ada = PersonId(1)
+pub const ben = PersonId(2)
+pub const cy = PersonId(3)
+pub const di = PersonId(4)
+
+pub const billing = PartId(1)
+pub const search = PartId(2)
+
+pub const refunds = CardId(1)
+pub const filters = CardId(2)
+pub const receipts = CardId(3)
+
+// The first of March 2027 is a Monday.
+pub fn march(day: Int) -> Date { Date.of(2027, 3, day) else panic("not a day in March") }
+
+pub fn small_board() -> Board {
+  Board {
+    people: [
+      Person { id: ada, name: "Ada" },
+      Person { id: ben, name: "Ben" },
+      Person { id: cy, name: "Cy" },
+      Person { id: di, name: "Di" },
+    ],
+    parts: [Part { id: billing, name: "Billing" }, Part { id: search, name: "Search" }],
+    cards: [
+      Card { id: refunds, title: "Refunds", parts: [billing], stage: :building },
+      Card { id: filters, title: "Filters", parts: [search], stage: :building },
+      Card { id: receipts, title: "Receipts", parts: [billing, search] },
+    ],
+  }
+}
+
+pub fn plan_of(seats: [(PersonId, CardId)]) -> Plan {
+  var plan = Plan()
+  for (person, card) in seats { plan.place(person, card) }
+  plan
+}
+
+pub fn record(edit board: Board, date: Date, seats: [(PersonId, CardId)]) {
+  board.sessions.push(Session { date, plan: plan_of(seats) })
+}
+
+pub fn change_person(edit board: Board, id: PersonId, change: fn(edit Person)) {
+  if edit board.person(id) is some(person) { change(edit person) }
+}
+
+pub fn set_stage(edit board: Board, id: CardId, stage: Stage) {
+  if edit board.card(id) is some(card) { card.stage = stage }
+}
