@@ -13,6 +13,9 @@ pub data Session is Json {
   started: List<CardId> = [],
 }
 
+// Someone said on this date that they already knew a part.
+pub data HeadStart is Json { person: PersonId, part: PartId, date: Date }
+
 pub type DayCount = Int where 1 <= it <= 999, "Enter from 1 to 999 days."
 pub type HourCount = Int where 1 <= it <= 23, "Enter from 1 to 23 hours."
 
@@ -27,6 +30,7 @@ pub data Board is Json {
   parts: List<Part> = [],
   cards: List<Card> = [],        // The most urgent comes first.
   sessions: List<Session> = [],  // They're in the order in which they were confirmed.
+  head_starts: List<HeadStart> = [],
   settings: Settings = Settings {},
 }
 
