@@ -1,0 +1,55 @@
+import ./fixtures {
+  ada, ben, change_person, cy, di, filters, march, plan_of, receipts, record, refunds, set_stage,
+  small_board,
+}
+import ./people { Hours }
+
+// Ada and Ben built Refunds on Friday.
+fn after_friday() -> Board {
+  var board = small_board()
+  record(edit board, march(5), [(ada, refunds), (ben, refunds)])
+  board
+}
+
+fn monday_allows(board: Board, seats: [(PersonId, CardId)]) -> Bool {
+  Morning(board, march(8)).allows(plan_of(seats))
+}
+
+test "a continuing card needs one of its last pair, even after a weekend" {
+  board = after_friday()
+  expect monday_allows(board, [(ben, refunds), (cy, refunds)])
+  expect not monday_allows(board, [(cy, refunds), (di, refunds)])
+  expect not monday_allows(board, [(ada, filters), (ben, filters)])
+}
+
+test "if one of the pair is away the other stays, and if both are anyone may take over" {
+  var board = after_friday()
+  change_person(edit board, ada, person => person.mark_away(march(8)))
+  expect Morning(board, march(8)).anchors() == plan_of([(ben, refunds)])
+  expect not monday_allows(board, [(ada, refunds)])
+  change_person(edit board, ben, person => person.mark_away(march(8)))
+  expect monday_allows(board, [(cy, refunds), (di, refunds)])
+}
+
+test "a card in review frees its pair, and can't be built" {
+  var board = after_friday()
+  set_stage(edit board, refunds, :review)
+  expect monday_allows(board, [(ada, filters), (ben, receipts)])
+  expect not monday_allows(board, [(ada, refunds)])
+}
+
+test "a card that's put back in Ready may wait, but can't go to strangers" {
+  var board = after_friday()
+  set_stage(edit board, refunds, :ready)
+  expect monday_allows(board, [(ada, filters)])
+  expect not monday_allows(board, [(cy, refunds)])
+}
+
+test "a pair is at most two people, who share enough hours" {
+  var board = after_friday()
+  expect not monday_allows(board, [(ada, refunds), (ben, refunds), (cy, refunds)])
+  change_person(edit board, cy, person => person.hours = Hours { from: 14 * 60, to: 22 * 60 })
+  expect monday_allows(board, [(ada, refunds), (cy, refunds)])
+  change_person(edit board, cy, person => person.hours = Hours { from: 14 * 60 + 1, to: 22 * 60 })
+  expect not monday_allows(board, [(ada, refunds), (cy, refunds)])
+}
