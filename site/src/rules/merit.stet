@@ -1,0 +1,106 @@
+// Rates plans, so that the planner can choose among those that the rules allow. These are only
+// preferences, and no mistake here can break a rule.
+import time { Date }
+import ./boards { Board }
+import ./cards { Card, CardId, PartId }
+import ./knowledge { Knowledge, fading }
+import ./people { Person, PersonId, shared_minutes }
+import ./plans { Plan }
+import ./rotation { Rotation }
+
+const points_for_knowing_the_parts = 400
+const points_for_knowing_the_card = 300
+const points_per_shared_hour = 15
+const penalty_per_day_in_a_row = 80
+const penalty_per_day_together = 500
+const togetherness_half_life = 5
+
+table points_for_learning(holders: Int) -> Int {
+  0 or 1 => 200
+  2      => 60
+  else   => 15
+}
+
+// Ratings compare field by field, so no number of points is worth a pair or a more urgent card.
+pub data Rating { pairs: Int, urgency: Int, points: Int }
+Rating is Ordered
+
+pub type Merit {
+  // The cards that could be built today, with the most urgent first.
+  pub readonly queue: List<CardId>,
+  // Someone who works alone is listed as their own partner.
+  points: Map<(CardId, PersonId, PersonId), Int>,
+}
+
+pub fn Merit.new(board: Board, date: Date, present: [Person]) -> Merit {
+  var ready = board.cards.filter(card => card.is_in(:ready))
+  ready.truncate(present.size)
+  queue = board.cards.filter(card => card.is_in(:building)) + ready
+
+  past = Past { knowledge: Knowledge(board, date), rotation: Rotation(board, date), date }
+  var points = Map<(CardId, PersonId, PersonId), Int>()
+  for card in queue {
+    builders = present.map(person => person.id).filter(id => board.has_built(id, card))
+    for one in present {
+      for other in present {
+        points[(card.id, one.id, other.id)] = if one.id == other.id {
+          past.card_points(card, [one.id], builders)
+        } else {
+          past.card_points(card, [one.id, other.id], builders) + past.partner_points(one, other)
+        }
+      }
+    }
+  }
+
+  Merit { queue: queue.map(card => card.id), points }
+}
+
+pub fn Merit.rate(self, plan: Plan) -> Rating {
+  var rating = Rating { pairs: 0, urgency: 0, points: 0 }
+  for position, card in @queue {
+    first = plan.seats.first_where(seat => seat.card == card) else continue
+    last = plan.seats.last_where(seat => seat.card == card) else continue
+    if first != last { rating.pairs += 1 }
+    rating.urgency += @queue.size - position
+    rating.points += @points[(card, first.person, last.person)]
+  }
+
+  rating
+}
+
+type Past { knowledge: Knowledge, rotation: Rotation, date: Date }
+
+// How well these people suit the card.
+fn Past.card_points(self, card: Card, crew: [PersonId], builders: [PersonId]) -> Int {
+  var points = card.parts.sum(part => {
+    @familiarity_points(part, crew) / card.parts.size + @learning_points(part, crew)
+  })
+
+  if crew.any(person => builders.has(person)) { points += points_for_knowing_the_card }
+  points - penalty_per_day_in_a_row * crew.sum(person => @rotation.streak(person, card.id))
+}
+
+fn Past.familiarity_points(self, part: PartId, crew: [PersonId]) -> Int {
+  best = crew.map(person => @knowledge.percent(person, part)).max() else 0
+  points_for_knowing_the_parts * best / 100
+}
+
+// Learning counts for more if few know the part, if the learner is nearly there, and above all if
+// their partner can teach it.
+fn Past.learning_points(self, part: PartId, crew: [PersonId]) -> Int {
+  learners = crew.filter(person => not @knowledge.knows(person, part))
+  progress = learners.map(person => @knowledge.percent(person, part)).max() else return 0
+  points = points_for_learning(@knowledge.holders(part).size) * (100 + progress / 2) / 100
+  if learners.size < crew.size { 2 * points } else { points }
+}
+
+// How well these two suit each other, whatever the card.
+fn Past.partner_points(self, one: Person, other: Person) -> Int {
+  togetherness = @rotation.days_together(one.id, other.id).sum(day => {
+    fading(time.days_between(day, @date), togetherness_half_life)
+  })
+
+  penalty =
+    (togetherness * F64(penalty_per_day_together)).round().to_int() else panic("it's finite")
+  shared_minutes(one, other) * points_per_shared_hour / 60 - penalty
+}

@@ -1,0 +1,78 @@
+// Proposes a day's pairs. The search starts from a plan that keeps the rules, and only ever moves
+// to a better one that keeps them too.
+import time { Date }
+import ./boards { Board }
+import ./merit { Merit }
+import ./mornings { Morning }
+import ./moves { Move, all_moves }
+import ./people { PersonId }
+import ./plans { Plan }
+
+// This keeps the page quick on a morning when some people can't be paired at all.
+const max_detours = 40
+
+pub fn propose(board: Board, date: Date) -> Plan {
+  claim Morning(board, date).allows(result)
+
+  morning = Morning(board, date)
+  merit = Merit(board, date, morning.present)
+  moves = all_moves(morning.present.map(person => person.id), merit.queue)
+  var plan = morning.anchors()
+  loop {
+    invariant morning.allows(plan)
+
+    if improve(edit plan, moves, morning, merit) { continue }
+    plan = with_another_pair(plan, moves, morning, merit) else return plan
+  }
+}
+
+// Tries each move in turn, and keeps those that help. Returns whether any did.
+fn improve(edit plan: Plan, moves: [Move], morning: Morning, merit: Merit) -> Bool {
+  proved require morning.allows(plan)
+  claim morning.allows(plan)
+
+  first_rating = merit.rate(plan)
+  var best = first_rating
+  for move in moves {
+    invariant morning.allows(plan)
+
+    candidate = move.applied_to(plan)
+    rating = merit.rate(candidate)
+    if rating > best and morning.allows(candidate) { (plan, best) = (candidate, rating) }
+  }
+
+  best > first_rating
+}
+
+// Two people who can't pair with each other may still both get partners, if other pairs are split
+// up for them. That takes several moves, none of which helps alone. So this goes through plans that
+// leave different people out, until it finds one with more pairs.
+fn with_another_pair(plan: Plan, moves: [Move], morning: Morning, merit: Merit) -> Plan? {
+  claim if result is some(better) { morning.allows(better) }
+
+  pairs = merit.rate(plan).pairs
+  if pairs == min(morning.present.size / 2, merit.queue.size) { return none }
+
+  var detours: List<Plan> = [plan], seen = Set.of([unpaired(plan, morning)])
+  for at in 0..max_detours {
+    detour = copy (try detours.get(at))
+    left_out = unpaired(detour, morning)
+    for move in moves {
+      if not move.involves_any(left_out) { continue }
+      candidate = move.applied_to(detour)
+      candidate_pairs = merit.rate(candidate).pairs
+      if candidate_pairs < pairs or not morning.allows(candidate) { continue }
+      if candidate_pairs > pairs { return candidate }
+      if seen.add(unpaired(candidate, morning)) { detours.push(candidate) }
+    }
+  }
+
+  none
+}
+
+fn unpaired(plan: Plan, morning: Morning) -> List<PersonId> {
+  morning.present.map(person => person.id).filter(person => {
+    card = plan.card_of(person) else return true
+    plan.crew(card).size == 1
+  })
+}

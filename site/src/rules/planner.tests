@@ -1,0 +1,144 @@
+import random
+import ./boards { HeadStart, Session }
+import ./cards { Card, CardId, Stage }
+import ./fixtures {
+  ada, ben, billing, change_person, cy, di, filters, march, receipts, record, refunds, search,
+  set_stage, small_board,
+}
+import ./knowledge { Knowledge }
+import ./people { Hours, Person }
+import ./rotation { Rotation }
+
+fn are_paired(plan: Plan, one: PersonId, other: PersonId) -> Bool {
+  plan.card_of(one) is not none and plan.card_of(one) == plan.card_of(other)
+}
+
+test "an empty board has no pairs" {
+  expect propose(Board {}, march(1)) == Plan()
+  expect propose(Board { ..small_board(), cards: [] }, march(1)) == Plan()
+}
+
+test "cards in Building come first, and then Ready from the top" {
+  var board = small_board()
+  board.cards.reverse()
+  expect [refunds, filters, receipts].map(card => propose(board, march(1)).crew(card).size)
+    == [2, 2, 0]
+  set_stage(edit board, refunds, :ready)
+  expect [refunds, filters, receipts].map(card => propose(board, march(1)).crew(card).size)
+    == [0, 2, 2]
+}
+
+test "whoever joined a card last stays, and gets a new partner" {
+  var board = small_board()
+  for edit card in board.cards { card.parts = [] }
+  record(edit board, march(1), [(ada, refunds), (cy, filters)])
+  record(edit board, march(2), [(ada, refunds), (ben, refunds), (cy, filters), (di, filters)])
+  plan = propose(board, march(3))
+  expect [ada, ben, cy, di].map(person => plan.card_of(person))
+    == [filters, refunds, refunds, filters]
+}
+
+test "the only person who knows a part is put on its card, with a learner" {
+  expert = each(ada, ben, cy)
+  var board = small_board()
+  board.head_starts =
+    [ada, ben, cy].map(person => HeadStart { person, part: search, date: march(1) })
+  board.head_starts.push(HeadStart { person: expert, part: billing, date: march(1) })
+  change_person(edit board, di, person => person.mark_away(march(1)))
+  plan = propose(board, march(1))
+  expect plan.is_on(expert, refunds) and plan.crew(refunds).size == 2
+  expect plan.crew(filters).size == 1
+}
+
+test "pairs are arranged around people's hours" {
+  var board = small_board()
+  change_person(edit board, ada, person => person.hours = Hours { from: 4 * 60, to: 12 * 60 })
+  change_person(edit board, ben, person => person.hours = Hours { from: 11 * 60, to: 19 * 60 })
+  change_person(edit board, di, person => person.hours = Hours { from: 15 * 60, to: 23 * 60 })
+  plan = propose(board, march(1))
+  expect are_paired(plan, ada, cy) and are_paired(plan, ben, di)
+}
+
+test "two weeks of proposals spread a part, and pair everyone with everyone" {
+  var board = small_board()
+  board.head_starts.push(HeadStart { person: ada, part: billing, date: march(1) })
+  for day in [1, 2, 3, 4, 5, 8, 9, 10, 11, 12] {
+    board.sessions.push(Session { date: march(day), plan: propose(board, march(day)) })
+  }
+
+  expect Knowledge(board, march(12)).holders(billing).size >= 3
+  rotation = Rotation(board, march(12))
+  expect [ben, cy, di].all(other => not rotation.days_together(ada, other).is_empty())
+}
+
+// A team of up to seven, with odd hours and absences, and up to five cards.
+fn random_board(edit rng: random.Rng) -> Board {
+  var board = Board { parts: small_board().parts }
+  for id in 0..rng.below(8) {
+    from = 60 * (5 + rng.below(9))
+    var person = Person { id: PersonId(id), name: "P{id}", hours: Hours { from, to: from + 480 } }
+    for _ in 0..rng.below(4) { person.mark_away(march(1 + rng.below(9))) }
+    board.head_starts.push(HeadStart {
+      person: person.id,
+      part: [billing, search][rng.below(2)],
+      date: march(1),
+    })
+
+    board.people.push(person)
+  }
+
+  for id in 0..rng.below(6) {
+    board.cards.push(Card {
+      id: CardId(id),
+      title: "C{id}",
+      parts: [[billing, search][rng.below(2)]],
+    })
+  }
+
+  board
+}
+
+// Runs a team for a week and a half, while its cards move about at random.
+fn run_team(seed: u16, check: fn(Board, Date, Plan)) {
+  var rng = random.new(seed)
+  var board = random_board(edit rng)
+  for day in [1, 2, 3, 4, 5, 8, 9] {
+    plan = propose(board, march(day))
+    check(board, march(day), plan)
+    for edit card in board.cards {
+      if plan.is_staffed(card.id) { card.stage = :building }
+      if rng.below(6) == 0 { card.stage = Stage.all[rng.below(4)] }
+    }
+
+    board.sessions.push(Session { date: march(day), plan })
+  }
+}
+
+// The most pairs that the rules allow, found by trying every place for every person.
+fn most_pairs(morning: Morning, plan: Plan, unplaced: [Person]) -> Int {
+  cards = morning.building + morning.ready
+  person = unplaced.first() else {
+    return if morning.allows(plan) { cards.count(card => plan.crew(card).size == 2) } else { 0 }
+  }
+
+  var most = most_pairs(morning, plan, unplaced[1..])
+  for card in cards {
+    if plan.crew(card).size == 2 or most == min(cards.size, morning.present.size / 2) { continue }
+    var next = copy plan
+    next.place(person.id, card)
+    most = max(most, most_pairs(morning, next, unplaced[1..]))
+  }
+
+  most
+}
+
+test "the search finds as many pairs as trying every plan does" {
+  set_time_limit(120s)
+  for seed in 0..1000 {
+    run_team(u16(seed), (board, date, plan) => {
+      morning = Morning(board, date)
+      pairs = board.cards.count(card => plan.crew(card.id).size == 2)
+      expect (seed, pairs) == (seed, most_pairs(morning, Plan(), morning.present))
+    })
+  }
+}
