@@ -1,0 +1,85 @@
+// Proposes a reviewer for each card in review. A review is done beside the day's pairing, so it
+// takes nobody out of their pair.
+import time { Date }
+import ./boards { Board }
+import ./cards { Card, CardId }
+import ./knowledge { Knowledge }
+import ./people { PersonId }
+
+pub type Reviewer =
+  | proposed(PersonId)
+  | others_are_away  // Some of the team didn't build it, but none of those is available.
+  | everyone_built_it
+
+pub data Review { card: Card, reviewer: Reviewer }
+
+// This is the rule as the brief gives it, and is kept apart from the code that it checks.
+spec fn never_built(board: Board, person: PersonId, card: Card) -> Bool {
+  not card.other_builders.has(person) and every session in board.sessions {
+    every seat in session.plan.seats { seat.person != person or seat.card != card.id }
+  }
+}
+
+spec fn is_right(board: Board, date: Date, card: Card, reviewer: Reviewer) -> Bool {
+  exists = any person in board.people {
+    not person.has_left and never_built(board, person.id, card)
+  }
+
+  match reviewer {
+    :proposed(id) => never_built(board, id, card)
+      and any person in board.people { person.id == id and person.is_available(date) }
+    :others_are_away => exists and every person in board.people {
+      not (person.is_available(date) and never_built(board, person.id, card))
+    }
+    :everyone_built_it => not exists
+  }
+}
+
+pub fn propose_reviews(board: Board, date: Date) -> List<Review> {
+  claim result.map(review => review.card) == board.cards.filter(card => card.is_in(:review))
+  claim every review in result { is_right(board, date, review.card, review.reviewer) }
+
+  knowledge = Knowledge(board, date)
+  waiting = board.cards.filter(card => card.is_in(:review))
+  var busy = waiting.filter_map(card => card.asked_reviewer)
+  var reviews = List<Review>()
+  for card in waiting {
+    reviewer = choose_reviewer(board, date, card, knowledge, busy)
+    if reviewer is :proposed(person) and card.asked_reviewer != person { busy.push(person) }
+    reviews.push(Review { card, reviewer })
+  }
+
+  reviews
+}
+
+pub fn possible_reviewers(board: Board, date: Date, card: Card) -> List<PersonId> {
+  able = board.people.filter(it => it.is_available(date) and not board.has_built(it.id, card))
+  able.map(person => person.id)
+}
+
+// Whoever was asked comes first, then whoever has the fewest reviews, and then whoever knows the
+// card's parts best.
+fn choose_reviewer(
+  board: Board,
+  date: Date,
+  card: Card,
+  knowledge: Knowledge,
+  busy: [PersonId],
+) -> Reviewer {
+  claim is_right(board, date, card, result)
+
+  best = possible_reviewers(board, date, card).min_by(
+    person => (
+      card.asked_reviewer != person,
+      busy.count(other => other == person),
+      -card.parts.sum(part => knowledge.percent(person, part)),
+    )
+  )
+  if best is some(person) { return :proposed(person) }
+
+  if board.team().all(person => board.has_built(person.id, card)) {
+    :everyone_built_it
+  } else {
+    :others_are_away
+  }
+}

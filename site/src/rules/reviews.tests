@@ -1,0 +1,47 @@
+import ./boards { HeadStart }
+import ./fixtures {
+  ada, ben, billing, change_person, cy, di, march, receipts, record, refunds, set_stage,
+  small_board,
+}
+
+// Ada and Ben built Refunds, and Ada and Di know its part.
+fn in_review() -> Board {
+  var board = small_board()
+  board.head_starts = [ada, di].map(person => HeadStart { person, part: billing, date: march(1) })
+  record(edit board, march(1), [(ada, refunds)])
+  record(edit board, march(2), [(ben, refunds)])
+  set_stage(edit board, refunds, :review)
+  board
+}
+
+fn reviewers(board: Board) -> List<Reviewer> {
+  propose_reviews(board, march(3)).map(review => review.reviewer)
+}
+
+test "the reviewer knows the card's parts, but didn't build it" {
+  expect reviewers(in_review()) == [:proposed(di)]
+}
+
+test "two reviews go to two people" {
+  var board = in_review()
+  set_stage(edit board, receipts, :review)
+  board.cards[2].other_builders = [ada, ben]
+  expect reviewers(board) == [:proposed(di), :proposed(cy)]
+}
+
+test "someone who was asked is proposed until they build the card" {
+  var board = in_review()
+  board.cards[0].asked_reviewer = cy
+  expect reviewers(board) == [:proposed(cy)]
+  record(edit board, march(3), [(cy, refunds)])
+  expect reviewers(board) == [:proposed(di)]
+}
+
+test "when nobody can review, the reason is given" {
+  var board = in_review()
+  board.cards[0].other_builders = [cy]
+  change_person(edit board, di, person => person.mark_away(march(3)))
+  expect reviewers(board) == [:others_are_away]
+  change_person(edit board, di, person => person.has_left = true)
+  expect reviewers(board) == [:everyone_built_it]
+}
