@@ -1,0 +1,46 @@
+// Confirming a day's pairs, and taking them back.
+import time { Date }
+import ./boards { Board, Session }
+import ./mornings { Morning }
+import ./plans { Plan }
+
+// Records the pairs, and moves their cards to Building. Returns false if they break a rule, as they
+// may if another tab has changed the board since they were proposed.
+pub fn confirm(edit board: Board, date: Date, plan: Plan) -> Bool {
+  claim result == Morning(old board, date).allows(plan)
+  claim if not result { identical(board, old board) }
+  claim if result {
+    board.sessions.size == old board.sessions.size + 1
+      and board.sessions[..old board.sessions.size] == old board.sessions
+      and board.sessions.last() is some(added)
+      and added.plan == plan
+      and added.date == date
+  }
+
+  if not Morning(board, date).allows(plan) { return false }
+
+  var session = Session { date, plan }
+  for edit card in board.cards {
+    if card.is_in(:ready) and plan.is_staffed(card.id) {
+      card.stage = :building
+      session.started.push(card.id)
+    }
+  }
+
+  board.sessions.push(session)
+  true
+}
+
+// Forgets the last session of this date, as if it had never been worked.
+pub fn take_back(edit board: Board, date: Date) {
+  at = board.sessions.find_last_where(session => session.date == date) else return
+  started = board.sessions.remove(at).started
+  for edit card in board.cards {
+    if started.has(card.id) and card.stage == :building { card.stage = :ready }
+  }
+}
+
+// A day is closed once a later day's pairs have followed from it.
+pub fn is_closed(board: Board, date: Date, today: Date) -> Bool {
+  board.sessions.any(session => date < session.date <= today)
+}
