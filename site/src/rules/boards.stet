@@ -32,6 +32,7 @@ pub data Board is Json {
   sessions: List<Session> = [],  // They're in the order in which they were confirmed.
   head_starts: List<HeadStart> = [],
   settings: Settings = Settings {},
+  is_sample: Bool = false,
 }
 
 pub fn Board.team(self) -> List<Person> { @people.filter(person => not person.has_left) }
