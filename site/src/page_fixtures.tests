@@ -1,0 +1,28 @@
+// Opens the page on a small board whose answers can be worked out by hand.
+import json
+import test_tabs { BrowserTab, open_blank_tab, wait }
+import ./rules/boards { Board, HeadStart }
+import ./rules/fixtures { ada, ben, billing, cy, di, filters, march, record, refunds, search }
+import ./rules/people { Hours }
+
+// Only Ada knows Billing, while Cy and Di know Search. Ada and Cy joined their cards on Friday.
+pub fn monday_board() -> Board {
+  var board = fixtures.small_board()
+  board.people[3].hours = Hours { from: 13 * 60, to: 19 * 60 }
+  for (person, part) in [(ada, billing), (cy, search), (di, search)] {
+    board.head_starts.push(HeadStart { person, part, date: march(8) })
+  }
+
+  record(edit board, march(4), [(ben, refunds), (di, filters)])
+  record(edit board, march(5), [(ada, refunds), (ben, refunds), (cy, filters), (di, filters)])
+  board
+}
+
+// Opens the page at nine in the morning, by default on Monday the eighth of March.
+pub fn open_board(board: Board, day: Int = 8) -> BrowserTab {
+  tab = open_blank_tab()
+  wait(24h * (day - 1))
+  tab.store(:local, "board", json.encode(board))
+  tab.visit("/")
+  tab
+}
