@@ -47,33 +47,32 @@ pub fn Board.parts_of(self, card: Card) -> List<Part> {
   @parts.filter(part => card.parts.has(part.id))
 }
 
-pub fn Board.sessions_on(self, date: Date) -> List<Session> {
-  @sessions.filter(session => session.date == date)
+// The pairs that were confirmed last for this date.
+pub fn Board.plan_on(self, date: Date) -> Plan? {
+  @sessions.last_where(session => session.date == date)?.plan
 }
 
-// The pairs that new ones on this date would follow. They're "yesterday's pairs", though on a
-// Monday they're Friday's, and partway through a day they're that morning's.
-pub fn Board.last_session(self, date: Date) -> Session? {
-  claim (result is none)
-    == every session in @sessions { session.date.day_number() > date.day_number() }
+// Yesterday's pairs are the last that were recorded before this date, so Monday follows Friday.
+pub fn Board.session_before(self, date: Date) -> Session? {
+  spec today = date.day_number()
+  claim (result is none) == every session in @sessions { session.day() >= today }
   claim if result is some(last) {
     @sessions.has(last)
-      and last.date.day_number() <= date.day_number()
-      and every other in @sessions {
-        not (last.date.day_number() < other.date.day_number() <= date.day_number())
-      }
+      and last.day() < today
+      and every other in @sessions { not (last.day() < other.day() < today) }
   }
 
   var latest: read Session? = none
   for session in @sessions {
-    day = session.date.day_number()
-    if day > date.day_number() { continue }
-    if latest is some(found) and day < found.date.day_number() { continue }
+    if session.day() >= date.day_number() { continue }
+    if latest is some(found) and session.day() < found.day() { continue }
     latest = session
   }
 
   latest
 }
+
+fn Session.day(self) -> Int { @date.day_number() }
 
 pub fn Board.has_built(self, person: PersonId, card: Card) -> Bool {
   card.other_builders.has(person) or @sessions.any(session => session.plan.is_on(person, card.id))

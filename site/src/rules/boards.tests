@@ -1,15 +1,15 @@
 import ./fixtures { ada, ben, cy, di, march, record, refunds, small_board }
 
-test "the last session is the latest one up to the date, in whatever order they were saved" {
+test "yesterday is the latest session before the date, in whatever order they were saved" {
   var board = small_board()
   record(edit board, march(5), [(ada, refunds)])
   record(edit board, march(5), [(ben, refunds)])
   record(edit board, march(30), [(cy, refunds)])
   record(edit board, march(2), [(di, refunds)])
-  expect board.last_session(march(1)) is none
-  expect board.last_session(march(4))?.plan.crew(refunds) == [di]
-  expect board.last_session(march(5))?.plan.crew(refunds) == [ben]
-  expect board.last_session(march(8))?.plan.crew(refunds) == [ben]
+  expect board.session_before(march(2)) is none
+  expect board.session_before(march(4))?.plan.crew(refunds) == [di]
+  expect board.session_before(march(5))?.plan.crew(refunds) == [di]
+  expect board.session_before(march(8))?.plan.crew(refunds) == [ben]
 }
 
 test "a weekend leads to Monday, unless someone works it" {

@@ -8,6 +8,7 @@ import ./people { Person, PersonId, shared_minutes }
 import ./plans { Plan }
 import ./rotation { Rotation }
 
+const points_for_not_moving_midday = 5000
 const points_for_knowing_the_parts = 400
 const points_for_knowing_the_card = 300
 const points_per_shared_hour = 15
@@ -30,6 +31,7 @@ pub type Merit {
   pub readonly queue: List<CardId>,
   // Someone who works alone is listed as their own partner.
   points: Map<(CardId, PersonId, PersonId), Int>,
+  earlier_today: Plan,
 }
 
 pub fn Merit.new(board: Board, date: Date, present: [Person]) -> Merit {
@@ -52,11 +54,16 @@ pub fn Merit.new(board: Board, date: Date, present: [Person]) -> Merit {
     }
   }
 
-  Merit { queue: queue.map(card => card.id), points }
+  Merit {
+    queue: queue.map(card => card.id),
+    points,
+    earlier_today: board.plan_on(date) else Plan(),
+  }
 }
 
 pub fn Merit.rate(self, plan: Plan) -> Rating {
-  var rating = Rating { pairs: 0, urgency: 0, points: 0 }
+  unmoved = plan.seats.count(seat => @earlier_today.seats.has(seat))
+  var rating = Rating { pairs: 0, urgency: 0, points: unmoved * points_for_not_moving_midday }
   for position, card in @queue {
     first = plan.seats.first_where(seat => seat.card == card) else continue
     last = plan.seats.last_where(seat => seat.card == card) else continue

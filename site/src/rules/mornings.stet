@@ -19,7 +19,7 @@ pub fn Morning.new(board: Board, date: Date) -> Morning {
     present: board.people.filter(person => person.is_available(date)),
     building: board.cards.filter(card => card.is_in(:building)).map(card => card.id),
     ready: board.cards.filter(card => card.is_in(:ready)).map(card => card.id),
-    yesterday: board.last_session(date)?.plan else Plan(),
+    yesterday: board.session_before(date)?.plan else Plan(),
     least_shared_minutes: board.settings.least_shared_hours * 60,
   }
 }
@@ -93,7 +93,7 @@ pub proof fn allowed_plans_keep_the_rules(board: Board, date: Date, plan: Plan) 
   require Morning(board, date).allows(plan)
 
   // Every continuing card keeps one of yesterday's pair whenever either is available.
-  claim if board.last_session(date) is some(yesterday) {
+  claim if board.session_before(date) is some(yesterday) {
     every card in board.cards {
       every person in board.people {
         if card.is_in(:building)

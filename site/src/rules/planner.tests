@@ -59,6 +59,15 @@ test "pairs are arranged around people's hours" {
   expect are_paired(plan, ada, cy) and are_paired(plan, ben, di)
 }
 
+test "pairing again partway through a day moves only those whose card is finished" {
+  var board = small_board()
+  record(edit board, march(1), [(ada, refunds), (ben, refunds), (cy, filters), (di, filters)])
+  set_stage(edit board, refunds, :review)
+  plan = propose(board, march(1))
+  expect [ada, ben].all(person => plan.is_on(person, receipts))
+  expect [cy, di].all(person => plan.is_on(person, filters))
+}
+
 test "two weeks of proposals spread a part, and pair everyone with everyone" {
   var board = small_board()
   board.head_starts.push(HeadStart { person: ada, part: billing, date: march(1) })
