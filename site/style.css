@@ -40,6 +40,7 @@ h1, h2, h3, p { margin: 0 }
 
 .logo { display: flex; align-items: center; gap: 0.5rem; font: 700 1.2rem var(--font-heading) }
 .logo svg { width: 1.6rem; height: 1.6rem; color: var(--good) }
+.tools { display: flex; margin-left: auto }
 
 .screen-head {
   display: flex;
@@ -67,3 +68,26 @@ h1, h2, h3, p { margin: 0 }
 .hours { position: relative; display: block; height: 0.5rem; border-radius: 1rem; background: var(--paper) }
 .hours > span { position: absolute; inset-block: 0; border-radius: inherit; background: oklch(0.7 0.12 var(--hue)) }
 .hours > .own:not(:only-child) { opacity: 0.3 }
+
+.people-row { display: flex; flex-wrap: wrap; align-items: center; gap: 0.4rem; margin-bottom: 1.25rem }
+.people-row > span { margin-right: 0.4rem }
+.person-chip { gap: 0.4rem; padding: 0.2rem 0.75rem 0.2rem 0.2rem; border: 1px solid var(--line); border-radius: 2rem; background: var(--sheet) }
+.person-chip:hover { border-color: var(--muted-foreground) }
+.person-chip.struck { border-style: dashed; border-color: var(--muted-foreground); background: none; color: var(--muted-foreground) }
+.struck .face { filter: grayscale(1); opacity: 0.6 }
+.struck .name { text-decoration: line-through }
+
+/* Tones */
+.good { background: var(--good-wash); color: var(--good) }
+.risk, .notice { background: var(--risk-wash); color: var(--risk) }
+.loss { background: var(--loss-wash); color: var(--loss) }
+
+.notice {
+  display: flex;
+  flex-wrap: wrap;
+  align-items: center;
+  justify-content: space-between;
+  gap: 0.5rem;
+  padding: 0.55rem 0.8rem;
+  border-radius: var(--radius);
+}

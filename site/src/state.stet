@@ -2,14 +2,21 @@
 import locale
 import storage
 import time { Date }
+import extra/undo
 import ./rules/boards { Board }
+import ./rules/people { Person, PersonId }
 import ./rules/sample { sample_board }
 
 pub var calendar_day = local_day()
 
-live saved = storage.slot("board", sample_board(@calendar_day))
+var history = undo.History<Board>.new(max_steps: 50)
+
+// Undo would erase what another tab has done, so its changes clear the history.
+live saved = storage.slot("board", sample_board(@calendar_day), on.outside_change: @history.clear())
 
 pub live board = @saved.value
+pub live can_undo = @history.can_undo()
+pub live can_redo = @history.can_redo()
 
 // On a day when nobody works, this is the next day that someone does.
 pub live today = @board.working_day(@calendar_day)
@@ -24,4 +31,28 @@ task follow_the_calendar {
 
 fn local_day() -> Date { locale.local_date(Clock.now()) else time.date(Clock.now()) }
 
-pub fn change(make_change: pure fn(edit Board)) { @saved.change(make_change) }
+pub fn change(make_change: pure fn(edit Board)) {
+  before = @saved.change(newest => {
+    unchanged = copy newest
+    make_change(edit newest)
+    unchanged
+  })
+
+  if before != @board { @history.record(before) }
+}
+
+pub fn change_person(id: PersonId, make_change: pure fn(edit Person)) {
+  change(it => if edit it.person(id) is some(person) { make_change(edit person) })
+}
+
+pub fn undo_change() {
+  @saved.read_again()
+  var restored = copy @board
+  if @history.undo(edit restored) { @saved.set(restored) }
+}
+
+pub fn redo_change() {
+  @saved.read_again()
+  var restored = copy @board
+  if @history.redo(edit restored) { @saved.set(restored) }
+}

@@ -11,8 +11,8 @@
   overflow-wrap: anywhere;
 }
 
-header { display: grid; gap: 0.4rem; margin-bottom: 0.2rem }
-h3 { font-size: 1.1rem }
+header { display: flex; flex-wrap: wrap; justify-content: space-between; gap: 0.4rem; margin-bottom: 0.2rem }
+h3 { width: 100%; font-size: 1.1rem }
 
 .member { display: grid; grid-template-columns: auto 6rem 1fr auto; align-items: center; gap: 0.65rem }
 .who { display: grid; line-height: 1.25 }

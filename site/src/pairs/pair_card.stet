@@ -14,6 +14,7 @@ pub view PairCard(pairing: Pairing) {
     <header>
       <h3>{pairing.card.title}</h3>
       <PartTags parts={state.board.parts_of(pairing.card)}/>
+      if pairing.card.stage == :ready { <span class="tag good">"New from Ready"</span> }
     </header>
     for member in pairing.members key member.person.id {
       <div class="member">

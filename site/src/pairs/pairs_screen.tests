@@ -1,5 +1,7 @@
-import test_tabs { css }
+import json
+import test_tabs { css, wait }
 import ../page_fixtures { monday_board, open_board }
+import ../rules/fixtures { march }
 
 with test_tabs
 
@@ -16,4 +18,81 @@ test "the morning's pairs keep an anchor on each card, and say what they gain" {
     "First time as a pair",
     "Together 9:00–17:00",
   ]
+}
+
+test "when the anchor is away, yesterday's partner stays instead" {
+  tab = open_board(monday_board())
+  tab.click("Ada is in")
+  expect tab.attribute("Ada is in", "aria-pressed") == "false"
+  expect tab.texts(css(".pair:first-child .who"))[0] == "Ben stays"
+  expect tab.count(css(".pair .who")) == 3 and tab.is_visible("Working alone")
+  tab.click("Ada is in")
+  expect tab.texts(css(".pair .who")) == ["Ada stays", "Di joins", "Cy stays", "Ben joins"]
+}
+
+test "the page names a card that nobody is left to build" {
+  tab = open_board(monday_board())
+  tab.click("Ada is in")
+  tab.click("Ben is in")
+  expect tab.texts(css(".pair .who")) == ["Cy stays", "Di stays"]
+  expect tab.is_visible("Last paired 3 days before")
+  expect tab.texts(css(".notice")) == ["In Building, with nobody on it: Refunds"]
+  tab.click("Cy is in")
+  tab.click("Di is in")
+  expect tab.is_visible("Nobody is in on this day.") and tab.is_disabled("Confirm pairs")
+}
+
+test "confirmed pairs outlast a reload, and the next morning's follow from them" {
+  tab = open_board(monday_board())
+  notes = tab.texts(css(".notes li"))
+  tab.click("Confirm pairs")
+  tab.reload()
+  expect tab.is_visible("These pairs are confirmed.") and tab.texts(css(".notes li")) == notes
+  wait(16h)
+  expect tab.texts(css("h1")) == ["Tuesday, Mar 9"] and tab.is_enabled("Confirm pairs")
+  expect tab.texts(css(".pair .anchor")).size == 2
+}
+
+test "someone falls ill after the pairs are confirmed" {
+  tab = open_board(monday_board())
+  tab.click("Confirm pairs")
+  tab.click("Ben is in")
+  expect tab.count(css(".pair .who")) == 4
+  tab.click("Pair again")
+  tab.click("Keep the earlier pairs")
+  tab.click("Pair again")
+  tab.click("Confirm pairs")
+  expect tab.texts(css(".pair .who b")) == ["Ada", "Di", "Cy"]
+  expect tab.count(css(".notice")) == 0
+}
+
+test "pairs can be taken back, and that can be undone and redone" {
+  tab = open_board(monday_board())
+  tab.click("Confirm pairs")
+  tab.click("Change pairs")
+  tab.click("Take back these pairs")
+  tab.click("Take them back")
+  expect tab.is_visible("Confirm pairs")
+  tab.click("Undo")
+  expect tab.is_visible("These pairs are confirmed.")
+  tab.click("Redo")
+  expect tab.is_visible("Confirm pairs")
+}
+
+test "pairs aren't confirmed if another tab has just sent one of them home" {
+  var board = monday_board()
+  tab = open_board(board)
+  board.people[0].mark_away(march(8))
+  tab.store(:local, "board", json.encode(board), is_heard: false)
+  tab.click("Confirm pairs")
+  expect tab.is_visible("The board has just changed, so look over the pairs again.")
+  expect not tab.texts(css(".pair .who b")).has("Ada")
+}
+
+test "Undo can't erase what another tab did" {
+  tab = open_board(monday_board())
+  other = test_tabs.open_tab("/")
+  tab.click("Ada is in")
+  other.click("Confirm pairs")
+  expect tab.is_visible("These pairs are confirmed.") and tab.is_disabled("Undo")
 }

@@ -44,3 +44,8 @@ pub fn take_back(edit board: Board, date: Date) {
 pub fn is_closed(board: Board, date: Date, today: Date) -> Bool {
   board.sessions.any(session => date < session.date <= today)
 }
+
+pub fn before_confirming(take board: Board, date: Date) -> Board {
+  take_back(edit board, date)
+  board
+}
