@@ -91,3 +91,10 @@ h1, h2, h3, p { margin: 0 }
   padding: 0.55rem 0.8rem;
   border-radius: var(--radius);
 }
+
+/* Panels */
+.panels { display: grid; grid-template-columns: minmax(0, 1fr); gap: 1rem }
+.panel { min-width: 0; padding: 1rem 1.1rem; border: 1px solid var(--line); border-radius: 14px }
+.panel > * + * { margin-top: 0.7rem }
+.entry { display: grid; gap: 0.4rem; padding-top: 0.7rem; border-top: 1px dashed var(--line); overflow-wrap: anywhere }
+.entry.with-face { grid-template-columns: auto 1fr; gap: 0.65rem; align-items: center }

@@ -4,7 +4,10 @@ import storage
 import time { Date }
 import extra/undo
 import ./rules/boards { Board }
+import ./rules/cards { Card, CardId }
+import ./rules/knowledge { Knowledge }
 import ./rules/people { Person, PersonId }
+import ./rules/reviews { propose_reviews }
 import ./rules/sample { sample_board }
 
 pub var calendar_day = local_day()
@@ -20,6 +23,9 @@ pub live can_redo = @history.can_redo()
 
 // On a day when nobody works, this is the next day that someone does.
 pub live today = @board.working_day(@calendar_day)
+
+pub live known = Knowledge(@board, @today)
+pub live open_reviews = propose_reviews(@board, @today)
 
 // A board is often left open overnight, on a screen by the team's desks.
 task follow_the_calendar {
@@ -43,6 +49,10 @@ pub fn change(make_change: pure fn(edit Board)) {
 
 pub fn change_person(id: PersonId, make_change: pure fn(edit Person)) {
   change(it => if edit it.person(id) is some(person) { make_change(edit person) })
+}
+
+pub fn change_card(id: CardId, make_change: pure fn(edit Card)) {
+  change(it => if edit it.card(id) is some(card) { make_change(edit card) })
 }
 
 pub fn undo_change() {

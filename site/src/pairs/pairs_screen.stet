@@ -7,6 +7,7 @@ import ../state
 import ./attendance { Attendance }
 import ./day
 import ./pair_card { PairCard }
+import ./panels { Reviews, Risks }
 
 pub view PairsScreen() {
   <header class="screen-head">
@@ -25,6 +26,7 @@ pub view PairsScreen() {
       </div>
       if day.pairs.is_empty() { <p class="empty">{why_there_are_no_pairs()}</p> }
     </section>
+    <aside class="panels"><Reviews/><Risks/></aside>
   </div>
 }
 

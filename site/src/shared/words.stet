@@ -2,6 +2,7 @@
 import locale
 import time { Date, TimeOfDay }
 import ../rules/boards { Board }
+import ../rules/cards { Part }
 import ../rules/people { Hours, MinuteOfDay, PersonId }
 
 pub fn clock(minute: MinuteOfDay) -> Text { "{minute / 60}:{(minute % 60).zero_pad(2)}" }
@@ -15,3 +16,5 @@ pub fn day(date: Date) -> Text {
 pub fn names(board: Board, ids: [PersonId]) -> Text {
   locale.list(ids.map(id => board.name_of(id)))
 }
+
+pub fn any_of(parts: [Part]) -> Text { locale.list(parts.map(part => part.name), :disjunction) }

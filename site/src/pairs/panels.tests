@@ -1,0 +1,36 @@
+import test_tabs { css, role }
+import ../page_fixtures { monday_board, open_board }
+import ../rules/cards { Part, PartId }
+import ../rules/fixtures { cy, di }
+
+with test_tabs
+
+test "only people who didn't build a card are offered as its reviewer" {
+  var board = monday_board()
+  board.cards[0].stage = :review
+  tab = open_board(board)
+  expect tab.texts(css(".reviewer .name")) == ["Cy reviews"]
+  tab.click("Reviewer of Refunds")
+  expect tab.texts(role(:option)) == ["Cy", "Di"]
+  tab.click(role(:option, "Di"))
+  expect tab.texts(css(".reviewer .name")) == ["Di reviews"]
+  tab.click("Di is in")
+  expect tab.texts(css(".reviewer .name")) == ["Cy reviews"]
+  tab.click("Cy is in")
+  expect tab.texts(css(".reviewer")) == ["No reviewer today: everyone who didn't build it is away."]
+}
+
+test "the page says so when everyone has built a card" {
+  var board = monday_board()
+  board.cards[0].stage = :review
+  board.cards[0].other_builders = [cy, di]
+  expect open_board(board).texts(css(".reviewer"))
+    == ["No reviewer exists: everyone on the team helped to build it."]
+}
+
+test "the parts that rest on one person, or on nobody, are named" {
+  var board = monday_board()
+  board.parts.push(Part { id: PartId(3), name: "Maps" })
+  expect open_board(board).texts(css("#risks p"))
+    == ["Without Ada, nobody would know Billing.", "Nobody knows Maps as it is."]
+}

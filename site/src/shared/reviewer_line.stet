@@ -1,0 +1,38 @@
+import widgets/menus
+import ../rules/people { Person }
+import ../rules/reviews { Review, possible_reviewers }
+import ../state
+import ./badges { Face }
+
+// Names a card's reviewer, or says why it has none.
+pub view ReviewerLine(review: Review) {
+  <div class="reviewer">
+    match review.reviewer {
+      :proposed(id) => if state.board.person(id) is some(person) {
+        <Picker review={review} proposed={person}/>
+      }
+      :others_are_away => <p class="notice">
+        "No reviewer today: everyone who didn't build it is away."
+      </p>
+      :everyone_built_it => <p class="notice">
+        "No reviewer exists: everyone on the team helped to build it."
+      </p>
+    }
+  </div>
+}
+
+view Picker(review: Review, proposed: Person) {
+  <menus.Select class="person-chip" aria-label="Reviewer of {review.card.title}">
+    view label() {
+      <Face person={proposed}/><span class="name">"{proposed.name} reviews"</span>
+    }
+    for id in possible_reviewers(state.board, state.today, review.card) {
+      <menus.Option
+        selected={id == proposed.id}
+        on.click={state.change_card(review.card.id, card => card.asked_reviewer = id)}
+      >
+        {state.board.name_of(id)}
+      </menus.Option>
+    }
+  </menus.Select>
+}
