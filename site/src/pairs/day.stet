@@ -6,9 +6,17 @@ import ../rules/days
 import ../rules/mornings { Morning }
 import ../rules/pairings
 import ../rules/planner
+import ../rules/plans { Plan }
 import ../state
 
 pub type Status = proposed | confirmed
+
+// A proposal that was changed by hand. It's shown only while the facts that it was checked against
+// still hold, so it can't come to break a rule.
+type Adjusted { date: Date, morning: Morning, plan: Plan }
+  claim @morning.allows(@plan)
+
+var draft: Adjusted? = none
 
 // The day whose pairs are being chosen for a second time.
 var pairing_again: Date? = none
@@ -26,8 +34,15 @@ pub live status: Status = if @recorded is none or @is_pairing_again {
   :confirmed
 }
 
+pub live is_adjusted = @status == :proposed
+  and @draft is some(draft)
+  and draft.date == @date
+  and draft.morning == @morning
+
 pub live plan = if @status == :confirmed and @recorded is some(recorded) {
   recorded
+} else if @is_adjusted and @draft is some(draft) {
+  draft.plan
 } else {
   planner.propose(state.board, @date)
 }
@@ -43,6 +58,15 @@ pub live pairs = pairings.describe(@board_before, @date, @plan)
 
 pub live is_outdated = @status == :confirmed and not @morning.allows(@plan)
 
+pub fn adjust(wanted: Plan) {
+  facts = copy @morning
+  if facts.allows(wanted) {
+    @draft = Adjusted { date: @date, morning: facts, plan: wanted }
+  }
+}
+
+pub fn reset() { @draft = none }
+
 pub fn confirm() {
   (day, chosen) = (@date, copy @plan)
   state.change(board => _ = days.confirm(edit board, day, chosen))
@@ -52,7 +76,10 @@ pub fn confirm() {
   }
 }
 
-pub fn pair_again() { @pairing_again = @date }
+pub fn pair_again() {
+  @pairing_again = @date
+  reset()
+}
 
 pub fn keep_confirmed_pairs() { @pairing_again = none }
 

@@ -3,6 +3,8 @@ import ../rules/pairings { Note, Pairing }
 import ../shared/badges { Face, HoursBar, PartTags }
 import ../shared/words
 import ../state
+import ./day
+import ./move_menu { MoveMenu }
 
 pub view PairCard(pairing: Pairing) {
   live shared = match pairing.members {
@@ -25,6 +27,7 @@ pub view PairCard(pairing: Pairing) {
           scale={badges.scale_for(state.board.people)}
           shared={@shared}
         />
+        if day.status == :proposed { <MoveMenu person={member.person}/> }
       </div>
     }
     <ul class="notes">

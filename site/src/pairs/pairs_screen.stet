@@ -50,6 +50,7 @@ view Buttons() {
       if day.is_pairing_again {
         <button on.click={day.keep_confirmed_pairs()}>"Keep the earlier pairs"</button>
       }
+      if day.is_adjusted { <button on.click={day.reset()}>"Drop my changes"</button> }
       <button class="primary" disabled={day.pairs.is_empty()} on.click={day.confirm()}>
         <Icon name={icons.check}/>"Confirm pairs"
       </button>

@@ -1,0 +1,40 @@
+// Changes a proposal by hand. A change that would break a rule is listed, with the reason.
+import icons { Icon }
+import widgets/menus { Menu, MenuItem }
+import ../rules/moves { Move }
+import ../rules/people { Person }
+import ../state
+import ./day
+
+pub view MoveMenu(person: Person) {
+  live own_card = day.plan.card_of(person.id)
+
+  <Menu class="ghost icon" aria-label="Move {person.name}" data-tip="Swap or move">
+    view label() { <Icon name={icons.arrow_left_right}/> }
+    for other in day.morning.present if day.plan.card_of(other.id) != @own_card {
+      <Choice move={:swap(person.id, other.id)} label="Swap with {other.name}"/>
+    }
+    for card in state.board.cards if day.morning.is_open(card.id) {
+      if card.id != @own_card and day.plan.crew(card.id).size < 2 {
+        <Choice move={:place(person.id, card.id)} label="Move to {card.title}"/>
+      }
+    }
+  </Menu>
+}
+
+view Choice(move: Move, label: Str) {
+  live outcome = move.applied_to(day.plan)
+
+  <MenuItem
+    aria-label={label}
+    disabled={not day.morning.allows(@outcome)}
+    on.click={day.adjust(@outcome)}
+  >
+    {label}
+    if not day.morning.keeps_continuity(@outcome) {
+      <small class="end">"nobody would stay from yesterday"</small>
+    } else if not day.morning.shares_enough_hours(@outcome) {
+      <small class="end">"too few shared hours"</small>
+    }
+  </MenuItem>
+}

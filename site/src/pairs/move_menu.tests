@@ -1,0 +1,37 @@
+import test_tabs { css }
+import ../page_fixtures { monday_board, open_board }
+import ../rules/people { Hours }
+
+with test_tabs
+
+test "a swap by hand is what gets confirmed" {
+  tab = open_board(monday_board())
+  tab.click("Move Di")
+  tab.click("Swap with Ben")
+  tab.click("Confirm pairs")
+  tab.reload()
+  expect tab.texts(css(".pair .who b")) == ["Ada", "Ben", "Cy", "Di"]
+}
+
+test "a change that would break a rule is refused, with the reason" {
+  var board = monday_board()
+  board.people[2].hours = Hours { from: 6 * 60, to: 14 * 60 }
+  tab = open_board(board)
+  tab.click("Move Di")
+  expect tab.is_disabled("Swap with Ben") and tab.has_text("Swap with Ben", "too few shared hours")
+  expect tab.is_enabled("Swap with Cy")  // Di was on Filters on Friday too.
+  tab.press("escape")
+  tab.click("Move Ada")
+  expect tab.is_disabled("Swap with Cy") and tab.has_text("Swap with Cy", "nobody would stay")
+}
+
+test "changes by hand go when they're dropped, or when someone turns out to be away" {
+  tab = open_board(monday_board())
+  tab.click("Move Di")
+  tab.click("Move to Receipts")
+  expect tab.texts(css(".pair h3")) == ["Refunds", "Filters", "Receipts"]
+  expect tab.is_visible("New from Ready")
+    and tab.is_visible("Nobody on this card knows Billing yet")
+  tab.click(each("Drop my changes", "Di is in"))
+  expect tab.texts(css(".pair h3")) == ["Refunds", "Filters"]
+}
