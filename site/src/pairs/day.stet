@@ -7,9 +7,12 @@ import ../rules/mornings { Morning }
 import ../rules/pairings
 import ../rules/planner
 import ../rules/plans { Plan }
+import ../shared/words
 import ../state
 
-pub type Status = proposed | confirmed
+const forecast_days = 7
+
+pub type Status = proposed | confirmed | forecast | unrecorded
 
 // A proposal that was changed by hand. It's shown only while the facts that it was checked against
 // still hold, so it can't come to break a rule.
@@ -21,17 +24,39 @@ var draft: Adjusted? = none
 // The day whose pairs are being chosen for a second time.
 var pairing_again: Date? = none
 
-pub live date = state.today
-pub live morning = Morning(state.board, @date)
+var chosen_date: Date? = none
+
+// A board that was left on another day comes back to today each morning.
+task return_each_morning {
+  restart on state.today
+
+  show_today()
+}
+
+pub live date = @chosen_date else state.today
+pub live is_today = @date == state.today
+pub live can_look_further = time.days_between(state.today, @date) < forecast_days
+
+live board = if @date > state.today {
+  days.forecast(state.board, state.today, @date)
+} else {
+  state.board
+}
 
 live recorded = state.board.plan_on(@date)
 
-pub live is_pairing_again = @pairing_again == @date and @recorded is not none
+pub live morning = Morning(@board, @date)
+pub live is_closed = days.is_closed(state.board, @date, state.today)
+pub live is_pairing_again = @is_today and @pairing_again == @date and @recorded is not none
 
-pub live status: Status = if @recorded is none or @is_pairing_again {
-  :proposed
-} else {
+pub live status: Status = if @recorded is not none and not @is_pairing_again {
   :confirmed
+} else if @date > state.today {
+  :forecast
+} else if @is_closed {
+  :unrecorded
+} else {
+  :proposed
 }
 
 pub live is_adjusted = @status == :proposed
@@ -43,20 +68,35 @@ pub live plan = if @status == :confirmed and @recorded is some(recorded) {
   recorded
 } else if @is_adjusted and @draft is some(draft) {
   draft.plan
+} else if @status == :unrecorded {
+  Plan()
 } else {
-  planner.propose(state.board, @date)
+  planner.propose(@board, @date)
 }
 
 // Confirmed pairs are described as they were when they were proposed.
 live board_before = if @status == :confirmed {
-  days.before_confirming(state.board, @date)
+  days.before_confirming(@board, @date)
 } else {
-  state.board
+  @board
 }
 
 pub live pairs = pairings.describe(@board_before, @date, @plan)
 
-pub live is_outdated = @status == :confirmed and not @morning.allows(@plan)
+pub live is_outdated = @is_today and @status == :confirmed and not @morning.allows(@plan)
+
+pub fn show_today() { @chosen_date = none }
+
+// Goes a day back or forward, and on past any days that nobody works.
+pub fn step(direction: Int) {
+  for distance in 1..=7 {
+    next = @date.plus_days(direction * distance) else return
+    if state.board.working_day(next) == next or state.board.plan_on(next) is not none {
+      @chosen_date = next
+      return
+    }
+  }
+}
 
 pub fn adjust(wanted: Plan) {
   facts = copy @morning
@@ -69,7 +109,7 @@ pub fn reset() { @draft = none }
 
 pub fn confirm() {
   (day, chosen) = (@date, copy @plan)
-  state.change(board => _ = days.confirm(edit board, day, chosen))
+  state.change(it => _ = days.confirm(edit it, day, chosen))
   @pairing_again = none
   if @recorded != chosen {
     toasts.show("The board has just changed, so look over the pairs again.", kind: :warning)
@@ -91,6 +131,15 @@ pub action take_back() {
     "They'll no longer count as having built their cards. If they've begun, choose Pair again."
   is_sure = await dialog.confirm("Take back these pairs?", detail: detail, accept: "Take them back")
   if is_sure and state.board.plan_on(day) == seen {
-    state.change(board => days.take_back(edit board, day))
+    state.change(it => days.take_back(edit it, day))
   }
+}
+
+pub action copy_pairs() {
+  skip if running
+
+  lines =
+    @pairs.map(pair => "{pair.members.map(it => it.person.name).join(" + ")}: {pair.card.title}")
+  is_copied = await Clipboard.write("Pairs for {words.day(@date)}\n{lines.join("\n")}")
+  toasts.show(if is_copied { "The pairs are copied." } else { "This browser wouldn't copy them." })
 }

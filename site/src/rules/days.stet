@@ -2,6 +2,7 @@
 import time { Date }
 import ./boards { Board, Session }
 import ./mornings { Morning }
+import ./planner
 import ./plans { Plan }
 
 // Records the pairs, and moves their cards to Building. Returns false if they break a rule, as they
@@ -45,7 +46,25 @@ pub fn is_closed(board: Board, date: Date, today: Date) -> Bool {
   board.sessions.any(session => date < session.date <= today)
 }
 
+// The board as it stood just before this date's last session, as far as that session is concerned.
 pub fn before_confirming(take board: Board, date: Date) -> Board {
-  take_back(edit board, date)
+  at = board.sessions.find_last_where(session => session.date == date) else return board
+  started = board.sessions.remove(at).started
+  board.sessions.retain(session => session.date <= date)
+  for edit card in board.cards {
+    card.stage = if started.has(card.id) { :ready } else { :building }
+  }
+
+  board
+}
+
+// The board on a later morning, if every proposal is confirmed until then and no card moves on.
+pub fn forecast(take board: Board, today: Date, morning: Date) -> Board {
+  for date in today.through(morning) {
+    if date == morning or board.plan_on(date) is not none { continue }
+    plan = planner.propose(board, date)
+    if not plan.seats.is_empty() { _ = confirm(edit board, date, plan) }
+  }
+
   board
 }

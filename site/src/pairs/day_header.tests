@@ -1,0 +1,42 @@
+import test_tabs { css, wait }
+import ../page_fixtures { monday_board, open_board }
+
+with test_tabs
+
+test "earlier days show what was recorded, as it looked then" {
+  tab = open_board(monday_board())
+  tab.click("Previous day")
+  expect tab.texts(css("h1")) == ["Friday, Mar 5"]
+  expect tab.texts(css(".pair .who")) == ["Ben stays", "Ada joins", "Di stays", "Cy joins"]
+  tab.click("Previous day")
+  expect tab.texts(css(".pair .who")) == ["Ben starts", "Di starts"]
+  expect not tab.is_visible("Change pairs")
+  tab.click("Previous day")
+  expect tab.is_visible("No pairs were confirmed on this day.")
+  tab.click("Back to today")
+  expect tab.texts(css("h1")) == ["Monday, Mar 8"]
+}
+
+test "a forecast can't be confirmed, and comes true if nothing changes" {
+  tab = open_board(monday_board())
+  tab.click("Next day")
+  forecast = tab.texts(css(".pair .who, .notes li"))
+  expect not tab.is_visible("Confirm pairs")
+  tab.click("Previous day")
+  tab.click("Confirm pairs")
+  wait(16h)
+  expect tab.texts(css("h1")) == ["Tuesday, Mar 9"]
+  expect tab.texts(css(".pair .who, .notes li")) == forecast
+}
+
+test "a day that was forgotten can be confirmed the day after" {
+  tab = open_board(monday_board(), day: 9)
+  tab.click("Previous day")
+  tab.click("Confirm pairs")
+  tab.click("Copy for chat")
+  expect tab.copied() == "Pairs for Monday, Mar 8\nAda + Di: Refunds\nCy + Ben: Filters"
+}
+
+test "a Saturday shows Monday's pairs" {
+  expect open_board(monday_board(), day: 6).texts(css("h1")) == ["Monday, Mar 8"]
+}
