@@ -98,3 +98,17 @@ h1, h2, h3, p { margin: 0 }
 .panel > * + * { margin-top: 0.7rem }
 .entry { display: grid; gap: 0.4rem; padding-top: 0.7rem; border-top: 1px dashed var(--line); overflow-wrap: anywhere }
 .entry.with-face { grid-template-columns: auto 1fr; gap: 0.65rem; align-items: center }
+
+/* Tabs */
+.top-bar [role="tablist"] { align-self: stretch; margin: 0; border: 0; box-shadow: none }
+.top-bar [role="tab"] { height: auto; min-height: 2.75rem; font-size: 0.95rem }
+[role="tabpanel"] { margin: 0; padding: 0 }
+
+@media (max-width: 44rem) {
+  .top-bar { padding-top: 0.4rem }
+  .top-bar [role="tablist"] { order: 1; width: 100%; justify-content: space-between }
+}
+
+/* Forms */
+.field { display: grid; gap: 0.35rem }
+fieldset.choices { display: flex; flex-flow: row wrap; gap: 0.4rem 1rem }

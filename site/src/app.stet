@@ -1,17 +1,42 @@
 import icons { Icon }
 import widgets/dialog
+import widgets/tabs
 import widgets/toasts
 import widgets/tooltips
+import ./board/board_screen { BoardScreen }
 import ./pairs/pairs_screen { PairsScreen }
 import ./state
 
-view Page() {
+table Screen | title: Str {
+  pairs      | "Pairs"
+  board      | "Board"
+}
+
+// The screen is in the query string, so any host that can serve one file can serve every screen.
+view Page(edit screen: Screen = :pairs) at "/" {
+  <title>"{@screen.title} · Two by Two"</title>
   <div class="app">
     <header class="top-bar">
       <span class="logo"><Icon name={icons.blend}/>"Two by Two"</span>
+      <tabs.Tabs
+        id="screens"
+        aria-label="Screens"
+        items={Screen.all}
+        selected={@screen}
+        on.select={@screen = value}
+      >
+        view label(tab) { {tab.title} }
+      </tabs.Tabs>
       <div class="tools"><UndoButtons/></div>
     </header>
-    <main><PairsScreen/></main>
+    <main>
+      <tabs.Panel id="screens">
+        match @screen {
+          :pairs => <PairsScreen/>
+          :board => <BoardScreen/>
+        }
+      </tabs.Panel>
+    </main>
     <dialog.ConfirmDialog/>
     <toasts.ToastList/>
     <tooltips.Tooltips/>

@@ -14,7 +14,7 @@ pub fn day(date: Date) -> Text {
 }
 
 pub fn names(board: Board, ids: [PersonId]) -> Text {
-  locale.list(ids.map(id => board.name_of(id)))
+  locale.list(ids.sorted_by(id => Int(id)).map(id => board.name_of(id)))
 }
 
 pub fn any_of(parts: [Part]) -> Text { locale.list(parts.map(part => part.name), :disjunction) }

@@ -1,0 +1,93 @@
+// The cards, in a column for each stage.
+import icons { Icon }
+import extra/sortable
+import ../rules/cards { Card, CardId, Stage }
+import ../shared/badges { Face, PartTags }
+import ../shared/reviewer_line { ReviewerLine }
+import ../shared/words
+import ../state
+import ./card_form { CardForm }
+
+pub view BoardScreen() {
+  var is_adding = false
+  var editing: Card? = none
+
+  live lists = Stage.all.map(stage => state.board.cards.filter(card => card.is_in(stage)))
+  live lanes =
+    sortable.board(@lists, card => card.id, card => card.title, on.move: move_card(value))
+
+  <header class="screen-head">
+    <hgroup>
+      <h1>"The board"</h1>
+      <p>"Drag cards from stage to stage. Free pairs take them from the top of Ready."</p>
+    </hgroup>
+    <button class="primary" on.click={@is_adding = true}>
+      <Icon name={icons.plus}/>"Add a card"
+    </button>
+  </header>
+  <div class="lanes" tabindex="-1">
+    for at, stage in Stage.all key stage {
+      <section class="lane lane-{stage.name}">
+        <h2>"{stage.title} "<small>"{@lists[at].size}"</small></h2>
+        <sortable.Column board={@lanes} index={at} label={stage.title}>
+          view row(card) { <Ticket card={card} on.open={@editing = card}/> }
+        </sortable.Column>
+      </section>
+    }
+  </div>
+  if @is_adding {
+    <CardForm key={0} card={none} on.close={@is_adding = false}/>
+  }
+  if @editing is some(card) {
+    <CardForm key={card.id} card={card} on.close={@editing = none}/>
+  }
+}
+
+fn move_card(move: sortable.Move<CardId>) {
+  state.change(board => {
+    move.apply(edit board.cards, card => card.id)
+    if edit board.card(move.id) is some(card) { card.stage = Stage.all[move.to.list] }
+  })
+}
+
+view Ticket(card: Card, on.open) {
+  live crew = state.board.plan_on(state.today)?.crew(card.id) else []
+  live builders = state.board.people.filter(person => state.board.has_built(person.id, card))
+
+  <div class="ticket">
+    <h3>{card.title}</h3>
+    <PartTags parts={state.board.parts_of(card)}/>
+    if card.stage == :building and not @crew.is_empty() {
+      <small class="crew">"Today: {words.names(state.board, @crew)}"</small>
+    }
+    if state.open_reviews.first_where(it => it.card.id == card.id) is some(review) {
+      <ReviewerLine review={review}/>
+    }
+    <footer>
+      if not @builders.is_empty() {
+        label = "Built by {words.names(state.board, @builders.map(person => person.id))}"
+        <span class="builders" role="img" aria-label={label} data-tip={label}>
+          for person in @builders { <Face person={person}/> }
+        </span>
+      }
+      <button
+        class="ghost icon small"
+        aria-label="Edit {card.title}"
+        data-tip="Edit"
+        on.click={on.open()}
+      >
+        <Icon name={icons.pencil}/>
+      </button>
+      if Stage.all.get(Int(card.stage) + 1) is some(next) {
+        <button
+          class="ghost icon small"
+          aria-label="Send {card.title} to {next.title}"
+          data-tip="Send to {next.title}"
+          on.click={state.change_card(card.id, it => it.stage = next)}
+        >
+          <Icon name={icons.arrow_right}/>
+        </button>
+      }
+    </footer>
+  </div>
+}

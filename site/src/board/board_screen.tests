@@ -1,0 +1,53 @@
+import test_tabs { css }
+import ../page_fixtures { monday_board, open_board }
+
+with test_tabs
+
+test "a new card goes to the bottom of Ready, with a part that was typed but not entered" {
+  tab = open_board(monday_board())
+  tab.click("Board")
+  tab.click("Add a card")
+  expect tab.is_disabled("Save")
+  tab.type("Title", "Pins")
+  tab.type("Parts of the product", "Maps")
+  tab.click("Save")
+  tab.reload()
+  expect tab.texts(css(".lane h2")) == ["Ready 2", "Building 2", "Review 0", "Done 0"]
+  expect tab.texts(css(".lane-ready h3")) == ["Receipts", "Pins"]
+  expect tab.texts(css(".lane-ready .tag")) == ["Billing", "Search", "Maps"]
+}
+
+test "a canceled edit is forgotten, and a removed card isn't built" {
+  tab = open_board(monday_board())
+  tab.click("Board")
+  tab.click("Edit Refunds")
+  tab.type("Title", "Oops")
+  tab.click("Cancel")
+  tab.click("Edit Refunds")
+  expect tab.value("Title") == "Refunds"
+  tab.click("Remove card")
+  tab.click(test_tabs.role(:tab, "Pairs"))
+  expect tab.texts(css(".pair h3")) == ["Filters", "Receipts"]
+}
+
+test "someone who joined a card this morning can't review it this afternoon" {
+  tab = open_board(monday_board())
+  tab.click("Confirm pairs")
+  tab.click("Board")
+  expect tab.texts(css(".crew")) == ["Today: Ada and Di", "Today: Ben and Cy"]
+  tab.click("Send Refunds to Review")
+  expect tab.attribute(css(".lane-review .builders"), "aria-label") == "Built by Ada, Ben, and Di"
+  expect tab.texts(css(".reviewer .name")) == ["Cy reviews"]
+  tab.click("Edit Refunds")
+  expect tab.is_checked("Di") and tab.is_disabled("Di")
+  tab.click("Cy")
+  tab.click("Save")
+  expect tab.has_text(css(".reviewer"), "No reviewer exists")
+}
+
+test "a card can be dragged to an empty stage" {
+  tab = open_board(monday_board(), day: 1)
+  tab.click("Board")
+  tab.drag(css("h3", text: "Filters"), css(".lane-done ul"))
+  expect tab.texts(css(".lane-done h3")) == ["Filters"]
+}

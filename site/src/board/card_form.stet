@@ -1,0 +1,73 @@
+import unicode
+import widgets/dialog
+import ../rules/cards { Card }
+import ../rules/edits { CardEntry }
+import ../shared/parts_field { PartsField }
+import ../state
+
+// With no card, this is the form for a new one. A stray click outside doesn't close it.
+pub view CardForm(card: Card?, on.close) {
+  var entry = entry_for(card)
+
+  fn save() {
+    (id, entered) = (card?.id, copy @entry)
+    state.change(board => edits.save_card(edit board, id, entered))
+    on.close()
+  }
+
+  fn remove(id: cards.CardId) {
+    state.change_card(id, it => it.is_removed = true)
+    on.close()
+  }
+
+  <dialog.AlertDialog aria-label="Card" on.close={on.close()}>
+    <form on.submit={save()}>
+      <h2>
+        if card is none { "New card" } else { "Edit card" }
+      </h2>
+      <label>"Title" <input value={edit @entry.title} autofocus/></label>
+      <PartsField
+        label="Parts of the product"
+        hint="Pick a part, or type a new one and press Enter."
+        names={edit @entry.parts}
+      />
+      <fieldset class="choices">
+        <legend>"Has built some of it, and so can't review it"</legend>
+        for person in state.board.team() {
+          is_recorded =
+            card is some(it) and state.board.has_built(person.id, Card { ..it, other_builders: [] })
+          <label>
+            <input
+              type="checkbox"
+              disabled={is_recorded}
+              checked={is_recorded or @entry.other_builders.has(person.id)}
+              on.change={
+                if checked {
+                  @entry.other_builders.push(person.id)
+                } else {
+                  @entry.other_builders.retain(id => id != person.id)
+                }
+              }
+            />
+            {person.name}
+          </label>
+        }
+      </fieldset>
+      <footer>
+        if card is some(existing) {
+          <button type="button" class="ghost danger" on.click={remove(existing.id)}>
+            "Remove card"
+          </button>
+        }
+        <button type="button" class="end" on.click={on.close()}>"Cancel"</button>
+        <button class="primary" disabled={unicode.trim(@entry.title).is_empty()}>"Save"</button>
+      </footer>
+    </form>
+  </dialog.AlertDialog>
+}
+
+fn entry_for(card: Card?) -> CardEntry {
+  existing = card else return CardEntry { title: "", parts: [] }
+  parts = state.board.parts_of(existing).map(part => part.name)
+  CardEntry { title: existing.title, parts, other_builders: existing.other_builders }
+}
