@@ -6,10 +6,12 @@ import widgets/tooltips
 import ./board/board_screen { BoardScreen }
 import ./pairs/pairs_screen { PairsScreen }
 import ./state
+import ./team/team_screen { SampleNotice, TeamScreen }
 
 table Screen | title: Str {
   pairs      | "Pairs"
   board      | "Board"
+  team       | "Team"
 }
 
 // The screen is in the query string, so any host that can serve one file can serve every screen.
@@ -30,10 +32,12 @@ view Page(edit screen: Screen = :pairs) at "/" {
       <div class="tools"><UndoButtons/></div>
     </header>
     <main>
+      <SampleNotice/>
       <tabs.Panel id="screens">
         match @screen {
           :pairs => <PairsScreen/>
           :board => <BoardScreen/>
+          :team => <TeamScreen/>
         }
       </tabs.Panel>
     </main>

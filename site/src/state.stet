@@ -18,6 +18,7 @@ var history = undo.History<Board>.new(max_steps: 50)
 live saved = storage.slot("board", sample_board(@calendar_day), on.outside_change: @history.clear())
 
 pub live board = @saved.value
+pub live is_unreadable = @saved.is_unreadable
 pub live can_undo = @history.can_undo()
 pub live can_redo = @history.can_redo()
 

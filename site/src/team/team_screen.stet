@@ -1,0 +1,126 @@
+// The people, with their hours and their time off.
+import icons { Icon }
+import locale
+import ../rules/boards { Board }
+import ../rules/people { Absence, Person }
+import ../shared/badges { Face, HoursBar }
+import ../shared/words
+import ../state
+import ./person_form { AbsenceForm, PersonForm }
+
+pub view TeamScreen() {
+  var is_adding = false
+
+  <header class="screen-head">
+    <hgroup>
+      <h1>"The team"</h1>
+      <p>
+        "Give everyone's hours on one clock. A pair has to share {state.board.settings.least_shared_hours} of them."
+      </p>
+    </hgroup>
+    <button class="primary" on.click={@is_adding = true}>
+      <Icon name={icons.plus}/>"Add a person"
+    </button>
+  </header>
+  if state.board.people.is_empty() {
+    <p class="empty">"Add your programmers, and then some cards."</p>
+  }
+  if @is_adding {
+    <PersonForm key={0} person={none} on.close={@is_adding = false}/>
+  }
+  <div class="profiles">
+    for person in state.board.people.sorted_by(it => it.has_left) { <Profile person={person}/> }
+  </div>
+}
+
+view Profile(person: Person) {
+  var is_editing = false
+  var is_booking = false
+
+  <article class="profile" class.struck={person.has_left}>
+    <header>
+      <Face person={person}/>
+      <h2 class="name">{person.name}</h2>
+      <button class="ghost icon" aria-label="Edit {person.name}" on.click={@is_editing = true}>
+        <Icon name={icons.pencil}/>
+      </button>
+    </header>
+    <HoursBar person={person} scale={badges.scale_for(state.board.people)}/>
+    <p class="schedule muted">
+      "{words.hours(person.hours)} ·"
+      for day in 1..=7 if person.weekdays.has(day) { " {locale.weekday_name(day, short: true)}" }
+    </p>
+    for at, absence in person.absences key at {
+      if absence.last < state.today { continue }
+      <p class="notice">
+        "Away {dates(absence)}"
+        <button
+          class="link"
+          aria-label="Cancel {person.name}'s time off, {dates(absence)}"
+          on.click={cancel(person.id, absence)}
+        >
+          "Cancel"
+        </button>
+      </p>
+    }
+    <footer class="row">
+      if person.has_left {
+        <button
+          class="small"
+          aria-label="Bring back {person.name}"
+          on.click={state.change_person(person.id, it => it.has_left = false)}
+        >
+          "Bring back"
+        </button>
+      } else {
+        <button
+          class="small"
+          aria-label="Add time off for {person.name}"
+          on.click={@is_booking = true}
+        >
+          "Add time off"
+        </button>
+        <button
+          class="small ghost"
+          aria-label="{person.name} has left"
+          on.click={state.change_person(person.id, it => it.has_left = true)}
+        >
+          "Has left"
+        </button>
+      }
+    </footer>
+  </article>
+  if @is_editing {
+    <PersonForm key={person.id} person={person} on.close={@is_editing = false}/>
+  }
+  if @is_booking {
+    <AbsenceForm key={person.id} person={person} on.close={@is_booking = false}/>
+  }
+}
+
+fn cancel(id: people.PersonId, absence: Absence) {
+  state.change_person(id, person => person.absences.retain(other => other != absence))
+}
+
+fn dates(absence: Absence) -> Text {
+  first = locale.date(absence.first, :month_and_day)
+  if absence.first == absence.last {
+    first
+  } else {
+    "{first} to {locale.date(absence.last, :month_and_day)}"
+  }
+}
+
+pub view SampleNotice() {
+  if state.is_unreadable {
+    <p class="notice">"Your saved board couldn't be read, so this is the sample."</p>
+  }
+  if state.board.is_sample {
+    <p class="sample muted">
+      "This is a sample team to play with. "
+      <button class="link" on.click={state.change(board => board = Board {})}>
+        "Clear it and start your own"
+      </button>
+    </p>
+  }
+}

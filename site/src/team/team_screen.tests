@@ -1,0 +1,34 @@
+import test_tabs { css, role }
+import ../page_fixtures { monday_board, open_board }
+
+with test_tabs
+
+test "a new team replaces the sample" {
+  tab = test_tabs.open_tab("/?screen=team")
+  tab.click("Clear it and start your own")
+  tab.click("Add a person")
+  tab.type("Name", "Zoe")
+  tab.type("Starts", "18:00")
+  expect tab.is_visible("They have to start before they finish.") and tab.is_disabled("Save")
+  tab.type("Finishes", "22:30")
+  tab.click("Fri")
+  tab.click("Save")
+  expect tab.texts(css(".schedule")) == ["18:00–22:30 · Mon Tue Wed Thu"]
+  tab.click("Add a person")
+  tab.type("Name", " zoe")
+  expect tab.is_visible("Someone already has that name.") and tab.is_disabled("Save")
+}
+
+test "nobody is paired who has time off or has left" {
+  tab = open_board(monday_board())
+  tab.click("Team")
+  tab.click("Add time off for Ada")
+  tab.type("Last day", "2027-03-01")
+  expect tab.is_disabled("Save")
+  tab.type("Last day", "2027-03-10")
+  tab.click("Save")
+  expect tab.is_visible("Cancel Ada's time off, Mar 8 to Mar 10")
+  tab.click("Cy has left")
+  tab.click(role(:tab, "Pairs"))
+  expect tab.texts(css(".pair .who")) == ["Ben stays", "Di stays"]
+}
