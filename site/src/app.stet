@@ -4,6 +4,7 @@ import widgets/tabs
 import widgets/toasts
 import widgets/tooltips
 import ./board/board_screen { BoardScreen }
+import ./knowledge/knowledge_screen { KnowledgeScreen }
 import ./pairs/pairs_screen { PairsScreen }
 import ./state
 import ./team/team_screen { SampleNotice, TeamScreen }
@@ -11,6 +12,7 @@ import ./team/team_screen { SampleNotice, TeamScreen }
 table Screen | title: Str {
   pairs      | "Pairs"
   board      | "Board"
+  knowledge  | "Knowledge"
   team       | "Team"
 }
 
@@ -37,6 +39,7 @@ view Page(edit screen: Screen = :pairs) at "/" {
         match @screen {
           :pairs => <PairsScreen/>
           :board => <BoardScreen/>
+          :knowledge => <KnowledgeScreen/>
           :team => <TeamScreen/>
         }
       </tabs.Panel>

@@ -1,0 +1,27 @@
+import test_tabs { css }
+import ../page_fixtures { monday_board, open_board }
+
+with test_tabs
+
+test "the grid has each person's faded days" {
+  var board = monday_board()
+  board.settings.half_life = 3
+  tab = open_board(board)
+  tab.click("Knowledge")
+  expect tab.texts(css(".days")) == ["9.5", "0.9", "–", "–", "–", "–", "9.5", "9.9"]
+  expect tab.texts(css(".holders")) == ["1 person", "2 people"]
+}
+
+test "picking people shows what would be lost without them" {
+  tab = open_board(monday_board())
+  tab.click("Knowledge")
+  tab.click("Without Cy")
+  expect tab.texts(css(".notice")) == ["No part would be lost without Cy."]
+  tab.click("Without Di")
+  tab.click("Without Ada")
+  expect tab.texts(css(".notice")) == [
+    "Billing would be left unfamiliar. Ben is closest to knowing it.",
+    "Search would be left unfamiliar. Nobody else has any days on it.",
+  ]
+  expect tab.texts(css(".holders")) == ["nobody", "nobody"]
+}
