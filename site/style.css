@@ -18,7 +18,7 @@
   --lift: 0 1px 2px #3c2d1414, 0 6px 18px -8px #3c2d1426;
 }
 
-body { background: var(--paper) }
+html, body { background: var(--paper) }
 h1 { font-size: clamp(1.5rem, 4vw, 2.2rem); letter-spacing: -0.01em }
 h2 { font-size: 1.15rem }
 h1, h2, h3, p { margin: 0 }

@@ -1,4 +1,4 @@
-.knowledge { --row-background: var(--sheet); border: 1px solid var(--line); border-radius: 14px; background: var(--sheet) }
+.knowledge { --row-background: var(--sheet); margin-inline: 0; border: 1px solid var(--line); border-radius: 14px; background: var(--sheet) }
 
 /* A cell fills as someone learns a part, and turns solid once they know it. */
 .days {

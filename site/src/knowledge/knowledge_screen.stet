@@ -71,8 +71,9 @@ view Grid(leavers: [PersonId]) {
   })
 
   live columns = [data_table.column("name", "Part"), data_table.column("holders", "Known by")]
-    + state.board.team()
-      .map(person => data_table.column("{Int(person.id)}", person.name, has_data: false))
+    + state.board.team().map(
+      person => data_table.column("{Int(person.id)}", person.name, width: 100, has_data: false)
+    )
   live table = data_table.table(@rows, row => "{row.id}", @columns, is_paged: false)
 
   <data_table.Table
