@@ -14,7 +14,7 @@ It's written in Stet, whose pages are experimental. Serve it with `stet run`, an
 These are proved:
 
 - Nobody is in two pairs at once, in any plan.
-- In pairs that are proposed, changed by hand or being confirmed, every continuing card keeps one of yesterday's pair whenever either is available. Nobody in them is away, and none builds a card that's in review or done.
+- In pairs that are proposed, changed by hand or being confirmed, every continuing card keeps one of its last pair whenever either is available, if any plan can do that for all of them. If none can, the cards that were built most recently keep theirs. Nobody in them is away, and none builds a card that's in review or done.
 - A proposed reviewer is available, and has never been recorded as building the card. There's no reviewer only when no such person exists, and the reason is right: either everyone built it, or the others are away.
 - A part counts as lost just when someone knows it and all who do are leaving. The estimate of who knows it is only tested.
 
@@ -22,7 +22,8 @@ Also only tested are which of the allowed plans is chosen, and all that the page
 
 ## Where the brief was silent
 
-- "Yesterday's pairs" are the last ones confirmed before the day, so Monday follows Friday. A day when nobody works shows the next working day.
+- A card's "yesterday's pair" is the last pair that was confirmed on that card before the day, however long ago. So Monday follows Friday even if someone else worked on Saturday, and a card that comes back from review gets one of its pair back.
+- A day when nobody works shows the next working day.
 - A day on a card counts for each of its parts, and halves every 60 days. Three such days mean knowing a part, and "already knows" is worth nine. Pairing again at midday splits the day.
 - A pair shares at least three hours. Hours are on one clock, and can't cross midnight. Someone left over works alone.
 - The planner wants the most pairs first, and then the most urgent cards. After that it weighs familiarity, rare knowledge, fresh partners and shared hours.

@@ -32,7 +32,7 @@ view Choice(move: Move, label: Str) {
   >
     {label}
     if not day.morning.keeps_continuity(@outcome) {
-      <small class="end">"nobody would stay from yesterday"</small>
+      <small class="end">"nobody would stay from the last pair"</small>
     } else if not day.morning.shares_enough_hours(@outcome) {
       <small class="end">"too few shared hours"</small>
     }

@@ -1,7 +1,7 @@
 import json
 import test_tabs { css, wait }
 import ../page_fixtures { monday_board, open_board }
-import ../rules/fixtures { march }
+import ../rules/fixtures { ada, ben, cy, di, filters, march, receipts, record, refunds }
 
 with test_tabs
 
@@ -95,4 +95,17 @@ test "Undo can't erase what another tab did" {
   tab.click("Ada is in")
   other.click("Confirm pairs")
   expect tab.is_visible("These pairs are confirmed.") and tab.is_disabled("Undo")
+}
+
+test "a card that comes back from review keeps one of the pair who left it at midday" {
+  var board = fixtures.small_board()
+  record(edit board, march(8), [(ada, refunds), (ben, refunds), (cy, filters), (di, filters)])
+  record(edit board, march(8), [(ada, receipts), (ben, receipts), (cy, filters), (di, filters)])
+  fixtures.set_stage(edit board, receipts, :building)
+  tab = open_board(board, day: 9)
+  expect tab.texts(css(".pair h3")) == ["Refunds", "Filters", "Receipts"]
+  stayers = tab.texts(css(".pair .who")).filter(text => text.ends_with("stays"))
+  expect stayers.size == 3
+  expect [stayers[0], stayers[2]].sorted() == ["Ada stays", "Ben stays"]
+  expect tab.count(css(".notice")) == 0
 }

@@ -52,27 +52,71 @@ pub fn Board.plan_on(self, date: Date) -> Plan? {
   @sessions.last_where(session => session.date == date)?.plan
 }
 
-// Yesterday's pairs are the last that were recorded before this date, so Monday follows Friday.
-pub fn Board.session_before(self, date: Date) -> Session? {
-  spec today = date.day_number()
-  claim (result is none) == every session in @sessions { session.day() >= today }
-  claim if result is some(last) {
-    @sessions.has(last)
-      and last.day() < today
-      and every other in @sessions { not (last.day() < other.day() < today) }
+// Whether one position in `sessions` was worked no earlier than another. A forgotten day may be
+// confirmed late, so the dates count first.
+pub spec fn Board.is_as_recent(self, at: Int, other: Int) -> Bool {
+  (day, other_day) = (@sessions[at].day(), @sessions[other].day())
+  day > other_day or (day == other_day and at >= other)
+}
+
+pub spec fn Board.is_earlier_build(self, at: Int, card: CardId, date: Date) -> Bool {
+  0 <= at < @sessions.size
+    and @sessions[at].day() < date.day_number()
+    and any seat in @sessions[at].plan.seats { seat.card == card }
+}
+
+// Whether this position in `sessions` is the last time before the date that the card was built.
+pub spec fn Board.is_last_build(self, at: Int, card: CardId, date: Date) -> Bool {
+  @is_earlier_build(at, card, date) and every other in 0..@sessions.size {
+    not @is_earlier_build(other, card, date) or @is_as_recent(at, other)
+  }
+}
+
+pub spec fn Board.was_in_last_pair(self, person: PersonId, card: CardId, date: Date) -> Bool {
+  any at in 0..@sessions.size {
+    @is_last_build(at, card, date) and @sessions[at].plan.is_on(person, card)
+  }
+}
+
+// Whether both cards were built before the date, and the first no longer ago than the other.
+pub spec fn Board.was_built_as_recently(self, card: CardId, other: CardId, date: Date) -> Bool {
+  @last_build(card, date) is some(at)
+    and @last_build(other, date) is some(other_at)
+    and @is_as_recent(at, other_at)
+}
+
+// Each card has a yesterday of its own, since a later session may have left it out.
+pub fn Board.last_build(self, card: CardId, date: Date) -> Int? {
+  claim every at in 0..@sessions.size { (result == at) == @is_last_build(at, card, date) }
+  claim if result is some(at) { @is_last_build(at, card, date) }
+  claim if result is none {
+    every at in 0..@sessions.size { not @is_earlier_build(at, card, date) }
   }
 
-  var latest: read Session? = none
-  for session in @sessions {
-    if session.day() >= date.day_number() { continue }
-    if latest is some(found) and session.day() < found.day() { continue }
-    latest = session
+  var latest: Int? = none
+  for at, session in reverse @sessions {
+    invariant if latest is some(found) { found >= at and @is_earlier_build(found, card, date) }
+    invariant every seen in at..@sessions.size {
+      if @is_earlier_build(seen, card, date) {
+        latest is some(found) and @is_as_recent(found, seen)
+      }
+    }
+
+    if latest is some(found) and session.date <= @sessions[found].date { continue }
+    if session.date < date and session.plan.is_staffed(card) { latest = at }
   }
 
   latest
 }
 
-fn Session.day(self) -> Int { @date.day_number() }
+pub fn Board.last_pair(self, card: CardId, date: Date) -> List<PersonId> {
+  claim every person: PersonId { result.has(person) == @was_in_last_pair(person, card, date) }
+
+  at = @last_build(card, date) else return []
+  @sessions[at].plan.crew(card)
+}
+
+pub fn Session.day(self) -> Int { @date.day_number() }
 
 pub fn Board.has_built(self, person: PersonId, card: Card) -> Bool {
   card.other_builders.has(person) or @sessions.any(session => session.plan.is_on(person, card.id))

@@ -1,15 +1,16 @@
-import ./fixtures { ada, ben, cy, di, march, record, refunds, small_board }
+import ./fixtures { ada, ben, cy, di, filters, march, record, refunds, small_board }
 
-test "yesterday is the latest session before the date, in whatever order they were saved" {
+test "a card's last pair is its latest before the date, in whatever order they were saved" {
   var board = small_board()
-  record(edit board, march(5), [(ada, refunds)])
+  record(edit board, march(5), [(ada, refunds), (cy, filters)])
   record(edit board, march(5), [(ben, refunds)])
   record(edit board, march(30), [(cy, refunds)])
   record(edit board, march(2), [(di, refunds)])
-  expect board.session_before(march(2)) is none
-  expect board.session_before(march(4))?.plan.crew(refunds) == [di]
-  expect board.session_before(march(5))?.plan.crew(refunds) == [di]
-  expect board.session_before(march(8))?.plan.crew(refunds) == [ben]
+  expect board.last_pair(refunds, march(2)).is_empty()
+  expect board.last_pair(refunds, march(4)) == [di]
+  expect board.last_pair(refunds, march(5)) == [di]
+  expect board.last_pair(refunds, march(8)) == [ben]
+  expect board.last_pair(filters, march(8)) == [cy]
 }
 
 test "a weekend leads to Monday, unless someone works it" {

@@ -1,27 +1,133 @@
 // The rules that a day's pairs have to keep, whether the planner or a person chose them.
 import time { Date }
+import ./anchors { choose_anchors, has_anchor }
 import ./boards { Board }
 import ./cards { CardId }
 import ./people { Person, PersonId, shared_minutes }
-import ./plans { Plan }
+import ./plans { Plan, Seat }
 
 // The facts that the rules go by.
 pub data Morning {
   present: List<Person>,
   building: List<CardId>,
   ready: List<CardId>,
-  yesterday: Plan,
+  // Each person who's in, on each open card whose last pair they were in.
+  familiar: List<Seat>,
+  // The least that the rules allow, which is one person on each continuing card that can keep one.
+  // It shows that they can be kept on any morning, and gives the planner somewhere to start.
+  anchors: Plan,
   least_shared_minutes: Int,
 }
 
 pub fn Morning.new(board: Board, date: Date) -> Morning {
+  claim result.allows(result.anchors)
+  claim every seat: Seat {
+    result.familiar.has(seat)
+      == (result.is_open(seat.card)
+        and result.is_present(seat.person)
+        and board.was_in_last_pair(seat.person, seat.card, date))
+  }
+
+  claim every seat in result.anchors.seats { result.building.has(seat.card) }
+  claim every card in result.building {
+    yields_only_to_later_cards(board, date, result.anchors, result.familiar, card)
+  }
+
+  present = board.people.filter(person => person.is_available(date))
+  building = board.cards.filter(card => card.is_in(:building)).map(card => card.id)
+  ready = board.cards.filter(card => card.is_in(:ready)).map(card => card.id)
+  familiar = familiar_seats(board, date, building + ready, present)
   Morning {
-    present: board.people.filter(person => person.is_available(date)),
-    building: board.cards.filter(card => card.is_in(:building)).map(card => card.id),
-    ready: board.cards.filter(card => card.is_in(:ready)).map(card => card.id),
-    yesterday: board.session_before(date)?.plan else Plan(),
+    present,
+    building,
+    ready,
+    familiar,
+    anchors: anchors_for(board, date, building, familiar),
     least_shared_minutes: board.settings.least_shared_hours * 60,
   }
+}
+
+fn familiar_seats(board: Board, date: Date, cards: [CardId], present: [Person]) -> List<Seat> {
+  claim every seat: Seat {
+    result.has(seat)
+      == (cards.has(seat.card)
+        and present.any(it => it.id == seat.person)
+        and board.was_in_last_pair(seat.person, seat.card, date))
+  }
+
+  var seats = List<Seat>()
+  for at, card in cards {
+    invariant every seat: Seat {
+      seats.has(seat)
+        == (cards[..at].has(seat.card)
+          and present.any(it => it.id == seat.person)
+          and board.was_in_last_pair(seat.person, seat.card, date))
+    }
+
+    staying = board.last_pair(card, date).filter(id => present.any(it => it.id == id))
+    seats.append(staying.map(person => Seat { person, card }))
+  }
+
+  seats
+}
+
+// A card that some plan could anchor goes without only if that plan lets down a later card.
+pub spec fn yields_only_to_later_cards(
+  board: Board,
+  date: Date,
+  anchors: Plan,
+  familiar: [Seat],
+  card: CardId,
+) -> Bool {
+  anchors.is_staffed(card) or board.last_build(card, date) is none or every rival: Plan {
+    not has_anchor(rival, card, familiar) or any seat in anchors.seats {
+      board.was_built_as_recently(seat.card, card, date)
+        and not has_anchor(rival, seat.card, familiar)
+    }
+  }
+}
+
+fn anchors_for(board: Board, date: Date, cards: [CardId], familiar: [Seat]) -> Plan {
+  claim anchors.is_only_anchors(result, familiar)
+  claim every seat in result.seats { cards.has(seat.card) }
+  claim every card in cards {
+    yields_only_to_later_cards(board, date, result, familiar, card)
+  }
+
+  choose_anchors(latest_first(board, date, cards), familiar)
+}
+
+data Build { card: CardId, day: Int, position: Size }
+
+// Someone who's wanted on two cards stays on the one that they built last. Ties go to the more
+// urgent.
+fn latest_first(board: Board, date: Date, cards: [CardId]) -> List<CardId> {
+  claim every card in result { cards.has(card) }
+  claim every card in cards { result.has(card) or board.last_build(card, date) is none }
+  claim every later in 0..result.size {
+    every earlier in 0..later {
+      board.was_built_as_recently(result[earlier], result[later], date)
+    }
+  }
+
+  var builds = List<Build>()
+  for at, card in cards {
+    invariant every build in builds {
+      cards.has(build.card)
+        and board.last_build(build.card, date) == build.position
+        and build.day == board.sessions[build.position].day()
+    }
+
+    invariant every seen in cards[..at] {
+      builds.any(it => it.card == seen) or board.last_build(seen, date) is none
+    }
+
+    position = board.last_build(card, date) else continue
+    builds.push(Build { card, day: board.sessions[position].day(), position })
+  }
+
+  builds.sort_by(build => (-build.day, -build.position))
+  builds.map(build => build.card)
 }
 
 pub fn Morning.is_present(self, id: PersonId) -> Bool { @present.any(person => person.id == id) }
@@ -53,59 +159,15 @@ pub fn Morning.shares_enough_hours(self, plan: Plan) -> Bool {
 
 // A card continues if it's still in Building, or if it was put back in Ready and is taken up again.
 pub fn Morning.keeps_continuity(self, plan: Plan) -> Bool {
-  @yesterday.seats.all(seat => {
-    continues = @building.has(seat.card) or plan.is_staffed(seat.card)
-    not (continues and @is_present(seat.person)) or @has_anchor(plan, seat.card)
+  @anchors.seats.all(seat => has_anchor(plan, seat.card, @familiar)) and @familiar.all(seat => {
+    is_taken_up = @ready.has(seat.card) and plan.is_staffed(seat.card)
+    not is_taken_up or has_anchor(plan, seat.card, @familiar)
   })
-}
-
-// An anchor is someone who stays on a card from yesterday.
-fn Morning.has_anchor(self, plan: Plan, card: CardId) -> Bool {
-  plan.seats.any(seat => seat.card == card and @yesterday.seats.has(seat))
-}
-
-// The least that the rules allow, which is one person on each continuing card. It shows that they
-// can be kept on any morning, and gives the planner somewhere to start.
-pub fn Morning.anchors(self) -> Plan {
-  claim @allows(result)
-
-  var plan = Plan()
-  for at, seat in @yesterday.seats {
-    invariant every kept in plan.seats {
-      @yesterday.seats[..at].has(kept) and @building.has(kept.card) and @is_present(kept.person)
-    }
-
-    invariant every card: CardId { plan.seats.count(kept => kept.card == card) <= 1 }
-    invariant every seen in @yesterday.seats[..at] {
-      if @building.has(seen.card) and @is_present(seen.person) { plan.is_staffed(seen.card) }
-    }
-
-    if @building.has(seat.card) and @is_present(seat.person) and not plan.is_staffed(seat.card) {
-      plan.place(seat.person, seat.card)
-    }
-  }
-
-  plan
 }
 
 // What `allows` means for the people and the cards on the board itself.
 pub proof fn allowed_plans_keep_the_rules(board: Board, date: Date, plan: Plan) {
   require Morning(board, date).allows(plan)
-
-  // Every continuing card keeps one of yesterday's pair whenever either is available.
-  claim if board.session_before(date) is some(yesterday) {
-    every card in board.cards {
-      every person in board.people {
-        if card.is_in(:building)
-            and person.is_available(date)
-            and yesterday.plan.is_on(person.id, card.id) {
-          any seat in plan.seats {
-            seat.card == card.id and yesterday.plan.is_on(seat.person, card.id)
-          }
-        }
-      }
-    }
-  }
 
   // Nobody is counted on who has left, is on holiday or doesn't work that day.
   claim every seat in plan.seats {

@@ -25,7 +25,7 @@ test "a continuing card needs one of its last pair, even after a weekend" {
 test "if one of the pair is away the other stays, and if both are anyone may take over" {
   var board = after_friday()
   change_person(edit board, ada, person => person.mark_away(march(8)))
-  expect Morning(board, march(8)).anchors() == plan_of([(ben, refunds)])
+  expect Morning(board, march(8)).anchors == plan_of([(ben, refunds)])
   expect not monday_allows(board, [(ada, refunds)])
   change_person(edit board, ben, person => person.mark_away(march(8)))
   expect monday_allows(board, [(cy, refunds), (di, refunds)])
@@ -52,4 +52,48 @@ test "a pair is at most two people, who share enough hours" {
   expect monday_allows(board, [(ada, refunds), (cy, refunds)])
   change_person(edit board, cy, person => person.hours = Hours { from: 14 * 60 + 1, to: 22 * 60 })
   expect not monday_allows(board, [(ada, refunds), (cy, refunds)])
+}
+
+test "someone working alone on Saturday doesn't free Friday's other pairs" {
+  var board = after_friday()
+  record(edit board, march(6), [(cy, filters)])
+  expect monday_allows(board, [(ben, refunds), (cy, filters)])
+  expect not monday_allows(board, [(ada, filters), (cy, filters), (di, refunds)])
+  expect not monday_allows(board, [(ben, refunds), (di, filters)])
+
+  set_stage(edit board, refunds, :ready)
+  expect monday_allows(board, [(cy, filters)])
+  expect not monday_allows(board, [(cy, filters), (di, refunds)])
+}
+
+// Ada and Ben moved on to Receipts at midday, and now Refunds has come back from review.
+fn after_two_cards() -> Board {
+  var board = after_friday()
+  record(edit board, march(5), [(ada, receipts), (ben, receipts)])
+  set_stage(edit board, receipts, :building)
+  board
+}
+
+test "a pair that built two continuing cards has to keep both" {
+  board = after_two_cards()
+  expect monday_allows(board, [(ada, refunds), (ben, receipts)])
+  expect monday_allows(board, [(ben, refunds), (ada, receipts)])
+  expect not monday_allows(board, [(ada, receipts), (ben, receipts), (cy, refunds)])
+  expect not monday_allows(board, [(ada, receipts), (ben, filters)])
+}
+
+test "if only one of them is in, they keep the later card, and anyone may take the other" {
+  var board = after_two_cards()
+  change_person(edit board, ben, person => person.mark_away(march(8)))
+  expect monday_allows(board, [(ada, receipts), (cy, refunds)])
+  expect not monday_allows(board, [(ada, refunds), (cy, receipts)])
+}
+
+test "nobody may stay on one card if that leaves another without, when their partner could" {
+  var board = small_board()
+  set_stage(edit board, receipts, :building)
+  record(edit board, march(5), [(ada, refunds), (ben, refunds)])
+  record(edit board, march(5), [(ada, receipts), (cy, receipts), (ben, filters), (di, filters)])
+  expect not monday_allows(board, [(ada, receipts), (di, receipts), (ben, filters), (cy, filters)])
+  expect monday_allows(board, [(ada, refunds), (cy, receipts), (ben, filters), (di, filters)])
 }

@@ -41,7 +41,7 @@ pub fn describe(board: Board, date: Date, plan: Plan) -> List<Pairing> {
 }
 
 fn role_of(board: Board, date: Date, person: Person, card: Card) -> Role {
-  if board.session_before(date)?.plan.is_on(person.id, card.id) == true { return :stays }
+  if board.last_pair(card.id, date).has(person.id) { return :stays }
   if board.plan_on(date)?.is_on(person.id, card.id) == true { return :stays }
   if board.has_built(person.id, card) { return :returns }
   if board.people.any(other => board.has_built(other.id, card)) { :joins } else { :starts }

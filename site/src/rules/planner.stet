@@ -17,7 +17,7 @@ pub fn propose(board: Board, date: Date) -> Plan {
   morning = Morning(board, date)
   merit = Merit(board, date, morning.present)
   moves = all_moves(morning.present.map(person => person.id), merit.queue)
-  var plan = morning.anchors()
+  var plan = copy morning.anchors
   loop {
     invariant morning.allows(plan)
 

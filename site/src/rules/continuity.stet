@@ -1,0 +1,171 @@
+// The brief's rule about continuing cards, stated of the board itself. This file has only claims,
+// and is kept apart from the code that it checks.
+import time { Date }
+import ./anchors { has_anchor }
+import ./boards { Board }
+import ./cards { Card, CardId }
+import ./mornings { Morning }
+import ./moves { Move }
+import ./people { PersonId }
+import ./plans { Plan, Seat }
+
+// Whether they're available, and were in the last pair that built the card before this date.
+spec fn could_stay(board: Board, date: Date, id: PersonId, card: CardId) -> Bool {
+  (any person in board.people { person.id == id and person.is_available(date) })
+    and board.was_in_last_pair(id, card, date)
+}
+
+spec fn someone_could_stay(board: Board, date: Date, card: CardId) -> Bool {
+  any person in board.people { could_stay(board, date, person.id, card) }
+}
+
+spec fn someone_stays(board: Board, date: Date, plan: Plan, card: CardId) -> Bool {
+  any seat in plan.seats {
+    seat.card == card and could_stay(board, date, seat.person, card)
+  }
+}
+
+spec fn keeps_every_card(board: Board, date: Date, plan: Plan) -> Bool {
+  every card in board.cards {
+    if card.is_in(:building) and someone_could_stay(board, date, card.id) {
+      someone_stays(board, date, plan, card.id)
+    }
+  }
+}
+
+// A card is only let down for the sake of one that was built as recently: any rival plan that kept
+// it would have to let down such a card.
+pub proof fn a_card_yields_only_to_a_later_one(
+  board: Board,
+  date: Date,
+  plan: Plan,
+  rival: Plan,
+  card: Card,
+) {
+  require Morning(board, date).allows(plan)
+  require board.cards.has(card) and card.is_in(:building)
+  require someone_stays(board, date, rival, card.id)
+    and not someone_stays(board, date, plan, card.id)
+  claim any other in board.cards {
+    other.is_in(:building)
+      and board.was_built_as_recently(other.id, card.id, date)
+      and someone_stays(board, date, plan, other.id)
+      and not someone_stays(board, date, rival, other.id)
+  }
+
+  morning = Morning(board, date)
+  prove morning.building.has(card.id)
+  prove every id in morning.building {
+    has_anchor(plan, id, morning.familiar) == someone_stays(board, date, plan, id)
+  }
+
+  prove every id in morning.building {
+    has_anchor(rival, id, morning.familiar) == someone_stays(board, date, rival, id)
+  }
+
+  prove not morning.anchors.is_staffed(card.id)
+  prove board.last_build(card.id, date) is not none
+  prove any seat in morning.anchors.seats {
+    board.was_built_as_recently(seat.card, card.id, date)
+      and not has_anchor(rival, seat.card, morning.familiar)
+  }
+}
+
+// Every continuing card keeps one of its last pair whenever either is available, unless there's no
+// way at all to do that.
+pub proof fn every_card_is_kept_if_it_can_be(board: Board, date: Date, plan: Plan, rival: Plan) {
+  require Morning(board, date).allows(plan)
+  require keeps_every_card(board, date, rival)
+  claim keeps_every_card(board, date, plan)
+
+  prove every card in board.cards {
+    if card.is_in(:building) and someone_could_stay(board, date, card.id) {
+      someone_stays(board, date, plan, card.id)
+    }
+  } by {
+    if not someone_stays(board, date, plan, card.id) {
+      a_card_yields_only_to_a_later_one(board, date, plan, rival, card)
+    }
+  }
+}
+
+// The cards in the last pairs that were confirmed are always kept, whatever older cards want.
+pub proof fn the_latest_cards_are_always_kept(board: Board, date: Date, plan: Plan, last: Int) {
+  require Morning(board, date).allows(plan)
+  require 0 <= last < board.sessions.size and board.sessions[last].day() < date.day_number()
+  require every at in 0..board.sessions.size {
+    board.sessions[at].day() >= date.day_number() or board.is_as_recent(last, at)
+  }
+
+  spec yesterday = board.sessions[last].plan
+  claim every card in board.cards {
+    every person in board.people {
+      if card.is_in(:building)
+          and person.is_available(date)
+          and yesterday.is_on(person.id, card.id) {
+        any seat in plan.seats {
+          seat.card == card.id and yesterday.is_on(seat.person, card.id)
+        }
+      }
+    }
+  }
+
+  prove every id: CardId {
+    if yesterday.is_staffed(id) {
+      board.is_last_build(last, id, date) and board.last_build(id, date) == last
+    }
+  }
+
+  prove every seat in yesterday.seats { board.was_in_last_pair(seat.person, seat.card, date) }
+  prove every card in board.cards {
+    if card.is_in(:building)
+        and yesterday.is_staffed(card.id)
+        and someone_stays(board, date, yesterday, card.id) {
+      someone_stays(board, date, plan, card.id)
+    }
+  } by {
+    if not someone_stays(board, date, plan, card.id) {
+      a_card_yields_only_to_a_later_one(board, date, plan, yesterday, card)
+      prove every id: CardId {
+        if board.was_built_as_recently(id, card.id, date) { board.last_build(id, date) == last }
+      }
+    }
+  }
+}
+
+// No card goes without while one of its last pair is idle, or is somewhere that they aren't needed.
+pub proof fn nobody_leaves_a_card_needlessly(
+  board: Board,
+  date: Date,
+  plan: Plan,
+  person: PersonId,
+  card: Card,
+) {
+  require Morning(board, date).allows(plan)
+  require board.cards.has(card) and card.is_in(:building)
+  require Move.place(person, card.id).applied_to(plan) returns _  // Memory could run out.
+  require could_stay(board, date, person, card.id) and not someone_stays(board, date, plan, card.id)
+  claim any other in board.cards {
+    other.is_in(:building) and plan.is_on(person, other.id) and every seat in plan.seats {
+      if seat.card == other.id {
+        could_stay(board, date, seat.person, other.id) == (seat.person == person)
+      }
+    }
+  }
+
+  rival = Move.place(person, card.id).applied_to(plan)
+  prove every seat: Seat {
+    rival.seats.has(seat)
+      == if seat.person == person { card.id == seat.card } else { plan.seats.has(seat) }
+  }
+
+  a_card_yields_only_to_a_later_one(board, date, plan, rival, card)
+}
+
+// A card that was put back in Ready may wait, but isn't taken up by strangers.
+pub proof fn a_ready_card_goes_to_its_last_pair(board: Board, date: Date, plan: Plan, card: Card) {
+  require Morning(board, date).allows(plan)
+  require board.cards.has(card) and card.is_in(:ready) and plan.is_staffed(card.id)
+  require someone_could_stay(board, date, card.id)
+  claim someone_stays(board, date, plan, card.id)
+}
