@@ -165,7 +165,8 @@ pub fn Morning.keeps_continuity(self, plan: Plan) -> Bool {
   })
 }
 
-// What `allows` means for the people and the cards on the board itself.
+// What `allows` means for the people and the cards on the board itself. continuity.stet has the
+// rest.
 pub proof fn allowed_plans_keep_the_rules(board: Board, date: Date, plan: Plan) {
   require Morning(board, date).allows(plan)
 
@@ -176,6 +177,24 @@ pub proof fn allowed_plans_keep_the_rules(board: Board, date: Date, plan: Plan) 
         and not person.has_left
         and person.weekdays.has(date.weekday())
         and every absence in person.absences { not (absence.first <= date <= absence.last) }
+    }
+  }
+
+  // A card has at most two people, who share enough hours.
+  claim every card: CardId { plan.seats.count(seat => seat.card == card) <= 2 }
+  claim every one in plan.seats {
+    every other in plan.seats {
+      if one.card == other.card and one.person != other.person {
+        any first in board.people {
+          any second in board.people {
+            overlap =
+              min(first.hours.to, second.hours.to) - max(first.hours.from, second.hours.from)
+            first.id == one.person
+              and second.id == other.person
+              and overlap >= board.settings.least_shared_hours * 60
+          }
+        }
+      }
     }
   }
 

@@ -42,6 +42,9 @@ pub fn Absence.covers(self, date: Date) -> Bool { @first <= date <= @last }
 pub fn Person.is_due(self, date: Date) -> Bool { not @has_left and @weekdays.has(date.weekday()) }
 
 pub fn Person.is_available(self, date: Date) -> Bool {
+  spec is_off = any absence in @absences { absence.first <= date <= absence.last }
+  claim result == (not @has_left and @weekdays.has(date.weekday()) and not is_off)
+
   @is_due(date) and not @absences.any(absence => absence.covers(date))
 }
 

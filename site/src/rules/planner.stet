@@ -6,7 +6,7 @@ import ./merit { Merit }
 import ./mornings { Morning }
 import ./moves { Move, all_moves }
 import ./people { PersonId }
-import ./plans { Plan }
+import ./plans { Plan, Seat }
 
 // This keeps the page quick on a morning when some people can't be paired at all.
 const max_detours = 40
@@ -53,7 +53,7 @@ fn with_another_pair(plan: Plan, moves: [Move], morning: Morning, merit: Merit) 
   pairs = merit.rate(plan).pairs
   if pairs == min(morning.present.size / 2, merit.queue.size) { return none }
 
-  var detours: List<Plan> = [plan], seen = Set.of([unpaired(plan, morning)])
+  var detours: List<Plan> = [plan], seen = Set.of([loose_ends(plan, morning)])
   for at in 0..max_detours {
     detour = copy (try detours.get(at))
     left_out = unpaired(detour, morning)
@@ -63,11 +63,18 @@ fn with_another_pair(plan: Plan, moves: [Move], morning: Morning, merit: Merit) 
       candidate_pairs = merit.rate(candidate).pairs
       if candidate_pairs < pairs or not morning.allows(candidate) { continue }
       if candidate_pairs > pairs { return candidate }
-      if seen.add(unpaired(candidate, morning)) { detours.push(candidate) }
+      if seen.add(loose_ends(candidate, morning)) { detours.push(candidate) }
     }
   }
 
   none
+}
+
+// Who has no partner, and which cards they anchor. Handing a card to its other possible anchor
+// may leave the same people out, and yet free one of them to pair elsewhere.
+fn loose_ends(plan: Plan, morning: Morning) -> (List<PersonId>, List<Seat>) {
+  alone = unpaired(plan, morning)
+  (alone, morning.familiar.filter(seat => alone.has(seat.person) and plan.seats.has(seat)))
 }
 
 fn unpaired(plan: Plan, morning: Morning) -> List<PersonId> {

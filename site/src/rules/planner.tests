@@ -59,6 +59,15 @@ test "pairs are arranged around people's hours" {
   expect are_paired(plan, ada, cy) and are_paired(plan, ben, di)
 }
 
+test "an anchor hands over to a partner whom they can't pair with, so as to pair elsewhere" {
+  var board = small_board()
+  record(edit board, march(1), [(ada, refunds), (cy, refunds), (ben, filters)])
+  change_person(edit board, cy, person => person.hours = Hours { from: 60, to: 9 * 60 })
+  change_person(edit board, di, person => person.mark_away(march(2)))
+  plan = propose(board, march(2))
+  expect plan.crew(refunds) == [cy] and are_paired(plan, ada, ben)
+}
+
 test "pairing again partway through a day moves only those whose card is finished" {
   var board = small_board()
   record(edit board, march(1), [(ada, refunds), (ben, refunds), (cy, filters), (di, filters)])

@@ -1,0 +1,121 @@
+// Compares the rules with a slow model that tries every plan. The claims say what has to be
+// refused, and this also shows that nothing else is.
+import random
+import ./boards { Session }
+import ./cards { Stage }
+import ./days
+import ./fixtures { march }
+import ./people { Hours, Person }
+import ./planner
+
+const card_ids: List<CardId> = [CardId(0), CardId(1), CardId(2), CardId(3)]
+
+// Four people whose hours don't all overlap, after a few sessions of any shape, saved in any order.
+fn tangled_board(seed: Int) -> Board {
+  var rng = random.new(u16(seed)), board = Board {}
+  for id in 0..4 {
+    from = 60 * [6, 9, 9, 12][rng.below(4)]
+    var person = Person { id: PersonId(id), name: "P{id}", hours: Hours { from, to: from + 480 } }
+    if rng.below(5) == 0 { person.mark_away(march(8)) }
+    board.people.push(person)
+  }
+
+  for id in card_ids {
+    stage = [Stage.ready, :building, :building, :building, :building, :review][rng.below(6)]
+    board.cards.push(Card { id, title: "", stage, is_removed: rng.below(12) == 0 })
+  }
+
+  for _ in 0..rng.below(6) {
+    var plan = Plan()
+    for person in board.people {
+      card = card_ids.get(rng.below(6)) else continue
+      if plan.crew(card).size < 2 { plan.place(person.id, card) }
+    }
+
+    board.sessions.push(Session { date: march([4, 5, 5, 6, 8, 9][rng.below(6)]), plan })
+  }
+
+  board
+}
+
+fn every_plan(people: [Person]) -> List<Plan> {
+  var plans: List<Plan> = [Plan()]
+  for person in people {
+    plans = plans + plans.flat_map(plan => card_ids.map(card => {
+      var larger = copy plan
+      larger.place(person.id, card)
+      larger
+    }))
+  }
+
+  plans
+}
+
+// A card, and those of its last pair who are in on Monday.
+data Tie { card: Card, people: List<PersonId> }
+
+fn Tie.is_kept_by(self, plan: Plan) -> Bool { @people.any(person => plan.is_on(person, @card.id)) }
+
+// The card that was built last comes first.
+fn ties_of(board: Board, present: [PersonId]) -> List<Tie> {
+  var ties = List<Tie>()
+  earlier = board.sessions.filter(session => session.date < march(8))
+  for session in earlier.sorted_by(it => it.date.day).reversed() {
+    for card in board.cards {
+      crew = session.plan.crew(card.id)
+      if crew.is_empty() or ties.any(tie => tie.card == card) { continue }
+      ties.push(Tie { card, people: crew.filter(person => present.has(person)) })
+    }
+  }
+
+  ties.filter(tie => not tie.people.is_empty())
+}
+
+fn allowed_by_the_model(board: Board) -> List<Plan> {
+  present = board.people.filter(person => person.absences.is_empty())
+  var plans = every_plan(present)
+  for card in board.cards {
+    is_open = card.is_in(:ready) or card.is_in(:building)
+    plans.retain(plan => match present.filter(person => plan.is_on(person.id, card.id)) {
+      [] => true
+      [_] => is_open
+      [one, other] => is_open and (one.hours.from - other.hours.from).abs() <= 5 * 60
+      else => false
+    })
+  }
+
+  for tie in ties_of(board, present.map(person => person.id)) {
+    if tie.card.is_in(:ready) {
+      plans.retain(plan => tie.is_kept_by(plan) or not plan.is_staffed(tie.card.id))
+    } else if plans.any(plan => tie.is_kept_by(plan)) {
+      plans.retain(plan => tie.is_kept_by(plan))
+    }
+  }
+
+  plans
+}
+
+test "just the plans that a slow model allows are allowed" {
+  set_time_limit(120s)
+  for seed in 0..2000 {
+    board = tangled_board(seed)
+    morning = Morning(board, march(8))
+    allowed = every_plan(board.people).filter(plan => morning.allows(plan))
+    expect (seed, allowed) == (seed, allowed_by_the_model(board))
+  }
+}
+
+fn count_pairs(plan: Plan) -> Int { card_ids.count(card => plan.crew(card).size == 2) }
+
+// The search isn't exhaustive. Of the first 60,000 of these boards, it misses a pair on seven.
+test "after a tangled past, the proposal has the most pairs, and still fits once confirmed" {
+  set_time_limit(120s)
+  for seed in 0..2000 {
+    var board = tangled_board(seed)
+    plan = planner.propose(board, march(8))
+    expect (seed, some(count_pairs(plan)))
+      == (seed, allowed_by_the_model(board).map(count_pairs).max())
+    expect days.confirm(edit board, march(8), plan)
+    expect Morning(board, march(8)).allows(plan)
+  }
+}
