@@ -32,8 +32,15 @@ fn Rotation.note_partners(edit self, session: Session) {
   }
 }
 
+// A streak outlasts a session that had neither the person nor the card, such as a colleague's
+// Saturday.
 fn Rotation.note_streaks(edit self, session: Session) {
-  @streaks.retain((seat, _) => session.plan.seats.has(seat))
+  @streaks.retain((seat, _) => {
+    is_untouched =
+      session.plan.card_of(seat.person) is none and not session.plan.is_staffed(seat.card)
+    is_untouched or session.plan.seats.has(seat)
+  })
+
   for seat in session.plan.seats { add_day(edit @streaks.get_or_insert(seat, []), session.date) }
 }
 
