@@ -1,5 +1,7 @@
+import json
 import test_tabs { css }
 import ../page_fixtures { monday_board, open_board }
+import ../rules/fixtures { cy, di }
 
 with test_tabs
 
@@ -50,4 +52,38 @@ test "a card can be dragged to an empty stage" {
   tab.click("Board")
   tab.drag(css("h3", text: "Filters"), css(".lane-done ul"))
   expect tab.texts(css(".lane-done h3")) == ["Filters"]
+}
+
+test "a card's other builders are kept through a new title, until one is unticked" {
+  var board = monday_board()
+  board.cards[0].stage = :review
+  board.cards[0].other_builders = [cy, di]
+  tab = open_board(board)
+  tab.click("Board")
+  tab.click("Edit Refunds")
+  expect tab.is_checked("Cy") and tab.is_checked("Di")
+  tab.type("Title", "Returns")
+  tab.click("Save")
+  expect tab.has_text(css(".reviewer"), "No reviewer exists")
+  expect tab.texts(css(".lane-review .tag")) == ["Billing"]
+
+  tab.click("Edit Returns")
+  tab.click("Di")
+  expect tab.is_checked("Cy") and not tab.is_checked("Di")
+  tab.click("Save")
+  expect tab.attribute(css(".lane-review .builders"), "aria-label") == "Built by Ada, Ben, and Cy"
+  expect tab.texts(css(".reviewer .name")) == ["Di reviews"]
+}
+
+test "saving a card keeps a builder whom another tab ticked while the form was open" {
+  var board = monday_board()
+  board.cards[0].stage = :review
+  tab = open_board(board)
+  tab.click("Board")
+  tab.click("Edit Refunds")
+  board.cards[0].other_builders = [cy]
+  tab.store(:local, "board", json.encode(board), is_heard: each(true, false))
+  tab.type("Title", "Returns")
+  tab.click("Save")
+  expect tab.texts(css(".reviewer .name")) == ["Di reviews"]
 }

@@ -36,18 +36,13 @@ pub view CardForm(card: Card?, on.close) {
         for person in state.board.team() {
           is_recorded =
             card is some(it) and state.board.has_built(person.id, Card { ..it, other_builders: [] })
+          was_ticked = card?.other_builders.has(person.id) == true
           <label>
             <input
               type="checkbox"
               disabled={is_recorded}
-              checked={is_recorded or @entry.other_builders.has(person.id)}
-              on.change={
-                if checked {
-                  @entry.other_builders.push(person.id)
-                } else {
-                  @entry.other_builders.retain(id => id != person.id)
-                }
-              }
+              checked={is_recorded or (@entry.ticks.get(person.id) else was_ticked)}
+              on.change={@entry.ticks[person.id] = checked}
             />
             {person.name}
           </label>
@@ -69,5 +64,5 @@ pub view CardForm(card: Card?, on.close) {
 fn entry_for(card: Card?) -> CardEntry {
   existing = card else return CardEntry { title: "", parts: [] }
   parts = state.board.parts_of(existing).map(part => part.name)
-  CardEntry { title: existing.title, parts, other_builders: existing.other_builders }
+  CardEntry { title: existing.title, parts }
 }

@@ -126,13 +126,11 @@ pub fn keep_confirmed_pairs() { @pairing_again = none }
 pub action take_back() {
   skip if running
 
-  (day, seen) = (@date, copy @recorded)
+  (day, seen) = (@date, copy @plan)
   detail =
     "They'll no longer count as having built their cards. If they've begun, choose Pair again."
   is_sure = await dialog.confirm("Take back these pairs?", detail: detail, accept: "Take them back")
-  if is_sure and state.board.plan_on(day) == seen {
-    state.change(it => days.take_back(edit it, day))
-  }
+  if is_sure { state.change(it => days.take_back(edit it, day, seen)) }
 }
 
 pub action copy_pairs() {

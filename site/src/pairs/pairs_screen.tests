@@ -109,3 +109,26 @@ test "a card that comes back from review keeps one of the pair who left it at mi
   expect [stayers[0], stayers[2]].sorted() == ["Ada stays", "Ben stays"]
   expect tab.count(css(".notice")) == 0
 }
+
+test "taking pairs back doesn't remove later ones that another tab has just confirmed" {
+  var board = monday_board()
+  record(edit board, march(8), [(ada, refunds), (cy, filters)])
+  tab = open_board(board)
+  tab.click("Change pairs")
+  tab.click("Take back these pairs")
+  record(edit board, march(8), [(ada, refunds), (di, refunds), (cy, filters)])
+  tab.store(:local, "board", json.encode(board), is_heard: each(true, false))
+  tab.click("Take them back")
+  tab.reload()
+  expect tab.texts(css(".pair .who b")) == ["Ada", "Di", "Cy"]
+}
+
+test "Undo can't erase what another tab did, even before this one has heard of it" {
+  var board = monday_board()
+  tab = open_board(board)
+  tab.click("Ada is in")
+  record(edit board, march(8), [(ben, refunds), (cy, filters)])
+  tab.store(:local, "board", json.encode(board), is_heard: false)
+  tab.click("Undo")
+  expect tab.is_visible("These pairs are confirmed.") and tab.is_disabled("Undo")
+}

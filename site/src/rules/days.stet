@@ -32,9 +32,17 @@ pub fn confirm(edit board: Board, date: Date, plan: Plan) -> Bool {
   true
 }
 
-// Forgets the last session of this date, as if it had never been worked.
-pub fn take_back(edit board: Board, date: Date) {
+// Forgets the last session of this date, as if it had never been worked. It does nothing if those
+// aren't the pairs that were seen, as when another tab has confirmed new ones.
+pub fn take_back(edit board: Board, date: Date, seen: Plan) {
+  spec before = old board.sessions
+  claim match before.find_last_where(session => session.date == date) {
+    some(at) if before[at].plan == seen => board.sessions == before[..at] + before[at + 1..]
+    else => identical(board, old board)
+  }
+
   at = board.sessions.find_last_where(session => session.date == date) else return
+  if board.sessions[at].plan != seen { return }
   started = board.sessions.remove(at).started
   for edit card in board.cards {
     if started.has(card.id) and card.stage == :building { card.stage = :ready }

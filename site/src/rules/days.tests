@@ -2,10 +2,32 @@ import ./fixtures { ada, ben, cy, march, plan_of, receipts, record, refunds, sma
 
 test "confirming starts a Ready card, and taking it back undoes that" {
   var board = small_board()
-  expect confirm(edit board, march(1), plan_of([(ada, receipts), (ben, refunds)]))
+  plan = plan_of([(ada, receipts), (ben, refunds)])
+  expect confirm(edit board, march(1), plan)
   expect board.cards.all(card => card.stage == :building)
-  take_back(edit board, march(1))
+  take_back(edit board, march(1), plan)
   expect board == small_board()
+}
+
+test "only a day's last pairs are taken back, with only the cards that they started" {
+  var board = small_board()
+  (morning, afternoon) = (plan_of([(ada, receipts)]), plan_of([(ada, receipts), (ben, refunds)]))
+  expect confirm(edit board, march(1), morning)
+  at_midday = copy board
+  expect confirm(edit board, march(1), afternoon)
+  take_back(edit board, march(1), morning)
+  expect board.sessions.size == 2
+  take_back(edit board, march(1), afternoon)
+  expect board == at_midday
+}
+
+test "a card that has moved on stays where it is when its pairs are taken back" {
+  var board = small_board()
+  plan = plan_of([(ada, receipts)])
+  expect confirm(edit board, march(1), plan)
+  fixtures.set_stage(edit board, receipts, :review)
+  take_back(edit board, march(1), plan)
+  expect board.card(receipts)?.stage == :review
 }
 
 test "pairs that break a rule aren't recorded" {

@@ -37,7 +37,12 @@ pub fn remove_part(edit board: Board, id: PartId) {
   for edit card in board.cards { card.parts.retain(part => part != id) }
 }
 
-pub data CardEntry { title: Text, parts: List<Text>, other_builders: List<PersonId> = [] }
+pub data CardEntry {
+  title: Text,
+  parts: List<Text>,
+  // Only the builders' boxes that were clicked, and whether each was left ticked.
+  ticks: Map<PersonId, Bool> = Map(),
+}
 
 // With no id, this adds a card at the bottom of Ready.
 pub fn save_card(edit board: Board, existing: CardId?, entry: CardEntry) {
@@ -47,7 +52,10 @@ pub fn save_card(edit board: Board, existing: CardId?, entry: CardEntry) {
   if edit board.card(id) is some(card) {
     card.title = unicode.trim(entry.title)
     card.parts = parts
-    card.other_builders = entry.other_builders
+    card.other_builders.retain(person => entry.ticks.get(person) != false)
+    for person, is_ticked in entry.ticks {
+      if is_ticked and not card.other_builders.has(person) { card.other_builders.push(person) }
+    }
   }
 }
 

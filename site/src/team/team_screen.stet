@@ -118,7 +118,10 @@ pub view SampleNotice() {
   if state.board.is_sample {
     <p class="sample muted">
       "This is a sample team to play with. "
-      <button class="link" on.click={state.change(board => board = Board {})}>
+      <button
+        class="link"
+        on.click={state.change(board => if board.is_sample { board = Board {} })}
+      >
         "Clear it and start your own"
       </button>
     </p>

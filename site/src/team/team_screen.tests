@@ -1,3 +1,4 @@
+import json
 import test_tabs { css, role }
 import ../page_fixtures { monday_board, open_board }
 
@@ -31,4 +32,11 @@ test "nobody is paired who has time off or has left" {
   tab.click("Cy has left")
   tab.click(role(:tab, "Pairs"))
   expect tab.texts(css(".pair .who")) == ["Ben stays", "Di stays"]
+}
+
+test "clearing the sample doesn't erase a real team that another tab has just started" {
+  tab = test_tabs.open_tab("/?screen=team")
+  tab.store(:local, "board", json.encode(monday_board()), is_heard: false)
+  tab.click("Clear it and start your own")
+  expect tab.texts(css(".profile h2")) == ["Ada", "Ben", "Cy", "Di"]
 }
