@@ -9,6 +9,10 @@ import ./pairs/pairs_screen { PairsScreen }
 import ./state
 import ./team/team_screen { SampleNotice, TeamScreen }
 
+// No handler can go around these three to save the board. What a change may do is proved in
+// rules/changes.stet.
+claim never uses Storage.set except [state.change, state.undo_change, state.redo_change]
+
 table Screen | title: Str {
   pairs      | "Pairs"
   board      | "Board"

@@ -4,9 +4,8 @@ import storage
 import time { Date }
 import extra/undo
 import ./rules/boards { Board }
-import ./rules/cards { Card, CardId }
+import ./rules/changes { Change }
 import ./rules/knowledge { Knowledge }
-import ./rules/people { Person, PersonId }
 import ./rules/reviews { propose_reviews }
 import ./rules/sample { sample_board }
 
@@ -38,22 +37,14 @@ task follow_the_calendar {
 
 fn local_day() -> Date { locale.local_date(Clock.now()) else time.date(Clock.now()) }
 
-pub fn change(make_change: pure fn(edit Board)) {
+pub fn change(wanted: Change) {
   before = @saved.change(newest => {
     unchanged = copy newest
-    make_change(edit newest)
+    wanted.apply(edit newest)
     unchanged
   })
 
   if before != @board { @history.record(before) }
-}
-
-pub fn change_person(id: PersonId, make_change: pure fn(edit Person)) {
-  change(it => if edit it.person(id) is some(person) { make_change(edit person) })
-}
-
-pub fn change_card(id: CardId, make_change: pure fn(edit Card)) {
-  change(it => if edit it.card(id) is some(card) { make_change(edit card) })
 }
 
 pub fn undo_change() {

@@ -44,10 +44,7 @@ pub view BoardScreen() {
 }
 
 fn move_card(move: sortable.Move<CardId>) {
-  state.change(board => {
-    move.apply(edit board.cards, card => card.id)
-    if edit board.card(move.id) is some(card) { card.stage = Stage.all[move.to.list] }
-  })
+  state.change(:drag_card(move, Stage.all[move.to.list]))
 }
 
 view Ticket(card: Card, on.open) {
@@ -83,7 +80,7 @@ view Ticket(card: Card, on.open) {
           class="ghost icon small"
           aria-label="Send {card.title} to {next.title}"
           data-tip="Send to {next.title}"
-          on.click={state.change_card(card.id, it => it.stage = next)}
+          on.click={state.change(:card(card.id, :send_to(next)))}
         >
           <Icon name={icons.arrow_right}/>
         </button>

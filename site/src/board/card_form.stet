@@ -10,13 +10,12 @@ pub view CardForm(card: Card?, on.close) {
   var entry = entry_for(card)
 
   fn save() {
-    (id, entered) = (card?.id, copy @entry)
-    state.change(board => edits.save_card(edit board, id, entered))
+    state.change(:save_card(card?.id, @entry))
     on.close()
   }
 
   fn remove(id: cards.CardId) {
-    state.change_card(id, it => it.is_removed = true)
+    state.change(:card(id, :remove))
     on.close()
   }
 

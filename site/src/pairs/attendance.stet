@@ -15,11 +15,9 @@ pub view Attendance(date: Date) {
         aria-pressed={is_in}
         disabled={not person.is_due(date)}
         data-tip={if is_in { "Mark as away" } else { "Mark as in" }}
-        on.click={state.change_person(person.id, it => if is_in {
-          it.mark_away(date)
-        } else {
-          it.mark_back(date)
-        })}
+        on.click={state.change(
+          :person(person.id, if is_in { :mark_away(date) } else { :mark_back(date) })
+        )}
       >
         <Face person={person}/>
         <span class="name">{person.name}</span>

@@ -109,7 +109,7 @@ pub fn reset() { @draft = none }
 
 pub fn confirm() {
   (day, chosen) = (@date, copy @plan)
-  state.change(it => _ = days.confirm(edit it, day, chosen))
+  state.change(:confirm(day, chosen))
   @pairing_again = none
   if @recorded != chosen {
     toasts.show("The board has just changed, so look over the pairs again.", kind: :warning)
@@ -130,7 +130,7 @@ pub action take_back() {
   detail =
     "They'll no longer count as having built their cards. If they've begun, choose Pair again."
   is_sure = await dialog.confirm("Take back these pairs?", detail: detail, accept: "Take them back")
-  if is_sure { state.change(it => days.take_back(edit it, day, seen)) }
+  if is_sure { state.change(:take_back(day, seen)) }
 }
 
 pub action copy_pairs() {

@@ -29,7 +29,7 @@ view Picker(review: Review, proposed: Person) {
     for id in possible_reviewers(state.board, state.today, review.card) {
       <menus.Option
         selected={id == proposed.id}
-        on.click={state.change_card(review.card.id, card => card.asked_reviewer = id)}
+        on.click={state.change(:card(review.card.id, :ask_to_review(id)))}
       >
         {state.board.name_of(id)}
       </menus.Option>

@@ -28,8 +28,7 @@ pub view PersonForm(person: Person?, on.close) {
       already_knows: @parts,
     }
 
-    (id, today) = (person?.id, state.calendar_day)
-    state.change(board => edits.save_person(edit board, id, entry, today))
+    state.change(:save_person(person?.id, entry, state.calendar_day))
     on.close()
   }
 
@@ -109,8 +108,8 @@ pub view AbsenceForm(person: Person, on.close) {
   }
 
   fn save() {
-    (id, added) = (person.id, @absence else return)
-    state.change_person(id, it => if not it.absences.has(added) { it.absences.push(added) })
+    added = @absence else return
+    state.change(:person(person.id, :add_absence(added)))
     on.close()
   }
 

@@ -1,7 +1,6 @@
 // The people, with their hours and their time off.
 import icons { Icon }
 import locale
-import ../rules/boards { Board }
 import ../rules/people { Absence, Person }
 import ../shared/badges { Face, HoursBar }
 import ../shared/words
@@ -57,7 +56,7 @@ view Profile(person: Person) {
         <button
           class="link"
           aria-label="Cancel {person.name}'s time off, {dates(absence)}"
-          on.click={cancel(person.id, absence)}
+          on.click={state.change(:person(person.id, :cancel_absence(absence)))}
         >
           "Cancel"
         </button>
@@ -68,7 +67,7 @@ view Profile(person: Person) {
         <button
           class="small"
           aria-label="Bring back {person.name}"
-          on.click={state.change_person(person.id, it => it.has_left = false)}
+          on.click={state.change(:person(person.id, :come_back))}
         >
           "Bring back"
         </button>
@@ -83,7 +82,7 @@ view Profile(person: Person) {
         <button
           class="small ghost"
           aria-label="{person.name} has left"
-          on.click={state.change_person(person.id, it => it.has_left = true)}
+          on.click={state.change(:person(person.id, :leave))}
         >
           "Has left"
         </button>
@@ -91,15 +90,11 @@ view Profile(person: Person) {
     </footer>
   </article>
   if @is_editing {
-    <PersonForm key={person.id} person={person} on.close={@is_editing = false}/>
+    <PersonForm key={person.id} person={copy person} on.close={@is_editing = false}/>
   }
   if @is_booking {
     <AbsenceForm key={person.id} person={person} on.close={@is_booking = false}/>
   }
-}
-
-fn cancel(id: people.PersonId, absence: Absence) {
-  state.change_person(id, person => person.absences.retain(other => other != absence))
 }
 
 fn dates(absence: Absence) -> Text {
@@ -118,10 +113,7 @@ pub view SampleNotice() {
   if state.board.is_sample {
     <p class="sample muted">
       "This is a sample team to play with. "
-      <button
-        class="link"
-        on.click={state.change(board => if board.is_sample { board = Board {} })}
-      >
+      <button class="link" on.click={state.change(:clear_sample)}>
         "Clear it and start your own"
       </button>
     </p>

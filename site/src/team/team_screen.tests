@@ -1,6 +1,7 @@
 import json
 import test_tabs { css, role }
 import ../page_fixtures { monday_board, open_board }
+import ../rules/fixtures { march }
 
 with test_tabs
 
@@ -39,4 +40,18 @@ test "clearing the sample doesn't erase a real team that another tab has just st
   tab.store(:local, "board", json.encode(monday_board()), is_heard: false)
   tab.click("Clear it and start your own")
   expect tab.texts(css(".profile h2")) == ["Ada", "Ben", "Cy", "Di"]
+}
+
+test "time off can be canceled, and someone who left can be brought back" {
+  var board = monday_board()
+  board.people[0].mark_away(march(8))
+  board.people[0].mark_away(march(10))
+  board.people[2].has_left = true
+  tab = open_board(board)
+  tab.click("Team")
+  tab.click("Cancel Ada's time off, Mar 8")
+  expect tab.count(css(".profile .notice")) == 1 and tab.is_visible("Cancel Ada's time off, Mar 10")
+  tab.click("Bring back Cy")
+  tab.click(role(:tab, "Pairs"))
+  expect tab.texts(css(".pair .who b")) == ["Ada", "Di", "Cy", "Ben"]
 }

@@ -1,0 +1,109 @@
+// Every change that the page can make to the board, so that one claim can cover them all.
+import time { Date }
+import extra/sortable/moves
+import ./boards { Board }
+import ./cards { Card, CardId, Stage }
+import ./days
+import ./edits { CardEntry, PersonEntry }
+import ./mornings { Morning }
+import ./people { Absence, Person, PersonId }
+import ./plans { Plan }
+
+pub type Change =
+  | confirm(Date, Plan)
+  | take_back(Date, Plan)
+  | save_card(CardId?, CardEntry)
+  | drag_card(moves.Move<CardId>, Stage)
+  | card(CardId, CardChange)
+  | save_person(PersonId?, PersonEntry, today: Date)
+  | person(PersonId, PersonChange)
+  | clear_sample
+
+pub type CardChange = send_to(Stage) | ask_to_review(PersonId) | remove
+
+pub type PersonChange =
+  | mark_away(Date)
+  | mark_back(Date)
+  | add_absence(Absence)
+  | cancel_absence(Absence)
+  | leave
+  | come_back
+
+// Clearing the sample aside, the only changes after which someone may no longer count as having
+// built a card.
+spec fn may_forget(change: Change, person: PersonId, card: CardId) -> Bool {
+  match change {
+    :save_card(id, entry) => id == card and entry.ticks.get(person) == false
+    :take_back(_, plan) => plan.is_on(person, card)
+    else => false
+  }
+}
+
+spec fn has_distinct_ids(board: Board) -> Bool {
+  board.people.all_distinct(person => person.id) and board.cards.all_distinct(card => card.id)
+}
+
+pub fn Change.apply(self, edit board: Board) {
+  spec before = old board
+  spec is_cleared = self is :clear_sample and before.is_sample
+
+  // No card is dropped, and none forgets a builder.
+  claim is_cleared or every card in before.cards {
+    any now in board.cards {
+      now.id == card.id and every person: PersonId {
+        if before.has_built(person, card) {
+          board.has_built(person, now) or may_forget(self, person, card.id)
+        }
+      }
+    }
+  }
+
+  // Confirmed pairs stay as they were, and any new ones keep the rules.
+  claim match self {
+    :confirm(date, plan) if Morning(before, date).allows(plan) => board.sessions.size
+        == before.sessions.size + 1
+      and board.sessions[..before.sessions.size] == before.sessions
+      and board.sessions.last()?.plan == plan
+    :take_back(_, _) => every session in board.sessions { before.sessions.has(session) }
+    else => is_cleared or board.sessions == before.sessions
+  }
+
+  // Nobody's record can pass to someone else, and a real board never comes to be the sample.
+  claim is_cleared or every person in before.people { board.people.any(now => now.id == person.id) }
+  claim if has_distinct_ids(before) { has_distinct_ids(board) }
+  claim before.is_sample or not board.is_sample
+
+  match self {
+    :confirm(date, plan) => _ = days.confirm(edit board, date, plan)
+    :take_back(date, plan) => days.take_back(edit board, date, plan)
+    :save_card(id, entry) => edits.save_card(edit board, id, entry)
+    :drag_card(move, stage) => {
+      move.apply(edit board.cards, card => card.id)
+      if edit board.card(move.id) is some(card) { card.stage = stage }
+    }
+    :card(id, change) => if edit board.card(id) is some(card) { change.apply(edit card) }
+    :save_person(id, entry, today) => edits.save_person(edit board, id, entry, today)
+    :person(id, change) => if edit board.person(id) is some(person) { change.apply(edit person) }
+    // Another tab may have put a real team in its place.
+    :clear_sample => if board.is_sample { board = Board {} }
+  }
+}
+
+fn CardChange.apply(self, edit card: Card) {
+  match self {
+    :send_to(stage) => card.stage = stage
+    :ask_to_review(person) => card.asked_reviewer = person
+    :remove => card.is_removed = true
+  }
+}
+
+fn PersonChange.apply(self, edit person: Person) {
+  match self {
+    :mark_away(date) => person.mark_away(date)
+    :mark_back(date) => person.mark_back(date)
+    :add_absence(absence) => if not person.absences.has(absence) { person.absences.push(absence) }
+    :cancel_absence(absence) => person.absences.retain(other => other != absence)
+    :leave => person.has_left = true
+    :come_back => person.has_left = false
+  }
+}
