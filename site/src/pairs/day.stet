@@ -83,6 +83,14 @@ live board_before = if @status == :confirmed {
 
 pub live pairs = pairings.describe(@board_before, @date, @plan)
 
+// The rules' claims end at the values that they're given, so these check what's passed between
+// them.
+tested claim @status is :confirmed | :unrecorded or Morning(@board, @date).allows(@plan)
+
+tested claim @pairs.sum(pair => pair.members.size) == @plan.seats.size and every pair in @pairs {
+  every member in pair.members { @plan.is_on(member.person.id, pair.card.id) }
+}
+
 pub live is_outdated = @is_today and @status == :confirmed and not @morning.allows(@plan)
 
 pub fn show_today() { @chosen_date = none }

@@ -1,6 +1,7 @@
 import json
 import test_tabs { css, wait }
 import ../page_fixtures { monday_board, open_board }
+import ../rules/boards { Board }
 import ../rules/fixtures { ada, ben, cy, di, filters, march, receipts, record, refunds }
 
 with test_tabs
@@ -131,4 +132,26 @@ test "Undo can't erase what another tab did, even before this one has heard of i
   tab.store(:local, "board", json.encode(board), is_heard: false)
   tab.click("Undo")
   expect tab.is_visible("These pairs are confirmed.") and tab.is_disabled("Undo")
+}
+
+test "each pair that's drawn is what gets saved, over the sample team's next days" {
+  for step in 0..8 {
+    tab = test_tabs.open_tab("/")
+    tab.click("{["Amara", "Chen", "Gus"][step % 3]} is in")
+    titles = tab.texts(css(".pair h3"))
+    drawn = List.filled_by(titles.size, at => {
+      (titles[at], tab.texts(css(".pair:nth-child({at + 1}) .who b")).sorted())
+    })
+
+    tab.click("Confirm pairs")
+    board = json.decode<Board>(tab.stored(:local, "board") else "")
+    plan = board.sessions.last()?.plan else panic("nothing was confirmed")
+    saved = board.cards.filter(card => plan.is_staffed(card.id)).map(card => {
+      (card.title, plan.crew(card.id).map(id => board.name_of(id)).sorted())
+    })
+
+    expect drawn.sorted() == saved.sorted()
+    tab.close()
+    wait(if step == 4 { 72h } else { 24h })
+  }
 }

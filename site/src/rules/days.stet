@@ -56,6 +56,9 @@ pub fn is_closed(board: Board, date: Date, today: Date) -> Bool {
 
 // The board as it stood just before this date's last session, as far as that session is concerned.
 pub fn before_confirming(take board: Board, date: Date) -> Board {
+  claim result.people == old board.people
+  claim result.cards.map(card => card.id) == (old board.cards).map(card => card.id)
+
   at = board.sessions.find_last_where(session => session.date == date) else return board
   started = board.sessions.remove(at).started
   board.sessions.retain(session => session.date <= date)
@@ -68,6 +71,9 @@ pub fn before_confirming(take board: Board, date: Date) -> Board {
 
 // The board on a later morning, if every proposal is confirmed until then and no card moves on.
 pub fn forecast(take board: Board, today: Date, morning: Date) -> Board {
+  claim result.people == old board.people
+  claim result.cards.map(card => card.id) == (old board.cards).map(card => card.id)
+
   for date in today.through(morning) {
     if date == morning or board.plan_on(date) is not none { continue }
     plan = planner.propose(board, date)

@@ -22,22 +22,90 @@ pub data Pairing { card: Card, members: List<Member>, notes: List<Note> }
 
 // The board is as it was before the plan was confirmed.
 pub fn describe(board: Board, date: Date, plan: Plan) -> List<Pairing> {
+  claim shows_just(result, board, plan)
+
   knowledge = Knowledge(board, date)
   rotation = Rotation(board, date)
   staffed = board.cards.filter(card => plan.is_staffed(card.id))
-  staffed.sorted_by(card => card.stage == :ready).map(card => {
+  in_order = staffed.sorted_by(card => card.stage == :ready)
+  pairings = in_order.map(card => {
     crew = board.people.filter(person => plan.is_on(person.id, card.id))
-    members = crew.map(person => Member { person, role: role_of(board, date, person, card) })
-    var notes = board.parts_of(card).filter_map(part => note_on_part(knowledge, part, crew))
-    if crew is [one, other] {
-      notes.push(match rotation.days_together(one.id, other.id).last() {
-        some(day) => :last_together(time.days_between(day, date))
-        none => :first_time_together
-      })
-    }
-
-    Pairing { card, members: members.sorted_by(member => Int(member.role)), notes }
+    members = members_of(board, date, card, crew)
+    Pairing { card, members, notes: notes_on(board, date, card, crew, knowledge, rotation) }
   })
+
+  prove pairings.map(pairing => pairing.card) == in_order
+  pairings
+}
+
+fn members_of(board: Board, date: Date, card: Card, crew: [Person]) -> List<Member> {
+  claim is_permutation(result.map(member => member.person), crew)
+
+  var members = crew.map(person => Member { person, role: role_of(board, date, person, card) })
+  spec unsorted = members
+  prove unsorted.map(member => member.person) == crew
+  members.sort_by(member => Int(member.role))
+  proof permutation_map(members, unsorted, member => member.person)
+  members
+}
+
+fn notes_on(
+  board: Board,
+  date: Date,
+  card: Card,
+  crew: [Person],
+  knowledge: Knowledge,
+  rotation: Rotation,
+) -> List<Note> {
+  var notes = board.parts_of(card).filter_map(part => note_on_part(knowledge, part, crew))
+  if crew is [one, other] {
+    notes.push(match rotation.days_together(one.id, other.id).last() {
+      some(day) => :last_together(time.days_between(day, date))
+      none => :first_time_together
+    })
+  }
+
+  notes
+}
+
+// Each of the plan's cards is there once, with each of its people once, and there's nothing else.
+pub spec fn shows_just(pairings: [Pairing], board: Board, plan: Plan) -> Bool {
+  staffed = board.cards.filter(card => plan.is_staffed(card.id))
+  is_permutation(pairings.map(pairing => pairing.card), staffed) and every pairing in pairings {
+    crew = board.people.filter(person => plan.is_on(person.id, pairing.card.id))
+    is_permutation(pairing.members.map(member => member.person), crew)
+  }
+}
+
+// What that means for someone who looks for their name on the screen.
+pub proof fn everyone_is_shown_where_they_are(pairings: [Pairing], board: Board, plan: Plan) {
+  require shows_just(pairings, board, plan)
+  claim every person in board.people {
+    every card in board.cards {
+      plan.is_on(person.id, card.id) == any pairing in pairings {
+        pairing.card == card and any member in pairing.members { member.person == person }
+      }
+    }
+  }
+
+  // Nobody is shown in two pairs at once.
+  claim if board.cards.all_distinct(card => card.id) {
+    every later in 0..pairings.size {
+      every earlier in 0..later {
+        every one in pairings[earlier].members {
+          every other in pairings[later].members { one.person.id != other.person.id }
+        }
+      }
+    }
+  }
+
+  staffed = board.cards.filter(card => plan.is_staffed(card.id))
+  shown = pairings.map(pairing => pairing.card)
+  permutation_distinct(shown, staffed, card => card.id)
+  prove if board.cards.all_distinct(card => card.id) { shown.all_distinct(card => card.id) }
+  prove every pairing in pairings {
+    every member in pairing.members { plan.is_on(member.person.id, pairing.card.id) }
+  }
 }
 
 fn role_of(board: Board, date: Date, person: Person, card: Card) -> Role {
