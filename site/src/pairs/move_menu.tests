@@ -35,3 +35,24 @@ test "changes by hand go when they're dropped, or when someone turns out to be a
   tab.click(each("Drop my changes", "Di is in"))
   expect tab.texts(css(".pair h3")) == ["Refunds", "Filters"]
 }
+
+test "a change by hand belongs to its own day, even if another has the same people and cards" {
+  tab = open_board(monday_board(), day: 9)
+  tab.click("Move Di")
+  tab.click("Move to Receipts")
+  tab.click("Previous day")
+  expect tab.texts(css(".pair h3")) == ["Refunds", "Filters"]
+  expect not tab.is_visible("Drop my changes")
+  tab.click("Back to today")
+  expect tab.texts(css(".pair h3")) == ["Refunds", "Filters", "Receipts"]
+  expect tab.is_visible("Drop my changes")
+}
+
+test "a card that was started by hand is still shown as new once it's confirmed" {
+  tab = open_board(monday_board())
+  tab.click("Move Di")
+  tab.click("Move to Receipts")
+  tab.click("Confirm pairs")
+  expect tab.texts(css(".pair:last-child .tag")) == ["Billing", "Search", "New from Ready"]
+  expect tab.count(css(".tag.good")) == 1
+}

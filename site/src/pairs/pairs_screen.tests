@@ -3,6 +3,7 @@ import test_tabs { css, wait }
 import ../page_fixtures { monday_board, open_board }
 import ../rules/boards { Board }
 import ../rules/fixtures { ada, ben, cy, di, filters, march, receipts, record, refunds }
+import ../rules/people { Hours }
 
 with test_tabs
 
@@ -154,4 +155,57 @@ test "each pair that's drawn is what gets saved, over the sample team's next day
     tab.close()
     wait(if step == 4 { 72h } else { 24h })
   }
+}
+
+type Upset = absence | departure | card_in_review | card_removed | card_returns | new_hours
+
+test "the page says when confirmed pairs stop fitting, whatever the cause" {
+  var board = monday_board()
+  board.cards[2].stage = :review
+  record(edit board, march(1), [(di, receipts)])
+  record(edit board, march(8), [(ada, refunds), (di, refunds), (cy, filters), (ben, filters)])
+  tab = open_board(board)
+  expect not tab.is_visible("Pair again")
+
+  match each(Upset.all) {
+    :absence => board.people[1].mark_away(march(8))
+    :departure => board.people[1].has_left = true
+    :card_in_review => board.cards[0].stage = :review
+    :card_removed => board.cards[0].is_removed = true
+    :card_returns => board.cards[2].stage = :building
+    :new_hours => board.people[3].hours = Hours { from: 14 * 60 + 30, to: 19 * 60 }
+  }
+
+  tab.store(:local, "board", json.encode(board))
+  expect tab.has_text(css("main"), "People or cards have changed since these pairs were confirmed.")
+  expect tab.texts(css(".pair .who b")).sorted() == ["Ada", "Ben", "Cy", "Di"]
+  tab.click("Pair again")
+  tab.click("Confirm pairs")
+  expect not tab.is_visible("Pair again")
+}
+
+test "the bars show each person's hours, and where they overlap with their partner's" {
+  var board = monday_board()
+  board.people[0].hours = Hours { from: 10 * 60, to: 17 * 60 }
+  tab = open_board(board)
+
+  // The track runs from 9:00 to 19:00. Ada, and then Di, are on the first card.
+  styles = [(2, "own"), (2, "shared"), (3, "own"), (3, "shared")].map(((child, bar)) => {
+    tab.attribute(css(".pair:first-child .member:nth-child({child}) .{bar}"), "style") else ""
+  })
+
+  expect styles == [
+    "left: 10%; width: 70%;",
+    "left: 40%; width: 40%;",
+    "left: 40%; width: 60%;",
+    "left: 40%; width: 40%;",
+  ]
+}
+
+test "someone for whom there's no card is named" {
+  var board = monday_board()
+  board.cards.truncate(1)
+
+  // Ada stays, and shares more hours with Cy than with Di.
+  expect open_board(board).texts(css(".notice")) == ["Without a card: Ben and Di"]
 }

@@ -1,7 +1,7 @@
 import test_tabs { css, role }
 import ../page_fixtures { monday_board, open_board }
 import ../rules/cards { Part, PartId }
-import ../rules/fixtures { cy, di }
+import ../rules/fixtures { cy, di, march }
 
 with test_tabs
 
@@ -33,4 +33,19 @@ test "the parts that rest on one person, or on nobody, are named" {
   board.parts.push(Part { id: PartId(3), name: "Maps" })
   expect open_board(board).texts(css("#risks p"))
     == ["Without Ada, nobody would know Billing.", "Nobody knows Maps as it is."]
+}
+
+test "on a weekend, the reviewer is someone who's in on the Monday that's shown" {
+  var board = monday_board()
+  board.cards[0].stage = :review
+  board.people[2].mark_away(march(8))
+  tab = open_board(board, day: each(6, 7))
+  expect tab.texts(css(".reviewer .name")) == ["Di reviews"]
+  tab.click("Reviewer of Refunds")
+  expect tab.texts(role(:option)) == ["Di"]
+}
+
+test "on a weekend, the risks are those of the Monday that's shown" {
+  expect open_board(monday_board(), day: 6).texts(css("#risks p"))
+    == ["Without Ada, nobody would know Billing."]
 }

@@ -53,6 +53,8 @@ pub fn propose_reviews(board: Board, date: Date) -> List<Review> {
 }
 
 pub fn possible_reviewers(board: Board, date: Date, card: Card) -> List<PersonId> {
+  claim every id: PersonId { result.has(id) == is_right(board, date, card, :proposed(id)) }
+
   able = board.people.filter(it => it.is_available(date) and not board.has_built(it.id, card))
   able.map(person => person.id)
 }
