@@ -14,6 +14,10 @@ pub fn fading(age: Int, half_life: Int) -> F64 { 0.5.pow(F64(age) / F64(half_lif
 
 // What the team knows on a date, counting the sessions up to and including it.
 pub fn Knowledge.new(board: Board, date: Date) -> Knowledge {
+  claim every id: PersonId {
+    result.team.has(id) == any person in board.people { person.id == id and not person.has_left }
+  }
+
   settings = board.settings
   parts_by_card = Map.of(board.cards, card => (card.id, card.parts))
   session_counts = count_sessions(board.sessions)
