@@ -35,7 +35,6 @@ pub fn choose_anchors(cards: [CardId], familiar: [Seat]) -> Plan {
 
   var plan = Plan()
   for at, card in cards {
-    invariant is_only_anchors(plan, familiar)
     invariant every it: CardId { not plan.is_staffed(it) or cards[..at].has(it) }
     invariant every done in 0..at {
       plan.is_staffed(cards[done])
@@ -79,7 +78,6 @@ fn with_anchor(plan: Plan, card: CardId, familiar: [Seat], edit asked: List<Pers
   }
 
   for at, seat in familiar {
-    invariant every person in old asked { asked.has(person) }
     invariant asked_everyone(card, familiar[..at], asked)
     invariant every person in asked {
       (old asked).has(person) or is_needed(plan, person, familiar, asked)
@@ -124,7 +122,6 @@ proof fn too_few_people(
   needed = plan.seats.filter(seat => asked.has(seat.person))
   cards = needed.map(seat => seat.card) + [card]
   people = needed.map(seat => seat.person)
-  prove cards.all_distinct(it => it)
   prove every it in cards { asked_everyone(it, familiar, people) }
   prove every rival: Plan {
     not (every it in cards { has_anchor(rival, it, familiar) })

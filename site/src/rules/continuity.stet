@@ -116,7 +116,6 @@ pub proof fn the_latest_cards_are_always_kept(board: Board, date: Date, plan: Pl
     }
   }
 
-  prove every seat in yesterday.seats { board.was_in_last_pair(seat.person, seat.card, date) }
   prove every card in board.cards {
     if card.is_in(:building)
         and yesterday.is_staffed(card.id)
@@ -153,12 +152,8 @@ pub proof fn nobody_leaves_a_card_needlessly(
     }
   }
 
+  // Moving them back keeps the card, so it has to let down the one that they came from.
   rival = Move.place(person, card.id).applied_to(plan)
-  prove every seat: Seat {
-    rival.seats.has(seat)
-      == if seat.person == person { card.id == seat.card } else { plan.seats.has(seat) }
-  }
-
   a_card_yields_only_to_a_later_one(board, date, plan, rival, card)
 }
 
@@ -168,4 +163,9 @@ pub proof fn a_ready_card_goes_to_its_last_pair(board: Board, date: Date, plan: 
   require board.cards.has(card) and card.is_in(:ready) and plan.is_staffed(card.id)
   require someone_could_stay(board, date, card.id)
   claim someone_stays(board, date, plan, card.id)
+
+  morning = Morning(board, date)
+  prove morning.ready.has(card.id)
+  prove any seat in morning.familiar { seat.card == card.id }
+  prove has_anchor(plan, card.id, morning.familiar)
 }

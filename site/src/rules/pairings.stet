@@ -45,7 +45,6 @@ fn members_of(board: Board, date: Date, card: Card, crew: [Person]) -> List<Memb
   spec unsorted = members
   prove unsorted.map(member => member.person) == crew
   members.sort_by(member => Int(member.role))
-  proof permutation_map(members, unsorted, member => member.person)
   members
 }
 

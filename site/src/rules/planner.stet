@@ -19,6 +19,7 @@ pub fn propose(board: Board, date: Date) -> Plan {
   moves = all_moves(morning.present.map(person => person.id), merit.queue)
   var plan = copy morning.anchors
   loop {
+    // The search never leaves the allowed plans.
     invariant morning.allows(plan)
 
     if improve(edit plan, moves, morning, merit) { continue }
