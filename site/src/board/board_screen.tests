@@ -87,3 +87,16 @@ test "saving a card keeps a builder whom another tab ticked while the form was o
   tab.click("Save")
   expect tab.texts(css(".reviewer .name")) == ["Di reviews"]
 }
+
+test "a card that's dragged to the top of Ready is the next to be built" {
+  var board = monday_board()
+  board.cards[0].stage = :done
+  board.cards.push(Card { id: CardId(4), title: "Pins" })
+  tab = open_board(board)
+  expect tab.texts(css(".pair h3")) == ["Filters", "Receipts"]
+  tab.click("Board")
+  tab.drag(css("h3", text: "Pins"), css("h3", text: "Receipts"))
+  expect tab.texts(css(".lane-ready h3")) == ["Pins", "Receipts"]
+  tab.click(test_tabs.role(:tab, "Pairs"))
+  expect tab.texts(css(".pair h3")) == ["Filters", "Pins"]
+}

@@ -40,3 +40,12 @@ test "a day that was forgotten can be confirmed the day after" {
 test "a Saturday shows Monday's pairs" {
   expect open_board(monday_board(), day: 6).texts(css("h1")) == ["Monday, Mar 8"]
 }
+
+test "marking someone away in a forecast leaves them in today" {
+  tab = open_board(monday_board())
+  tab.click("Next day")
+  tab.click("Ada is in")
+  expect tab.texts(css(".pair .who b")).sorted() == ["Ben", "Cy", "Di"]
+  tab.click("Back to today")
+  expect tab.texts(css(".pair .who b")).sorted() == ["Ada", "Ben", "Cy", "Di"]
+}

@@ -55,3 +55,15 @@ test "time off can be canceled, and someone who left can be brought back" {
   tab.click(role(:tab, "Pairs"))
   expect tab.texts(css(".pair .who b")) == ["Ada", "Di", "Cy", "Ben"]
 }
+
+test "renaming someone keeps their hours, their weekdays and what they know" {
+  var board = monday_board()
+  board.people[3].weekdays = [1, 3, 6]
+  tab = open_board(board, day: 10)
+  tab.click("Team")
+  tab.click("Edit Di")
+  tab.type("Name", "Dinah")
+  tab.click("Save")
+  board.people[3].name = "Dinah"
+  expect tab.stored(:local, "board") == json.encode(board)
+}
