@@ -9,16 +9,35 @@ A task board that chooses each day's programming pairs. It keeps someone familia
 
 It's written in Stet, whose pages are experimental. Serve it with `stet run`, and check it with `stet prove` and `stet test`. The rules are in site/src/rules, and each screen has a folder beside that.
 
+## An open question
+
+The brief says that every continuing card keeps one of yesterday's pair whenever either is available, and also that nobody is in two pairs. Both can't hold if Ada and Ben built two cards yesterday, both are still in Building, and Ben is away. Which card should have Ada? For now it's the one that she built last, and anyone may take the other. If two cards were built in the same session, the more urgent comes first.
+
 ## The rules
 
 These are proved:
 
 - Nobody is in two pairs at once, in any plan.
-- In pairs that are proposed, changed by hand or being confirmed, every continuing card keeps one of its last pair whenever either is available, if any plan can do that for all of them. If none can, the cards that were built most recently keep theirs. Nobody in them is away, and none builds a card that's in review or done.
-- A proposed reviewer is available, and has never been recorded as building the card. There's no reviewer only when no such person exists, and the reason is right: either everyone built it, or the others are away.
-- A part counts as lost just when someone knows it and all who do are leaving. The estimate of who knows it is only tested.
+- The planner's pairs, a change by hand and the pairs that Confirm records all keep the rules of the day (rules/continuity.stet and rules/mornings.stet):
+  - Every card in Building keeps one of its last pair whenever either is available, if any plan at all can do that for every card. If none can, a card goes without only for the sake of one that was built at least as recently, and only while each of its last pair who's in is the only one staying on another card in Building. The cards of the last confirmed pairs never go without.
+  - A card that was put back in Ready may wait. If it's taken up while one of its last pair is in, one of them is on it.
+  - Nobody in them is away, and nobody builds a card that's in review, done or removed. A card has at most two people, who share enough hours.
+- The list of pairs that the screen draws from has just the plan's cards, each with just the plan's people (rules/pairings.stet).
+- Anyone who's proposed or offered as a reviewer is available, and isn't recorded as having built the card. There's no reviewer only when no such person exists, and the reason is right: either everyone built it, or the others are away.
+- No change forgets who built a card, except unticking that builder on that card, taking back pairs that had them on it, or clearing the sample. No change drops a person or a card from the record, or gives two of them one id, and only the sample can be cleared (rules/changes.stet).
+- A part counts as lost just when someone on the team knows it and all who do are leaving. The estimate of who knows it is only tested.
 
-Also only tested are which of the allowed plans is chosen, and all that the page draws and saves. The search may miss the best plan, though on 1,000 small test teams it finds as many pairs as trying every plan does.
+The compiler also checks that the board is only saved by `change`, Undo and Redo, in state.stet. Undo and Redo put back a whole earlier board, so they can forget a builder too.
+
+The proofs stop at the rules' files, and these are only tested:
+
+- That the page passes the rules the right board, day and plan, draws their answers, and saves what was asked for. Two tested claims in pairs/day.stet check, in every page test, that a proposal or a forecast keeps the rules and that its list of pairs matches it.
+- That the rules refuse nothing else, and how they break a tie. A model that tries every plan agrees with them on 2,000 small boards.
+- Which of the allowed plans is chosen. Each preference has a test of what it's worth. The search may miss the best plan: it finds the most pairs for 1,000 small teams over seven days, but misses a pair on about one in 9,000 boards that have both tangled pasts and awkward hours.
+- The estimate of who knows what, against a second way of working it out.
+- That a stale tab's form, Undo, or taking back pairs doesn't erase another tab's builders or pairs. The browser has no lock, so of two saves within a few milliseconds, one may still be lost.
+
+A saved board is checked as it's read, and is refused if a plan has someone in two pairs. Its ids aren't checked for repeats.
 
 ## Where the brief was silent
 
@@ -28,6 +47,7 @@ Also only tested are which of the allowed plans is chosen, and all that the page
 - A pair shares at least three hours. Hours are on one clock, and can't cross midnight. Someone left over works alone.
 - The planner wants the most pairs first, and then the most urgent cards. After that it weighs familiarity, rare knowledge, fresh partners and shared hours.
 - A review is done beside pairing, and doesn't count as a day on the card.
+- Saving a card's form changes only the builders whose boxes were clicked.
 - Confirmed pairs don't change by themselves. If today's stop fitting, the page says so.
 
 ## Stet's parts
