@@ -209,3 +209,14 @@ test "someone for whom there's no card is named" {
   // Ada stays, and shares more hours with Cy than with Di.
   expect open_board(board).texts(css(".notice")) == ["Without a card: Ben and Di"]
 }
+
+test "a card keeps the one of yesterday's pair who went home early, if the other is away today" {
+  var board = fixtures.small_board()
+  record(edit board, march(8), [(ada, refunds), (ben, refunds), (cy, filters), (di, filters)])
+  record(edit board, march(8), [(ada, refunds), (cy, filters), (di, filters)])
+  board.people[0].mark_away(march(9))
+  board.people[3].mark_away(march(9))
+  tab = open_board(board, day: 9)
+  expect tab.texts(css(".pair h3")) == ["Refunds", "Filters"]
+  expect tab.texts(css(".pair .who")) == ["Ben stays", "Cy stays"]
+}
