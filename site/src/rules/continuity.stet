@@ -6,7 +6,7 @@ import ./boards { Board }
 import ./cards { Card, CardId }
 import ./mornings { Morning }
 import ./moves { Move }
-import ./people { PersonId }
+import ./people { Person, PersonId }
 import ./plans { Plan, Seat }
 
 // Whether they're available, and were in the last pair that built the card before this date.
@@ -155,6 +155,37 @@ pub proof fn nobody_leaves_a_card_needlessly(
   // Moving them back keeps the card, so it has to let down the one that they came from.
   rival = Move.place(person, card.id).applied_to(plan)
   a_card_yields_only_to_a_later_one(board, date, plan, rival, card)
+}
+
+// Whether they built it on the last day that anyone did, however many times the team paired then.
+spec fn built_on_its_last_day(board: Board, date: Date, id: PersonId, card: CardId) -> Bool {
+  any session in board.sessions {
+    session.day() < date.day_number()
+      and session.plan.is_on(id, card)
+      and every other in board.sessions {
+        not (session.day() < other.day() < date.day_number() and other.plan.is_staffed(card))
+      }
+  }
+}
+
+// While anyone is in who built a card on its last day, one of those people is on it, or else is
+// kept by another card in Building. This doesn't rely on which pair counts as the last.
+pub proof fn nobody_from_the_last_day_is_overlooked(
+  board: Board,
+  date: Date,
+  plan: Plan,
+  person: Person,
+  card: Card,
+) {
+  require Morning(board, date).allows(plan)
+  require board.cards.has(card) and card.is_in(:building)
+  require board.people.has(person) and person.is_available(date)
+  require built_on_its_last_day(board, date, person.id, card.id)
+  claim any seat in plan.seats {
+    built_on_its_last_day(board, date, seat.person, card.id)
+      and built_on_its_last_day(board, date, seat.person, seat.card)
+      and any kept in board.cards { kept.id == seat.card and kept.is_in(:building) }
+  }
 }
 
 // A card that was put back in Ready may wait, but isn't taken up by strangers.

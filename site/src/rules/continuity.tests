@@ -58,17 +58,18 @@ fn Tie.is_kept_by(self, plan: Plan) -> Bool { @people.any(person => plan.is_on(p
 
 // The card that was built last comes first.
 fn ties_of(board: Board, present: [PersonId]) -> List<Tie> {
-  var ties = List<Tie>()
+  var ties = List<Tie>(), last_days = Map<CardId, Date>()
   earlier = board.sessions.filter(session => session.date < march(8))
   for session in earlier.sorted_by(it => it.date.day).reversed() {
     for card in board.cards {
-      crew = session.plan.crew(card.id)
-      if crew.is_empty() or ties.any(tie => tie.card == card) { continue }
-      ties.push(Tie { card, people: crew.filter(person => present.has(person)) })
+      if not session.plan.is_staffed(card.id) or ties.any(tie => tie.card == card) { continue }
+      if last_days.get_or_insert(card.id, session.date) != session.date { continue }
+      people = session.plan.crew(card.id).filter(person => present.has(person))
+      if not people.is_empty() { ties.push(Tie { card, people }) }
     }
   }
 
-  ties.filter(tie => not tie.people.is_empty())
+  ties
 }
 
 fn allowed_by_the_model(board: Board) -> List<Plan> {
