@@ -20,6 +20,7 @@ These are proved:
 - Nobody is in two pairs at once, in any plan.
 - The planner's pairs, a change by hand and the pairs that Confirm records all keep the rules of the day (rules/continuity.stet and rules/mornings.stet):
   - Every card in Building keeps one of its last pair whenever either is available, if any plan at all can do that for every card. If none can, a card goes without only for the sake of one that was built at least as recently, and only while each of its last pair who's in is the only one staying on another card in Building. The cards of the last confirmed pairs never go without.
+  - While anyone is in who built a card in Building on its last day, one of those people is on it, or else is on another card in Building that they built on that card's last day.
   - A card that was put back in Ready may wait. If it's taken up while one of its last pair is in, one of them is on it.
   - Nobody in them is away, and nobody builds a card that's in review, done or removed. A card has at most two people, who share enough hours.
 - The list of pairs that the screen draws from has just the plan's cards, each with just the plan's people (rules/pairings.stet).
@@ -41,7 +42,7 @@ A saved board is checked as it's read, and is refused if a plan has someone in t
 
 ## Where the brief was silent
 
-- A card's "yesterday's pair" is the last pair that was confirmed on that card before the day, however long ago. So Monday follows Friday even if someone else worked on Saturday, and a card that comes back from review gets one of its pair back.
+- A card's "yesterday's pair" is the last pair that was confirmed on that card before the day, however long ago. So Monday follows Friday even if someone else worked on Saturday, and a card that comes back from review gets one of its pair back. If the card had several pairs on that day, it's the last of them that has someone in.
 - A day when nobody works shows the next working day.
 - A day on a card counts for each of its parts, and halves every 60 days. Three such days mean knowing a part, and "already knows" is worth nine. Pairing again at midday splits the day.
 - A pair shares at least three hours. Hours are on one clock, and can't cross midnight. Someone left over works alone.

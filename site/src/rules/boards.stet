@@ -65,10 +65,27 @@ pub spec fn Board.is_earlier_build(self, at: Int, card: CardId, date: Date) -> B
     and any seat in @sessions[at].plan.seats { seat.card == card }
 }
 
-// Whether this position in `sessions` is the last time before the date that the card was built.
+// Whether anyone who was on the card at this position in `sessions` is available on the date.
+pub spec fn Board.has_someone_in(self, at: Int, card: CardId, date: Date) -> Bool {
+  any person in @people {
+    @sessions[at].plan.is_on(person.id, card) and person.is_available(date)
+  }
+}
+
+// Whether this position in `sessions` has the card's last pair before the date. If the card had
+// several pairs on its last day, that's the last of them that has someone in.
 pub spec fn Board.is_last_build(self, at: Int, card: CardId, date: Date) -> Bool {
   @is_earlier_build(at, card, date) and every other in 0..@sessions.size {
-    not @is_earlier_build(other, card, date) or @is_as_recent(at, other)
+    not @is_earlier_build(other, card, date) or @takes_precedence(at, other, card, date)
+  }
+}
+
+pub spec fn Board.takes_precedence(self, at: Int, other: Int, card: CardId, date: Date) -> Bool {
+  is_same_day = @sessions[at].day() == @sessions[other].day()
+  if is_same_day and @has_someone_in(at, card, date) != @has_someone_in(other, card, date) {
+    @has_someone_in(at, card, date)
+  } else {
+    @is_as_recent(at, other)
   }
 }
 
@@ -98,15 +115,27 @@ pub fn Board.last_build(self, card: CardId, date: Date) -> Int? {
     invariant if latest is some(found) { found >= at and @is_earlier_build(found, card, date) }
     invariant every seen in at..@sessions.size {
       if @is_earlier_build(seen, card, date) {
-        latest is some(found) and @is_as_recent(found, seen)
+        latest is some(found) and @takes_precedence(found, seen, card, date)
       }
     }
 
-    if latest is some(found) and session.date <= @sessions[found].date { continue }
+    if latest is some(found) {
+      later = @sessions[found]
+      if session.date < later.date { continue }
+      if session.date == later.date
+          and (@could_keep(later.plan, card, date) or not @could_keep(session.plan, card, date)) {
+        continue
+      }
+    }
+
     if session.date < date and session.plan.is_staffed(card) { latest = at }
   }
 
   latest
+}
+
+fn Board.could_keep(self, plan: Plan, card: CardId, date: Date) -> Bool {
+  @people.any(person => plan.is_on(person.id, card) and person.is_available(date))
 }
 
 pub fn Board.last_pair(self, card: CardId, date: Date) -> List<PersonId> {

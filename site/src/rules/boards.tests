@@ -13,6 +13,16 @@ test "a card's last pair is its latest before the date, in whatever order they w
   expect board.last_pair(filters, march(8)) == [cy]
 }
 
+test "if a card's last pair is away, an earlier one counts, but only from the same day" {
+  var board = small_board()
+  record(edit board, march(4), [(di, refunds)])
+  for person in [ada, ben, cy] { record(edit board, march(5), [(person, refunds)]) }
+  for (at, expected) in [(2, ben), (1, ada), (0, cy)] {
+    board.people[at].mark_away(march(8))
+    expect board.last_pair(refunds, march(8)) == [expected]
+  }
+}
+
 test "a weekend leads to Monday, unless someone works it" {
   var board = small_board()
   expect board.working_day(march(5)) == march(5)

@@ -111,7 +111,7 @@ pub proof fn the_latest_cards_are_always_kept(board: Board, date: Date, plan: Pl
   }
 
   prove every id: CardId {
-    if yesterday.is_staffed(id) {
+    if board.has_someone_in(last, id, date) {
       board.is_last_build(last, id, date) and board.last_build(id, date) == last
     }
   }
@@ -181,10 +181,27 @@ pub proof fn nobody_from_the_last_day_is_overlooked(
   require board.cards.has(card) and card.is_in(:building)
   require board.people.has(person) and person.is_available(date)
   require built_on_its_last_day(board, date, person.id, card.id)
+
+  // Memory could run out.
+  require every it in board.people { Move.place(it.id, card.id).applied_to(plan) returns _ }
   claim any seat in plan.seats {
     built_on_its_last_day(board, date, seat.person, card.id)
       and built_on_its_last_day(board, date, seat.person, seat.card)
       and any kept in board.cards { kept.id == seat.card and kept.is_in(:building) }
+  }
+
+  prove every id: PersonId {
+    every other: CardId {
+      if board.was_in_last_pair(id, other, date) { built_on_its_last_day(board, date, id, other) }
+    }
+  }
+
+  prove board.last_build(card.id, date) is some(at) and board.has_someone_in(at, card.id, date)
+  prove someone_could_stay(board, date, card.id)
+
+  if board.people.first_where(it => could_stay(board, date, it.id, card.id)) is some(stayer)
+      and not someone_stays(board, date, plan, card.id) {
+    nobody_leaves_a_card_needlessly(board, date, plan, stayer.id, card)
   }
 }
 
