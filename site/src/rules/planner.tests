@@ -68,6 +68,19 @@ test "an anchor hands over to a partner whom they can't pair with, so as to pair
   expect plan.crew(refunds) == [cy] and are_paired(plan, ada, ben)
 }
 
+test "Ready cards that wait for their last pair don't hide the ones below them" {
+  var board = small_board()
+  board.people.truncate(2)
+  change_person(edit board, ben, person => person.hours = Hours { from: 15 * 60, to: 23 * 60 })
+  set_stage(edit board, filters, :ready)
+  board.cards.push(Card { id: CardId(4), title: "Pins" })
+  for day, card in [filters, receipts, refunds] {
+    record(edit board, march(day + 1), [(ada, card)])
+  }
+
+  expect propose(board, march(4)) == fixtures.plan_of([(ada, refunds), (ben, CardId(4))])
+}
+
 test "pairing again partway through a day moves only those whose card is finished" {
   var board = small_board()
   record(edit board, march(1), [(ada, refunds), (ben, refunds), (cy, filters), (di, filters)])
