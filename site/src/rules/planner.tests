@@ -173,3 +173,36 @@ test "the search finds as many pairs as trying every plan does" {
     })
   }
 }
+
+// A long backlog, in which cards are often started and then put back.
+fn board_with_backlog(seed: Int) -> Board {
+  var rng = random.new(u16(seed))
+  var board = random_board(edit rng)
+  board.cards = List.filled_by(10, id => Card { id: CardId(id), title: "C{id}" })
+  for edit card in board.cards {
+    if rng.below(8) == 0 { card.stage = :building }
+    if board.people.is_empty() or rng.below(5) == 0 { continue }
+    builder = board.people[rng.below(min(2, board.people.size))]
+    board.sessions.push(Session {
+      date: march(1 + rng.below(5)),
+      plan: fixtures.plan_of([(builder.id, card.id)]),
+    })
+  }
+
+  board
+}
+
+test "nobody is left without a card if the rules would let them take one" {
+  set_time_limit(120s)
+  for seed in 0..1000 {
+    board = board_with_backlog(seed)
+    (morning, plan) = (Morning(board, march(8)), propose(board, march(8)))
+    for person in morning.present.filter(it => plan.card_of(it.id) is none) {
+      possible = board.cards.filter(card => {
+        morning.allows(Move.place(person.id, card.id).applied_to(plan))
+      })
+
+      expect (seed, possible) == (seed, [])
+    }
+  }
+}
