@@ -35,9 +35,8 @@ pub type Merit {
 }
 
 pub fn Merit.new(board: Board, date: Date, present: [Person]) -> Merit {
-  var ready = board.cards.filter(card => card.is_in(:ready))
-  ready.truncate(present.size)
-  queue = board.cards.filter(card => card.is_in(:building)) + ready
+  queue =
+    board.cards.filter(card => card.is_in(:building)) + top_of_ready(board, date, present.size)
 
   past = Past { knowledge: Knowledge(board, date), rotation: Rotation(board, date), date }
   var points = Map<(CardId, PersonId, PersonId), Int>()
@@ -59,6 +58,20 @@ pub fn Merit.new(board: Board, date: Date, present: [Person]) -> Merit {
     points,
     earlier_today: board.plan_on(date) else Plan(),
   }
+}
+
+// Enough of Ready for everyone to have a card. One that was built before may have to wait for its
+// last pair, so it doesn't count toward that.
+fn top_of_ready(board: Board, date: Date, people: Int) -> List<Card> {
+  var top = List<Card>(), fresh = 0
+  for card in board.cards {
+    if fresh == people { break }
+    if not card.is_in(:ready) { continue }
+    top.push(card)
+    if board.last_build(card.id, date) is none { fresh += 1 }
+  }
+
+  top
 }
 
 pub fn Merit.rate(self, plan: Plan) -> Rating {
