@@ -120,3 +120,9 @@ test "after a tangled past, the proposal has the most pairs, and still fits once
     expect Morning(board, march(8)).allows(plan)
   }
 }
+
+test "a pair takes over a card from someone working alone, who can then pair elsewhere" {
+  board = tangled_board(each(2720, 7499, 25798, 26279, 56225, 57541, 64876))
+  expect some(count_pairs(planner.propose(board, march(8))))
+    == allowed_by_the_model(board).map(count_pairs).max()
+}
