@@ -126,3 +126,17 @@ test "a pair takes over a card from someone working alone, who can then pair els
   expect some(count_pairs(planner.propose(board, march(8))))
     == allowed_by_the_model(board).map(count_pairs).max()
 }
+
+test "a team that's spread around the clock gets the most pairs too" {
+  set_time_limit(120s)
+  for seed in 0..3000 {
+    var board = tangled_board(seed), rng = random.new(u16(seed + 1))
+    for edit person in board.people {
+      from = 60 * [3, 6, 6, 9, 12, 12, 15][rng.below(7)]
+      person = Person { ..person, hours: Hours { from, to: from + 480 }, absences: [] }
+    }
+
+    expect (seed, some(count_pairs(planner.propose(board, march(8)))))
+      == (seed, allowed_by_the_model(board).map(count_pairs).max())
+  }
+}
