@@ -34,7 +34,7 @@ The proofs stop at the rules' files, and these are only tested:
 
 - That the page passes the rules the right board, day and plan, draws their answers, and saves what was asked for. Two tested claims in pairs/day.stet check, in every page test, that a proposal or a forecast keeps the rules and that its list of pairs matches it.
 - That the rules refuse nothing else, and how they break a tie. A model that tries every plan agrees with them on 2,000 small boards.
-- Which of the allowed plans is chosen. Each preference has a test of what it's worth. The search may miss the best plan: it finds the most pairs for 1,000 small teams over seven days, but misses a pair on about one in 9,000 boards that have both tangled pasts and awkward hours.
+- Which of the allowed plans is chosen. Each preference has a test of what it's worth. Nobody is left idle who could take a card, on 1,000 long backlogs. The search may miss the best plan: it finds the most pairs for 1,000 small teams over seven days, and for 5,000 teams of four with tangled pasts. For six to ten people whose days start up to twelve hours apart, it misses a pair on about one board in 1,000.
 - The estimate of who knows what, against a second way of working it out.
 - That a stale tab's form, Undo, or taking back pairs doesn't erase another tab's builders or pairs. The browser has no lock, so of two saves within a few milliseconds, one may still be lost.
 

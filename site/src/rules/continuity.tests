@@ -108,7 +108,6 @@ test "just the plans that a slow model allows are allowed" {
 
 fn count_pairs(plan: Plan) -> Int { card_ids.count(card => plan.crew(card).size == 2) }
 
-// The search isn't exhaustive. Of the first 60,000 of these boards, it misses a pair on seven.
 test "after a tangled past, the proposal has the most pairs, and still fits once confirmed" {
   set_time_limit(120s)
   for seed in 0..2000 {

@@ -42,9 +42,11 @@ fn pair_up(edit plan: Plan, pair: [PersonId], card: CardId) {
   }
 }
 
-pub fn Move.involves_any(self, people: [PersonId]) -> Bool {
+// Whether it would move any of these people, or put a pair on a card of theirs.
+pub fn Move.involves_any(self, people: [PersonId], plan: Plan) -> Bool {
   match self {
     :place(person, _) => people.has(person)
-    :swap(one, other) | :pair_up(one, other, _) => people.has(one) or people.has(other)
+    :swap(one, other) => people.has(one) or people.has(other)
+    :pair_up(one, other, card) => people.any(it => it == one or it == other or plan.is_on(it, card))
   }
 }

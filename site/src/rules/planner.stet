@@ -1,6 +1,7 @@
 // Proposes a day's pairs. The search starts from a plan that keeps the rules, and only ever moves
 // to a better one that keeps them too.
 import time { Date }
+import ./anchors { choose_anchors }
 import ./boards { Board }
 import ./merit { Merit }
 import ./mornings { Morning }
@@ -17,6 +18,11 @@ pub fn propose(board: Board, date: Date) -> Plan {
   morning = Morning(board, date)
   merit = Merit(board, date, morning.present)
   moves = all_moves(morning.present.map(person => person.id), merit.queue)
+    .filter(move => match move {
+      :pair_up(one, other, _) => morning.can_pair(one, other)
+      else => true
+    })
+
   var plan = copy morning.anchors
   loop {
     // The search never leaves the allowed plans.
@@ -59,16 +65,30 @@ fn with_another_pair(plan: Plan, moves: [Move], morning: Morning, merit: Merit) 
     detour = copy (try detours.get(at))
     left_out = unpaired(detour, morning)
     for move in moves {
-      if not move.involves_any(left_out) { continue }
-      candidate = move.applied_to(detour)
-      candidate_pairs = merit.rate(candidate).pairs
-      if candidate_pairs < pairs or not morning.allows(candidate) { continue }
+      if not move.involves_any(left_out, detour) { continue }
+      moved = move.applied_to(detour)
+      candidate_pairs = merit.rate(moved).pairs
+      if candidate_pairs < pairs or not morning.shares_enough_hours(moved) { continue }
+      candidate = with_anchors_restored(moved, morning)
+      if not morning.allows(candidate) { continue }
       if candidate_pairs > pairs { return candidate }
       if seen.add(loose_ends(candidate, morning)) { detours.push(candidate) }
     }
   }
 
   none
+}
+
+// Leaves the pairs as they are, and puts the others on the cards that then need an anchor.
+fn with_anchors_restored(take plan: Plan, morning: Morning) -> Plan {
+  alone = unpaired(plan, morning)
+  for person in alone { plan.place(person, none) }
+  bare = morning.anchors.seats.map(seat => seat.card).filter(card => not plan.is_staffed(card))
+  for seat in choose_anchors(bare, morning.familiar.filter(it => alone.has(it.person))).seats {
+    plan.place(seat.person, seat.card)
+  }
+
+  plan
 }
 
 // Who has no partner, and which cards they anchor. Handing a card to its other possible anchor
