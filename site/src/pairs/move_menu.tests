@@ -56,3 +56,17 @@ test "a card that was started by hand is still shown as new once it's confirmed"
   expect tab.texts(css(".pair:last-child .tag")) == ["Billing", "Search", "New from Ready"]
   expect tab.count(css(".tag.good")) == 1
 }
+
+test "a swap by hand outlasts booking next month's holiday" {
+  tab = open_board(monday_board())
+  tab.click("Move Di")
+  tab.click("Swap with Ben")
+  tab.click("Team")
+  tab.click("Add time off for Cy")
+  tab.type("Last day", "2027-04-09")
+  tab.type("First day", "2027-04-05")
+  tab.click("Save")
+  expect tab.is_visible("Cancel Cy's time off, Apr 5 to Apr 9")
+  tab.click(test_tabs.role(:tab, "Pairs"))
+  expect tab.texts(css(".pair .who b")) == ["Ada", "Ben", "Cy", "Di"]
+}
