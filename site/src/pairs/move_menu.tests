@@ -1,6 +1,10 @@
+import json
 import test_tabs { css }
 import ../page_fixtures { monday_board, open_board }
-import ../rules/people { Hours }
+import ../rules/boards { Board }
+import ../rules/cards { Card, CardId }
+import ../rules/fixtures { ben, di, filters, march, refunds }
+import ../rules/people { Hours, Person, PersonId }
 
 with test_tabs
 
@@ -69,4 +73,66 @@ test "a swap by hand outlasts booking next month's holiday" {
   expect tab.is_visible("Cancel Cy's time off, Apr 5 to Apr 9")
   tab.click(test_tabs.role(:tab, "Pairs"))
   expect tab.texts(css(".pair .who b")) == ["Ada", "Ben", "Cy", "Di"]
+}
+
+type Edit =
+  | new_card
+  | new_title
+  | reordered
+  | ready_card_removed
+  | new_name
+  | later_holiday
+  | longer_hours
+  | shorter_hours
+  | card_in_review
+  | absence
+  | newcomer
+
+// Whether Ada and Ben on Refunds, with Cy and Di on Filters, still suits the day.
+table still_fits(made: Edit) -> Bool {
+  :shorter_hours or :card_in_review or :absence or :newcomer => false
+  else => true
+}
+
+test "a change by hand stays for as long as it fits, and the page says when it doesn't" {
+  var board = monday_board()
+  board.cards.push(Card { id: CardId(4), title: "Pins" })
+  tab = open_board(board)
+  tab.click("Move Di")
+  tab.click("Swap with Ben")
+
+  made = each(Edit.all)
+  match made {
+    :new_card => board.cards.push(Card { id: CardId(5), title: "Maps" })
+    :new_title => board.cards[0].title = "Returns"
+    :reordered => board.cards.swap(2, 3)
+    :ready_card_removed => board.cards[2].is_removed = true
+    :new_name => board.people[0].name = "Adaeze"
+    :later_holiday => board.people[2].mark_away(march(9))
+    :longer_hours => board.people[3].hours = Hours { from: 12 * 60, to: 19 * 60 }
+    :shorter_hours => board.people[3].hours = Hours { from: 15 * 60, to: 19 * 60 }
+    :card_in_review => board.cards[1].stage = :review
+    :absence => board.people[1].mark_away(march(8))
+    :newcomer => board.people.push(Person { id: PersonId(5), name: "Eve" })
+  }
+
+  tab.store(:local, "board", json.encode(board))
+  expect tab.has_text(css("main"), "Your changes by hand no longer fit") == not still_fits(made)
+  tab.click("Confirm pairs")
+  saved = json.decode<Board>(tab.stored(:local, "board") else "")
+  expect saved.plan_on(march(8)) is some(plan)
+    and (plan.seats.size == 4 and plan.is_on(ben, refunds) and plan.is_on(di, filters))
+      == still_fits(made)
+  expect not tab.has_text(css("main"), "Your changes by hand no longer fit")
+}
+
+test "a change by hand outlasts one that's made to another day" {
+  tab = open_board(monday_board(), day: 9)
+  tab.click("Move Di")
+  tab.click("Move to Receipts")
+  tab.click("Previous day")
+  tab.click("Move Di")
+  tab.click("Swap with Ben")
+  tab.click("Back to today")
+  expect tab.texts(css(".pair h3")) == ["Refunds", "Filters", "Receipts"]
 }
