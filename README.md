@@ -18,7 +18,7 @@ The brief says that every continuing card keeps one of yesterday's pair whenever
 These are proved:
 
 - Nobody is in two pairs at once, in any plan.
-- The planner's pairs, a change by hand and the pairs that Confirm records all keep the rules of the day (rules/continuity.stet and rules/mornings.stet):
+- The planner's pairs, a change by hand and the pairs that Confirm records all keep the rules of the day (rules/continuity.stet, mornings.stet and drafts.stet):
   - Every card in Building keeps one of its last pair whenever either is available, if any plan at all can do that for every card. If none can, a card goes without only for the sake of one that was built at least as recently, and only while each of its last pair who's in is the only one staying on another card in Building. The cards of the last confirmed pairs never go without.
   - While anyone is in who built a card in Building on its last day, one of those people is on it, or else is on another card in Building that they built on that card's last day.
   - A card that was put back in Ready may wait. If it's taken up while one of its last pair is in, one of them is on it.
@@ -49,6 +49,7 @@ A saved board is checked as it's read, and is refused if a plan has someone in t
 - The planner wants the most pairs first, and then the most urgent cards. After that it weighs familiarity, rare knowledge, fresh partners and shared hours.
 - A review is done beside pairing, and doesn't count as a day on the card.
 - Saving a card's form changes only the builders whose boxes were clicked.
+- A change by hand stays for as long as it keeps the rules and the same people are in. Otherwise the page sets it aside, and says so. It isn't saved until it's confirmed, so a reload drops it.
 - Confirmed pairs don't change by themselves. If today's stop fitting, the page says so.
 
 ## Stet's parts

@@ -3,6 +3,7 @@ import time { Date }
 import widgets/dialog
 import widgets/toasts
 import ../rules/days
+import ../rules/drafts { Draft }
 import ../rules/mornings { Morning }
 import ../rules/pairings
 import ../rules/planner
@@ -14,12 +15,7 @@ const forecast_days = 7
 
 pub type Status = proposed | confirmed | forecast | unrecorded
 
-// A proposal that was changed by hand. It's shown only while the facts that it was checked against
-// still hold, so it can't come to break a rule.
-type Adjusted { date: Date, morning: Morning, plan: Plan }
-  claim @morning.allows(@plan)
-
-var draft: Adjusted? = none
+var by_hand = Map<Date, Draft>()
 
 // The day whose pairs are being chosen for a second time.
 var pairing_again: Date? = none
@@ -59,15 +55,16 @@ pub live status: Status = if @recorded is not none and not @is_pairing_again {
   :proposed
 }
 
-pub live is_adjusted = @status == :proposed
-  and @draft is some(draft)
-  and draft.date == @date
-  and draft.morning == @morning
+pub live has_draft = @status == :proposed and @by_hand.has(@date)
+
+live adjusted: Plan? = if @has_draft { @by_hand.get(@date)?.plan_for(@morning) } else { none }
+
+pub live is_draft_set_aside = @has_draft and @adjusted is none
 
 pub live plan = if @status == :confirmed and @recorded is some(recorded) {
   recorded
-} else if @is_adjusted and @draft is some(draft) {
-  draft.plan
+} else if @adjusted is some(adjusted) {
+  adjusted
 } else if @status == :unrecorded {
   Plan()
 } else {
@@ -106,14 +103,9 @@ pub fn step(direction: Int) {
   }
 }
 
-pub fn adjust(wanted: Plan) {
-  facts = copy @morning
-  if facts.allows(wanted) {
-    @draft = Adjusted { date: @date, morning: facts, plan: wanted }
-  }
-}
+pub fn adjust(wanted: Plan) { @by_hand[@date] = Draft(wanted, @morning) }
 
-pub fn reset() { @draft = none }
+pub fn reset() { _ = @by_hand.swap_remove(@date) }
 
 pub fn confirm() {
   (day, chosen) = (@date, copy @plan)

@@ -48,7 +48,7 @@ view ProposalButtons() {
   if day.is_pairing_again {
     <button on.click={day.keep_confirmed_pairs()}>"Keep the earlier pairs"</button>
   }
-  if day.is_adjusted { <button on.click={day.reset()}>"Drop my changes"</button> }
+  if day.has_draft { <button on.click={day.reset()}>"Drop my changes"</button> }
   <button class="primary" disabled={day.pairs.is_empty()} on.click={day.confirm()}>
     <Icon name={icons.check}/>"Confirm pairs"
   </button>

@@ -3,7 +3,7 @@ import test_tabs { css }
 import ../page_fixtures { monday_board, open_board }
 import ../rules/boards { Board }
 import ../rules/cards { Card, CardId }
-import ../rules/fixtures { ben, di, filters, march, refunds }
+import ../rules/fixtures { ada, ben, cy, di, filters, march, refunds }
 import ../rules/people { Hours, Person, PersonId }
 
 with test_tabs
@@ -120,9 +120,10 @@ test "a change by hand stays for as long as it fits, and the page says when it d
   expect tab.has_text(css("main"), "Your changes by hand no longer fit") == not still_fits(made)
   tab.click("Confirm pairs")
   saved = json.decode<Board>(tab.stored(:local, "board") else "")
-  expect saved.plan_on(march(8)) is some(plan)
-    and (plan.seats.size == 4 and plan.is_on(ben, refunds) and plan.is_on(di, filters))
-      == still_fits(made)
+  plan = saved.plan_on(march(8)) else panic("nothing was confirmed")
+  is_kept =
+    [ada, ben, cy, di].map(person => plan.card_of(person)) == [refunds, refunds, filters, filters]
+  expect (is_kept and plan.seats.size == 4) == still_fits(made)
   expect not tab.has_text(css("main"), "Your changes by hand no longer fit")
 }
 

@@ -44,6 +44,9 @@ view Warnings() {
     </p>
   }
   if day.pairs.is_empty() { return }
+  if day.is_draft_set_aside {
+    <p class="notice">"Your changes by hand no longer fit the day, so this is a fresh proposal."</p>
+  }
   if not @free.is_empty() {
     <p class="notice">"Without a card: {locale.list(@free.map(person => person.name))}"</p>
   }
