@@ -1,7 +1,8 @@
 import json
 import test_tabs { css, role }
 import ../page_fixtures { monday_board, open_board }
-import ../rules/fixtures { march }
+import ../rules/boards { HeadStart }
+import ../rules/fixtures { ben, billing, march }
 
 with test_tabs
 
@@ -65,5 +66,19 @@ test "renaming someone keeps their hours, their weekdays and what they know" {
   tab.type("Name", "Dinah")
   tab.click("Save")
   board.people[3].name = "Dinah"
+  expect tab.stored(:local, "board") == json.encode(board)
+}
+
+test "renaming someone keeps the weekdays and the knowledge that another tab has just given them" {
+  var board = monday_board()
+  tab = open_board(board)
+  tab.click("Team")
+  tab.click("Edit Ben")
+  board.people[1].weekdays = [2, 3]
+  board.head_starts.push(HeadStart { person: ben, part: billing, date: march(8) })
+  tab.store(:local, "board", json.encode(board), is_heard: each(true, false))
+  tab.type("Name", "Benny")
+  tab.click("Save")
+  board.people[1].name = "Benny"
   expect tab.stored(:local, "board") == json.encode(board)
 }
