@@ -1,0 +1,94 @@
+// A form can stay open while another tab changes the same card or person.
+import json
+import test_tabs { BrowserTab }
+import ./page_fixtures { monday_board, open_board }
+import ./rules/boards { Board, HeadStart }
+import ./rules/fixtures { billing, cy, di, march, search }
+import ./rules/people { Hours }
+
+with test_tabs
+
+type CardEdit = nothing | title | add_part | drop_part | builder
+
+fn CardEdit.fill_in(self, tab: BrowserTab) {
+  match self {
+    :nothing => {}
+    :title => tab.type("Title", "Returns")
+    :add_part => tab.type("Parts of the product", "Search")
+    :drop_part => tab.click("Remove Billing")
+    :builder => tab.click("Cy")
+  }
+}
+
+fn CardEdit.make(self, edit board: Board) {
+  edit card = board.cards[0]
+  match self {
+    :nothing => {}
+    :title => card.title = "Returns"
+    :add_part => card.parts.push(search)
+    :drop_part => card.parts.retain(part => part != billing)
+    :builder => card.other_builders.push(cy)
+  }
+}
+
+test "saving a card makes just the edit in its form, whatever another tab has done meanwhile" {
+  set_time_limit(120s)
+  mine = each(CardEdit.all)
+  var board = monday_board()
+  tab = open_board(board)
+  tab.click("Board")
+  tab.click("Edit Refunds")
+  for theirs in CardEdit.all {
+    if theirs != mine { theirs.make(edit board) }
+  }
+
+  tab.store(:local, "board", json.encode(board), is_heard: each(true, false))
+  mine.fill_in(tab)
+  tab.click("Save")
+  mine.make(edit board)
+  expect json.decode<Board>(tab.stored(:local, "board") else "") == board
+}
+
+type PersonEdit = nothing | name | hours | add_day | drop_day | add_part | drop_part
+
+fn PersonEdit.fill_in(self, tab: BrowserTab) {
+  match self {
+    :nothing => {}
+    :name => tab.type("Name", "Dinah")
+    :hours => tab.type("Starts", "11:00")
+    :add_day => tab.click("Sat")
+    :drop_day => tab.click("Tue")
+    :add_part => tab.type("Already knows", "Billing")
+    :drop_part => tab.click("Remove Search")
+  }
+}
+
+fn PersonEdit.make(self, edit board: Board) {
+  match self {
+    :nothing => {}
+    :name => board.people[3].name = "Dinah"
+    :hours => board.people[3].hours = Hours { from: 11 * 60, to: 19 * 60 }
+    :add_day => board.people[3].weekdays.push(6)
+    :drop_day => board.people[3].weekdays.retain(day => day != 2)
+    :add_part => board.head_starts.push(HeadStart { person: di, part: billing, date: march(8) })
+    :drop_part => board.head_starts.retain(start => start.person != di or start.part != search)
+  }
+}
+
+test "saving a person makes just the edit in their form, whatever another tab has done meanwhile" {
+  set_time_limit(120s)
+  mine = each(PersonEdit.all)
+  var board = monday_board()
+  tab = open_board(board)
+  tab.click("Team")
+  tab.click("Edit Di")
+  for theirs in PersonEdit.all {
+    if theirs != mine { theirs.make(edit board) }
+  }
+
+  tab.store(:local, "board", json.encode(board), is_heard: each(true, false))
+  mine.fill_in(tab)
+  tab.click("Save")
+  mine.make(edit board)
+  expect json.decode<Board>(tab.stored(:local, "board") else "") == board
+}
