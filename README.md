@@ -36,7 +36,7 @@ The proofs stop at the rules' files, and these are only tested:
 - That the rules refuse nothing else, and how they break a tie. A model that tries every plan agrees with them on 2,000 small boards.
 - Which of the allowed plans is chosen. Each preference has a test of what it's worth. Nobody is left idle who could take a card, on 1,000 long backlogs. The search may miss the best plan: it finds the most pairs for 1,000 small teams over seven days, and for 5,000 teams of four with tangled pasts. For six to ten people whose days start up to twelve hours apart, it misses a pair on about one board in 1,000.
 - The estimate of who knows what, against a second way of working it out.
-- That a stale tab's form, Undo, or taking back pairs doesn't erase another tab's builders or pairs. The browser has no lock, so of two saves within a few milliseconds, one may still be lost.
+- That a stale tab's form, Undo, or taking back pairs doesn't erase another tab's work. The browser has no lock, so of two saves within a few milliseconds, one may still be lost.
 
 A saved board is checked as it's read, and is refused if a plan has someone in two pairs. Its ids aren't checked for repeats.
 
@@ -48,7 +48,7 @@ A saved board is checked as it's read, and is refused if a plan has someone in t
 - A pair shares at least three hours. Hours are on one clock, and can't cross midnight. Someone left over works alone.
 - The planner wants the most pairs first, and then the most urgent cards. After that it weighs familiarity, rare knowledge, fresh partners and shared hours.
 - A review is done beside pairing, and doesn't count as a day on the card.
-- Saving a card's form changes only the builders whose boxes were clicked.
+- Saving a form changes only what was edited in it. If two tabs edit the same title, name or hours, the later save wins.
 - A change by hand stays for as long as it keeps the rules and the same people are in. Otherwise the page sets it aside, and says so. It isn't saved until it's confirmed, so a reload drops it.
 - Confirmed pairs don't change by themselves. If today's stop fitting, the page says so.
 

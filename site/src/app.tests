@@ -15,7 +15,7 @@ fn CardEdit.fill_in(self, tab: BrowserTab) {
     :nothing => {}
     :title => tab.type("Title", "Returns")
     :add_part => tab.type("Parts of the product", "Search")
-    :drop_part => tab.click("Remove Billing")
+    :drop_part => tab.click("Remove: Billing")
     :builder => tab.click("Cy")
   }
 }
@@ -59,7 +59,7 @@ fn PersonEdit.fill_in(self, tab: BrowserTab) {
     :add_day => tab.click("Sat")
     :drop_day => tab.click("Tue")
     :add_part => tab.type("Already knows", "Billing")
-    :drop_part => tab.click("Remove Search")
+    :drop_part => tab.click("Remove: Search")
   }
 }
 

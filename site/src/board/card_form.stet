@@ -1,16 +1,17 @@
 import unicode
 import widgets/dialog
 import ../rules/cards { Card }
-import ../rules/edits { CardEntry }
+import ../rules/edits { CardEntry, Opened }
 import ../shared/parts_field { PartsField }
 import ../state
 
 // With no card, this is the form for a new one. A stray click outside doesn't close it.
 pub view CardForm(card: Card?, on.close) {
-  var entry = entry_for(card)
+  var opened = card.map(it => Opened { id: it.id, shown: entry_for(it) })
+  var entry = @opened?.shown else CardEntry { title: "", parts: [] }
 
   fn save() {
-    state.change(:save_card(card?.id, @entry))
+    state.change(:save_card(@opened, @entry))
     on.close()
   }
 
@@ -60,8 +61,6 @@ pub view CardForm(card: Card?, on.close) {
   </dialog.AlertDialog>
 }
 
-fn entry_for(card: Card?) -> CardEntry {
-  existing = card else return CardEntry { title: "", parts: [] }
-  parts = state.board.parts_of(existing).map(part => part.name)
-  CardEntry { title: existing.title, parts }
+fn entry_for(card: Card) -> CardEntry {
+  CardEntry { title: card.title, parts: state.board.parts_of(card).map(part => part.name) }
 }

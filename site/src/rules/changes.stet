@@ -4,7 +4,7 @@ import extra/sortable/moves
 import ./boards { Board }
 import ./cards { Card, CardId, Stage }
 import ./days
-import ./edits { CardEntry, PersonEntry }
+import ./edits { CardEntry, Opened, PersonEntry }
 import ./mornings { Morning }
 import ./people { Absence, Person, PersonId }
 import ./plans { Plan }
@@ -12,10 +12,10 @@ import ./plans { Plan }
 pub type Change =
   | confirm(Date, Plan)
   | take_back(Date, Plan)
-  | save_card(CardId?, CardEntry)
+  | save_card(Opened<CardId, CardEntry>?, CardEntry)
   | drag_card(moves.Move<CardId>, Stage)
   | card(CardId, CardChange)
-  | save_person(PersonId?, PersonEntry, today: Date)
+  | save_person(Opened<PersonId, PersonEntry>?, PersonEntry, today: Date)
   | person(PersonId, PersonChange)
   | clear_sample
 
@@ -33,7 +33,7 @@ pub type PersonChange =
 // built a card.
 spec fn may_forget(change: Change, person: PersonId, card: CardId) -> Bool {
   match change {
-    :save_card(id, entry) => id == card and entry.ticks.get(person) == false
+    :save_card(opened, entry) => opened?.id == card and entry.ticks.get(person) == false
     :take_back(_, plan) => plan.is_on(person, card)
     else => false
   }
@@ -76,13 +76,13 @@ pub fn Change.apply(self, edit board: Board) {
   match self {
     :confirm(date, plan) => _ = days.confirm(edit board, date, plan)
     :take_back(date, plan) => days.take_back(edit board, date, plan)
-    :save_card(id, entry) => edits.save_card(edit board, id, entry)
+    :save_card(opened, entry) => edits.save_card(edit board, opened, entry)
     :drag_card(move, stage) => {
       move.apply(edit board.cards, card => card.id)
       if edit board.card(move.id) is some(card) { card.stage = stage }
     }
     :card(id, change) => if edit board.card(id) is some(card) { change.apply(edit card) }
-    :save_person(id, entry, today) => edits.save_person(edit board, id, entry, today)
+    :save_person(opened, entry, today) => edits.save_person(edit board, opened, entry, today)
     :person(id, change) => if edit board.person(id) is some(person) { change.apply(edit person) }
     // Another tab may have put a real team in its place.
     :clear_sample => if board.is_sample { board = Board {} }

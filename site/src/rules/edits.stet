@@ -1,5 +1,5 @@
-// The changes that the page's forms make. Each one changes only what its form shows, so it doesn't
-// undo what has happened to the rest since the form was opened.
+// The changes that the page's forms make. Each one changes only what was edited in its form, so it
+// doesn't undo what has happened to the rest since the form was opened.
 import time { Date }
 import unicode
 import ./boards { Board, HeadStart }
@@ -37,6 +37,20 @@ pub fn remove_part(edit board: Board, id: PartId) {
   for edit card in board.cards { card.parts.retain(part => part != id) }
 }
 
+// The card or the person that a form was opened on, and what the form showed then.
+pub data Opened<Id, Entry> { id: Id, shown: Entry }
+
+// Adds what the form added and drops what it dropped, and leaves the rest as it is now.
+fn merge<T: Equal + Copy + Owned>(edit items: List<T>, shown: [T], entered: [T]) {
+  claim every item: T {
+    is_untouched = shown.has(item) == entered.has(item)
+    items.has(item) == if is_untouched { (old items).has(item) } else { entered.has(item) }
+  }
+
+  items.retain(item => entered.has(item) or not shown.has(item))
+  items.append(entered.filter(item => not shown.has(item) and not items.has(item)))
+}
+
 pub data CardEntry {
   title: Text,
   parts: List<Text>,
@@ -44,14 +58,18 @@ pub data CardEntry {
   ticks: Map<PersonId, Bool> = Map(),
 }
 
-// With no id, this adds a card at the bottom of Ready.
-pub fn save_card(edit board: Board, existing: CardId?, entry: CardEntry) {
-  id = existing else CardId(next_number(board.cards.map(card => Int(card.id))))
-  if board.card(id) is none { board.cards.push(Card { id, title: "" }) }
+// If no card was opened, this adds one at the bottom of Ready.
+pub fn save_card(edit board: Board, opened: Opened<CardId, CardEntry>?, entry: CardEntry) {
+  id = opened?.id else CardId(next_number(board.cards.map(card => Int(card.id))))
+  is_new = board.card(id) is none
+  if is_new { board.cards.push(Card { id, title: "" }) }
+
+  shown: read CardEntry? = if is_new { none } else { opened?.shown }
+  shown_parts = parts_named(edit board, shown?.parts else [])
   parts = parts_named(edit board, entry.parts)
   if edit board.card(id) is some(card) {
-    card.title = unicode.trim(entry.title)
-    card.parts = parts
+    if entry.title != shown?.title { card.title = unicode.trim(entry.title) }
+    merge(edit card.parts, shown_parts, parts)
     card.other_builders.retain(person => entry.ticks.get(person) != false)
     for person, is_ticked in entry.ticks {
       if is_ticked and not card.other_builders.has(person) { card.other_builders.push(person) }
@@ -66,17 +84,29 @@ pub data PersonEntry {
   already_knows: List<Text>,
 }
 
-// With no id, this adds someone to the team.
-pub fn save_person(edit board: Board, existing: PersonId?, entry: PersonEntry, today: Date) {
-  id = existing else PersonId(next_number(board.people.map(person => Int(person.id))))
-  if board.person(id) is none { board.people.push(Person { id, name: "" }) }
+// If nobody was opened, this adds someone to the team.
+pub fn save_person(
+  edit board: Board,
+  opened: Opened<PersonId, PersonEntry>?,
+  entry: PersonEntry,
+  today: Date,
+) {
+  id = opened?.id else PersonId(next_number(board.people.map(person => Int(person.id))))
+  is_new = board.person(id) is none
+  if is_new { board.people.push(Person { id, name: "", weekdays: [] }) }
+
+  shown: read PersonEntry? = if is_new { none } else { opened?.shown }
   if edit board.person(id) is some(person) {
-    person.name = unicode.trim(entry.name)
-    person.hours = entry.hours
-    person.weekdays = entry.weekdays.sorted()
+    if entry.name != shown?.name { person.name = unicode.trim(entry.name) }
+    if entry.hours != shown?.hours { person.hours = entry.hours }
+    merge(edit person.weekdays, shown?.weekdays else [], entry.weekdays)
+    person.weekdays.sort()
   }
 
-  known = parts_named(edit board, entry.already_knows)
+  shown_parts = parts_named(edit board, shown?.already_knows else [])
+  parts = parts_named(edit board, entry.already_knows)
+  var known = board.head_starts.filter(start => start.person == id).map(start => start.part)
+  merge(edit known, shown_parts, parts)
   set_head_starts(edit board.head_starts, id, known, today)
 }
 

@@ -9,6 +9,10 @@ fn ada_knowing(parts: List<Text>) -> PersonEntry {
   }
 }
 
+fn ada_opened(parts: List<Text>) -> Opened<PersonId, PersonEntry> {
+  Opened { id: ada, shown: ada_knowing(parts) }
+}
+
 test "a part is found however it's capitalized, and counts once on a card" {
   var board = small_board()
   save_card(edit board, none, CardEntry { title: " Tax ", parts: ["billing ", "Maps", "MAPS"] })
@@ -18,24 +22,37 @@ test "a part is found however it's capitalized, and counts once on a card" {
 
 test "editing a card leaves it in its stage" {
   var board = small_board()
-  save_card(edit board, refunds, CardEntry { title: "Returns", parts: [] })
+  opened = Opened { id: refunds, shown: CardEntry { title: "Refunds", parts: ["Billing"] } }
+  save_card(edit board, opened, CardEntry { title: "Returns", parts: [] })
   expect board.cards[0] == Card { id: refunds, title: "Returns", stage: :building }
 }
 
 test "saving someone again doesn't refresh their head start" {
   var board = small_board()
-  save_person(edit board, ada, ada_knowing(["Billing", "Maps"]), march(1))
-  save_person(edit board, ada, ada_knowing(["Billing", "Search"]), march(9))
+  save_person(edit board, ada_opened([]), ada_knowing(["Billing", "Maps"]), march(1))
+  save_person(
+    edit board,
+    ada_opened(["Billing", "Maps"]),
+    ada_knowing(["Billing", "Search"]),
+    march(9),
+  )
   expect board.head_starts.map(it => (it.part, it.date))
     == [(billing, march(1)), (search, march(9))]
 }
 
 test "a new part inherits nothing from one that was removed" {
   var board = small_board()
-  save_person(edit board, ada, ada_knowing(["Search"]), march(1))
+  save_person(edit board, ada_opened([]), ada_knowing(["Search"]), march(1))
   remove_part(edit board, search)
   save_card(edit board, none, CardEntry { title: "Pins", parts: ["Maps"] })
   expect board.head_starts.is_empty()
   expect board.cards.map(card => board.parts_of(card).map(it => it.name).join("+"))
     == ["Billing", "", "Billing", "Maps"]
+}
+
+test "a card that has gone since its form was opened is saved whole" {
+  var board = Board {}
+  entry = CardEntry { title: "Refunds", parts: ["Billing"] }
+  save_card(edit board, Opened { id: refunds, shown: entry }, entry)
+  expect board.cards == [Card { id: refunds, title: "Refunds", parts: [billing] }]
 }

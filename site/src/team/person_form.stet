@@ -2,7 +2,7 @@ import locale
 import time { Date }
 import unicode
 import widgets/dialog
-import ../rules/edits { PersonEntry }
+import ../rules/edits { Opened, PersonEntry }
 import ../rules/people { Absence, Hours, MinuteOfDay, Person }
 import ../shared/parts_field { PartsField }
 import ../shared/words
@@ -10,11 +10,12 @@ import ../state
 
 // With no person, this is the form for someone new.
 pub view PersonForm(person: Person?, on.close) {
+  var opened = person.map(it => Opened { id: it.id, shown: entry_for(it) })
   var name: Text = person?.name else ""
   var from: MinuteOfDay = person?.hours.from else 540
   var to: MinuteOfDay = person?.hours.to else 1020
   var weekdays: List<Int> = person?.weekdays else [1, 2, 3, 4, 5]
-  var parts = head_starts_of(person)
+  var parts: List<Text> = @opened?.shown.already_knows else []
 
   live is_taken =
     state.board.people.any(it => it.id != person?.id and edits.is_same_name(it.name, @name))
@@ -28,7 +29,7 @@ pub view PersonForm(person: Person?, on.close) {
       already_knows: @parts,
     }
 
-    state.change(:save_person(person?.id, entry, state.calendar_day))
+    state.change(:save_person(@opened, entry, state.calendar_day))
     on.close()
   }
 
@@ -79,11 +80,15 @@ pub view PersonForm(person: Person?, on.close) {
   </dialog.AlertDialog>
 }
 
-fn head_starts_of(person: Person?) -> List<Text> {
-  starts = state.board.head_starts.filter(start => start.person == person?.id)
-  state.board.parts
-    .filter(part => starts.any(start => start.part == part.id))
-    .map(part => part.name)
+fn entry_for(person: Person) -> PersonEntry {
+  starts = state.board.head_starts.filter(start => start.person == person.id)
+  known = state.board.parts.filter(part => starts.any(start => start.part == part.id))
+  PersonEntry {
+    name: person.name,
+    hours: person.hours,
+    weekdays: person.weekdays,
+    already_knows: known.map(part => part.name),
+  }
 }
 
 view TimeField(label: Str, edit minute: MinuteOfDay) {
