@@ -82,3 +82,13 @@ test "renaming someone keeps the weekdays and the knowledge that another tab has
   board.people[1].name = "Benny"
   expect tab.stored(:local, "board") == json.encode(board)
 }
+
+test "someone who was added to the sample isn't erased by one stray click" {
+  tab = test_tabs.open_tab("/?screen=team")
+  tab.click("Add a person")
+  tab.type("Name", "Zoe")
+  tab.click("Save")
+  tab.click("Clear it and start your own")
+  tab.reload()
+  expect tab.texts(css(".profile h2")).has("Zoe")
+}
