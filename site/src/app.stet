@@ -13,6 +13,11 @@ import ./team/team_screen { SampleNotice, TeamScreen }
 // rules/changes.stet.
 claim never uses Storage.set except [state.change, state.undo_change, state.redo_change]
 
+// These are the two changes that can erase confirmed pairs, so the page always asks first.
+claim before state.change(wanted) {
+  wanted is not :clear_sample | :take_back(_, _) or dialog.confirm returned true
+}
+
 table Screen | title: Str {
   pairs      | "Pairs"
   board      | "Board"
