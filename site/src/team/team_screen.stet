@@ -1,6 +1,7 @@
 // The people, with their hours and their time off.
 import icons { Icon }
 import locale
+import widgets/dialog
 import ../rules/people { Absence, Person }
 import ../shared/badges { Face, HoursBar }
 import ../shared/words
@@ -113,9 +114,20 @@ pub view SampleNotice() {
   if state.board.is_sample {
     <p class="sample muted">
       "This is a sample team to play with. "
-      <button class="link" on.click={state.change(:clear_sample)}>
-        "Clear it and start your own"
-      </button>
+      <button class="link" on.click={clear_sample()}>"Clear it and start your own"</button>
     </p>
   }
+}
+
+action clear_sample() {
+  skip if running
+
+  detail = "Every person, card and recorded day will go, including any that you've added."
+  is_sure = await dialog.confirm(
+    "Clear this board?",
+    detail: detail,
+    accept: "Clear everything",
+    is_destructive: true,
+  )
+  if is_sure { state.change(:clear_sample) }
 }

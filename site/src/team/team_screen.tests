@@ -9,6 +9,7 @@ with test_tabs
 test "a new team replaces the sample" {
   tab = test_tabs.open_tab("/?screen=team")
   tab.click("Clear it and start your own")
+  tab.click("Clear everything")
   tab.click("Add a person")
   tab.type("Name", "Zoe")
   tab.type("Starts", "18:00")
@@ -38,8 +39,9 @@ test "nobody is paired who has time off or has left" {
 
 test "clearing the sample doesn't erase a real team that another tab has just started" {
   tab = test_tabs.open_tab("/?screen=team")
-  tab.store(:local, "board", json.encode(monday_board()), is_heard: false)
   tab.click("Clear it and start your own")
+  tab.store(:local, "board", json.encode(monday_board()), is_heard: each(true, false))
+  tab.click("Clear everything")
   expect tab.texts(css(".profile h2")) == ["Ada", "Ben", "Cy", "Di"]
 }
 
@@ -89,6 +91,7 @@ test "someone who was added to the sample isn't erased by one stray click" {
   tab.type("Name", "Zoe")
   tab.click("Save")
   tab.click("Clear it and start your own")
+  tab.click("Cancel")
   tab.reload()
   expect tab.texts(css(".profile h2")).has("Zoe")
 }
