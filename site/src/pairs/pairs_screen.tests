@@ -125,6 +125,23 @@ test "taking pairs back doesn't remove later ones that another tab has just conf
   expect tab.texts(css(".pair .who b")) == ["Ada", "Di", "Cy"]
 }
 
+test "taking back yesterday's pairs leaves a card in Building if today's have just taken it on" {
+  tab = open_board(monday_board())
+  tab.click("Move Di")
+  tab.click("Move to Receipts")
+  tab.click("Confirm pairs")
+  wait(24h)
+  tab.click("Previous day")
+  tab.click("Change pairs")
+  tab.click("Take back these pairs")
+  other = test_tabs.open_tab("/")
+  other.click("Confirm pairs")
+  tab.click("Take them back")
+  saved = json.decode<Board>(tab.stored(:local, "board") else "")
+  expect saved.plan_on(march(8)) is none and saved.plan_on(march(9))?.is_staffed(receipts) == true
+  expect saved.card(receipts)?.stage == :building
+}
+
 test "Undo can't erase what another tab did, even before this one has heard of it" {
   var board = monday_board()
   tab = open_board(board)
