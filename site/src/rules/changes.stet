@@ -39,6 +39,17 @@ spec fn may_forget(change: Change, person: PersonId, card: CardId) -> Bool {
   }
 }
 
+spec fn may_halt(change: Change, after: Board, card: CardId) -> Bool {
+  match change {
+    :drag_card(move, _) => move.id == card
+    :card(id, :send_to(_) | :remove) => id == card
+    :take_back(date, _) => every session in after.sessions {
+      session.date <= date or not session.plan.is_staffed(card)
+    }
+    else => false
+  }
+}
+
 spec fn has_distinct_ids(board: Board) -> Bool {
   board.people.all_distinct(person => person.id) and board.cards.all_distinct(card => card.id)
 }
@@ -66,6 +77,14 @@ pub fn Change.apply(self, edit board: Board) {
       and board.sessions.last()?.plan == plan
     :take_back(_, _) => every session in board.sessions { before.sessions.has(session) }
     else => is_cleared or board.sessions == before.sessions
+  }
+
+  // Only moving a card by hand can stop it from continuing, unless the pairs that are taken back
+  // were the last to build it.
+  claim is_cleared or every card in before.cards {
+    not card.is_in(:building)
+      or board.cards.any(now => now.id == card.id and now.is_in(:building))
+      or may_halt(self, board, card.id)
   }
 
   // Nobody's record can pass to someone else, and a real board never comes to be the sample.
