@@ -26,10 +26,11 @@ These are proved:
 - The list of pairs that the screen draws from has just the plan's cards, each with just the plan's people (rules/pairings.stet).
 - Anyone who's proposed or offered as a reviewer is available, and isn't recorded as having built the card. There's no reviewer only when no such person exists, and the reason is right: either everyone built it, or the others are away.
 - No change forgets who built a card, except unticking that builder on that card, taking back pairs that had them on it, or clearing the sample. No change drops a person or a card from the record, or gives two of them one id, and only the sample can be cleared (rules/changes.stet).
+- A card leaves Building only when it's moved or removed, when the sample is cleared, or when pairs are taken back and no later day has built it.
 - The page clears the sample or takes back pairs only after someone has answered yes in a dialog (app.stet).
 - A part counts as lost just when someone on the team knows it and all who do are leaving. The estimate of who knows it is only tested.
 
-The compiler also checks that the board is only saved by `change`, Undo and Redo, in state.stet. Undo and Redo put back a whole earlier board, so they can forget a builder too.
+The compiler also checks that the board is only saved by `change`, Undo and Redo, in state.stet. Undo and Redo put back a whole earlier board, so they can forget a builder or move a card too, and they don't ask first.
 
 The proofs stop at the rules' files, and these are only tested:
 

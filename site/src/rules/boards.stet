@@ -9,7 +9,8 @@ import ./plans { Plan }
 pub data Session is Json {
   date: Date,
   plan: Plan,
-  // The cards that it took from Ready, which go back there if it's taken back.
+  // The cards that it took from Ready, which go back there if it's taken back, unless a later day
+  // has built them.
   started: List<CardId> = [],
 }
 

@@ -45,7 +45,9 @@ pub fn take_back(edit board: Board, date: Date, seen: Plan) {
   if board.sessions[at].plan != seen { return }
   started = board.sessions.remove(at).started
   for edit card in board.cards {
-    if started.has(card.id) and card.stage == :building { card.stage = :ready }
+    if not started.has(card.id) or card.stage != :building { continue }
+    is_carried_on = board.sessions.any(it => it.date > date and it.plan.is_staffed(card.id))
+    if not is_carried_on { card.stage = :ready }
   }
 }
 

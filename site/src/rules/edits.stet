@@ -60,6 +60,15 @@ pub data CardEntry {
 
 // If no card was opened, this adds one at the bottom of Ready.
 pub fn save_card(edit board: Board, opened: Opened<CardId, CardEntry>?, entry: CardEntry) {
+  claim every card in old board.cards {
+    any now in board.cards {
+      now.id == card.id and every person in card.other_builders {
+        now.other_builders.has(person)
+          or (opened?.id == card.id and entry.ticks.get(person) == false)
+      }
+    }
+  }
+
   id = opened?.id else CardId(next_number(board.cards.map(card => Int(card.id))))
   is_new = board.card(id) is none
   if is_new { board.cards.push(Card { id, title: "" }) }
