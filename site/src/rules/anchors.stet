@@ -36,6 +36,8 @@ pub fn choose_anchors(cards: [CardId], familiar: [Seat]) -> Plan {
   var plan = Plan()
   for at, card in cards {
     invariant every it: CardId { not plan.is_staffed(it) or cards[..at].has(it) }
+
+    // Each card so far has an anchor, or couldn't have had one.
     invariant every done in 0..at {
       plan.is_staffed(cards[done])
         or is_crowded_out(cards[done], cards[..done].filter(it => plan.is_staffed(it)), familiar)

@@ -125,6 +125,8 @@ pub proof fn the_latest_cards_are_always_kept(board: Board, date: Date, plan: Pl
   } by {
     if not someone_stays(board, date, plan, card.id) {
       a_card_yields_only_to_a_later_one(board, date, plan, yesterday, card)
+
+      // Any card that it could yield to was in those pairs too.
       prove every id: CardId {
         if board.was_built_as_recently(id, card.id, date) { board.last_build(id, date) == last }
       }
@@ -197,7 +199,6 @@ pub proof fn nobody_from_the_last_day_is_overlooked(
   }
 
   prove board.last_build(card.id, date) is some(at) and board.has_someone_in(at, card.id, date)
-  prove someone_could_stay(board, date, card.id)
 
   if board.people.first_where(it => could_stay(board, date, it.id, card.id)) is some(stayer)
       and not someone_stays(board, date, plan, card.id) {
@@ -215,5 +216,7 @@ pub proof fn a_ready_card_goes_to_its_last_pair(board: Board, date: Date, plan: 
   morning = Morning(board, date)
   prove morning.ready.has(card.id)
   prove any seat in morning.familiar { seat.card == card.id }
+
+  // So the rule for a Ready card that's taken up applies.
   prove has_anchor(plan, card.id, morning.familiar)
 }

@@ -41,8 +41,6 @@ fn improve(edit plan: Plan, moves: [Move], morning: Morning, merit: Merit) -> Bo
   first_rating = merit.rate(plan)
   var best = first_rating
   for move in moves {
-    invariant morning.allows(plan)
-
     candidate = move.applied_to(plan)
     rating = merit.rate(candidate)
     if rating > best and morning.allows(candidate) { (plan, best) = (candidate, rating) }
