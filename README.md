@@ -9,9 +9,13 @@ A task board that chooses each day's programming pairs. It keeps someone familia
 
 It's written in Stet, whose pages are experimental. Serve it with `stet run`, and check it with `stet prove` and `stet test`. The rules are in site/src/rules, and each screen has a folder beside that.
 
-## An open question
+## Open questions
 
-The brief says that every continuing card keeps one of yesterday's pair whenever either is available, and also that nobody is in two pairs. Both can't hold if Ada and Ben built two cards yesterday, both are still in Building, and Ben is away. Which card should have Ada? For now it's the one that she built last, and anyone may take the other. If two cards were built in the same session, the more urgent comes first.
+1. **Should a day that was never confirmed still bar its pairs from reviewing?** The page proposes Di for Refunds, nobody presses Confirm, and Refunds goes to Review. The page may then propose Di as its reviewer, since it has no record of her work. Recording the day afterward doesn't help: a forgotten day is planned from the cards as they stand now, so it can't include one in Review or Done, and it may start a Ready card that nobody touched. For now, tick her on the card's form. The page could instead ask who built a card as it enters Review, or record each proposal unless it's taken back.
+2. **Does keeping someone familiar matter more than pairing, beyond yesterday's pair?** For now, pairs come first, and the page names any card that's left waiting. So a card can wait while someone who built it two days ago pairs elsewhere, if yesterday's pair is away. A card that was started this morning can also be dropped by "Pair again", though both its builders are in. Keeping such cards would mean more people working alone.
+3. **Which card gets the one person who's wanted on two?** The brief says that every continuing card keeps one of yesterday's pair whenever either is available, and also that nobody is in two pairs. Both can't hold if Ada and Ben built two cards yesterday, both are still in Building, and Ben is away. For now Ada stays on the one that she built last, and anyone may take the other. If two cards were built in the same session, the more urgent comes first.
+4. **Is one copy in one browser enough?** There's no export. Clearing the browser's data erases the board, and a browser that's killed can lose its last minute of saves. A board that can't be read is replaced by the sample at the next change, and survives only under the storage key "board.unread". Downloading and opening a file would cover all but the last minute.
+5. **Should a team be able to change the settings, and rename or remove a part?** The page has no controls for them. So a mistyped part stays under "Nobody knows" for good, and someone who works less than three hours a day never pairs.
 
 ## The rules
 
@@ -19,7 +23,7 @@ These are proved:
 
 - Nobody is in two pairs at once, in any plan.
 - The planner's pairs, a change by hand and the pairs that Confirm records all keep the rules of the day (rules/continuity.stet, mornings.stet and drafts.stet):
-  - Every card in Building keeps one of its last pair whenever either is available, if any plan at all can do that for every card. If none can, a card goes without only for the sake of one that was built at least as recently, and only while each of its last pair who's in is the only one staying on another card in Building. The cards of the last confirmed pairs never go without.
+  - Every card in Building keeps one of its last pair whenever either is available, if any plan at all can do that for every card. If none can, a card goes without only for the sake of one that was built at least as recently, and only while each of its last pair who's in is the only one staying on another card in Building. The cards of the last pairs that were confirmed before that day never go without. None of this binds the afternoon to the same day's morning.
   - While anyone is in who built a card in Building on its last day, one of those people is on it, or else is on another card in Building that they built on that card's last day.
   - A card that was put back in Ready may wait. If it's taken up while one of its last pair is in, one of them is on it.
   - Nobody in them is away, and nobody builds a card that's in review, done or removed. A card has at most two people, who share enough hours.
@@ -32,15 +36,17 @@ These are proved:
 
 The compiler also checks that the board is only saved by `change`, Undo and Redo, in state.stet. Undo and Redo put back a whole earlier board, so they can forget a builder or move a card too, and they don't ask first.
 
-The proofs stop at the rules' files, and these are only tested:
+These are only tested:
 
 - That the page passes the rules the right board, day and plan, draws their answers, and saves what was asked for. Two tested claims in pairs/day.stet check, in every page test, that a proposal or a forecast keeps the rules and that its list of pairs matches it.
 - That the rules refuse nothing else, and how they break a tie. A model that tries every plan agrees with them on 2,000 small boards.
-- Which of the allowed plans is chosen. Each preference has a test of what it's worth. Nobody is left idle who could take a card, on 1,000 long backlogs. The search may miss the best plan: it finds the most pairs for 1,000 small teams over seven days, and for 5,000 teams of four with tangled pasts. For six to ten people whose days start up to twelve hours apart, it misses a pair on about one board in 1,000.
+- Which of the allowed plans is chosen. Each preference has a test of what it's worth. Nobody is left idle who could take a card, on 1,000 long backlogs. The search may miss the best plan: it finds the most pairs for 1,000 small teams over seven days, and for 5,000 teams of four with tangled pasts. For six to ten people whose days start up to twelve hours apart, it misses a pair on about one board in 1,000. It may also pass over a more urgent card when cards have been put back in Ready, or hours don't overlap.
 - The estimate of who knows what, against a second way of working it out.
 - That a stale tab's form, Undo, or taking back pairs doesn't erase another tab's work. The browser has no lock, so of two saves within a few milliseconds, one may still be lost.
 
-A saved board is checked as it's read, and is refused if a plan has someone in two pairs. Its ids aren't checked for repeats.
+A saved board is checked as it's read, and is refused if a plan has someone in two pairs. Its ids aren't checked for repeats. The page never repeats one, but in a board that was edited by hand, two people with one id are drawn in one seat.
+
+A proposal takes about 0.1 s for 22 people, and 0.7 s for 40. If some of them share hours with nobody, that's up to 0.4 s and 3 s. A forecast takes that long for each day ahead.
 
 ## Where the brief was silent
 
