@@ -9,13 +9,16 @@ A task board that chooses each day's programming pairs. It keeps someone familia
 
 It's written in Stet, whose pages are experimental. Serve it with `stet run`, and check it with `stet prove` and `stet test`. The rules are in site/src/rules, and each screen has a folder beside that.
 
-## Open questions
+## What the owner has decided
 
-1. **Should a day that was never confirmed still bar its pairs from reviewing?** The page proposes Di for Refunds, nobody presses Confirm, and Refunds goes to Review. The page may then propose Di as its reviewer, since it has no record of her work. Recording the day afterward doesn't help: a forgotten day is planned from the cards as they stand now, so it can't include one in Review or Done, and it may start a Ready card that nobody touched. For now, tick her on the card's form. The page could instead ask who built a card as it enters Review, or record each proposal unless it's taken back.
-2. **Does keeping someone familiar matter more than pairing, beyond yesterday's pair?** For now, pairs come first, and the page names any card that's left waiting. So a card can wait while someone who built it two days ago pairs elsewhere, if yesterday's pair is away. A card that was started this morning can also be dropped by "Pair again", though both its builders are in. Keeping such cards would mean more people working alone.
-3. **Which card gets the one person who's wanted on two?** The brief says that every continuing card keeps one of yesterday's pair whenever either is available, and also that nobody is in two pairs. Both can't hold if Ada and Ben built two cards yesterday, both are still in Building, and Ben is away. For now Ada stays on the one that she built last, and anyone may take the other. If two cards were built in the same session, the more urgent comes first.
-4. **Is one copy in one browser enough?** There's no export. Clearing the browser's data erases the board, and a browser that's killed can lose its last minute of saves. A board that can't be read is replaced by the sample at the next change, and survives only under the storage key "board.unread". Downloading and opening a file would cover all but the last minute.
-5. **Should a team be able to change the settings, and rename or remove a part?** The page has no controls for them. So a mistyped part stays under "Nobody knows" for good, and someone who works less than three hours a day never pairs.
+- **The page knows only what's confirmed or ticked.** So whenever a card enters Review from another stage, by button or by drag, it first asks who built it. Recorded builders are ticked as on the card's form. Anyone whom today's unconfirmed pairs have on it, changes by hand included, starts ticked too, and can be unticked. Accepting saves the ticks and the move as one Undo step, and canceling changes nothing. Ticks add no knowledge.
+- **Familiarity comes before pairing.** Yesterday's pairs are served first. Then a proposal gives every other card in Building someone who has built it, today included, if one is in and can be spared, even if people then work alone. If not all can be served, the card built last comes first, and then the more urgent. A change by hand may overrule this, but not the rules of the day.
+- **Someone who's wanted on two cards** stays on the one that they built last, or on the more urgent if both were built in one session. Whenever a card in Building goes without its last pair though one of them is in, the page says who, and which card kept them.
+- **The whole board can be downloaded as a file, and opened again.** Opening asks first, replaces the board, and is one Undo step. A file is refused, with the reason, if it can't be read, repeats an id or has someone in two pairs. A saved board with any of those faults is unreadable, and is offered for download until it's dismissed.
+- **A part is listed** only while it's on a card in one of the four columns, or someone has days in it.
+- **Undo and Redo** reach only changes made on the same calendar day.
+- **A form or a question** that was opened before the board was cleared or replaced saves nothing, and says so.
+- **Time off** shows its year whenever either date is outside this year.
 
 ## The rules
 
