@@ -95,3 +95,13 @@ test "someone who was added to the sample isn't erased by one stray click" {
   tab.reload()
   expect tab.texts(css(".profile h2")).has("Zoe")
 }
+
+test "time off in another year shows its year" {
+  tab = open_board(monday_board())
+  tab.click("Team")
+  tab.click("Add time off for Ben")
+  tab.type("Last day", "2028-03-12")
+  tab.type("First day", "2028-03-08")
+  tab.click("Save")
+  expect tab.has_text(css(".profile .notice"), "Away Mar 8, 2028 to Mar 12, 2028")
+}
