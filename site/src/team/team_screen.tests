@@ -1,8 +1,10 @@
 import json
 import test_tabs { css, role }
+import time { Date }
 import ../page_fixtures { monday_board, open_board }
 import ../rules/boards { HeadStart }
 import ../rules/fixtures { ben, billing, march }
+import ../rules/people { Absence }
 
 with test_tabs
 
@@ -105,3 +107,24 @@ test "time off in another year shows its year" {
   tab.click("Save")
   expect tab.has_text(css(".profile .notice"), "Away Mar 8, 2028 to Mar 12, 2028")
 }
+
+test "time off shows its years just when either date is outside this year" {
+  (first_year, last_year, expected) = each(
+    (2027, 2027, "Apr 5 to Apr 9"),
+    (2026, 2027, "Apr 5, 2026 to Apr 9, 2027"),
+    (2027, 2028, "Apr 5, 2027 to Apr 9, 2028"),
+    (2026, 2028, "Apr 5, 2026 to Apr 9, 2028"),
+    (2028, 2028, "Apr 5, 2028 to Apr 9, 2028"),
+  )
+
+  var board = monday_board()
+  board.people[0].absences = [Absence { first: april(5, first_year), last: april(9, last_year) }]
+  board.people[1].mark_away(april(6, 2027))
+  board.people[2].mark_away(april(6, 2028))
+  tab = open_board(board)
+  tab.click("Team")
+  expect tab.texts(css(".profile .notice"))
+    == [expected, "Apr 6", "Apr 6, 2028"].map(dates => "Away {dates} Cancel")
+}
+
+fn april(day: Int, year: Int) -> Date { Date.of(year, 4, day) else panic("not a day in April") }
