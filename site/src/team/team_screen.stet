@@ -1,6 +1,7 @@
 // The people, with their hours and their time off.
 import icons { Icon }
 import locale
+import messages
 import widgets/dialog
 import ../rules/people { Absence, Person }
 import ../shared/badges { Face, HoursBar }
@@ -99,11 +100,13 @@ view Profile(person: Person) {
 }
 
 fn dates(absence: Absence) -> Text {
-  first = locale.date(absence.first, :month_and_day)
+  is_this_year = [absence.first, absence.last].all(date => date.year == state.calendar_day.year)
+  style: messages.DateStyle = if is_this_year { :month_and_day } else { :medium }
+  first = locale.date(absence.first, style)
   if absence.first == absence.last {
     first
   } else {
-    "{first} to {locale.date(absence.last, :month_and_day)}"
+    "{first} to {locale.date(absence.last, style)}"
   }
 }
 
