@@ -18,10 +18,10 @@ pub fn monday_board() -> Board {
   board
 }
 
-// Opens the page at nine in the morning, by default on Monday the eighth of March.
-pub fn open_board(board: Board, day: Int = 8) -> BrowserTab {
+// Opens the page, by default at nine in the morning on Monday the eighth of March.
+pub fn open_board(board: Board, day: Int = 8, time: Duration = 9h) -> BrowserTab {
   tab = open_blank_tab()
-  wait(24h * (day - 1))
+  wait(24h * (day - 1) + time - 9h)
   tab.store(:local, "board", json.encode(board))
   tab.visit("/")
   tab

@@ -31,13 +31,21 @@ pub live open_reviews = propose_reviews(@board, @today)
 task follow_the_calendar {
   loop {
     await sleep(30s)
-    @calendar_day = local_day()
+    check_the_calendar()
   }
+}
+
+// Undo and Redo reach only the day's own changes. The task may be late, so they check too.
+fn check_the_calendar() {
+  day = local_day()
+  if day != @calendar_day { @history.clear() }
+  @calendar_day = day
 }
 
 fn local_day() -> Date { locale.local_date(Clock.now()) else time.date(Clock.now()) }
 
 pub fn change(wanted: Change) {
+  check_the_calendar()
   before = @saved.change(newest => {
     unchanged = copy newest
     wanted.apply(edit newest)
@@ -48,12 +56,14 @@ pub fn change(wanted: Change) {
 }
 
 pub fn undo_change() {
+  check_the_calendar()
   @saved.read_again()
   var restored = copy @board
   if @history.undo(edit restored) { @saved.set(restored) }
 }
 
 pub fn redo_change() {
+  check_the_calendar()
   @saved.read_again()
   var restored = copy @board
   if @history.redo(edit restored) { @saved.set(restored) }

@@ -16,29 +16,25 @@ test "Undo doesn't unconfirm Monday in a tab that was left open until Tuesday" {
 // The page looks at the calendar only now and then, so just after midnight its buttons may still be
 // enabled. Saturday and Sunday both show Monday's pairs, but they're different days.
 test "Undo and Redo reach a change until midnight, and no longer" {
-  tab = open_board(monday_board(), day: each(6, 8))
-  wait(7s)
-  tab.reload()
+  tab = open_board(monday_board(), day: each(6, 8), time: 24h - 100s)
   tab.click("Ada is in")
   tab.click("Ben is in")
   tab.click("Undo")
   before = tab.stored(:local, "board")
 
-  past_midnight = each(-1m, 1s, 9h)
-  wait(15h - 7s + past_midnight)
+  past_midnight = each(-1m, 1s, 5m)
+  wait(100s + past_midnight)
   button = each("Undo", "Redo")
   if tab.is_enabled(button) { tab.click(button) }
   expect (tab.stored(:local, "board") == before) == (past_midnight > 0s)
 }
 
 test "a new day's changes can be undone, back to the start of that day" {
-  tab = open_board(monday_board())
-  wait(7s)
-  tab.reload()
+  tab = open_board(monday_board(), time: 24h - 100s)
   tab.click("Ada is in")
   before = tab.stored(:local, "board")
 
-  wait(15h - 7s + each(1s, 9h))
+  wait(100s + each(1s, 5m))
   tab.click("Ben is in")
   wait(1m)
   tab.click("Undo")

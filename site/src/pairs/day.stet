@@ -111,7 +111,7 @@ pub fn confirm() {
   (day, chosen) = (@date, copy @plan)
   state.change(:confirm(day, chosen))
   @pairing_again = none
-  if @recorded != chosen {
+  if state.board.plan_on(day) != chosen {
     toasts.show("The board has just changed, so look over the pairs again.", kind: :warning)
   }
 }
