@@ -49,3 +49,26 @@ test "on a weekend, the risks are those of the Monday that's shown" {
   expect open_board(monday_board(), day: 6).texts(css("#risks p"))
     == ["Without Ada, nobody would know Billing."]
 }
+
+test "a mistyped part isn't listed anywhere once it's taken off its card" {
+  tab = open_board(monday_board())
+  tab.click("Board")
+  tab.click("Edit Refunds")
+  tab.type("Parts of the product", "Biling")
+  tab.click("Save")
+  tab.click(role(:tab, "Pairs"))
+  expect tab.has_text(css("#risks"), "Nobody knows Biling as it is.")
+
+  tab.click("Board")
+  tab.click("Edit Refunds")
+  tab.click("Remove: Biling")
+  tab.click("Save")
+  tab.click(role(:tab, "Pairs"))
+  expect tab.texts(css("#risks p")) == ["Without Ada, nobody would know Billing."]
+  tab.click("Knowledge")
+  expect tab.texts(css(".knowledge b")) == ["Billing", "Search"]
+  tab.click("Board")
+  tab.click("Add a card")
+  tab.press_in("Parts of the product", "down")
+  expect tab.texts(role(:option)) == ["Billing", "Search"]
+}
