@@ -1,7 +1,10 @@
 import test_tabs { css, role }
+import time { Date }
 import ../page_fixtures { monday_board, open_board }
-import ../rules/cards { Part, PartId }
-import ../rules/fixtures { cy, di, march }
+import ../rules/boards { Board, HeadStart }
+import ../rules/cards { Card, CardId, Part, PartId }
+import ../rules/fixtures { ben, cy, di, march, record }
+import ../rules/people { Person, PersonId }
 
 with test_tabs
 
@@ -71,4 +74,57 @@ test "a mistyped part isn't listed anywhere once it's taken off its card" {
   tab.click("Add a card")
   tab.press_in("Parts of the product", "down")
   expect tab.texts(role(:option)) == ["Billing", "Search"]
+}
+
+// What has become of a part, and whether it should then be listed.
+table Fate          | is_listed: Bool {
+  unused            | false
+  in_ready          | true
+  in_building       | true
+  in_review         | true
+  in_done           | true
+  removed_unbuilt   | false
+  removed_built     | true
+  already_known     | true
+  known_by_a_leaver | true
+  faded_away        | false
+}
+
+test "every list has just the parts that are on a card, or that someone has days in" {
+  var board = Board { people: fixtures.small_board().people }
+  eve = PersonId(5)
+  board.people.push(Person { id: eve, name: "Eve", has_left: true })
+  long_ago = Date.of(2024, 3, 1) else panic("it's a date")
+  for fate in Fate.all {
+    part = PartId(Int(fate))
+    card = Card { id: CardId(Int(fate)), title: "Card", parts: [part] }
+    board.parts.push(Part { id: part, name: fate.name })
+    match fate {
+      :unused => {}
+      :in_ready => board.cards.push(card)
+      :in_building => board.cards.push(Card { ..card, stage: :building })
+      :in_review => board.cards.push(Card { ..card, stage: :review })
+      :in_done => board.cards.push(Card { ..card, stage: :done })
+      :removed_unbuilt | :removed_built => board.cards.push(Card { ..card, is_removed: true })
+      :already_known => board.head_starts.push(HeadStart { person: cy, part, date: march(1) })
+      :known_by_a_leaver => board.head_starts.push(HeadStart { person: eve, part, date: march(1) })
+      :faded_away => board.head_starts.push(HeadStart { person: cy, part, date: long_ago })
+    }
+
+    if fate == :removed_built { record(edit board, march(1), [(ben, card.id)]) }
+  }
+
+  listed = Fate.all.filter(fate => fate.is_listed).map(fate => Text(fate.name))
+  tab = open_board(board)
+  expect Fate.all.filter(fate => tab.has_text(css("#risks"), fate.name))
+    == Fate.all.filter(fate => fate.is_listed)
+  tab.click("Knowledge")
+  expect tab.texts(css(".knowledge b")) == listed
+
+  (screen, button, field) =
+    each(("Board", "Add a card", "Parts of the product"), ("Team", "Add a person", "Already knows"))
+  tab.click(screen)
+  tab.click(button)
+  tab.press_in(field, "down")
+  expect tab.texts(css("[role=option]")) == listed
 }
