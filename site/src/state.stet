@@ -25,6 +25,7 @@ pub live can_redo = @history.can_redo()
 pub live today = @board.working_day(@calendar_day)
 
 pub live known = Knowledge(@board, @today)
+pub live parts = @known.parts_in_use(@board)
 pub live open_reviews = propose_reviews(@board, @today)
 
 // A board is often left open overnight, on a screen by the team's desks.

@@ -47,7 +47,7 @@ pub view KnowledgeScreen() {
 }
 
 view Losses(leavers: [PersonId]) {
-  live lost = state.board.parts.filter(part => state.known.is_lost_without(part.id, leavers))
+  live lost = state.parts.filter(part => state.known.is_lost_without(part.id, leavers))
 
   for part in @lost {
     <p class="notice loss">
@@ -64,7 +64,7 @@ view Losses(leavers: [PersonId]) {
 }
 
 view Grid(leavers: [PersonId]) {
-  live rows = state.board.parts.map(part => Row {
+  live rows = state.parts.map(part => Row {
     id: Int(part.id),
     name: part.name,
     holders: state.known.holders(part.id).count(id => not leavers.has(id)),

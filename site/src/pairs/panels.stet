@@ -18,10 +18,9 @@ pub view Reviews() {
 }
 
 pub view Risks() {
-  live parts = state.board.parts
-  live unknown = @parts.filter(part => state.known.holders(part.id).is_empty())
+  live unknown = state.parts.filter(part => state.known.holders(part.id).is_empty())
   live risks = state.board.team().filter_map(person => {
-    lost = @parts.filter(part => state.known.is_lost_without(part.id, [person.id]))
+    lost = state.parts.filter(part => state.known.is_lost_without(part.id, [person.id]))
     if lost.is_empty() { none } else { some((person, lost)) }
   })
 

@@ -34,6 +34,7 @@ test "the page says so when everyone has built a card" {
 test "the parts that rest on one person, or on nobody, are named" {
   var board = monday_board()
   board.parts.push(Part { id: PartId(3), name: "Maps" })
+  board.cards[2].parts.push(PartId(3))
   expect open_board(board).texts(css("#risks p"))
     == ["Without Ada, nobody would know Billing.", "Nobody knows Maps as it is."]
 }

@@ -1,7 +1,7 @@
 // Estimates who knows each part of the product, from the days that they've spent on its cards.
 import time { Date }
 import ./boards { Board, Session, Settings }
-import ./cards { PartId }
+import ./cards { Part, PartId }
 import ./people { PersonId }
 
 // A head start is worth this many times the days that it takes to know a part.
@@ -81,6 +81,15 @@ pub fn Knowledge.is_lost_without(self, part: PartId, leavers: [PersonId]) -> Boo
 
   holders = @holders(part)
   not holders.is_empty() and holders.all(person => leavers.has(person))
+}
+
+// The parts that are worth listing. Days count even if whoever has them has left, since the team
+// should see what it lost.
+pub fn Knowledge.parts_in_use(self, board: Board) -> List<Part> {
+  board.parts.filter(part => {
+    board.cards.any(card => not card.is_removed and card.parts.has(part.id))
+      or board.people.any(person => @tenths(person.id, part.id) > 0)
+  })
 }
 
 // Of those who would stay, the one who has spent longest on the part, if any has.

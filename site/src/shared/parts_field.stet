@@ -5,7 +5,7 @@ import ../state
 // Picks parts of the product by name, or names new ones.
 pub view PartsField(label: Str, hint: Str, edit names: List<Text>) {
   var typed = ""
-  live matches = state.board.parts.filter(part => text_search.contains(part.name, @typed))
+  live matches = state.parts.filter(part => text_search.contains(part.name, @typed))
 
   <div class="field">
     <label for="parts">{label}</label>
