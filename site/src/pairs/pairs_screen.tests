@@ -237,3 +237,28 @@ test "a card keeps the one of yesterday's pair who went home early, if the other
   expect tab.texts(css(".pair h3")) == ["Refunds", "Filters"]
   expect tab.texts(css(".pair .who")) == ["Ben stays", "Cy stays"]
 }
+
+test "pairing again keeps a card that was started that morning, unless it's changed by hand" {
+  var board = fixtures.small_board()
+  record(edit board, march(1), [(ada, refunds), (ben, refunds), (cy, filters), (di, filters)])
+  record(edit board, march(2), [(ada, refunds), (cy, refunds), (ben, receipts), (di, receipts)])
+  fixtures.set_stage(edit board, filters, :done)
+  fixtures.set_stage(edit board, receipts, :building)
+  tab = open_board(board, day: 2)
+  tab.click("Ada is in")
+  tab.click("Cy is in")
+  tab.click("Pair again")
+  expect tab.texts(css(".pair h3, .pair .who b")) == ["Refunds", "Ben", "Receipts", "Di"]
+
+  tab.click("Move Di")
+  tab.click("Move to Refunds")
+  tab.click("Confirm pairs")
+  tab.reload()
+  expect tab.is_visible("These pairs are confirmed.") and not tab.is_visible("Pair again")
+  expect tab.texts(css(".pair h3, .pair .who b")) == ["Refunds", "Ben", "Di"]
+}
+
+test "a card whose last pair is away gets an older builder, even if people then work alone" {
+  tab = open_board(fixtures.after_swapping(), day: 3)
+  expect tab.texts(css(".pair h3, .pair .who")) == ["Refunds", "Ben returns", "Filters", "Cy stays"]
+}

@@ -54,3 +54,13 @@ pub fn change_person(edit board: Board, id: PersonId, change: fn(edit Person)) {
 pub fn set_stage(edit board: Board, id: CardId, stage: Stage) {
   if edit board.card(id) is some(card) { card.stage = stage }
 }
+
+// Those who built each card on Monday swapped partners on Tuesday. On Wednesday the third, both of
+// Refunds' last pair are away.
+pub fn after_swapping() -> Board {
+  var board = small_board()
+  record(edit board, march(1), [(ada, refunds), (ben, refunds), (cy, filters), (di, filters)])
+  record(edit board, march(2), [(ada, refunds), (di, refunds), (cy, filters), (ben, filters)])
+  for id in [ada, di] { change_person(edit board, id, person => person.mark_away(march(3))) }
+  board
+}
