@@ -1,5 +1,5 @@
-// The brief's rule about continuing cards, stated of the board itself. This file has only claims,
-// and is kept apart from the code that it checks.
+// The rules about continuing cards, stated of the board itself. This file has only claims, and is
+// kept apart from the code that it checks.
 import time { Date }
 import ./anchors { has_anchor }
 import ./boards { Board }
@@ -219,4 +219,34 @@ pub proof fn a_ready_card_goes_to_its_last_pair(board: Board, date: Date, plan: 
 
   // So the rule for a Ready card that's taken up applies.
   prove has_anchor(plan, card.id, morning.familiar)
+}
+
+pub spec fn has_a_builder(board: Board, plan: Plan, card: Card) -> Bool {
+  any seat in plan.seats { seat.card == card.id and board.has_built(seat.person, card) }
+}
+
+// Whether the other card has been in no pairs since this one last was, today's included.
+pub spec fn is_as_fresh(board: Board, card: CardId, other: CardId) -> Bool {
+  every other_at in 0..board.sessions.size {
+    not board.sessions[other_at].plan.is_staffed(other) or any at in 0..board.sessions.size {
+      board.sessions[at].plan.is_staffed(card) and board.is_as_recent(at, other_at)
+    }
+  }
+}
+
+// A card in Building goes without a builder only if none can be spared. Any rival plan that keeps
+// the rules and gives it one has to take the builders off a card that's at least as fresh.
+pub spec fn spares_builders(board: Board, date: Date, plan: Plan) -> Bool {
+  every card in board.cards {
+    not card.is_in(:building) or has_a_builder(board, plan, card) or every rival: Plan {
+      if Morning(board, date).allows(rival) and has_a_builder(board, rival, card) {
+        any other in board.cards {
+          other.is_in(:building)
+            and is_as_fresh(board, other.id, card.id)
+            and has_a_builder(board, plan, other)
+            and not has_a_builder(board, rival, other)
+        }
+      }
+    }
+  }
 }

@@ -106,6 +106,43 @@ test "just the plans that a slow model allows are allowed" {
   }
 }
 
+fn is_built_by_one_of(board: Board, card: Card, plan: Plan) -> Bool {
+  plan.crew(card.id).any(person => {
+    card.other_builders.has(person) or board.sessions.any(it => it.plan.is_on(person, card.id))
+  })
+}
+
+// Each card in Building gets a builder if it still can: the one that was built last comes first,
+// then the more urgent, and then those that are in no confirmed pairs.
+fn proposable_by_the_model(board: Board) -> List<Plan> {
+  building = board.cards.filter(card => card.is_in(:building))
+  latest_first = board.sessions.sorted_by(it => it.date.day).reversed()
+  built = latest_first.flat_map(it => building.filter(card => it.plan.is_staffed(card.id)))
+  var plans = allowed_by_the_model(board)
+  for card in built + building {
+    served = plans.filter(plan => is_built_by_one_of(board, card, plan))
+    if not served.is_empty() { plans = served }
+  }
+
+  plans
+}
+
+test "a proposal gives builders to the same cards as the model does" {
+  set_time_limit(120s)
+  for seed in 0..3000 {
+    var board = tangled_board(seed), rng = random.new(u16(seed + 1))
+    for edit card in board.cards {
+      if rng.below(3) == 0 { card.other_builders = [PersonId(rng.below(4))] }
+    }
+
+    served = [planner.propose(board, march(8)), proposable_by_the_model(board)[0]].map(plan => {
+      board.cards.filter(card => card.is_in(:building) and is_built_by_one_of(board, card, plan))
+    })
+
+    expect (seed, served[0]) == (seed, served[1])
+  }
+}
+
 fn count_pairs(plan: Plan) -> Int { card_ids.count(card => plan.crew(card).size == 2) }
 
 test "after a tangled past, the proposal has the most pairs, and still fits once confirmed" {

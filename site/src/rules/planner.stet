@@ -3,6 +3,7 @@
 import time { Date }
 import ./anchors { choose_anchors }
 import ./boards { Board }
+import ./continuity
 import ./merit { Merit }
 import ./mornings { Morning }
 import ./moves { Move, all_moves }
@@ -14,6 +15,7 @@ const max_detours = 40
 
 pub fn propose(board: Board, date: Date) -> Plan {
   claim Morning(board, date).allows(result)
+  claim continuity.spares_builders(board, date, result)
 
   morning = Morning(board, date)
   merit = Merit(board, date, morning.present)
