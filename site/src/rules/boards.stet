@@ -36,6 +36,14 @@ pub data Board is Json {
   is_sample: Bool = false,
 }
 
+pub fn Board.has_distinct_ids(self) -> Bool {
+  claim result == (@people.all_distinct(it => it.id) and @cards.all_distinct(it => it.id))
+
+  are_distinct(@people.map(it => it.id)) and are_distinct(@cards.map(it => it.id))
+}
+
+fn are_distinct<Id: Key + Copy>(ids: [Id]) -> Bool { Set.of(ids).size == ids.size }
+
 pub fn Board.team(self) -> List<Person> { @people.filter(person => not person.has_left) }
 
 pub fn Board.person(self, id: PersonId) -> edit Person? { @people.first_where(it => it.id == id) }

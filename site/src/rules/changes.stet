@@ -50,10 +50,6 @@ spec fn may_halt(change: Change, after: Board, card: CardId) -> Bool {
   }
 }
 
-spec fn has_distinct_ids(board: Board) -> Bool {
-  board.people.all_distinct(person => person.id) and board.cards.all_distinct(card => card.id)
-}
-
 pub fn Change.apply(self, edit board: Board) {
   spec before = old board
   spec is_cleared = self is :clear_sample and before.is_sample
@@ -89,7 +85,7 @@ pub fn Change.apply(self, edit board: Board) {
 
   // Nobody's record can pass to someone else, and a real board never comes to be the sample.
   claim is_cleared or every person in before.people { board.people.any(now => now.id == person.id) }
-  claim if has_distinct_ids(before) { has_distinct_ids(board) }
+  claim if before.has_distinct_ids() { board.has_distinct_ids() }
   claim before.is_sample or not board.is_sample
 
   match self {

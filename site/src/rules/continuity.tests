@@ -151,7 +151,7 @@ test "after a tangled past, the proposal has the most pairs, and still fits once
     var board = tangled_board(seed)
     plan = planner.propose(board, march(8))
     expect (seed, some(count_pairs(plan)))
-      == (seed, allowed_by_the_model(board).map(count_pairs).max())
+      == (seed, proposable_by_the_model(board).map(count_pairs).max())
     expect days.confirm(edit board, march(8), plan)
     expect Morning(board, march(8)).allows(plan)
   }
@@ -160,7 +160,7 @@ test "after a tangled past, the proposal has the most pairs, and still fits once
 test "a pair takes over a card from someone working alone, who can then pair elsewhere" {
   board = tangled_board(each(2720, 7499, 25798, 26279, 56225, 57541, 64876))
   expect some(count_pairs(planner.propose(board, march(8))))
-    == allowed_by_the_model(board).map(count_pairs).max()
+    == proposable_by_the_model(board).map(count_pairs).max()
 }
 
 test "a team that's spread around the clock gets the most pairs too" {
@@ -173,6 +173,6 @@ test "a team that's spread around the clock gets the most pairs too" {
     }
 
     expect (seed, some(count_pairs(planner.propose(board, march(8)))))
-      == (seed, allowed_by_the_model(board).map(count_pairs).max())
+      == (seed, proposable_by_the_model(board).map(count_pairs).max())
   }
 }

@@ -61,6 +61,9 @@ pub fn after_swapping() -> Board {
   var board = small_board()
   record(edit board, march(1), [(ada, refunds), (ben, refunds), (cy, filters), (di, filters)])
   record(edit board, march(2), [(ada, refunds), (di, refunds), (cy, filters), (ben, filters)])
-  for id in [ada, di] { change_person(edit board, id, person => person.mark_away(march(3))) }
+  for id in [ada, di] {
+    change_person(edit board, id, person => person.mark_away(march(3)))
+  }
+
   board
 }

@@ -4,6 +4,7 @@ import time { Date }
 import ./anchors { choose_anchors }
 import ./boards { Board }
 import ./continuity
+import ./familiarity { strict_morning }
 import ./merit { Merit }
 import ./mornings { Morning }
 import ./moves { Move, all_moves }
@@ -15,9 +16,9 @@ const max_detours = 40
 
 pub fn propose(board: Board, date: Date) -> Plan {
   claim Morning(board, date).allows(result)
-  claim continuity.spares_builders(board, date, result)
+  claim continuity.spares_builders(board, Morning(board, date), result)
 
-  morning = Morning(board, date)
+  morning = strict_morning(board, date)
   merit = Merit(board, date, morning.present)
   moves = all_moves(morning.present.map(person => person.id), merit.queue)
     .filter(move => match move {
@@ -58,7 +59,8 @@ fn with_another_pair(plan: Plan, moves: [Move], morning: Morning, merit: Merit) 
   claim if result is some(better) { morning.allows(better) }
 
   pairs = merit.rate(plan).pairs
-  if pairs == min(morning.present.size / 2, merit.queue.size) { return none }
+  spare = morning.present.size - morning.anchors.seats.size
+  if pairs == min(spare, min(morning.present.size / 2, merit.queue.size)) { return none }
 
   var detours: List<Plan> = [plan], seen = Set.of([loose_ends(plan, morning)])
   for at in 0..max_detours {

@@ -167,7 +167,7 @@ test "the search finds as many pairs as trying every plan does" {
   set_time_limit(120s)
   for seed in 0..1000 {
     run_team(u16(seed), (board, date, plan) => {
-      morning = Morning(board, date)
+      morning = strict_morning(board, date)
       pairs = board.cards.count(card => plan.crew(card.id).size == 2)
       expect (seed, pairs) == (seed, most_pairs(morning, Plan(), morning.present))
     })
