@@ -79,6 +79,7 @@ live board_before = if @status == :confirmed {
 }
 
 pub live pairs = pairings.describe(@board_before, @date, @plan)
+pub live withheld = pairings.withheld(@board, @date, @plan)
 
 // The rules' claims end at the values that they're given, so these check what's passed between
 // them.

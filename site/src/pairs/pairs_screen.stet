@@ -55,4 +55,14 @@ view Warnings() {
       "In Building, with nobody on it: {locale.list(@waiting.map(card => card.title))}"
     </p>
   }
+  for it in day.withheld key (it.card.id, it.person.id) {
+    <p class="notice">
+      "{it.card.title} goes without {it.person.name}, "
+      if it.kept_by is some(id) and state.board.card(id) is some(other) {
+        "who's staying on {other.title}."
+      } else {
+        "who isn't in these pairs."
+      }
+    </p>
+  }
 }

@@ -262,3 +262,44 @@ test "a card whose last pair is away gets an older builder, even if people then 
   tab = open_board(fixtures.after_swapping(), day: 3)
   expect tab.texts(css(".pair h3, .pair .who")) == ["Refunds", "Ben returns", "Filters", "Cy stays"]
 }
+
+// Ada and Ben moved on from Refunds to Receipts at midday on Monday, and Ben is away on Tuesday.
+fn wanted_on_two_cards() -> Board {
+  var board = fixtures.small_board()
+  record(edit board, march(1), [(ada, refunds), (ben, refunds), (cy, filters), (di, filters)])
+  record(edit board, march(1), [(ada, receipts), (ben, receipts), (cy, filters), (di, filters)])
+  fixtures.set_stage(edit board, receipts, :building)
+  board.people[1].mark_away(march(2))
+  board
+}
+
+test "the page says whom a card goes without, and which card kept them" {
+  tab = open_board(wanted_on_two_cards(), day: 2)
+  reason = "Refunds goes without Ada, who's staying on Receipts."
+  expect tab.texts(css(".pair:last-child :is(h3, .who)"))[..2] == ["Receipts", "Ada stays"]
+  expect tab.texts(css(".notice")) == ["In Building, with nobody on it: Refunds", reason]
+
+  // It's still so when a stranger takes the card, and once that's confirmed.
+  tab.click("Move Di")
+  tab.click("Move to Refunds")
+  expect tab.texts(css(".notice")) == [reason]
+  tab.click("Confirm pairs")
+  expect tab.texts(css(".notice")) == [reason]
+}
+
+test "there's nothing to explain if one of a card's last pair is on it, or if neither is in" {
+  tab = open_board(wanted_on_two_cards(), day: 2)
+  expect tab.has_text(css("main"), "goes without")
+  tab.click(each("Ben is in", "Ada is in"))
+  expect not tab.has_text(css("main"), "goes without")
+}
+
+test "someone who turns up after the pairs are confirmed is named as missed by their cards" {
+  tab = open_board(wanted_on_two_cards(), day: 2)
+  tab.click("Confirm pairs")
+  tab.click("Ben is in")
+  expect tab.texts(css(".notice", showing: "goes without")) == [
+    "Refunds goes without Ada, who's staying on Receipts.",
+    "Refunds goes without Ben, who isn't in these pairs.",
+  ]
+}

@@ -1,7 +1,7 @@
 // Describes a plan card by card, with what each pair stands to gain.
 import time { Date }
 import ./boards { Board }
-import ./cards { Card, Part }
+import ./cards { Card, CardId, Part }
 import ./knowledge { Knowledge }
 import ./people { Person }
 import ./plans { Plan }
@@ -105,6 +105,55 @@ pub proof fn everyone_is_shown_where_they_are(pairings: [Pairing], board: Board,
   prove every pairing in pairings {
     every member in pairing.members { plan.is_on(member.person.id, pairing.card.id) }
   }
+}
+
+// One of a card's last pair who's in, when neither of them is on it, and the card that they're on.
+pub data Withheld { card: Card, person: Person, kept_by: CardId? }
+
+pub fn withheld(board: Board, date: Date, plan: Plan) -> List<Withheld> {
+  claim every it in result {
+    board.cards.has(it.card)
+      and it.card.is_in(:building)
+      and goes_without(board, date, plan, it.card.id, it.person)
+      and it.kept_by == plan.card_of(it.person.id)
+  }
+
+  claim every card in board.cards {
+    every person in board.people {
+      if card.is_in(:building) and goes_without(board, date, plan, card.id, person) {
+        any it in result { it.card == card and it.person == person }
+      }
+    }
+  }
+
+  var found = List<Withheld>()
+  for card in board.cards {
+    if not card.is_in(:building) { continue }
+    for person in missed_by(board, date, plan, card.id) {
+      found.push(Withheld { card, person, kept_by: plan.card_of(person.id) })
+    }
+  }
+
+  found
+}
+
+spec fn goes_without(board: Board, date: Date, plan: Plan, card: CardId, person: Person) -> Bool {
+  board.people.has(person)
+    and person.is_available(date)
+    and board.was_in_last_pair(person.id, card, date)
+    and every seat in plan.seats {
+      seat.card != card or not board.was_in_last_pair(seat.person, card, date)
+    }
+}
+
+fn missed_by(board: Board, date: Date, plan: Plan, card: CardId) -> List<Person> {
+  claim every person: Person {
+    result.has(person) == goes_without(board, date, plan, card, person)
+  }
+
+  pair = board.last_pair(card, date)
+  if pair.any(person => plan.is_on(person, card)) { return [] }
+  board.people.filter(person => pair.has(person.id) and person.is_available(date))
 }
 
 fn role_of(board: Board, date: Date, person: Person, card: Card) -> Role {
