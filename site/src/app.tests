@@ -1,6 +1,6 @@
 // A form can stay open while another tab changes the same card or person.
 import json
-import test_tabs { BrowserTab }
+import test_tabs { BrowserTab, css }
 import ./page_fixtures { monday_board, open_board }
 import ./rules/boards { Board, HeadStart }
 import ./rules/fixtures { billing, cy, di, march, search }
@@ -91,4 +91,30 @@ test "saving a person makes just the edit in their form, whatever another tab ha
   tab.click("Save")
   mine.make(edit board)
   expect json.decode<Board>(tab.stored(:local, "board") else "") == board
+}
+
+const nothing_was_saved = "The board has been cleared or replaced, so nothing was saved."
+
+fn sample_tab() -> BrowserTab { open_board(Board { ..monday_board(), is_sample: true }) }
+
+fn clear_the_sample(tab: BrowserTab) {
+  tab.click("Clear it and start your own")
+  tab.click("Clear everything")
+}
+
+test "a form that was opened on the sample doesn't rename a card of the team that replaced it" {
+  tab = sample_tab()
+  tab.click("Board")
+  tab.click("Edit Refunds")
+  other = test_tabs.open_tab("/?screen=board")
+  clear_the_sample(other)
+  other.click("Add a card")
+  other.type("Title", "Payroll")
+  other.click("Save")
+  saved = other.stored(:local, "board")
+
+  tab.type("Title", "Returns")
+  tab.click("Save")
+  expect tab.texts(css(".lane h3")) == ["Payroll"] and tab.stored(:local, "board") == saved
+  expect tab.is_visible(nothing_was_saved)
 }
