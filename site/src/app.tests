@@ -118,3 +118,61 @@ test "a form that was opened on the sample doesn't rename a card of the team tha
   expect tab.texts(css(".lane h3")) == ["Payroll"] and tab.stored(:local, "board") == saved
   expect tab.is_visible(nothing_was_saved)
 }
+
+// Each form and question on the page, with the clicks that open it and the one that would save.
+table Prompt  | clicks: Str                                       | answer: Str {
+  new_card    | "Board/Add a card"                                | "Save"
+  edit_card   | "Board/Edit Refunds"                              | "Save"
+  remove_card | "Board/Edit Refunds"                              | "Remove card"
+  new_person  | "Team/Add a person"                               | "Save"
+  edit_person | "Team/Edit Ada"                                   | "Save"
+  time_off    | "Team/Add time off for Ada"                       | "Save"
+  take_back   | "Previous day/Change pairs/Take back these pairs" | "Take them back"
+  clear       | "Clear it and start your own"                     | "Clear everything"
+}
+
+fn Prompt.open(self, tab: BrowserTab) {
+  for label in @clicks.split('/') { tab.click(label) }
+  if self is :new_card | :edit_card { tab.type("Title", "Returns") }
+  if self is :new_person | :edit_person { tab.type("Name", "Zoe") }
+}
+
+type Replacement = clear | clear_and_undo
+
+fn Replacement.make(self, tab: BrowserTab) {
+  clear_the_sample(tab)
+  if self == :clear_and_undo { tab.click("Undo") }
+}
+
+test "no form or question saves anything once another tab has replaced the board" {
+  set_time_limit(120s)
+  prompt = each(Prompt.all)
+  tab = sample_tab()
+  prompt.open(tab)
+
+  // This is in another browser, so that the test can choose whether the first tab hears of it.
+  other = test_tabs.open_blank_tab(browser: "other")
+  other.store(:local, "board", tab.stored(:local, "board"))
+  other.visit("/")
+  (replacement, is_heard) = each((Replacement.clear, true), (Replacement.clear_and_undo, false))
+  replacement.make(other)
+  saved = other.stored(:local, "board")
+  tab.store(:local, "board", saved, is_heard: is_heard)
+
+  tab.click(prompt.answer)
+  expect tab.stored(:local, "board") == saved and tab.is_visible(nothing_was_saved)
+}
+
+test "every form and question still saves after another tab has made a change and undone it" {
+  set_time_limit(120s)
+  prompt = each(Prompt.all)
+  tab = sample_tab()
+  prompt.open(tab)
+  other = test_tabs.open_tab("/")
+  other.click("Cy is in")
+  other.click("Undo")
+  saved = other.stored(:local, "board")
+
+  tab.click(prompt.answer)
+  expect tab.stored(:local, "board") != saved and not tab.is_visible(nothing_was_saved)
+}
