@@ -11,11 +11,21 @@ import ./team/team_screen { SampleNotice, TeamScreen }
 
 // No handler can go around these three to save the board. What a change may do is proved in
 // rules/changes.stet.
-claim never uses Storage.set except [state.change, state.undo_change, state.redo_change]
+claim never uses Storage.set except [state.submit, state.undo_change, state.redo_change]
 
 // These are the two changes that can erase confirmed pairs, so the page always asks first.
-claim before state.change(wanted) {
+claim before state.submit(wanted, _) {
   wanted is not :clear_sample | :take_back(_, _) or dialog.confirm returned true
+}
+
+// What comes from a form or a question has to say which edition of the board that was opened on.
+claim before state.change(wanted) {
+  wanted is not :save_card(_, _)
+    | :card(_, :remove)
+    | :save_person(_, _, _)
+    | :person(_, :add_absence(_))
+    | :take_back(_, _)
+    | :clear_sample
 }
 
 table Screen | title: Str {

@@ -3,7 +3,8 @@ import locale
 import storage
 import time { Date }
 import extra/undo
-import ./rules/boards { Board }
+import widgets/toasts
+import ./rules/boards { Board, Edition }
 import ./rules/changes { Change }
 import ./rules/knowledge { Knowledge }
 import ./rules/reviews { propose_reviews }
@@ -11,12 +12,17 @@ import ./rules/sample { sample_board }
 
 pub var calendar_day = local_day()
 
-var history = undo.History<Board>.new(max_steps: 50)
+// Versions have the same origin unless the board was cleared or replaced between them.
+data Version { board: Board, origin: Int }
+
+var history = undo.History<Version>.new(max_steps: 50)
+var origin = 0
 
 // Undo would erase what another tab has done, so its changes clear the history.
 live saved = storage.slot("board", sample_board(@calendar_day), on.outside_change: @history.clear())
 
 pub live board = @saved.value
+pub live edition = @board.edition()
 pub live is_unreadable = @saved.is_unreadable
 pub live can_undo = @history.can_undo()
 pub live can_redo = @history.can_redo()
@@ -45,27 +51,45 @@ fn check_the_calendar() {
 
 fn local_day() -> Date { locale.local_date(Clock.now()) else time.date(Clock.now()) }
 
-pub fn change(wanted: Change) {
+// For a control that acts at once.
+pub fn change(wanted: Change) { submit(wanted, @edition) }
+
+// For a form or a question, which passes the edition that it was opened on.
+pub fn submit(wanted: Change, seen: Edition) {
   check_the_calendar()
   before = @saved.change(newest => {
     unchanged = copy newest
-    wanted.apply(edit newest)
+    wanted.apply_to_edition(edit newest, seen)
     unchanged
-  })
+  }) catch _ {
+    @saved.read_again()
+    toasts.show("The board has been cleared or replaced, so nothing was saved.", kind: :warning)
+    return
+  }
 
-  if before != @board { @history.record(before) }
+  if before != @board { @history.record(Version { board: before, origin: @origin }) }
+  if @edition != seen { @origin += 1 }
 }
 
 pub fn undo_change() {
-  check_the_calendar()
-  @saved.read_again()
-  var restored = copy @board
-  if @history.undo(edit restored) { @saved.set(restored) }
+  var version = current_version()
+  if @history.undo(edit version) { restore(version) }
 }
 
 pub fn redo_change() {
+  var version = current_version()
+  if @history.redo(edit version) { restore(version) }
+}
+
+// Either of these checks may clear the history.
+fn current_version() -> Version {
   check_the_calendar()
   @saved.read_again()
-  var restored = copy @board
-  if @history.redo(edit restored) { @saved.set(restored) }
+  Version { board: @board, origin: @origin }
+}
+
+fn restore(version: Version) {
+  replacements = @board.replacements + if version.origin == @origin { 0 } else { 1 }
+  @origin = version.origin
+  @saved.set(Board { ..version.board, replacements })
 }

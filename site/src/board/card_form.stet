@@ -7,16 +7,17 @@ import ../state
 
 // With no card, this is the form for a new one. A stray click outside doesn't close it.
 pub view CardForm(card: Card?, on.close) {
+  var edition = state.edition
   var opened = card.map(it => Opened { id: it.id, shown: entry_for(it) })
   var entry = @opened?.shown else CardEntry { title: "", parts: [] }
 
   fn save() {
-    state.change(:save_card(@opened, @entry))
+    state.submit(:save_card(@opened, @entry), @edition)
     on.close()
   }
 
   fn remove(id: cards.CardId) {
-    state.change(:card(id, :remove))
+    state.submit(:card(id, :remove), @edition)
     on.close()
   }
 

@@ -127,11 +127,11 @@ pub fn keep_confirmed_pairs() { @pairing_again = none }
 pub action take_back() {
   skip if running
 
-  (day, seen) = (@date, copy @plan)
+  (day, seen, edition) = (@date, copy @plan, state.edition)
   detail =
     "They'll no longer count as having built their cards. If they've begun, choose Pair again."
   is_sure = await dialog.confirm("Take back these pairs?", detail: detail, accept: "Take them back")
-  if is_sure { state.change(:take_back(day, seen)) }
+  if is_sure { state.submit(:take_back(day, seen), edition) }
 }
 
 pub action copy_pairs() {

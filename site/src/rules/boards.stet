@@ -34,6 +34,20 @@ pub data Board is Json {
   head_starts: List<HeadStart> = [],
   settings: Settings = Settings {},
   is_sample: Bool = false,
+  // How many times the saved board has been cleared or replaced. Undo adds to it too.
+  replacements: Int = 0,
+}
+
+// Tells a board from those that were saved before it, on which its ids stood for other things. The
+// sample also stands in for a board that's lost, whose count is lost with it.
+pub type Edition { replacements: Int, is_sample: Bool }
+
+pub fn Board.edition(self) -> Edition {
+  Edition { replacements: @replacements, is_sample: @is_sample }
+}
+
+pub fn Board.replace_with(edit self, take other: Board) {
+  self = Board { ..other, replacements: @replacements + 1 }
 }
 
 pub fn Board.has_distinct_ids(self) -> Bool {

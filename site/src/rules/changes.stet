@@ -1,7 +1,7 @@
 // Every change that the page can make to the board, so that one claim can cover them all.
 import time { Date }
 import extra/sortable/moves
-import ./boards { Board }
+import ./boards { Board, Edition }
 import ./cards { Card, CardId, Stage }
 import ./days
 import ./edits { CardEntry, Opened, PersonEntry }
@@ -50,7 +50,18 @@ spec fn may_halt(change: Change, after: Board, card: CardId) -> Bool {
   }
 }
 
-pub fn Change.apply(self, edit board: Board) {
+// The change was meant for a board that has since been cleared or replaced.
+pub data Replaced {}
+
+pub fn Change.apply_to_edition(self, edit board: Board, seen: Edition) {
+  claim fails == (old board.edition() != seen)
+  claim if fails { identical(board, old board) }
+
+  if board.edition() != seen { fail Replaced {} }
+  @apply(edit board)
+}
+
+fn Change.apply(self, edit board: Board) {
   spec before = old board
   spec is_cleared = self is :clear_sample and before.is_sample
 
@@ -88,6 +99,9 @@ pub fn Change.apply(self, edit board: Board) {
   claim if before.has_distinct_ids() { board.has_distinct_ids() }
   claim before.is_sample or not board.is_sample
 
+  // Clearing the board makes a new edition, and nothing else does.
+  claim board.replacements == before.replacements + if is_cleared { 1 } else { 0 }
+
   match self {
     :confirm(date, plan) => _ = days.confirm(edit board, date, plan)
     :take_back(date, plan) => days.take_back(edit board, date, plan)
@@ -99,8 +113,7 @@ pub fn Change.apply(self, edit board: Board) {
     :card(id, change) => if edit board.card(id) is some(card) { change.apply(edit card) }
     :save_person(opened, entry, today) => edits.save_person(edit board, opened, entry, today)
     :person(id, change) => if edit board.person(id) is some(person) { change.apply(edit person) }
-    // Another tab may have put a real team in its place.
-    :clear_sample => if board.is_sample { board = Board {} }
+    :clear_sample => if board.is_sample { board.replace_with(Board {}) }
   }
 }
 

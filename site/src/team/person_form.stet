@@ -10,6 +10,7 @@ import ../state
 
 // With no person, this is the form for someone new.
 pub view PersonForm(person: Person?, on.close) {
+  var edition = state.edition
   var opened = person.map(it => Opened { id: it.id, shown: entry_for(it) })
   var name: Text = person?.name else ""
   var from: MinuteOfDay = person?.hours.from else 540
@@ -29,7 +30,7 @@ pub view PersonForm(person: Person?, on.close) {
       already_knows: @parts,
     }
 
-    state.change(:save_person(@opened, entry, state.calendar_day))
+    state.submit(:save_person(@opened, entry, state.calendar_day), @edition)
     on.close()
   }
 
@@ -103,6 +104,7 @@ view TimeField(label: Str, edit minute: MinuteOfDay) {
 }
 
 pub view AbsenceForm(person: Person, on.close) {
+  var edition = state.edition
   var first: Date? = state.today
   var last: Date? = state.today
 
@@ -114,7 +116,7 @@ pub view AbsenceForm(person: Person, on.close) {
 
   fn save() {
     added = @absence else return
-    state.change(:person(person.id, :add_absence(added)))
+    state.submit(:person(person.id, :add_absence(added)), @edition)
     on.close()
   }
 

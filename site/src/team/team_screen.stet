@@ -12,6 +12,10 @@ import ./person_form { AbsenceForm, PersonForm }
 pub view TeamScreen() {
   var is_adding = false
 
+  // The forms are drawn here, so that they stay open if another tab clears the board.
+  var editing: Person? = none
+  var booking: Person? = none
+
   <header class="screen-head">
     <hgroup>
       <h1>"The team"</h1>
@@ -29,20 +33,25 @@ pub view TeamScreen() {
   if @is_adding {
     <PersonForm key={0} person={none} on.close={@is_adding = false}/>
   }
+  if @editing is some(person) {
+    <PersonForm key={person.id} person={person} on.close={@editing = none}/>
+  }
+  if @booking is some(person) {
+    <AbsenceForm key={person.id} person={person} on.close={@booking = none}/>
+  }
   <div class="profiles">
-    for person in state.board.people.sorted_by(it => it.has_left) { <Profile person={person}/> }
+    for person in state.board.people.sorted_by(it => it.has_left) {
+      <Profile person={person} on.open={@editing = person} on.book={@booking = person}/>
+    }
   </div>
 }
 
-view Profile(person: Person) {
-  var is_editing = false
-  var is_booking = false
-
+view Profile(person: Person, on.open, on.book) {
   <article class="profile" class.struck={person.has_left}>
     <header>
       <Face person={person}/>
       <h2 class="name">{person.name}</h2>
-      <button class="ghost icon" aria-label="Edit {person.name}" on.click={@is_editing = true}>
+      <button class="ghost icon" aria-label="Edit {person.name}" on.click={on.open()}>
         <Icon name={icons.pencil}/>
       </button>
     </header>
@@ -74,11 +83,7 @@ view Profile(person: Person) {
           "Bring back"
         </button>
       } else {
-        <button
-          class="small"
-          aria-label="Add time off for {person.name}"
-          on.click={@is_booking = true}
-        >
+        <button class="small" aria-label="Add time off for {person.name}" on.click={on.book()}>
           "Add time off"
         </button>
         <button
@@ -91,12 +96,6 @@ view Profile(person: Person) {
       }
     </footer>
   </article>
-  if @is_editing {
-    <PersonForm key={person.id} person={copy person} on.close={@is_editing = false}/>
-  }
-  if @is_booking {
-    <AbsenceForm key={person.id} person={person} on.close={@is_booking = false}/>
-  }
 }
 
 fn dates(absence: Absence) -> Text {
@@ -125,6 +124,7 @@ pub view SampleNotice() {
 action clear_sample() {
   skip if running
 
+  edition = state.edition
   detail = "Every person, card and recorded day will go, including any that you've added."
   is_sure = await dialog.confirm(
     "Clear this board?",
@@ -132,5 +132,5 @@ action clear_sample() {
     accept: "Clear everything",
     is_destructive: true,
   )
-  if is_sure { state.change(:clear_sample) }
+  if is_sure { state.submit(:clear_sample, edition) }
 }
