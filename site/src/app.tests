@@ -176,3 +176,25 @@ test "every form and question still saves after another tab has made a change an
   tab.click(prompt.answer)
   expect tab.stored(:local, "board") != saved and not tab.is_visible(nothing_was_saved)
 }
+
+test "a form doesn't save to a newcomer after Undo has taken away its own card or person" {
+  (screen, button, field, names) = each(
+    ("board", "Add a card", "Title", ".lane-ready h3"),
+    ("team", "Add a person", "Name", ".profile h2"),
+  )
+  tab = open_board(Board {})
+  tab.visit("/?screen={screen}")
+  other = test_tabs.open_tab("/?screen={screen}")
+  other.click(button)
+  other.type(field, "First")
+  other.click("Save")
+  tab.click("Edit First")
+
+  other.click("Undo")
+  other.click(button)
+  other.type(field, "Second")
+  other.click("Save")
+  tab.type(field, "Third")
+  tab.click("Save")
+  expect tab.texts(css(names)) == ["Second", "Third"]
+}
