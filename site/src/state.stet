@@ -89,7 +89,13 @@ fn current_version() -> Version {
 }
 
 fn restore(version: Version) {
-  replacements = @board.replacements + if version.origin == @origin { 0 } else { 1 }
+  var restored = copy @board
+  if version.origin == @origin {
+    restored.restore(version.board)
+  } else {
+    restored.replace_with(version.board)
+  }
+
   @origin = version.origin
-  @saved.set(Board { ..version.board, replacements })
+  @saved.set(restored)
 }

@@ -36,6 +36,8 @@ pub data Board is Json {
   is_sample: Bool = false,
   // How many times the saved board has been cleared or replaced. Undo adds to it too.
   replacements: Int = 0,
+  // The highest id of a person or a card that Undo has taken away. New ones are numbered above it.
+  retired_id: Int = 0,
 }
 
 // Tells a board from those that were saved before it, on which its ids stood for other things. The
@@ -48,6 +50,14 @@ pub fn Board.edition(self) -> Edition {
 
 pub fn Board.replace_with(edit self, take other: Board) {
   self = Board { ..other, replacements: @replacements + 1 }
+}
+
+// For Undo and Redo within one edition. A form may still be open on a person or a card that goes.
+pub fn Board.restore(edit self, take version: Board) {
+  lost = @people.filter(it => version.person(it.id) is none).map(it => Int(it.id))
+    + @cards.filter(it => version.card(it.id) is none).map(it => Int(it.id))
+  retired_id = max(@retired_id, lost.max() else 0)
+  self = Board { ..version, replacements: @replacements, retired_id }
 }
 
 pub fn Board.has_distinct_ids(self) -> Bool {

@@ -23,7 +23,7 @@ fn parts_named(edit board: Board, names: [Text]) -> List<PartId> {
   ids
 }
 
-fn next_number(used: [Int]) -> Int { (used.max() else 0) + 1 }
+fn next_number(used: [Int], retired: Int = 0) -> Int { max(used.max() else 0, retired) + 1 }
 
 pub fn rename_part(edit board: Board, id: PartId, name: Str) {
   if edit board.parts.first_where(it => it.id == id) is some(part) {
@@ -69,7 +69,7 @@ pub fn save_card(edit board: Board, opened: Opened<CardId, CardEntry>?, entry: C
     }
   }
 
-  id = opened?.id else CardId(next_number(board.cards.map(card => Int(card.id))))
+  id = opened?.id else CardId(next_number(board.cards.map(card => Int(card.id)), board.retired_id))
   is_new = board.card(id) is none
   if is_new { board.cards.push(Card { id, title: "" }) }
 
@@ -100,7 +100,8 @@ pub fn save_person(
   entry: PersonEntry,
   today: Date,
 ) {
-  id = opened?.id else PersonId(next_number(board.people.map(person => Int(person.id))))
+  id = opened?.id
+    else PersonId(next_number(board.people.map(person => Int(person.id)), board.retired_id))
   is_new = board.person(id) is none
   if is_new { board.people.push(Person { id, name: "", weekdays: [] }) }
 
