@@ -1,5 +1,5 @@
 import json
-import test_tabs { css }
+import test_tabs { css, role }
 import ../page_fixtures { monday_board, open_board }
 import ../rules/fixtures { cy, di }
 
@@ -28,7 +28,7 @@ test "a canceled edit is forgotten, and a removed card isn't built" {
   tab.click("Edit Refunds")
   expect tab.value("Title") == "Refunds"
   tab.click("Remove card")
-  tab.click(test_tabs.role(:tab, "Pairs"))
+  tab.click(role(:tab, "Pairs"))
   expect tab.texts(css(".pair h3")) == ["Filters", "Receipts"]
 }
 
@@ -97,6 +97,15 @@ test "a card that's dragged to the top of Ready is the next to be built" {
   tab.click("Board")
   tab.drag(css("h3", text: "Pins"), css("h3", text: "Receipts"))
   expect tab.texts(css(".lane-ready h3")) == ["Pins", "Receipts"]
-  tab.click(test_tabs.role(:tab, "Pairs"))
+  tab.click(role(:tab, "Pairs"))
   expect tab.texts(css(".pair h3")) == ["Filters", "Pins"]
+}
+
+test "a pair that was proposed but never confirmed isn't offered to review its own card" {
+  tab = open_board(fixtures.small_board(), day: 1)
+  expect tab.texts(css(".pair:first-child :is(h3, .who b)")) == ["Refunds", "Ada", "Ben"]
+  tab.click("Board")
+  tab.click("Send Refunds to Review")
+  tab.click("Reviewer of Refunds")
+  expect tab.texts(role(:option)) == ["Cy", "Di"]
 }
