@@ -94,6 +94,11 @@ fn Change.apply(self, edit board: Board) {
       or may_halt(self, board, card.id)
   }
 
+  // No card enters Review without the team saying who built it.
+  claim every now in board.cards {
+    not now.is_in(:review) or any card in before.cards { card.id == now.id and card.is_in(:review) }
+  }
+
   // Nobody's record can pass to someone else, and a real board never comes to be the sample.
   claim is_cleared or every person in before.people { board.people.any(now => now.id == person.id) }
   claim if before.has_distinct_ids() { board.has_distinct_ids() }
