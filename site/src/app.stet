@@ -4,8 +4,10 @@ import widgets/tabs
 import widgets/toasts
 import widgets/tooltips
 import ./board/board_screen { BoardScreen }
+import ./board/review_question { ReviewQuestion }
 import ./knowledge/knowledge_screen { KnowledgeScreen }
 import ./pairs/pairs_screen { PairsScreen }
+import ./rules/edits { Handover }
 import ./state
 import ./team/team_screen { SampleNotice, TeamScreen }
 
@@ -18,9 +20,13 @@ claim before state.submit(wanted, _) {
   wanted is not :clear_sample | :take_back(_, _) or dialog.confirm returned true
 }
 
+// A card needs a Handover to enter Review, and only the question of who built it can make one.
+claim never uses Handover.new except [ReviewQuestion]
+
 // What comes from a form or a question has to say which edition of the board that was opened on.
 claim before state.change(wanted) {
   wanted is not :save_card(_, _)
+    | :enter_review(_, _)
     | :card(_, :remove)
     | :save_person(_, _, _)
     | :person(_, :add_absence(_))

@@ -124,6 +124,7 @@ table Prompt  | clicks: Str                                       | answer: Str 
   new_card    | "Board/Add a card"                                | "Save"
   edit_card   | "Board/Edit Refunds"                              | "Save"
   remove_card | "Board/Edit Refunds"                              | "Remove card"
+  review      | "Board/Send Refunds to Review"                    | "Send to Review"
   new_person  | "Team/Add a person"                               | "Save"
   edit_person | "Team/Edit Ada"                                   | "Save"
   time_off    | "Team/Add time off for Ada"                       | "Save"

@@ -7,14 +7,34 @@ import ../shared/reviewer_line { ReviewerLine }
 import ../shared/words
 import ../state
 import ./card_form { CardForm }
+import ./review_question { ReviewQuestion }
 
 pub view BoardScreen() {
   var is_adding = false
   var editing: Card? = none
+  var entering_review: (Card, sortable.Move<CardId>?)? = none
 
   live lists = Stage.all.map(stage => state.board.cards.filter(card => card.is_in(stage)))
   live lanes =
     sortable.board(@lists, card => card.id, card => card.title, on.move: move_card(value))
+
+  fn move_card(move: sortable.Move<CardId>) {
+    stage = Stage.all[move.to.list]
+    card = state.board.card(move.id) else return
+    if stage == :review and card.stage != :review {
+      @entering_review = (card, move)
+    } else {
+      state.change(:drag_card(move, stage))
+    }
+  }
+
+  fn send_card(card: Card, stage: Stage) {
+    if stage == :review {
+      @entering_review = (card, none)
+    } else {
+      state.change(:card(card.id, :send_to(stage)))
+    }
+  }
 
   <header class="screen-head">
     <hgroup>
@@ -30,7 +50,9 @@ pub view BoardScreen() {
       <section class="lane lane-{stage.name}">
         <h2>"{stage.title} "<small>"{@lists[at].size}"</small></h2>
         <sortable.Column board={@lanes} index={at} label={stage.title}>
-          view row(card) { <Ticket card={card} on.open={@editing = card}/> }
+          view row(card) {
+            <Ticket card={card} on.open={@editing = card} on.send={send_card(card, value)}/>
+          }
         </sortable.Column>
       </section>
     }
@@ -41,13 +63,12 @@ pub view BoardScreen() {
   if @editing is some(card) {
     <CardForm key={card.id} card={card} on.close={@editing = none}/>
   }
+  if @entering_review is some((card, move)) {
+    <ReviewQuestion key={card.id} card={card} move={move} on.close={@entering_review = none}/>
+  }
 }
 
-fn move_card(move: sortable.Move<CardId>) {
-  state.change(:drag_card(move, Stage.all[move.to.list]))
-}
-
-view Ticket(card: Card, on.open) {
+view Ticket(card: Card, on.open, on.send: Stage) {
   live crew = state.board.plan_on(state.today)?.crew(card.id) else []
   live builders = state.board.people.filter(person => state.board.has_built(person.id, card))
 
@@ -80,7 +101,7 @@ view Ticket(card: Card, on.open) {
           class="ghost icon small"
           aria-label="Send {card.title} to {next.title}"
           data-tip="Send to {next.title}"
-          on.click={state.change(:card(card.id, :send_to(next)))}
+          on.click={on.send(next)}
         >
           <Icon name={icons.arrow_right}/>
         </button>

@@ -38,6 +38,7 @@ test "someone who joined a card this morning can't review it this afternoon" {
   tab.click("Board")
   expect tab.texts(css(".crew")) == ["Today: Ada and Di", "Today: Ben and Cy"]
   tab.click("Send Refunds to Review")
+  tab.click("Send to Review")
   expect tab.attribute(css(".lane-review .builders"), "aria-label") == "Built by Ada, Ben, and Di"
   expect tab.texts(css(".reviewer .name")) == ["Cy reviews"]
   tab.click("Edit Refunds")
@@ -99,13 +100,4 @@ test "a card that's dragged to the top of Ready is the next to be built" {
   expect tab.texts(css(".lane-ready h3")) == ["Pins", "Receipts"]
   tab.click(role(:tab, "Pairs"))
   expect tab.texts(css(".pair h3")) == ["Filters", "Pins"]
-}
-
-test "a pair that was proposed but never confirmed isn't offered to review its own card" {
-  tab = open_board(fixtures.small_board(), day: 1)
-  expect tab.texts(css(".pair:first-child :is(h3, .who b)")) == ["Refunds", "Ada", "Ben"]
-  tab.click("Board")
-  tab.click("Send Refunds to Review")
-  tab.click("Reviewer of Refunds")
-  expect tab.texts(role(:option)) == ["Cy", "Di"]
 }

@@ -4,6 +4,7 @@ import ../rules/cards { Card }
 import ../rules/edits { CardEntry, Opened }
 import ../shared/parts_field { PartsField }
 import ../state
+import ./builder_choices { BuilderChoices }
 
 // With no card, this is the form for a new one. A stray click outside doesn't close it.
 pub view CardForm(card: Card?, on.close) {
@@ -32,23 +33,7 @@ pub view CardForm(card: Card?, on.close) {
         hint="Pick a part, or type a new one and press Enter."
         names={edit @entry.parts}
       />
-      <fieldset class="choices">
-        <legend>"Has built some of it, and so can't review it"</legend>
-        for person in state.board.team() {
-          is_recorded =
-            card is some(it) and state.board.has_built(person.id, Card { ..it, other_builders: [] })
-          was_ticked = card?.other_builders.has(person.id) == true
-          <label>
-            <input
-              type="checkbox"
-              disabled={is_recorded}
-              checked={is_recorded or (@entry.ticks.get(person.id) else was_ticked)}
-              on.change={@entry.ticks[person.id] = checked}
-            />
-            {person.name}
-          </label>
-        }
-      </fieldset>
+      <BuilderChoices card={card} ticks={edit @entry.ticks}/>
       <footer>
         if card is some(existing) {
           <button type="button" class="ghost danger" on.click={remove(existing.id)}>

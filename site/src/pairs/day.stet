@@ -2,10 +2,12 @@
 import time { Date }
 import widgets/dialog
 import widgets/toasts
+import ../rules/cards { CardId }
 import ../rules/days
 import ../rules/drafts { Draft }
 import ../rules/mornings { Morning }
 import ../rules/pairings
+import ../rules/people { PersonId }
 import ../rules/planner
 import ../rules/plans { Plan }
 import ../shared/words
@@ -90,6 +92,14 @@ tested claim @pairs.sum(pair => pair.members.size) == @plan.seats.size and every
 }
 
 pub live is_outdated = @is_today and @status == :confirmed and not @morning.allows(@plan)
+
+// Who's on a card in today's pairs, if those aren't confirmed, whichever day is being shown.
+pub fn unconfirmed_crew(card: CardId) -> List<PersonId> {
+  today = state.today
+  if state.board.plan_on(today) is not none and @pairing_again != today { return [] }
+  draft = @by_hand.get(today)?.plan_for(Morning(state.board, today))
+  (draft else planner.propose(state.board, today)).crew(card)
+}
 
 pub fn show_today() { @chosen_date = none }
 

@@ -4,7 +4,7 @@ import extra/sortable/moves
 import ./boards { Board, Edition }
 import ./cards { Card, CardId, Stage }
 import ./days
-import ./edits { CardEntry, Opened, PersonEntry }
+import ./edits { CardEntry, Handover, Opened, PersonEntry }
 import ./mornings { Morning }
 import ./people { Absence, Person, PersonId }
 import ./plans { Plan }
@@ -14,12 +14,16 @@ pub type Change =
   | take_back(Date, Plan)
   | save_card(Opened<CardId, CardEntry>?, CardEntry)
   | drag_card(moves.Move<CardId>, Stage)
+  | enter_review(Handover, moves.Move<CardId>?)
   | card(CardId, CardChange)
   | save_person(Opened<PersonId, PersonEntry>?, PersonEntry, today: Date)
   | person(PersonId, PersonChange)
   | clear_sample
 
-pub type CardChange = send_to(Stage) | ask_to_review(PersonId) | remove
+// Only :enter_review can put a card in Review.
+pub type OtherStage = Stage where it != :review
+
+pub type CardChange = send_to(OtherStage) | ask_to_review(PersonId) | remove
 
 pub type PersonChange =
   | mark_away(Date)
@@ -34,6 +38,7 @@ pub type PersonChange =
 spec fn may_forget(change: Change, person: PersonId, card: CardId) -> Bool {
   match change {
     :save_card(opened, entry) => opened?.id == card and entry.ticks.get(person) == false
+    :enter_review(answer, _) => answer.card == card and answer.ticks.get(person) == false
     :take_back(_, plan) => plan.is_on(person, card)
     else => false
   }
@@ -42,6 +47,7 @@ spec fn may_forget(change: Change, person: PersonId, card: CardId) -> Bool {
 spec fn may_halt(change: Change, after: Board, card: CardId) -> Bool {
   match change {
     :drag_card(move, _) => move.id == card
+    :enter_review(answer, _) => answer.card == card
     :card(id, :send_to(_) | :remove) => id == card
     :take_back(date, _) => every session in after.sessions {
       session.date <= date or not session.plan.is_staffed(card)
@@ -96,7 +102,15 @@ fn Change.apply(self, edit board: Board) {
 
   // No card enters Review without the team saying who built it.
   claim every now in board.cards {
-    not now.is_in(:review) or any card in before.cards { card.id == now.id and card.is_in(:review) }
+    not now.is_in(:review)
+      or (self is :enter_review(answer, _) and answer.card == now.id)
+      or any card in before.cards { card.id == now.id and card.is_in(:review) }
+  }
+
+  // Whoever they tick then counts as having built it.
+  claim if self is :enter_review(answer, _) and board.card(answer.card) is some(card) {
+    card.stage == :review
+      and every person, is_ticked in answer.ticks { not is_ticked or board.has_built(person, card) }
   }
 
   // Nobody's record can pass to someone else, and a real board never comes to be the sample.
@@ -112,8 +126,14 @@ fn Change.apply(self, edit board: Board) {
     :take_back(date, plan) => days.take_back(edit board, date, plan)
     :save_card(opened, entry) => edits.save_card(edit board, opened, entry)
     :drag_card(move, stage) => {
+      // A card that was dragged within Review may have just been taken out of it by another tab.
+      if stage == :review and board.card(move.id)?.stage != :review { return }
       move.apply(edit board.cards, card => card.id)
       if edit board.card(move.id) is some(card) { card.stage = stage }
+    }
+    :enter_review(answer, drop) => {
+      if drop is some(move) { move.apply(edit board.cards, card => card.id) }
+      if edit board.card(answer.card) is some(card) { answer.apply(edit card) }
     }
     :card(id, change) => if edit board.card(id) is some(card) { change.apply(edit card) }
     :save_person(opened, entry, today) => edits.save_person(edit board, opened, entry, today)

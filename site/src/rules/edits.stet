@@ -79,11 +79,29 @@ pub fn save_card(edit board: Board, opened: Opened<CardId, CardEntry>?, entry: C
   if edit board.card(id) is some(card) {
     if entry.title != shown?.title { card.title = unicode.trim(entry.title) }
     merge(edit card.parts, shown_parts, parts)
-    card.other_builders.retain(person => entry.ticks.get(person) != false)
-    for person, is_ticked in entry.ticks {
-      if is_ticked and not card.other_builders.has(person) { card.other_builders.push(person) }
-    }
+    tick(edit card.other_builders, entry.ticks)
   }
+}
+
+fn tick(edit builders: List<PersonId>, ticks: Map<PersonId, Bool>) {
+  claim every person: PersonId {
+    builders.has(person) == (ticks.get(person) else (old builders).has(person))
+  }
+
+  builders.retain(person => ticks.get(person) != false)
+  builders.append(ticks.keys().filter(it => ticks.get(it) == true and not builders.has(it)))
+}
+
+// The team's answer, when they were asked who built a card that was on its way to Review.
+pub type Handover { pub readonly card: CardId, pub readonly ticks: Map<PersonId, Bool> }
+
+pub fn Handover.new(card: CardId, take ticks: Map<PersonId, Bool>) -> Handover {
+  Handover { card, ticks }
+}
+
+pub fn Handover.apply(self, edit card: Card) {
+  tick(edit card.other_builders, @ticks)
+  card.stage = :review
 }
 
 pub data PersonEntry {

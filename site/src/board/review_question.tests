@@ -1,0 +1,133 @@
+import json
+import test_tabs { BrowserTab, css, role }
+import ../page_fixtures { open_board }
+import ../rules/boards { Board }
+import ../rules/fixtures {
+  ada, ben, cy, di, filters, march, record, refunds, set_stage, small_board,
+}
+
+with test_tabs
+
+fn ticked(tab: BrowserTab) -> List<Text> {
+  names: List<Text> = ["Ada", "Ben", "Cy", "Di"]
+  names.filter(name => tab.is_checked(name))
+}
+
+fn offered(tab: BrowserTab) -> List<Text> {
+  tab.click("Reviewer of Refunds")
+  names = tab.texts(role(:option))
+  tab.press("escape")
+  names
+}
+
+fn saved(tab: BrowserTab) -> Board { json.decode<Board>(tab.stored(:local, "board") else "") }
+
+fn ask_about_refunds(tab: BrowserTab) {
+  tab.click("Board")
+  tab.click("Send Refunds to Review")
+}
+
+fn confirmed_monday() -> Board {
+  var board = small_board()
+  record(edit board, march(1), [(ada, refunds), (ben, refunds), (cy, filters), (di, filters)])
+  board
+}
+
+test "a pair that was proposed but never confirmed isn't offered to review its own card" {
+  tab = open_board(small_board(), day: 1)
+  expect tab.texts(css(".pair:first-child :is(h3, .who b)")) == ["Refunds", "Ada", "Ben"]
+  ask_about_refunds(tab)
+  expect ticked(tab) == ["Ada", "Ben"]
+  expect tab.has_text(css("dialog"), "aren't confirmed yet, but they have Ada and Ben on this card")
+  tab.click("Cancel")
+  expect saved(tab) == small_board() and tab.is_disabled("Undo")
+
+  tab.click("Send Refunds to Review")
+  tab.click("Send to Review")
+  expect offered(tab) == ["Cy", "Di"]
+  tab.click("Undo")
+  expect saved(tab) == small_board() and tab.is_disabled("Undo")
+
+  tab.click("Send Refunds to Review")
+  tab.click("Ada")
+  tab.click("Send to Review")
+  expect offered(tab) == ["Ada", "Cy", "Di"]
+}
+
+test "confirmed builders are locked, and ticking the others adds no knowledge" {
+  tab = open_board(confirmed_monday(), day: 1)
+  tab.click("Knowledge")
+  grid = tab.texts(css(".days"))
+  tab.click("Board")
+  tab.drag(css("h3", text: "Refunds"), css(".lane-review ul"))
+  expect ticked(tab) == ["Ada", "Ben"] and tab.is_disabled("Ada") and tab.is_disabled("Ben")
+  expect tab.count(css("dialog .notice")) == 0
+  tab.click("Cy")
+  tab.click("Di")
+  tab.click("Send to Review")
+  expect tab.has_text(css(".reviewer"), "No reviewer exists")
+  tab.click("Knowledge")
+  expect tab.texts(css(".days")) == grid
+}
+
+test "a card that's dragged in from any stage waits for the answer, and lands where it was put" {
+  var board = confirmed_monday()
+  set_stage(edit board, refunds, :review)
+  set_stage(edit board, filters, each(:ready, :building, :done))
+  tab = open_board(board, day: 1)
+  tab.click("Board")
+  tab.drag(css("h3", text: "Filters"), css("h3", text: "Refunds"))
+  expect tab.is_visible("Who built Filters?") and saved(tab) == board
+  tab.click("Send to Review")
+  expect tab.texts(css(".lane-review h3")) == ["Filters", "Refunds"]
+  tab.click("Undo")
+  expect saved(tab) == board
+}
+
+test "reordering Review asks nothing, and doesn't bring back a card that has just left it" {
+  var board = confirmed_monday()
+  for card in [refunds, filters] { set_stage(edit board, card, :review) }
+  tab = open_board(board, day: 1)
+  tab.click("Board")
+  has_left = each(false, true)
+  if has_left {
+    set_stage(edit board, filters, :building)
+    tab.store(:local, "board", json.encode(board), is_heard: false)
+  }
+
+  tab.drag(css("h3", text: "Filters"), css("h3", text: "Refunds"))
+  expect not tab.is_visible("Send to Review")
+  expected: List<Text> = if has_left { ["Refunds"] } else { ["Filters", "Refunds"] }
+  expect tab.texts(css(".lane-review h3")) == expected
+}
+
+test "the ticks follow today's changes by hand, whichever day the pairs screen was left on" {
+  tab = open_board(small_board(), day: 2)
+  tab.click("Move Ada")
+  tab.click("Swap with Di")
+  if each(true, false) { tab.click(each("Previous day", "Next day")) }
+  ask_about_refunds(tab)
+  expect ticked(tab) == ["Ben", "Di"]
+}
+
+test "pairs that are being chosen again count as unconfirmed" {
+  tab = open_board(confirmed_monday(), day: 1)
+  tab.click("Change pairs")
+  tab.click("Pair again for the rest of the day")
+  tab.click("Move Ada")
+  tab.click("Swap with Di")
+  ask_about_refunds(tab)
+  expect ticked(tab) == ["Ada", "Ben", "Di"] and tab.is_enabled("Di")
+  expect tab.has_text(css("dialog"), "they have Di on this card")
+}
+
+test "someone who was ticked on the card's form starts ticked, and can be unticked" {
+  var board = confirmed_monday()
+  board.cards[0].other_builders = [cy]
+  tab = open_board(board, day: 1)
+  ask_about_refunds(tab)
+  expect ticked(tab) == ["Ada", "Ben", "Cy"]
+  tab.click("Cy")
+  tab.click("Send to Review")
+  expect offered(tab) == ["Cy", "Di"]
+}
