@@ -6,6 +6,7 @@ import extra/undo
 import widgets/toasts
 import ./rules/boards { Board, Edition }
 import ./rules/changes { Change }
+import ./rules/files
 import ./rules/knowledge { Knowledge }
 import ./rules/reviews { propose_reviews }
 import ./rules/sample { sample_board }
@@ -19,7 +20,12 @@ var history = undo.History<Version>.new(max_steps: 50)
 var origin = 0
 
 // Undo would erase what another tab has done, so its changes clear the history.
-live saved = storage.slot("board", sample_board(@calendar_day), on.outside_change: @history.clear())
+live saved = storage.slot(
+  "board",
+  sample_board(@calendar_day),
+  from_text: files.read_saved,
+  on.outside_change: @history.clear(),
+)
 
 pub live board = @saved.value
 pub live edition = @board.edition()

@@ -1,4 +1,4 @@
-import test_tabs { wait }
+import test_tabs { css, wait }
 import ./page_fixtures { monday_board, open_board }
 
 with test_tabs
@@ -39,4 +39,17 @@ test "a new day's changes can be undone, back to the start of that day" {
   wait(1m)
   tab.click("Undo")
   expect tab.stored(:local, "board") == before and tab.is_disabled("Undo")
+}
+
+test "a saved board that repeats the id of a person, a card or a part is unreadable" {
+  var edited = monday_board()
+  match each("person", "card", "part") {
+    "person" => edited.people[3].id = edited.people[0].id
+    "card" => edited.cards[2].id = edited.cards[0].id
+    else => edited.parts[1].id = edited.parts[0].id
+  }
+
+  tab = open_board(edited)
+  expect tab.has_text(css("main"), "Your saved board couldn't be read, so this is the sample.")
+  expect tab.is_visible("Amara is in")
 }
