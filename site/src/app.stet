@@ -3,6 +3,7 @@ import widgets/dialog
 import widgets/tabs
 import widgets/toasts
 import widgets/tooltips
+import ./backup { UnreadNotices }
 import ./board/board_screen { BoardScreen }
 import ./board/review_question { ReviewQuestion }
 import ./knowledge/knowledge_screen { KnowledgeScreen }
@@ -11,14 +12,16 @@ import ./rules/edits { Handover }
 import ./state
 import ./team/team_screen { SampleNotice, TeamScreen }
 
-// No handler can go around these three to save the board. What a change may do is proved in
-// rules/changes.stet.
-claim never uses Storage.set except [state.submit, state.undo_change, state.redo_change]
+// No handler can go around the first three to save the board. What a change may do is proved in
+// rules/changes.stet. The last two only look after boards that couldn't be read.
+claim never uses Storage.set except [state.submit, state.undo_change, state.redo_change, backup.make_room, backup.delete_unread]
 
 // These are the two changes that can erase confirmed pairs, so the page always asks first.
 claim before state.submit(wanted, _) {
   wanted is not :clear_sample | :take_back(_, _) or dialog.confirm returned true
 }
+
+claim before backup.delete_unread(_) { dialog.confirm returned true }
 
 // A card needs a Handover to enter Review, and only the question of who built it can make one.
 claim never uses Handover.new except [ReviewQuestion]
@@ -59,6 +62,7 @@ view Page(edit screen: Screen = :pairs) at "/" {
       <div class="tools"><UndoButtons/></div>
     </header>
     <main>
+      <UnreadNotices/>
       <SampleNotice/>
       <tabs.Panel id="screens">
         match @screen {

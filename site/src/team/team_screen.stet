@@ -110,9 +110,6 @@ fn dates(absence: Absence) -> Text {
 }
 
 pub view SampleNotice() {
-  if state.is_unreadable {
-    <p class="notice">"Your saved board couldn't be read, so this is the sample."</p>
-  }
   if state.board.is_sample {
     <p class="sample muted">
       "This is a sample team to play with. "

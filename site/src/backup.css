@@ -1,0 +1,1 @@
+.unread { margin-bottom: 1.5rem }
