@@ -66,7 +66,7 @@ pub fn Board.has_distinct_ids(self) -> Bool {
   are_distinct(@people.map(it => it.id)) and are_distinct(@cards.map(it => it.id)) and are_distinct(@parts.map(it => it.id))
 }
 
-fn are_distinct<Id: Key + Copy>(ids: [Id]) -> Bool { Set.of(ids).size == ids.size }
+pub fn are_distinct<Id: Key + Copy>(ids: [Id]) -> Bool { Set.of(ids).size == ids.size }
 
 pub fn Board.team(self) -> List<Person> { @people.filter(person => not person.has_left) }
 
