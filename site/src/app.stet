@@ -3,7 +3,7 @@ import widgets/dialog
 import widgets/tabs
 import widgets/toasts
 import widgets/tooltips
-import ./backup { UnreadNotices }
+import ./backup { FileButtons, UnreadNotices }
 import ./board/board_screen { BoardScreen }
 import ./board/review_question { ReviewQuestion }
 import ./knowledge/knowledge_screen { KnowledgeScreen }
@@ -14,11 +14,17 @@ import ./team/team_screen { SampleNotice, TeamScreen }
 
 // No handler can go around the first three to save the board. What a change may do is proved in
 // rules/changes.stet. The last two only look after boards that couldn't be read.
-claim never uses Storage.set except [state.submit, state.undo_change, state.redo_change, backup.make_room, backup.delete_unread]
+claim never uses Storage.set except [
+  state.submit,
+  state.undo_change,
+  state.redo_change,
+  backup.make_room,
+  backup.delete_unread,
+]
 
-// These are the two changes that can erase confirmed pairs, so the page always asks first.
+// These are the changes that can erase confirmed pairs, so the page always asks first.
 claim before state.submit(wanted, _) {
-  wanted is not :clear_sample | :take_back(_, _) or dialog.confirm returned true
+  wanted is not :clear_sample | :open_file(_) | :take_back(_, _) or dialog.confirm returned true
 }
 
 claim before backup.delete_unread(_) { dialog.confirm returned true }
@@ -35,6 +41,7 @@ claim before state.change(wanted) {
     | :person(_, :add_absence(_))
     | :take_back(_, _)
     | :clear_sample
+    | :open_file(_)
 }
 
 table Screen | title: Str {
@@ -59,7 +66,7 @@ view Page(edit screen: Screen = :pairs) at "/" {
       >
         view label(tab) { {tab.title} }
       </tabs.Tabs>
-      <div class="tools"><UndoButtons/></div>
+      <div class="tools"><UndoButtons/><FileButtons/></div>
     </header>
     <main>
       <UnreadNotices/>
@@ -68,7 +75,7 @@ view Page(edit screen: Screen = :pairs) at "/" {
         match @screen {
           :pairs => <PairsScreen/>
           :board => <BoardScreen/>
-          :knowledge => <KnowledgeScreen/>
+          :knowledge => <KnowledgeScreen key={state.edition}/>
           :team => <TeamScreen/>
         }
       </tabs.Panel>

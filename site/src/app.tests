@@ -1,7 +1,7 @@
 // A form can stay open while another tab changes the same card or person.
 import json
 import test_tabs { BrowserTab, css }
-import ./page_fixtures { monday_board, open_board }
+import ./page_fixtures { choose_file, monday_board, open_board }
 import ./rules/boards { Board, HeadStart }
 import ./rules/fixtures { billing, cy, di, march, search }
 import ./rules/people { Hours }
@@ -120,29 +120,36 @@ test "a form that was opened on the sample doesn't rename a card of the team tha
 }
 
 // Each form and question on the page, with the clicks that open it and the one that would save.
-table Prompt  | clicks: Str                                       | answer: Str {
-  new_card    | "Board/Add a card"                                | "Save"
-  edit_card   | "Board/Edit Refunds"                              | "Save"
-  remove_card | "Board/Edit Refunds"                              | "Remove card"
-  review      | "Board/Send Refunds to Review"                    | "Send to Review"
-  new_person  | "Team/Add a person"                               | "Save"
-  edit_person | "Team/Edit Ada"                                   | "Save"
-  time_off    | "Team/Add time off for Ada"                       | "Save"
+table Prompt  | clicks: Str                    | answer: Str {
+  new_card    | "Board/Add a card"             | "Save"
+  edit_card   | "Board/Edit Refunds"           | "Save"
+  remove_card | "Board/Edit Refunds"           | "Remove card"
+  review      | "Board/Send Refunds to Review" | "Send to Review"
+  new_person  | "Team/Add a person"            | "Save"
+  edit_person | "Team/Edit Ada"                | "Save"
+  time_off    | "Team/Add time off for Ada"    | "Save"
   take_back   | "Previous day/Change pairs/Take back these pairs" | "Take them back"
-  clear       | "Clear it and start your own"                     | "Clear everything"
+  clear       | "Clear it and start your own"  | "Clear everything"
+  open_file   | "Team"                         | "Replace the board"
 }
 
 fn Prompt.open(self, tab: BrowserTab) {
   for label in @clicks.split('/') { tab.click(label) }
   if self is :new_card | :edit_card { tab.type("Title", "Returns") }
   if self is :new_person | :edit_person { tab.type("Name", "Zoe") }
+  if self == :open_file { choose_file(tab, json.encode(monday_board())) }
 }
 
-type Replacement = clear | clear_and_undo
+type Replacement = clear | clear_and_undo | open_same_board
 
 fn Replacement.make(self, tab: BrowserTab) {
-  clear_the_sample(tab)
-  if self == :clear_and_undo { tab.click("Undo") }
+  if self == :open_same_board {
+    choose_file(tab, tab.stored(:local, "board") else "")
+    tab.click("Replace the board")
+  } else {
+    clear_the_sample(tab)
+    if self == :clear_and_undo { tab.click("Undo") }
+  }
 }
 
 test "no form or question saves anything once another tab has replaced the board" {
@@ -155,7 +162,11 @@ test "no form or question saves anything once another tab has replaced the board
   other = test_tabs.open_blank_tab(browser: "other")
   other.store(:local, "board", tab.stored(:local, "board"))
   other.visit("/")
-  (replacement, is_heard) = each((Replacement.clear, true), (Replacement.clear_and_undo, false))
+  (replacement, is_heard) = each(
+    (Replacement.clear, true),
+    (Replacement.clear_and_undo, false),
+    (Replacement.open_same_board, true),
+  )
   replacement.make(other)
   saved = other.stored(:local, "board")
   tab.store(:local, "board", saved, is_heard: is_heard)

@@ -1,11 +1,59 @@
 // Copies of the board that the team can keep outside this browser.
 import browser
+import icons { Icon }
 import storage
+import uploads
 import widgets/dialog
+import widgets/toasts
+import ./rules/files
 import ./state
 
 // The slot copies an unreadable board to this key before it saves over it.
 const unread_key = "board.unread"
+
+pub view FileButtons() {
+  <button
+    class="ghost icon"
+    aria-label="Download the board"
+    data-tip="Download the board"
+    on.click={download()}
+  >
+    <Icon name={icons.download}/>
+  </button>
+  <uploads.FileButton
+    class="ghost icon"
+    aria-label="Open a board"
+    data-tip="Open a board from a file"
+    accept=".json,application/json"
+    multiple={false}
+    on.files={for file in value { open_file(file) }}
+  >
+    <Icon name={icons.folder_open}/>
+  </uploads.FileButton>
+}
+
+fn download() {
+  Files.download(File([files.write_file(state.board)], "two-by-two-{state.calendar_day}.json"))
+}
+
+action open_file(file: File) {
+  skip if running
+
+  (name, edition) = (Files.name(file), state.edition)
+  text = await Files.read_text(file) else ""  // One that isn't text is refused like an empty one.
+  opened = files.read_file(text) catch refusal {
+    toasts.show("{name} wasn't opened. {refusal.reason}", kind: :error, duration: 15s)
+    return
+  }
+
+  is_sure = await dialog.confirm(
+    "Open {name}?",
+    detail: "Its people, cards and recorded days will replace all of those on this board.",
+    accept: "Replace the board",
+    is_destructive: true,
+  )
+  if is_sure { state.submit(:open_file(opened), edition) }
+}
 
 pub view UnreadNotices() {
   var texts = List<Text>()

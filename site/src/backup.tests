@@ -1,7 +1,8 @@
 import json
 import random
-import test_tabs { BrowserTab, css }
-import ./page_fixtures { monday_board }
+import test_tabs { BrowserTab, css, role }
+import ./page_fixtures { choose_file, monday_board, open_board }
+import ./rules/fixtures { after_swapping }
 
 with test_tabs
 
@@ -67,4 +68,68 @@ test "each unreadable board is offered in every tab until it's dismissed, whatev
     test_tabs.wait(1s)
     expect other.downloads().last()?.text() == text
   }
+}
+
+fn screens(tab: BrowserTab) -> List<List<Text>> {
+  ["Board", "Knowledge", "Team", "Pairs"].map(screen => {
+    tab.click(role(:tab, screen))
+    tab.texts(css("main"))
+  })
+}
+
+fn downloaded(tab: BrowserTab) -> Text {
+  tab.click("Download the board")
+  tab.downloads().last()?.text() else panic("nothing was downloaded")
+}
+
+test "a downloaded board opens the same in a fresh browser, after a yes and as one Undo step" {
+  set_time_limit(120s)
+  first = open_board(after_swapping(), day: 3)
+  text = downloaded(first)
+  expect first.downloads().map(file => file.name) == ["two-by-two-2027-03-03.json"]
+
+  fresh = test_tabs.open_tab("/", browser: "fresh")
+  sample = screens(fresh)
+  choose_file(fresh, text)
+  fresh.click("Cancel")
+  expect fresh.stored(:local, "board") is none and fresh.is_disabled("Undo")
+
+  choose_file(fresh, text)
+  fresh.click("Replace the board")
+  expect screens(fresh) == screens(first) and downloaded(fresh) == text
+  fresh.click("Undo")
+  expect screens(fresh) == sample and fresh.is_disabled("Undo")
+  fresh.click("Redo")
+  fresh.reload()
+  expect screens(fresh) == screens(first)
+}
+
+test "a file that's refused changes nothing, and the page says why" {
+  tab = open_board(after_swapping(), day: 3)
+  text = downloaded(tab)
+  (contents, reason) = each(
+    (concat([text.first_bytes(text.size / 2)]), "It can't be read as a board."),
+    (concat([[u8(255), 254], text]), "It can't be read as a board."),
+    (concat([text.replace(`"id":2,"name":"Ben"`, `"id":1,"name":"Ben"`)]), "the same id."),
+    (concat([text.replace(`"person":3`, `"person":1`)]), "It has someone in two pairs at once."),
+  )
+
+  choose_file(tab, contents)
+  expect tab.has_text(css(".toast"), "board.json wasn't opened.")
+    and tab.has_text(css(".toast"), reason)
+  expect not tab.is_visible("Replace the board") and tab.is_disabled("Undo")
+  expect tab.stored(:local, "board") == json.encode(after_swapping())
+}
+
+test "changes by hand and picked leavers don't carry over to a board that's opened" {
+  tab = open_board(monday_board())
+  before = screens(tab)
+  text = downloaded(tab)
+  tab.click("Move Di")
+  tab.click("Swap with Ben")
+  tab.click("Knowledge")
+  tab.click("Without Ada")
+  choose_file(tab, text)
+  tab.click("Replace the board")
+  expect tab.texts(css("main")) == before[1] and screens(tab) == before
 }

@@ -1,6 +1,6 @@
 // Opens the page on a small board whose answers can be worked out by hand.
 import json
-import test_tabs { BrowserTab, open_blank_tab, wait }
+import test_tabs { BrowserTab, css, open_blank_tab, wait }
 import ./rules/boards { Board, HeadStart }
 import ./rules/fixtures { ada, ben, billing, cy, di, filters, march, record, refunds, search }
 import ./rules/people { Hours }
@@ -25,4 +25,11 @@ pub fn open_board(board: Board, day: Int = 8, time: Duration = 9h) -> BrowserTab
   tab.store(:local, "board", json.encode(board))
   tab.visit("/")
   tab
+}
+
+// Chooses a file to open, and leaves any question unanswered.
+pub fn choose_file(tab: BrowserTab, contents: [u8]) {
+  tab.add_file("board.json", "application/json", contents)
+  tab.click("Open a board")
+  tab.type(css("input[type=file]"), "board.json")
 }

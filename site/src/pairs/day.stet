@@ -31,6 +31,15 @@ task return_each_morning {
   show_today()
 }
 
+// On another board, the same ids may stand for other people and cards.
+task start_over_on_another_board {
+  restart on state.edition
+
+  @by_hand.clear()
+  keep_confirmed_pairs()
+  show_today()
+}
+
 pub live date = @chosen_date else state.today
 pub live is_today = @date == state.today
 pub live can_look_further = time.days_between(state.today, @date) < forecast_days

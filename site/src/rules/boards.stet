@@ -61,9 +61,14 @@ pub fn Board.restore(edit self, take version: Board) {
 }
 
 pub fn Board.has_distinct_ids(self) -> Bool {
-  claim result == (@people.all_distinct(it => it.id) and @cards.all_distinct(it => it.id) and @parts.all_distinct(it => it.id))
+  claim result
+    == (@people.all_distinct(it => it.id)
+      and @cards.all_distinct(it => it.id)
+      and @parts.all_distinct(it => it.id))
 
-  are_distinct(@people.map(it => it.id)) and are_distinct(@cards.map(it => it.id)) and are_distinct(@parts.map(it => it.id))
+  are_distinct(@people.map(it => it.id))
+    and are_distinct(@cards.map(it => it.id))
+    and are_distinct(@parts.map(it => it.id))
 }
 
 pub fn are_distinct<Id: Key + Copy>(ids: [Id]) -> Bool { Set.of(ids).size == ids.size }

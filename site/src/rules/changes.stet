@@ -5,6 +5,7 @@ import ./boards { Board, Edition }
 import ./cards { Card, CardId, Stage }
 import ./days
 import ./edits { CardEntry, Handover, Opened, PersonEntry }
+import ./files { BoardFile }
 import ./mornings { Morning }
 import ./people { Absence, Person, PersonId }
 import ./plans { Plan }
@@ -19,6 +20,7 @@ pub type Change =
   | save_person(Opened<PersonId, PersonEntry>?, PersonEntry, today: Date)
   | person(PersonId, PersonChange)
   | clear_sample
+  | open_file(BoardFile)
 
 // Only :enter_review can put a card in Review.
 pub type OtherStage = Stage where it != :review
@@ -33,7 +35,7 @@ pub type PersonChange =
   | leave
   | come_back
 
-// Clearing the sample aside, the only changes after which someone may no longer count as having
+// Replacing the board aside, the only changes after which someone may no longer count as having
 // built a card.
 spec fn may_forget(change: Change, person: PersonId, card: CardId) -> Bool {
   match change {
@@ -69,10 +71,10 @@ pub fn Change.apply_to_edition(self, edit board: Board, seen: Edition) {
 
 fn Change.apply(self, edit board: Board) {
   spec before = old board
-  spec is_cleared = self is :clear_sample and before.is_sample
+  spec is_replaced = self is :open_file(_) or (self is :clear_sample and before.is_sample)
 
   // No card is dropped, and none forgets a builder.
-  claim is_cleared or every card in before.cards {
+  claim is_replaced or every card in before.cards {
     any now in board.cards {
       now.id == card.id and every person: PersonId {
         if before.has_built(person, card) {
@@ -89,19 +91,19 @@ fn Change.apply(self, edit board: Board) {
       and board.sessions[..before.sessions.size] == before.sessions
       and board.sessions.last()?.plan == plan
     :take_back(_, _) => every session in board.sessions { before.sessions.has(session) }
-    else => is_cleared or board.sessions == before.sessions
+    else => is_replaced or board.sessions == before.sessions
   }
 
   // Only moving a card by hand can stop it from continuing, unless the pairs that are taken back
   // were the last to build it.
-  claim is_cleared or every card in before.cards {
+  claim is_replaced or every card in before.cards {
     not card.is_in(:building)
       or board.cards.any(now => now.id == card.id and now.is_in(:building))
       or may_halt(self, board, card.id)
   }
 
   // No card enters Review without the team saying who built it.
-  claim every now in board.cards {
+  claim self is :open_file(_) or every now in board.cards {
     not now.is_in(:review)
       or (self is :enter_review(answer, _) and answer.card == now.id)
       or any card in before.cards { card.id == now.id and card.is_in(:review) }
@@ -114,12 +116,18 @@ fn Change.apply(self, edit board: Board) {
   }
 
   // Nobody's record can pass to someone else, and a real board never comes to be the sample.
-  claim is_cleared or every person in before.people { board.people.any(now => now.id == person.id) }
+  claim is_replaced
+    or every person in before.people { board.people.any(now => now.id == person.id) }
   claim if before.has_distinct_ids() { board.has_distinct_ids() }
-  claim before.is_sample or not board.is_sample
+  claim self is :open_file(_) or before.is_sample or not board.is_sample
 
-  // Clearing the board makes a new edition, and nothing else does.
-  claim board.replacements == before.replacements + if is_cleared { 1 } else { 0 }
+  // Opening a file leaves just the board that's in it.
+  claim if self is :open_file(file) {
+    identical(board, Board { ..file.board, replacements: board.replacements })
+  }
+
+  // Clearing or replacing the board makes a new edition, and nothing else does.
+  claim board.replacements == before.replacements + if is_replaced { 1 } else { 0 }
 
   match self {
     :confirm(date, plan) => _ = days.confirm(edit board, date, plan)
@@ -139,6 +147,7 @@ fn Change.apply(self, edit board: Board) {
     :save_person(opened, entry, today) => edits.save_person(edit board, opened, entry, today)
     :person(id, change) => if edit board.person(id) is some(person) { change.apply(edit person) }
     :clear_sample => if board.is_sample { board.replace_with(Board {}) }
+    :open_file(file) => board.replace_with(file.board)
   }
 }
 

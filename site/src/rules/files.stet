@@ -32,9 +32,11 @@ data Outline is Json {
 data SessionOutline is Json { plan: PlanOutline }
 data PlanOutline is Json { seats: List<Seat> }
 
-pub fn read_file(text: Str) -> Board {
-  claim if succeeds { result.has_distinct_ids() }
+// A board that has been read from a file, and checked.
+pub type BoardFile { pub readonly board: Board }
+  claim @board.has_distinct_ids()
 
+pub fn read_file(text: Str) -> BoardFile {
   outline = json.try_decode<Outline>(text) else fail Refusal.unreadable
   for session in outline.sessions {
     if not boards.are_distinct(session.plan.seats.map(seat => seat.person)) {
@@ -44,5 +46,5 @@ pub fn read_file(text: Str) -> Board {
 
   board = json.try_decode<Board>(text) else fail Refusal.unreadable
   if not board.has_distinct_ids() { fail Refusal.repeated_id }
-  board
+  BoardFile { board }
 }

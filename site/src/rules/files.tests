@@ -3,7 +3,7 @@ import ./sample { sample_board }
 
 test "any board with distinct ids comes back from its file as it was" (board: Board) {
   if board.has_distinct_ids() {
-    expect read_file(write_file(board)) == Board { ..board, replacements: 0 }
+    expect read_file(write_file(board)).board == Board { ..board, replacements: 0 }
   } else {
     expect read_file(write_file(board)) fails Refusal.repeated_id
   }
@@ -13,7 +13,7 @@ test "the sample comes back from its file, with a title that needs escapes" {
   var board = sample_board(march(1))
   board.cards[0].title = "\"Tides\" \\ \n 潮 🌊"
   board.cards[0].asked_reviewer = board.people[0].id
-  expect read_file(write_file(board)) == board
+  expect read_file(write_file(board)).board == board
 }
 
 test "a file that's cut off anywhere is refused" {
