@@ -1,8 +1,6 @@
 // Writes a board as text, and reads one from text that may have been damaged or edited by hand.
 import json { Json }
-import ./boards { Board }
-import ./cards { Card }
-import ./people { Person }
+import ./boards { Board, are_distinct }
 import ./plans { Seat }
 
 pub table Refusal | reason: Str {
@@ -21,30 +19,33 @@ pub fn read_saved(text: Str) -> Board? {
 // The count of replacements belongs to the browser, so it's left behind.
 pub fn write_file(board: Board) -> Text { json.encode(Board { ..board, replacements: 0 }) }
 
-// Every field of a Board has a default, so without these two any JSON at all would open as an empty
-// board. Unlike a Plan, these seats can be read even if they break its rule.
-data Outline is Json {
-  people: List<Person>,
-  cards: List<Card>,
-  sessions: List<SessionOutline> = [],
-}
-
-data SessionOutline is Json { plan: PlanOutline }
-data PlanOutline is Json { seats: List<Seat> }
-
 // A board that has been read from a file, and checked.
 pub type BoardFile { pub readonly board: Board }
   claim @board.has_distinct_ids()
 
 pub fn read_file(text: Str) -> BoardFile {
-  outline = json.try_decode<Outline>(text) else fail Refusal.unreadable
-  for session in outline.sessions {
-    if not boards.are_distinct(session.plan.seats.map(seat => seat.person)) {
-      fail Refusal.in_two_pairs
-    }
-  }
+  board = json.try_decode<Board>(text) else fail why_unreadable(text)
 
-  board = json.try_decode<Board>(text) else fail Refusal.unreadable
+  // Every field has a default, so most any other JSON would read as an empty board.
+  is_empty = board.people.is_empty() and board.cards.is_empty()
+  if is_empty and text != json.encode(board) { fail Refusal.unreadable }
   if not board.has_distinct_ids() { fail Refusal.repeated_id }
   BoardFile { board }
+}
+
+// Unlike a Plan, these seats can be read even if they break its rule.
+data Outline is Json { sessions: List<SessionOutline> }
+data SessionOutline is Json { plan: PlanOutline }
+data PlanOutline is Json { seats: List<Seat> }
+
+fn why_unreadable(text: Str) -> Refusal {
+  outline = json.try_decode<Outline>(text) else return :unreadable
+  keeps_rule = outline.sessions.all(it => are_distinct(it.plan.seats.map(seat => seat.person)))
+  if keeps_rule { :unreadable } else { :in_two_pairs }
+}
+
+pub proof fn a_file_gives_back_its_board(board: Board) {
+  require board.has_distinct_ids()
+  claim read_file(write_file(board)) returns file
+    and file.board == Board { ..board, replacements: 0 }
 }
