@@ -60,11 +60,14 @@ pub fn Board.restore(edit self, take version: Board) {
   self = Board { ..version, replacements: @replacements, retired_id }
 }
 
+pub spec fn Board.repeats_no_id(self) -> Bool {
+  @people.all_distinct(it => it.id)
+    and @cards.all_distinct(it => it.id)
+    and @parts.all_distinct(it => it.id)
+}
+
 pub fn Board.has_distinct_ids(self) -> Bool {
-  claim result
-    == (@people.all_distinct(it => it.id)
-      and @cards.all_distinct(it => it.id)
-      and @parts.all_distinct(it => it.id))
+  claim result == @repeats_no_id()
 
   are_distinct(@people.map(it => it.id))
     and are_distinct(@cards.map(it => it.id))

@@ -118,7 +118,7 @@ fn Change.apply(self, edit board: Board) {
   // Nobody's record can pass to someone else, and a real board never comes to be the sample.
   claim is_replaced
     or every person in before.people { board.people.any(now => now.id == person.id) }
-  claim if before.has_distinct_ids() { board.has_distinct_ids() }
+  claim if before.repeats_no_id() { board.repeats_no_id() }
   claim self is :open_file(_) or before.is_sample or not board.is_sample
 
   // Opening a file leaves just the board that's in it.
@@ -135,7 +135,8 @@ fn Change.apply(self, edit board: Board) {
     :save_card(opened, entry) => edits.save_card(edit board, opened, entry)
     :drag_card(move, stage) => {
       // A card that was dragged within Review may have just been taken out of it by another tab.
-      if stage == :review and board.card(move.id)?.stage != :review { return }
+      is_in_review = board.cards.any(card => card.id == move.id and card.is_in(:review))
+      if stage == :review and not is_in_review { return }
       move.apply(edit board.cards, card => card.id)
       if edit board.card(move.id) is some(card) { card.stage = stage }
     }

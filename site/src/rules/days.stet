@@ -41,6 +41,8 @@ pub fn take_back(edit board: Board, date: Date, seen: Plan) {
     else => identical(board, old board)
   }
 
+  claim every card in board.cards { card.stage != :review or (old board.cards).has(card) }
+
   at = board.sessions.find_last_where(session => session.date == date) else return
   if board.sessions[at].plan != seen { return }
   started = board.sessions.remove(at).started

@@ -12,6 +12,8 @@ pub fn is_same_name(one: Str, other: Str) -> Bool {
 
 // Finds each part by its name, and adds those that are new.
 fn parts_named(edit board: Board, names: [Text]) -> List<PartId> {
+  claim if old board.parts.all_distinct(it => it.id) { board.parts.all_distinct(it => it.id) }
+
   var ids = List<PartId>()
   for name in names {
     found = board.parts.first_where(part => is_same_name(part.name, name))?.id
