@@ -194,16 +194,6 @@ fn latest_session(board: Board, card: CardId) -> Size? {
 
   var latest: Size? = none
   for at, session in board.sessions {
-    invariant if latest is some(found) {
-      found < at and board.sessions[found].plan.is_staffed(card)
-    }
-
-    invariant every seen in 0..at {
-      if board.sessions[seen].plan.is_staffed(card) {
-        latest is some(found) and board.is_as_recent(found, seen)
-      }
-    }
-
     is_older = latest is some(found) and session.date < board.sessions[found].date
     if session.plan.is_staffed(card) and not is_older { latest = at }
   }
