@@ -7,7 +7,13 @@ A task board that chooses each day's programming pairs. It keeps someone familia
 - **Knowledge:** see who knows each part, and pick people to see what would be lost if they left.
 - **Team:** set hours, weekdays, time off and what people already know.
 
+The top bar has Undo and Redo, and buttons to download the board and to open one.
+
 It's written in Stet, whose pages are experimental. Serve it with `stet run`, and check it with `stet prove` and `stet test`. The rules are in site/src/rules, and each screen has a folder beside that.
+
+## Open question
+
+**Should the page remember a proposal that was never confirmed?** Such pairs are worked out afresh after each change. So once one card has gone to Review, the others' pairs may be reshuffled, and the next card's question can tick people who didn't build it and miss those who did. In the ticket's first case, once Refunds has gone, Filters asks with Ada and Ben ticked, though that morning's proposal had Cy and Di on it. It also doesn't tick anyone from an earlier day that was never confirmed. The team is always asked, and can correct the ticks. Confirming in the morning avoids all this.
 
 ## What the owner has decided
 
@@ -30,26 +36,34 @@ These are proved:
   - While anyone is in who built a card in Building on its last day, one of those people is on it, or else is on another card in Building that they built on that card's last day.
   - A card that was put back in Ready may wait. If it's taken up while one of its last pair is in, one of them is on it.
   - Nobody in them is away, and nobody builds a card that's in review, done or removed. A card has at most two people, who share enough hours.
+- A proposal leaves a card in Building without one of its builders only if none can be spared: any plan that kept the rules of the day and gave it one would take the builders off a card that was built at least as recently (rules/continuity.stet and familiarity.stet). That a tie goes to the more urgent is only tested.
+- The list of people whom a card goes without has just those of its last pair who are in, when none of that pair is on it, each with the card that the plan has them on (rules/pairings.stet).
 - The list of pairs that the screen draws from has just the plan's cards, each with just the plan's people (rules/pairings.stet).
 - Anyone who's proposed or offered as a reviewer is available, and isn't recorded as having built the card. There's no reviewer only when no such person exists, and the reason is right: either everyone built it, or the others are away.
-- No change forgets who built a card, except unticking that builder on that card, taking back pairs that had them on it, or clearing the sample. No change drops a person or a card from the record, or gives two of them one id, and only the sample can be cleared (rules/changes.stet).
-- A card leaves Building only when it's moved or removed, when the sample is cleared, or when pairs are taken back and no later day has built it.
-- The page clears the sample or takes back pairs only after someone has answered yes in a dialog (app.stet).
+- No change puts a card in Review except the answer to "Who built it?", or opening a file. Whoever is ticked in that answer then counts as having built the card (rules/changes.stet). Which boxes start ticked is only tested.
+- No change forgets who built a card, except unticking that builder on that card, taking back pairs that had them on it, clearing the sample or opening a file. Only those last two drop a person or a card from the record, and only the sample can be cleared. No change gives two people, cards or parts one id.
+- A card leaves Building only when it's moved or removed, when the board is cleared or replaced, or when pairs are taken back and no later day has built it.
+- Reading the text of a downloaded board gives back that board, and opening it leaves just that board, apart from the browser's count of replacements (rules/files.stet). No file or saved board is accepted if it repeats an id or has someone in two pairs.
+- A change that was meant for a board that has since been cleared or replaced by a file changes nothing. That each form says which board it was opened on, and that Undo and Redo count when they cross such a change, are only tested.
+- The page clears the sample, opens a file, takes back pairs or deletes an unreadable board only after someone has answered yes in a dialog (app.stet).
 - A part counts as lost just when someone on the team knows it and all who do are leaving. The estimate of who knows it is only tested.
 
-The compiler also checks that the board is only saved by `change`, Undo and Redo, in state.stet. Undo and Redo put back a whole earlier board, so they can forget a builder or move a card too, and they don't ask first.
+The compiler also checks that only the dialog that asks who built a card can make that answer, and that storage is only written by `submit`, Undo and Redo, in state.stet, and by the two functions in backup.stet that move and delete unreadable boards. Undo and Redo put back a whole earlier board, so they can forget a builder or move a card too, and they don't ask first.
 
 These are only tested:
 
 - That the page passes the rules the right board, day and plan, draws their answers, and saves what was asked for. Two tested claims in pairs/day.stet check, in every page test, that a proposal or a forecast keeps the rules and that its list of pairs matches it.
-- That the rules refuse nothing else, and how they break a tie. A model that tries every plan agrees with them on 2,000 small boards.
-- Which of the allowed plans is chosen. Each preference has a test of what it's worth. Nobody is left idle who could take a card, on 1,000 long backlogs. The search may miss the best plan: it finds the most pairs for 1,000 small teams over seven days, and for 5,000 teams of four with tangled pasts. For six to ten people whose days start up to twelve hours apart, it misses a pair on about one board in 1,000. It may also pass over a more urgent card when cards have been put back in Ready, or hours don't overlap.
+- That the rules refuse nothing else, and how they break a tie. A model that tries every plan agrees with them on 2,000 small boards, and with the cards that a proposal gives builders to on 3,000.
+- Which of the allowed plans is chosen. Each preference has a test of what it's worth. Nobody is left idle who could take a card, on 1,000 long backlogs. The search may miss the best plan: it finds the most pairs that keep the builders for 1,000 small teams over seven days, and for 5,000 teams of four with tangled pasts. For six to ten people whose days start up to twelve hours apart, it missed a pair on about one board in 1,000, when that was measured without the rule about builders. It may also pass over a more urgent card when cards have been put back in Ready, or hours don't overlap.
 - The estimate of who knows what, against a second way of working it out.
+- Which parts are listed, the year on time off, the reason that's given for refusing a file, that an unreadable board stays on offer, and that Undo and Redo stop at midnight.
 - That a stale tab's form, Undo, or taking back pairs doesn't erase another tab's work. The browser has no lock, so of two saves within a few milliseconds, one may still be lost.
 
-A saved board is checked as it's read, and is refused if a plan has someone in two pairs. Its ids aren't checked for repeats. The page never repeats one, but in a board that was edited by hand, two people with one id are drawn in one seat.
+## Limits
 
-A proposal takes about 0.1 s for 22 people, and 0.7 s for 40. If some of them share hours with nobody, that's up to 0.4 s and 3 s. A forecast takes that long for each day ahead.
+- The three settings are fixed, and the page has no controls for them: days halve every 60, it takes three to know a part, and a pair shares three hours. So someone who works less than that never pairs.
+- The board is in one browser until it's downloaded. Clearing the browser's data erases it, and a browser that's killed can lose its last minute of saves.
+- A proposal takes about 0.1 s for 22 people, and 0.7 s for 40. If some of them share hours with nobody, that's about 0.4 s and 3 s, and over 10 s for 40 if there are also more cards in Building than pairs. A forecast takes that long for each day ahead.
 
 ## Where the brief was silent
 
@@ -57,12 +71,16 @@ A proposal takes about 0.1 s for 22 people, and 0.7 s for 40. If some of them sh
 - A day when nobody works shows the next working day.
 - A day on a card counts for each of its parts, and halves every 60 days. Three such days mean knowing a part, and "already knows" is worth nine. Pairing again at midday splits the day.
 - A pair shares at least three hours. Hours are on one clock, and can't cross midnight. Someone left over works alone.
-- The planner wants the most pairs first, and then the most urgent cards. After that it weighs familiarity, rare knowledge, fresh partners and shared hours.
+- A card's builders are those in its confirmed pairs, and those who are ticked on it. A card that has only ticks counts as built longest ago.
+- Once cards have their builders, the planner wants the most pairs, and then the most urgent cards. After that it weighs familiarity, rare knowledge, fresh partners and shared hours.
 - A review is done beside pairing, and doesn't count as a day on the card.
 - Saving a form changes only what was edited in it. If two tabs edit the same title, name or hours, the later save wins.
-- A change by hand stays for as long as it keeps the rules and the same people are in. Otherwise the page sets it aside, and says so. It isn't saved until it's confirmed, so a reload drops it.
+- A change by hand stays for as long as it keeps the rules and the same people are in. Otherwise the page sets it aside, and says so. It isn't saved until it's confirmed, so a reload drops it, and so does clearing or replacing the board.
 - Confirmed pairs don't change by themselves. If today's stop fitting, the page says so.
+- Days in a part count toward listing it until they round to 0.0, even if that person has left. A person's own form still shows all that they said they knew, so that it can be taken off.
+- Undoing or redoing a clearing or an opening counts as replacing the board again.
+- Dismissing an unreadable board deletes it, so the page asks first.
 
 ## Stet's parts
 
-It uses the look, sortable, data_table, undo, avatar, icons, dialog, toasts, tabs, menus, tooltips and MultiSelect. It leaves out shortcuts, since it has few commands and each has a button.
+It uses the look, sortable, data_table, undo, uploads' FileButton, avatar, icons, dialog, toasts, tabs, menus, tooltips and MultiSelect. It leaves out shortcuts, since it has few commands and each has a button.
