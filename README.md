@@ -11,15 +11,16 @@ The top bar has Undo and Redo, and buttons to download the board and to open one
 
 It's written in Stet, whose pages are experimental. Serve it with `stet run`, and check it with `stet prove` and `stet test`. The rules are in site/src/rules, and each screen has a folder beside that.
 
-## Open question
-
-**Should the page remember a proposal that was never confirmed?** Such pairs are worked out afresh after each change. So once one card has gone to Review, the others' pairs may be reshuffled, and the next card's question can tick people who didn't build it and miss those who did. In the ticket's first case, once Refunds has gone, Filters asks with Ada and Ben ticked, though that morning's proposal had Cy and Di on it. It also doesn't tick anyone from an earlier day that was never confirmed. The team is always asked, and can correct the ticks. Confirming in the morning avoids all this.
-
 ## What the owner has decided
 
 - **The page knows only what's confirmed or ticked.** So whenever a card enters Review from another stage, by button or by drag, it first asks who built it. Recorded builders are ticked as on the card's form. Anyone whom today's unconfirmed pairs have on it, changes by hand included, starts ticked too, and can be unticked. Accepting saves the ticks and the move as one Undo step, and canceling changes nothing. Ticks add no knowledge.
 - **Familiarity comes before pairing.** Yesterday's pairs are served first. Then a proposal gives every other card in Building someone who has built it, today included, if one is in and can be spared, even if people then work alone. If not all can be served, the card built last comes first, and then the more urgent. A change by hand may overrule this, but not the rules of the day.
 - **Someone who's wanted on two cards** stays on the one that they built last, or on the more urgent if both were built in one session. Whenever a card in Building goes without its last pair though one of them is in, the page says who, and which card kept them.
+- **Proposals save a reviewer.** A card's *possible reviewers* are those on the team, in or away, who haven't built it. Pairs *use up* a card if it has some before them, and none after. After builders, the most pairs and the most urgent cards, a proposal uses up as few cards as it can. So do forecasts and "Pair again".
+- **The page warns in time.** Unconfirmed pairs that would use up a card say so, and name its last possible reviewers. A move by hand that would use up another card says so in the menu. Both are allowed. On the board, a card in Ready or Building names its only possible reviewer, or says that it has none.
+- **A reviewer can be reserved,** changed or released on a card's form, in Ready or Building. One person may be reserved for several cards. Keeping them off the card is a rule of the day, even if it costs a pair or leaves them with no card, which the page then explains.
+- **In Review,** the reserved person is proposed whenever they're in. While they're away someone stands in, and the reservation is kept. Picking a reviewer there reserves them, and being proposed doesn't.
+- **A reservation is void** while its person has left or counts as a builder. They can still be ticked as one, with a note. A void reservation binds nothing, and the card says so and why, until it's changed or released, or the card is done.
 - **The whole board can be downloaded as a file, and opened again.** Opening asks first, replaces the board, and is one Undo step. A file is refused, with the reason, if it can't be read, repeats an id or has someone in two pairs. A saved board with any of those faults is unreadable, and is offered for download until it's dismissed.
 - **A part is listed** only while it's on a card in one of the four columns, or someone has days in it.
 - **Undo and Redo** reach only changes made on the same calendar day.
@@ -63,6 +64,7 @@ These are only tested:
 
 - The three settings are fixed, and the page has no controls for them: days halve every 60, it takes three to know a part, and a pair shares three hours. So someone who works less than that never pairs.
 - The board is in one browser until it's downloaded. Clearing the browser's data erases it, and a browser that's killed can lose its last minute of saves.
+- The page doesn't remember a proposal that was never confirmed, as the owner has decided. Such pairs are worked out afresh after each change. So once one card has gone to Review, the others' pairs may be reshuffled, and the next card's question can tick people who didn't build it and miss those who did. It also doesn't tick anyone from an earlier day that was never confirmed. The team is always asked, and can correct the ticks. Confirming in the morning avoids all this.
 - A proposal takes about 0.1 s for 22 people, and 0.7 s for 40. If some of them share hours with nobody, that's about 0.4 s and 3 s, and over 10 s for 40 if there are also more cards in Building than pairs. A forecast takes that long for each day ahead.
 
 ## Where the brief was silent
@@ -72,7 +74,7 @@ These are only tested:
 - A day on a card counts for each of its parts, and halves every 60 days. Three such days mean knowing a part, and "already knows" is worth nine. Pairing again at midday splits the day.
 - A pair shares at least three hours. Hours are on one clock, and can't cross midnight. Someone left over works alone.
 - A card's builders are those in its confirmed pairs, and those who are ticked on it. A card that has only ticks counts as built longest ago.
-- Once cards have their builders, the planner wants the most pairs, and then the most urgent cards. After that it weighs familiarity, rare knowledge, fresh partners and shared hours.
+- Once cards have their builders, the planner wants the most pairs, then the most urgent cards, and then to use up the fewest. After that it weighs familiarity, rare knowledge, fresh partners and shared hours.
 - A review is done beside pairing, and doesn't count as a day on the card.
 - Saving a form changes only what was edited in it. If two tabs edit the same title, name or hours, the later save wins.
 - A change by hand stays for as long as it keeps the rules and the same people are in. Otherwise the page sets it aside, and says so. It isn't saved until it's confirmed, so a reload drops it, and so does clearing or replacing the board.
