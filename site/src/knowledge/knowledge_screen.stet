@@ -80,6 +80,7 @@ view Grid(leavers: [PersonId]) {
     table={@table}
     label="Days on each part"
     class="pin-first knowledge"
+    style.--people={state.board.team().size}
     cards={false}
     empty="Name some parts on your cards, and they'll appear here."
   >

@@ -1,5 +1,7 @@
 import test_tabs { css }
 import ../page_fixtures { monday_board, open_board }
+import ../rules/fixtures { march }
+import ../rules/sample { sample_board }
 
 with test_tabs
 
@@ -24,4 +26,21 @@ test "picking people shows what would be lost without them" {
     "Search would be left unfamiliar. Nobody else has any days on it.",
   ]
   expect tab.texts(css(".holders")) == ["nobody", "nobody"]
+}
+
+test "everyone's column is as wide as the rest, and a phone shows three of them" {
+  var board = sample_board(march(8))
+  board.people.truncate(each(3, 9))
+  board.people[1].name = "Bartholomew Featherstonehaugh"
+  board.parts[0].name = "Payments, refunds and chargebacks"
+  tab = open_board(board)
+  tab.click("Knowledge")
+  for width in [1280, 390] {
+    tab.resize(width, 800)
+    frame = tab.bounding_box(css(".knowledge"))
+    cells = tab.bounding_boxes(css(".days"))
+    expect cells.all(cell => (cell.width - cells[0].width).abs() < 1.0 and cell.width > 44.0)
+    expect cells[2].x + cells[2].width < frame.x + frame.width
+    expect not tab.overflows_horizontally(css("html"))
+  }
 }
