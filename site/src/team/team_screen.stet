@@ -88,10 +88,10 @@ view Profile(person: Person, on.open, on.book) {
         </button>
         <button
           class="small ghost"
-          aria-label="{person.name} has left"
+          aria-label="Remove {person.name} from the team"
           on.click={state.change(:person(person.id, :leave))}
         >
-          "Has left"
+          "Remove from team"
         </button>
       }
     </footer>

@@ -34,7 +34,7 @@ test "nobody is paired who has time off or has left" {
   tab.type("Last day", "2027-03-10")
   tab.click("Save")
   expect tab.is_visible("Cancel Ada's time off, Mar 8 to Mar 10")
-  tab.click("Cy has left")
+  tab.click("Remove Cy from the team")
   tab.click(role(:tab, "Pairs"))
   expect tab.texts(css(".pair .who")) == ["Ben stays", "Di stays"]
 }
