@@ -14,3 +14,4 @@ h3 { font-size: 0.95rem }
 footer { display: flex; align-items: center; justify-content: end }
 .crew { color: var(--good); font-weight: 600 }
 .builders { --face: 1.35rem; display: flex; flex: 1; flex-wrap: wrap; gap: 1px }
+.ticket :global(.notice) { padding: 0.35rem 0.6rem; font-size: 0.85rem }

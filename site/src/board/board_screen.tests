@@ -1,7 +1,7 @@
 import json
 import test_tabs { css, role }
 import ../page_fixtures { monday_board, open_board }
-import ../rules/fixtures { cy, di }
+import ../rules/fixtures { cy, di, march }
 
 with test_tabs
 
@@ -100,4 +100,29 @@ test "a card that's dragged to the top of Ready is the next to be built" {
   expect tab.texts(css(".lane-ready h3")) == ["Pins", "Receipts"]
   tab.click(role(:tab, "Pairs"))
   expect tab.texts(css(".pair h3")) == ["Filters", "Pins"]
+}
+
+test "a card in Ready or Building names its only possible reviewer, even one who's away" {
+  var board = fixtures.one_reviewer_each()
+  board.cards[0].stage = each(:ready, :building)
+  board.people[3].mark_away(march(3))
+  tab = open_board(board, day: 3)
+  tab.click("Board")
+  expect tab.has_text(css(".ticket", showing: "Refunds"), "Only Di could review it.")
+  expect tab.texts(css(".ticket .notice"))
+    == ["Only Di could review it.", "Only Ada could review it."]
+}
+
+test "a card with no possible reviewer says so until it's done" {
+  var board = fixtures.one_reviewer_each()
+  board.people[3].has_left = true
+  board.cards[1].stage = :done
+  tab = open_board(board, day: 3)
+  tab.click("Board")
+  expect tab.texts(css(".ticket .notice"))
+    == ["No reviewer exists: everyone on the team helped to build it."]
+
+  board.people.clear()
+  tab.store(:local, "board", json.encode(board))
+  expect tab.texts(css(".lane-ready .notice")) == ["No reviewer exists: nobody is on the team."]
 }

@@ -28,3 +28,6 @@ pub data Card is Json {
 }
 
 pub fn Card.is_in(self, stage: Stage) -> Bool { @stage == stage and not @is_removed }
+
+// Whether pairs may be put on it.
+pub fn Card.is_open(self) -> Bool { @is_in(:ready) or @is_in(:building) }

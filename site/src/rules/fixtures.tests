@@ -67,3 +67,17 @@ pub fn after_swapping() -> Board {
 
   board
 }
+
+// Ada and Ben built Refunds on Monday the first, while Cy and Di built Filters.
+pub fn after_monday() -> Board {
+  var board = small_board()
+  record(edit board, march(1), [(ada, refunds), (ben, refunds), (cy, filters), (di, filters)])
+  board
+}
+
+// By Wednesday the third, only Di could review Refunds, and only Ada could review Filters.
+pub fn one_reviewer_each() -> Board {
+  var board = after_monday()
+  record(edit board, march(2), [(ada, refunds), (cy, refunds), (di, filters), (ben, filters)])
+  board
+}

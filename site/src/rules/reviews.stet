@@ -20,6 +20,11 @@ spec fn never_built(board: Board, person: PersonId, card: Card) -> Bool {
   }
 }
 
+pub spec fn could_review(board: Board, id: PersonId, card: Card) -> Bool {
+  never_built(board, id, card)
+    and any person in board.people { person.id == id and not person.has_left }
+}
+
 spec fn is_right(board: Board, date: Date, card: Card, reviewer: Reviewer) -> Bool {
   exists = any person in board.people {
     not person.has_left and never_built(board, person.id, card)
@@ -52,7 +57,16 @@ pub fn propose_reviews(board: Board, date: Date) -> List<Review> {
   reviews
 }
 
-pub fn possible_reviewers(board: Board, date: Date, card: Card) -> List<PersonId> {
+// Those on the team, in or away, who haven't built the card.
+pub fn possible_reviewers(board: Board, card: Card) -> List<PersonId> {
+  claim every id: PersonId { result.has(id) == could_review(board, id, card) }
+  claim if board.repeats_no_id() { result.all_distinct(id => id) }
+
+  able = board.people.filter(it => not it.has_left and not board.has_built(it.id, card))
+  able.map(person => person.id)
+}
+
+pub fn available_reviewers(board: Board, date: Date, card: Card) -> List<PersonId> {
   claim every id: PersonId { result.has(id) == is_right(board, date, card, :proposed(id)) }
 
   able = board.people.filter(it => it.is_available(date) and not board.has_built(it.id, card))
@@ -70,7 +84,7 @@ fn choose_reviewer(
 ) -> Reviewer {
   claim is_right(board, date, card, result)
 
-  best = possible_reviewers(board, date, card).min_by(
+  best = available_reviewers(board, date, card).min_by(
     person => (
       card.asked_reviewer != person,
       busy.count(other => other == person),

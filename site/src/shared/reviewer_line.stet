@@ -1,6 +1,7 @@
 import widgets/menus
+import ../rules/cards { Card }
 import ../rules/people { Person }
-import ../rules/reviews { Review, possible_reviewers }
+import ../rules/reviews { Review, available_reviewers, possible_reviewers }
 import ../state
 import ./badges { Face }
 
@@ -14,11 +15,28 @@ pub view ReviewerLine(review: Review) {
       :others_are_away => <p class="notice">
         "No reviewer today: everyone who didn't build it is away."
       </p>
-      :everyone_built_it => <p class="notice">
-        "No reviewer exists: everyone on the team helped to build it."
-      </p>
+      :everyone_built_it => <NoReviewer/>
     }
   </div>
+}
+
+// Warns that a card that's still to be built is down to one possible reviewer, or to none.
+pub view LastReviewer(card: Card) {
+  match possible_reviewers(state.board, card) {
+    [] => <NoReviewer/>
+    [only] => <p class="notice">"Only {state.board.name_of(only)} could review it."</p>
+    else => {}
+  }
+}
+
+view NoReviewer() {
+  <p class="notice">
+    if state.board.team().is_empty() {
+      "No reviewer exists: nobody is on the team."
+    } else {
+      "No reviewer exists: everyone on the team helped to build it."
+    }
+  </p>
 }
 
 view Picker(review: Review, proposed: Person) {
@@ -26,7 +44,7 @@ view Picker(review: Review, proposed: Person) {
     view label() {
       <Face person={proposed}/><span class="name">"{proposed.name} reviews"</span>
     }
-    for id in possible_reviewers(state.board, state.today, review.card) {
+    for id in available_reviewers(state.board, state.today, review.card) {
       <menus.Option
         selected={id == proposed.id}
         on.click={state.change(:card(review.card.id, :ask_to_review(id)))}
