@@ -176,3 +176,44 @@ test "a team that's spread around the clock gets the most pairs too" {
       == (seed, proposable_by_the_model(board).map(count_pairs).max())
   }
 }
+
+fn is_used_up(board: Board, card: Card, plan: Plan) -> Bool {
+  before = board.people.filter(person => {
+    not person.has_left
+      and not card.other_builders.has(person.id)
+      and not board.sessions.any(it => it.plan.is_on(person.id, card.id))
+  })
+
+  after = before.filter(person => not plan.is_on(person.id, card.id))
+  not before.is_empty() and after.is_empty()
+}
+
+// The most pairs come first, then the most urgent cards, and then the fewest that are used up.
+fn rank(board: Board, plan: Plan) -> (Int, Int, Int) {
+  var urgency = 0
+  for at, card in board.cards.filter(it => it.is_open()).sorted_by(it => it.stage == :ready) {
+    if plan.is_staffed(card.id) { urgency += card_ids.size - at }
+  }
+
+  (count_pairs(plan), urgency, -board.cards.count(card => is_used_up(board, card, plan)))
+}
+
+// Enough people are ticked that most of its cards are short of reviewers.
+fn board_short_of_reviewers(seed: Int) -> Board {
+  var board = tangled_board(seed), rng = random.new(u16(seed + 1))
+  for edit card in board.cards {
+    card.other_builders = board.people.map(it => it.id).filter(_ => rng.below(3) == 0)
+  }
+
+  board
+}
+
+test "a proposal uses up as few cards as the model does, with as many pairs on as urgent cards" {
+  set_time_limit(120s)
+  for seed in 0..3000 {
+    board = board_short_of_reviewers(seed)
+    found = rank(board, planner.propose(board, march(8)))
+    rivals = proposable_by_the_model(board).map(plan => rank(board, plan))
+    expect (seed, rivals.filter(it => it.0 == found.0 and it.1 == found.1).max()) == (seed, found)
+  }
+}

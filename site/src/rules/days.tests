@@ -43,3 +43,10 @@ test "a later session closes a day, unless a wrong clock put it in the future" {
   expect not is_closed(board, march(3), march(3))
   expect not is_closed(board, march(2), march(2))
 }
+
+test "a forecast saves each card's last reviewer, day after day" {
+  board = forecast(fixtures.one_reviewer_each(), march(3), march(10))
+  expect board.sessions.size == 7
+  expect not board.has_built(fixtures.di, board.cards[0])
+    and not board.has_built(ada, board.cards[1])
+}

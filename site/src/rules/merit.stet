@@ -6,6 +6,7 @@ import ./cards { Card, CardId, PartId }
 import ./knowledge { Knowledge, fading }
 import ./people { Person, PersonId, shared_minutes }
 import ./plans { Plan }
+import ./reviews { possible_reviewers }
 import ./rotation { Rotation }
 
 const points_for_not_moving_midday = 5000
@@ -22,13 +23,16 @@ table points_for_learning(holders: Int) -> Int {
   else   => 15
 }
 
-// Ratings compare field by field, so no number of points is worth a pair or a more urgent card.
-pub data Rating { pairs: Int, urgency: Int, points: Int }
+// Ratings compare field by field, so no number of points is worth a pair, a more urgent card or a
+// card's last reviewer. `reviewable` goes down by one for each card that's used up.
+pub data Rating { pairs: Int = 0, urgency: Int = 0, reviewable: Int = 0, points: Int = 0 }
 Rating is Ordered
 
 pub type Merit {
   // The cards that could be built today, with the most urgent first.
   pub readonly queue: List<CardId>,
+  // The possible reviewers of each card in the queue.
+  reviewers: List<List<PersonId>>,
   // Someone who works alone is listed as their own partner.
   points: Map<(CardId, PersonId, PersonId), Int>,
   earlier_today: Plan,
@@ -40,8 +44,9 @@ pub fn Merit.new(board: Board, date: Date, present: [Person]) -> Merit {
 
   past = Past { knowledge: Knowledge(board, date), rotation: Rotation(board, date), date }
   var points = Map<(CardId, PersonId, PersonId), Int>()
-  for card in queue {
-    builders = present.map(person => person.id).filter(id => board.has_built(id, card))
+  reviewers = queue.map(card => possible_reviewers(board, card))
+  for position, card in queue {
+    builders = present.map(person => person.id).filter(id => not reviewers[position].has(id))
     for one in present {
       for other in present {
         points[(card.id, one.id, other.id)] = if one.id == other.id {
@@ -55,6 +60,7 @@ pub fn Merit.new(board: Board, date: Date, present: [Person]) -> Merit {
 
   Merit {
     queue: queue.map(card => card.id),
+    reviewers,
     points,
     earlier_today: board.plan_on(date) else Plan(),
   }
@@ -76,16 +82,24 @@ fn top_of_ready(board: Board, date: Date, people: Int) -> List<Card> {
 
 pub fn Merit.rate(self, plan: Plan) -> Rating {
   unmoved = plan.seats.count(seat => @earlier_today.seats.has(seat))
-  var rating = Rating { pairs: 0, urgency: 0, points: unmoved * points_for_not_moving_midday }
+  var rating = Rating { points: unmoved * points_for_not_moving_midday }
   for position, card in @queue {
     first = plan.seats.first_where(seat => seat.card == card) else continue
     last = plan.seats.last_where(seat => seat.card == card) else continue
     if first != last { rating.pairs += 1 }
     rating.urgency += @queue.size - position
+    if are_last_reviewers(first.person, last.person, @reviewers[position]) {
+      rating.reviewable -= 1
+    }
+
     rating.points += @points[(card, first.person, last.person)]
   }
 
   rating
+}
+
+fn are_last_reviewers(one: PersonId, other: PersonId, reviewers: [PersonId]) -> Bool {
+  not reviewers.is_empty() and reviewers.all(id => id == one or id == other)
 }
 
 type Past { knowledge: Knowledge, rotation: Rotation, date: Date }

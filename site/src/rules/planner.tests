@@ -1,6 +1,7 @@
 import random
 import ./boards { HeadStart, Session }
 import ./cards { Card, CardId, Stage }
+import ./days
 import ./fixtures {
   ada, ben, billing, change_person, cy, di, filters, march, receipts, record, refunds, search,
   set_stage, small_board,
@@ -90,9 +91,74 @@ test "pairing again partway through a day moves only those whose card is finishe
   expect [cy, di].all(person => plan.is_on(person, filters))
 }
 
+test "each card's last possible reviewer is kept off it, even if they'd learn the most there" {
+  plan = propose(fixtures.one_reviewer_each(), march(3))
+  expect plan.is_on(ada, refunds) and plan.is_on(di, filters)
+  expect [refunds, filters].map(card => plan.crew(card).size) == [2, 2]
+}
+
+test "a pair, or a more urgent card, is worth more than a reviewer" {
+  var board = small_board()
+  board.people.truncate(2)
+  for edit card in board.cards { card.stage = :ready }
+  board.cards[1].other_builders = [ada, ben]
+  expect propose(board, march(1)).crew(refunds).size == 2
+}
+
+test "pairing again saves a reviewer, even if that moves someone who could have stayed" {
+  var board = fixtures.one_reviewer_each()
+  board.cards.truncate(2)
+  record(edit board, march(3), [(ada, refunds), (ben, filters), (cy, filters)])
+  plan = propose(board, march(3))
+  expect plan.is_on(di, filters) and plan.crew(refunds).size == 2
+}
+
+// Returns whether each card that was finished in twelve weeks had a possible reviewer.
+fn twelve_weeks(seed: u16) -> List<Bool> {
+  var rng = random.new(seed), board = Board { ..small_board(), cards: [] }
+  workdays = List.filled_by(60, at => march(1).plus_days(at / 5 * 7 + at % 5) else panic("a date"))
+  for edit person in board.people {
+    monday = 5 * rng.below(12)
+    for date in workdays[monday..monday + 5] { person.mark_away(date) }
+    while person.absences.size < 7 { person.mark_away(workdays[rng.below(60)]) }
+  }
+
+  var days_left = Map<CardId, Int>(), finished = List<Bool>()
+  for date in workdays {
+    while board.cards.count(card => card.stage == :ready) < 4 {
+      id = CardId(board.cards.size)
+      board.cards.push(Card { id, title: "", parts: [[billing, search][rng.below(2)]] })
+      days_left[id] = 2 + rng.below(7)
+    }
+
+    plan = propose(board, date)
+    expect days.confirm(edit board, date, plan)
+    for card in copy board.cards {
+      if not plan.is_staffed(card.id) { continue }
+      days_left[card.id] -= 1
+      if days_left[card.id] > 0 { continue }
+      set_stage(edit board, card.id, :done)
+      finished.push(board.people.any(person => not board.has_built(person.id, card)))
+    }
+  }
+
+  finished
+}
+
+test "over five runs of twelve weeks, fewer than one finished card in ten has no reviewer" {
+  set_time_limit(120s)
+  first = 5 * each(0..10)
+  finished = [0, 1, 2, 3, 4].flat_map(run => twelve_weeks(u16(first + run)))
+  expect finished.size > 100
+  expect finished.count(has_reviewer => not has_reviewer) * 10 < finished.size
+}
+
 test "two weeks of proposals spread a part, and pair everyone with everyone" {
   var board = small_board()
   board.head_starts.push(HeadStart { person: ada, part: billing, date: march(1) })
+
+  // Eve could review either card, so none of the four has to be saved for that.
+  board.people.push(Person { id: PersonId(5), name: "Eve", weekdays: [7] })
   for day in [1, 2, 3, 4, 5, 8, 9, 10, 11, 12] {
     board.sessions.push(Session { date: march(day), plan: propose(board, march(day)) })
   }
