@@ -27,6 +27,12 @@ pub fn open_board(board: Board, day: Int = 8, time: Duration = 9h) -> BrowserTab
   tab
 }
 
+// What matches within the pair that's on the card with this title.
+pub fn on_pair(tab: BrowserTab, title: Str, selector: Str) -> List<Text> {
+  at = tab.texts(css(".pair h3")).find(title) else return []
+  tab.texts(css(".pair:nth-child({at + 1}) {selector}"))
+}
+
 // Chooses a file to open, and leaves any question unanswered.
 pub fn choose_file(tab: BrowserTab, contents: [u8]) {
   tab.add_file("board.json", "application/json", contents)

@@ -2,7 +2,7 @@
 import time { Date }
 import widgets/dialog
 import widgets/toasts
-import ../rules/cards { CardId }
+import ../rules/cards { Card, CardId }
 import ../rules/days
 import ../rules/drafts { Draft }
 import ../rules/mornings { Morning }
@@ -10,6 +10,7 @@ import ../rules/pairings
 import ../rules/people { PersonId }
 import ../rules/planner
 import ../rules/plans { Plan }
+import ../rules/reviews
 import ../shared/words
 import ../state
 
@@ -101,6 +102,11 @@ tested claim @pairs.sum(pair => pair.members.size) == @plan.seats.size and every
 }
 
 pub live is_outdated = @is_today and @status == :confirmed and not @morning.allows(@plan)
+
+// Whom the card would lose as its last possible reviewers, if these pairs were confirmed.
+pub fn last_reviewers(card: Card) -> List<PersonId> {
+  if @status == :confirmed { [] } else { reviews.last_reviewers(@board, @plan, card) }
+}
 
 // Who's on a card in today's pairs, if those aren't confirmed, whichever day is being shown.
 pub fn unconfirmed_crew(card: CardId) -> List<PersonId> {

@@ -1,8 +1,11 @@
 // Changes a proposal by hand. A change that would break a rule is listed, with the reason.
 import icons { Icon }
+import locale
 import widgets/menus { Menu, MenuItem }
 import ../rules/moves { Move }
 import ../rules/people { Person }
+import ../rules/plans { Plan }
+import ../rules/reviews { newly_used_up }
 import ../state
 import ./day
 
@@ -24,17 +27,24 @@ pub view MoveMenu(person: Person) {
 
 view Choice(move: Move, label: Str) {
   live outcome = move.applied_to(day.plan)
+  live remark = remark_on(@outcome)
 
   <MenuItem
     aria-label={label}
+    aria-description={@remark}
     disabled={not day.morning.allows(@outcome)}
     on.click={day.adjust(@outcome)}
   >
     {label}
-    if not day.morning.keeps_continuity(@outcome) {
-      <small class="end">"nobody would stay from the last pair"</small>
-    } else if not day.morning.shares_enough_hours(@outcome) {
-      <small class="end">"too few shared hours"</small>
-    }
+    if @remark is some(remark) { <small class="end">{remark}</small> }
   </MenuItem>
+}
+
+// Why the change is refused, or else what it would cost.
+fn remark_on(outcome: Plan) -> Text? {
+  if not day.morning.keeps_continuity(outcome) { return "nobody would stay from the last pair" }
+  if not day.morning.shares_enough_hours(outcome) { return "too few shared hours" }
+
+  titles = newly_used_up(state.board, day.plan, outcome).map(card => card.title)
+  if titles.is_empty() { none } else { "would leave {locale.list(titles)} with no reviewer" }
 }

@@ -12,6 +12,8 @@ pub view PairCard(pairing: Pairing) {
     else => none
   }
 
+  live last_reviewers = day.last_reviewers(pairing.card)
+
   <article class="pair">
     <header>
       <h3>{pairing.card.title}</h3>
@@ -29,6 +31,11 @@ pub view PairCard(pairing: Pairing) {
         />
         if day.status == :proposed { <MoveMenu person={member.person}/> }
       </div>
+    }
+    if not @last_reviewers.is_empty() {
+      <p class="notice used-up">
+        "This would leave no reviewer: only {words.names(state.board, @last_reviewers)} could still review it."
+      </p>
     }
     <ul class="notes">
       for at, note in pairing.notes key at { <NoteLine note={note}/> }

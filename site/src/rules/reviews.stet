@@ -5,6 +5,7 @@ import ./boards { Board }
 import ./cards { Card, CardId }
 import ./knowledge { Knowledge }
 import ./people { PersonId }
+import ./plans { Plan }
 
 pub type Reviewer =
   | proposed(PersonId)
@@ -64,6 +65,36 @@ pub fn possible_reviewers(board: Board, card: Card) -> List<PersonId> {
 
   able = board.people.filter(it => not it.has_left and not board.has_built(it.id, card))
   able.map(person => person.id)
+}
+
+// Whether the card has possible reviewers before these pairs, and would have none after them.
+pub spec fn uses_up(board: Board, plan: Plan, card: Card) -> Bool {
+  (any id: PersonId { could_review(board, id, card) })
+    and every id: PersonId { not could_review(board, id, card) or plan.is_on(id, card.id) }
+}
+
+// The card's possible reviewers if these pairs would use it up, and otherwise nobody.
+pub fn last_reviewers(board: Board, plan: Plan, card: Card) -> List<PersonId> {
+  claim result.is_empty() == not uses_up(board, plan, card)
+  claim result.is_empty() or every id: PersonId { result.has(id) == could_review(board, id, card) }
+
+  reviewers = possible_reviewers(board, card)
+  if reviewers.all(id => plan.is_on(id, card.id)) { reviewers } else { [] }
+}
+
+// The cards that a change by hand would use up, beyond those that the pairs use up as they are.
+pub fn newly_used_up(board: Board, before: Plan, after: Plan) -> List<Card> {
+  claim every card: Card {
+    result.has(card)
+      == (board.cards.has(card) and uses_up(board, after, card) and not uses_up(board, before, card))
+  }
+
+  joined = after.seats.filter(seat => not before.seats.has(seat))
+  board.cards.filter(card => {
+    joined.any(seat => seat.card == card.id)
+      and not last_reviewers(board, after, card).is_empty()
+      and last_reviewers(board, before, card).is_empty()
+  })
 }
 
 pub fn available_reviewers(board: Board, date: Date, card: Card) -> List<PersonId> {
