@@ -42,6 +42,11 @@ view Choice(move: Move, label: Str) {
 
 // Why the change is refused, or else what it would cost.
 fn remark_on(outcome: Plan) -> Text? {
+  if day.morning.reserved.first_where(seat => outcome.seats.has(seat)) is some(seat)
+      and state.board.card(seat.card) is some(card) {
+    return "{state.board.name_of(seat.person)} is reserved to review {card.title}"
+  }
+
   if not day.morning.keeps_continuity(outcome) { return "nobody would stay from the last pair" }
   if not day.morning.shares_enough_hours(outcome) { return "too few shared hours" }
 

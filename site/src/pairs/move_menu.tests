@@ -1,6 +1,6 @@
 import json
 import test_tabs { css }
-import ../page_fixtures { monday_board, open_board }
+import ../page_fixtures { monday_board, on_pair, open_board }
 import ../rules/boards { Board }
 import ../rules/cards { Card, CardId }
 import ../rules/fixtures { ada, ben, cy, di, filters, march, refunds }
@@ -87,10 +87,12 @@ type Edit =
   | card_in_review
   | absence
   | newcomer
+  | reserved_for_own_card
+  | reserved_for_other_card
 
 // Whether Ada and Ben on Refunds, with Cy and Di on Filters, still suits the day.
 table still_fits(made: Edit) -> Bool {
-  :shorter_hours or :card_in_review or :absence or :newcomer => false
+  :shorter_hours or :card_in_review or :absence or :newcomer or :reserved_for_own_card => false
   else => true
 }
 
@@ -114,6 +116,11 @@ test "a change by hand stays for as long as it fits, and the page says when it d
     :card_in_review => board.cards[1].stage = :review
     :absence => board.people[1].mark_away(march(8))
     :newcomer => board.people.push(Person { id: PersonId(5), name: "Eve" })
+    :reserved_for_own_card => {
+      board.sessions[1].plan.place(cy, none)
+      board.cards[1].asked_reviewer = cy
+    }
+    :reserved_for_other_card => board.cards[0].asked_reviewer = di
   }
 
   tab.store(:local, "board", json.encode(board))
@@ -136,4 +143,35 @@ test "a change by hand outlasts one that's made to another day" {
   tab.click("Swap with Ben")
   tab.click("Back to today")
   expect tab.texts(css(".pair h3")) == ["Refunds", "Filters", "Receipts"]
+}
+
+test "each move that would put a reserved reviewer on their card is refused, with the reason" {
+  var board = fixtures.after_monday()
+  board.cards[0].asked_reviewer = di
+  if each(false, true) { board.people[1].mark_away(march(2)) }
+  tab = open_board(board, day: 2)
+  crew = on_pair(tab, "Refunds", ".who b")
+  var moves = List<(Text, Text)>()
+  for name in crew {
+    moves.append([("Di", "Swap with {name}"), (name, "Swap with Di")])
+  }
+
+  if crew.size == 1 { moves.push(("Di", "Move to Refunds")) }
+  for (name, move) in moves {
+    tab.click("Move {name}")
+    expect tab.is_disabled(move) and tab.has_text(move, "Di is reserved to review Refunds")
+    tab.press("escape")
+  }
+}
+
+test "pairs can't be confirmed once another tab has reserved one of them for their card" {
+  var board = monday_board()
+  tab = open_board(board)
+  expect on_pair(tab, "Refunds", ".who b") == ["Ada", "Di"]
+  board.cards[0].asked_reviewer = di
+  tab.store(:local, "board", json.encode(board), is_heard: false)
+  tab.click("Confirm pairs")
+  expect tab.is_visible("The board has just changed, so look over the pairs again.")
+  expect tab.stored(:local, "board") == json.encode(board)
+  expect on_pair(tab, "Filters", ".who b").has("Di")
 }

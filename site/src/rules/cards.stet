@@ -21,7 +21,7 @@ pub data Card is Json {
   stage: Stage = :ready,
   // People who built some of it on days that weren't recorded here.
   other_builders: List<PersonId> = [],
-  // Who was asked to review it. They're proposed for as long as they're able to.
+  // Who's reserved to review it, though that may be void (reservations.stet).
   asked_reviewer: PersonId? = none,
   // A card that's taken off the board is kept, since people still know what it taught them.
   is_removed: Bool = false,

@@ -235,11 +235,12 @@ pub spec fn is_as_fresh(board: Board, card: CardId, other: CardId) -> Bool {
 }
 
 // A card in Building goes without a builder only if none can be spared. Any rival plan that keeps
-// the rules and gives it one has to take the builders off a card that's at least as fresh.
+// the rules and gives it one has to take the builders off a card that's at least as fresh. The
+// rival may ignore reservations, so those never cost a card its builder.
 pub spec fn spares_builders(board: Board, morning: Morning, plan: Plan) -> Bool {
   every card in board.cards {
     not card.is_in(:building) or has_a_builder(board, plan, card) or every rival: Plan {
-      if morning.allows(rival) and has_a_builder(board, rival, card) {
+      if morning.allows_but_for_reservations(rival) and has_a_builder(board, rival, card) {
         any other in board.cards {
           other.is_in(:building)
             and is_as_fresh(board, other.id, card.id)

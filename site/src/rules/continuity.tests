@@ -93,7 +93,21 @@ fn allowed_by_the_model(board: Board) -> List<Plan> {
     }
   }
 
+  // These come last, so they can't cost a card its last pair.
+  for card in board.cards {
+    person = card.asked_reviewer else continue
+    if could_review_it(board, person, card) {
+      plans.retain(plan => not plan.is_on(person, card.id))
+    }
+  }
+
   plans
+}
+
+fn could_review_it(board: Board, person: PersonId, card: Card) -> Bool {
+  board.people.any(it => it.id == person and not it.has_left)
+    and not card.other_builders.has(person)
+    and not board.sessions.any(it => it.plan.is_on(person, card.id))
 }
 
 test "just the plans that a slow model allows are allowed" {
@@ -178,12 +192,7 @@ test "a team that's spread around the clock gets the most pairs too" {
 }
 
 fn is_used_up(board: Board, card: Card, plan: Plan) -> Bool {
-  before = board.people.filter(person => {
-    not person.has_left
-      and not card.other_builders.has(person.id)
-      and not board.sessions.any(it => it.plan.is_on(person.id, card.id))
-  })
-
+  before = board.people.filter(person => could_review_it(board, person.id, card))
   after = before.filter(person => not plan.is_on(person.id, card.id))
   not before.is_empty() and after.is_empty()
 }
@@ -215,5 +224,37 @@ test "a proposal uses up as few cards as the model does, with as many pairs on a
     found = rank(board, planner.propose(board, march(8)))
     rivals = proposable_by_the_model(board).map(plan => rank(board, plan))
     expect (seed, rivals.filter(it => it.0 == found.0 and it.1 == found.1).max()) == (seed, found)
+  }
+}
+
+// Half of its cards have a reservation, and many of those are void.
+fn board_with_reservations(seed: Int) -> Board {
+  var board = if seed % 2 == 0 { tangled_board(seed) } else { board_short_of_reviewers(seed) }
+  var rng = random.new(u16(seed + 2))
+  for edit card in board.cards { card.asked_reviewer = board.people.get(rng.below(8))?.id }
+  board
+}
+
+test "with reservations too, just the plans that the model allows are allowed" {
+  set_time_limit(120s)
+  for seed in 0..1000 {
+    board = board_with_reservations(seed)
+    morning = Morning(board, march(8))
+    allowed = every_plan(board.people).filter(plan => morning.allows(plan))
+    expect (seed, allowed) == (seed, allowed_by_the_model(board))
+  }
+}
+
+test "releasing every reservation gives builders to no other cards" {
+  set_time_limit(120s)
+  for seed in 0..2000 {
+    board = board_with_reservations(seed)
+    var released = copy board
+    for edit card in released.cards { card.asked_reviewer = none }
+    served = [planner.propose(board, march(8)), proposable_by_the_model(released)[0]].map(plan => {
+      board.cards.filter(card => card.is_in(:building) and is_built_by_one_of(board, card, plan))
+    })
+
+    expect (seed, served[0]) == (seed, served[1])
   }
 }

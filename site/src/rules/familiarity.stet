@@ -94,14 +94,14 @@ proof fn anchors_are_builders(board: Board, morning: Morning, strict: Morning, p
   }
 
   prove every rival: Plan {
-    if morning.allows(rival) {
+    if morning.allows_but_for_reservations(rival) {
       every seat in morning.anchors.seats { has_anchor(rival, seat.card, strict.familiar) }
     }
   }
 
   prove every rival: Plan {
     every card in board.cards {
-      if morning.allows(rival) and card.is_in(:building) and has_a_builder(board, rival, card) {
+      if morning.allows_but_for_reservations(rival) and card.is_in(:building) and has_a_builder(board, rival, card) {
         has_anchor(rival, card.id, strict.familiar)
       }
     }

@@ -6,6 +6,7 @@ import ./cards { Card, CardId, PartId }
 import ./knowledge { Knowledge, fading }
 import ./people { Person, PersonId, shared_minutes }
 import ./plans { Plan }
+import ./reservations { reserved_reviewer }
 import ./reviews { possible_reviewers }
 import ./rotation { Rotation }
 
@@ -67,14 +68,17 @@ pub fn Merit.new(board: Board, date: Date, present: [Person]) -> Merit {
 }
 
 // Enough of Ready for everyone to have a card. One that was built before may have to wait for its
-// last pair, so it doesn't count toward that.
+// last pair, so it doesn't count toward that. Nor do those that a pair may be reserved to review.
 fn top_of_ready(board: Board, date: Date, people: Int) -> List<Card> {
-  var top = List<Card>(), fresh = 0
+  var top = List<Card>(), fresh = 0, reserved = Map<PersonId, Int>()
   for card in board.cards {
-    if fresh == people { break }
+    most_closed_to_a_pair = reserved.values().sorted().reversed()[..min(2, reserved.size)].sum()
+    if fresh - most_closed_to_a_pair == people { break }
     if not card.is_in(:ready) { continue }
     top.push(card)
-    if board.last_build(card.id, date) is none { fresh += 1 }
+    if board.last_build(card.id, date) is not none { continue }
+    fresh += 1
+    if reserved_reviewer(board, card) is some(person) { reserved.get_or_insert(person, 0) += 1 }
   }
 
   top

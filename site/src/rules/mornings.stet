@@ -5,6 +5,7 @@ import ./boards { Board }
 import ./cards { CardId }
 import ./people { Person, PersonId, shared_minutes }
 import ./plans { Plan, Seat }
+import ./reservations { is_reserved, reserved_reviewer }
 
 // The facts that the rules go by.
 pub data Morning {
@@ -16,6 +17,8 @@ pub data Morning {
   // The least that the rules allow, which is one person on each continuing card that can keep one.
   // It shows that they can be kept on any morning, and gives the planner somewhere to start.
   anchors: Plan,
+  // Each person who's in, on each open card that they're reserved to review and so can't build.
+  reserved: List<Seat>,
   least_shared_minutes: Int,
 }
 
@@ -43,8 +46,23 @@ pub fn Morning.new(board: Board, date: Date) -> Morning {
     ready,
     familiar,
     anchors: anchors_for(board, date, building, familiar),
+    reserved: reserved_seats(board, present),
     least_shared_minutes: board.settings.least_shared_hours * 60,
   }
+}
+
+fn reserved_seats(board: Board, present: [Person]) -> List<Seat> {
+  claim every seat: Seat {
+    result.has(seat)
+      == (present.any(it => it.id == seat.person) and any card in board.cards {
+        card.id == seat.card and card.is_open() and is_reserved(board, seat.person, card)
+      })
+  }
+
+  board.cards.filter(card => card.is_open()).filter_map(card => {
+    person = try reserved_reviewer(board, card)
+    if present.any(it => it.id == person) { Seat { person, card: card.id } } else { none }
+  })
 }
 
 fn familiar_seats(board: Board, date: Date, cards: [CardId], present: [Person]) -> List<Seat> {
@@ -141,6 +159,14 @@ pub fn Morning.can_pair(self, one: PersonId, other: PersonId) -> Bool {
 }
 
 pub fn Morning.allows(self, plan: Plan) -> Bool {
+  @keeps_reservations(plan) and @allows_but_for_reservations(plan)
+}
+
+pub fn Morning.keeps_reservations(self, plan: Plan) -> Bool {
+  @reserved.all(seat => not plan.seats.has(seat))
+}
+
+pub fn Morning.allows_but_for_reservations(self, plan: Plan) -> Bool {
   plan.seats.all(seat => @is_present(seat.person) and @is_open(seat.card))
     and has_no_trios(plan)
     and @shares_enough_hours(plan)
@@ -195,6 +221,13 @@ pub proof fn allowed_plans_keep_the_rules(board: Board, date: Date, plan: Plan) 
           }
         }
       }
+    }
+  }
+
+  // Nobody builds a card while they're reserved to review it.
+  claim every card in board.cards {
+    every seat in plan.seats {
+      not (card.is_open() and seat.card == card.id and is_reserved(board, seat.person, card))
     }
   }
 

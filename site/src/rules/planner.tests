@@ -113,6 +113,13 @@ test "pairing again saves a reviewer, even if that moves someone who could have 
   expect plan.is_on(di, filters) and plan.crew(refunds).size == 2
 }
 
+test "Ready cards that are reserved don't hide one below them that a pair could take" {
+  var board = Board { people: small_board().people[..2] }
+  board.cards = List.filled_by(12, id => Card { id: CardId(id), title: "C{id}" })
+  for at in 0..10 { board.cards[at].asked_reviewer = [ada, ben][at % 2] }
+  expect propose(board, march(1)).crew(CardId(10)).size == 2
+}
+
 // Returns whether each card that was finished in twelve weeks had a possible reviewer.
 fn twelve_weeks(seed: u16) -> List<Bool> {
   var rng = random.new(seed), board = Board { ..small_board(), cards: [] }
@@ -240,13 +247,15 @@ test "the search finds as many pairs as trying every plan does" {
   }
 }
 
-// A long backlog, in which cards are often started and then put back.
+// A long backlog, in which cards are often started and then put back. From seed 1000 on, most are
+// reserved.
 fn board_with_backlog(seed: Int) -> Board {
   var rng = random.new(u16(seed))
   var board = random_board(edit rng)
   board.cards = List.filled_by(10, id => Card { id: CardId(id), title: "C{id}" })
   for edit card in board.cards {
     if rng.below(8) == 0 { card.stage = :building }
+    if seed >= 1000 and rng.below(4) > 0 { card.asked_reviewer = PersonId(rng.below(3)) }
     if board.people.is_empty() or rng.below(5) == 0 { continue }
     builder = board.people[rng.below(min(2, board.people.size))]
     board.sessions.push(Session {
@@ -260,7 +269,7 @@ fn board_with_backlog(seed: Int) -> Board {
 
 test "nobody is left without a card if the rules would let them take one" {
   set_time_limit(120s)
-  for seed in 0..1000 {
+  for seed in 0..1500 {
     board = board_with_backlog(seed)
     (morning, plan) = (Morning(board, march(8)), propose(board, march(8)))
     for person in morning.present.filter(it => plan.card_of(it.id) is none) {
