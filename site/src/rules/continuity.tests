@@ -258,3 +258,15 @@ test "releasing every reservation gives builders to no other cards" {
     expect (seed, served[0]) == (seed, served[1])
   }
 }
+
+test "with reviewers at stake, no plan has more pairs, more urgent cards or fewer that are used up" {
+  set_time_limit(120s)
+  for seed in 0..3000 {
+    board = board_with_reservations(seed)
+    is_reserved = not Morning(board, march(8)).reserved.is_empty()
+    plans = proposable_by_the_model(board)
+    if not is_reserved and plans.all(plan => rank(board, plan).2 == 0) { continue }
+    expect (seed, some(rank(board, planner.propose(board, march(8)))))
+      == (seed, plans.map(plan => rank(board, plan)).max())
+  }
+}

@@ -29,6 +29,16 @@ table points_for_learning(holders: Int) -> Int {
 pub data Rating { pairs: Int = 0, urgency: Int = 0, reviewable: Int = 0, points: Int = 0 }
 Rating is Ordered
 
+// A plan's rating is the sum of its cards'.
+pub fn Rating.plus(self, other: Rating) -> Rating {
+  Rating {
+    pairs: @pairs + other.pairs,
+    urgency: @urgency + other.urgency,
+    reviewable: @reviewable + other.reviewable,
+    points: @points + other.points,
+  }
+}
+
 pub type Merit {
   // The cards that could be built today, with the most urgent first.
   pub readonly queue: List<CardId>,
@@ -100,6 +110,11 @@ pub fn Merit.rate(self, plan: Plan) -> Rating {
   }
 
   rating
+}
+
+// Whether one pair of these people would be enough to use up some card.
+pub fn Merit.is_short_of_reviewers(self, present: [Person]) -> Bool {
+  @reviewers.any(ids => 1 <= ids.size <= 2 and ids.all(id => present.any(it => it.id == id)))
 }
 
 fn are_last_reviewers(one: PersonId, other: PersonId, reviewers: [PersonId]) -> Bool {

@@ -10,6 +10,7 @@ import ./mornings { Morning }
 import ./moves { Move, all_moves }
 import ./people { PersonId }
 import ./plans { Plan, Seat }
+import ./seatings
 
 // This keeps the page quick on a morning when some people can't be paired at all.
 const max_detours = 40
@@ -20,6 +21,20 @@ pub fn propose(board: Board, date: Date) -> Plan {
 
   morning = strict_morning(board, date)
   merit = Merit(board, date, morning.present)
+  plan = climb(morning, merit)
+
+  // Keeping a reviewer off a card can take a chain of moves, which the search may not find.
+  has_reviewers_at_stake =
+    not morning.reserved.is_empty() or merit.is_short_of_reviewers(morning.present)
+  if not has_reviewers_at_stake or morning.present.size > seatings.max_people { return plan }
+  best = seatings.best_plan(morning, merit)
+  if merit.rate(best) > merit.rate(plan) and morning.allows(best) { best } else { plan }
+}
+
+fn climb(morning: Morning, merit: Merit) -> Plan {
+  proved require morning.allows(morning.anchors)
+  claim morning.allows(result)
+
   moves = all_moves(morning.present.map(person => person.id), merit.queue)
     .filter(move => match move {
       :pair_up(one, other, _) => morning.can_pair(one, other)

@@ -281,3 +281,66 @@ test "nobody is left without a card if the rules would let them take one" {
     }
   }
 }
+
+test "a card that's reserved for whoever is free is still built, by way of a chain of moves" {
+  var board = small_board()
+  board.people.truncate(2)
+  change_person(edit board, ben, person => person.hours = Hours { from: 15 * 60, to: 23 * 60 })
+  for edit card in board.cards { card.stage = :ready }
+  board.cards[1].asked_reviewer = ben
+  board.head_starts.push(HeadStart { person: ada, part: billing, date: march(1) })
+  plan = propose(board, march(1))
+  expect plan.is_on(ben, refunds) and plan.is_on(ada, filters)
+}
+
+// Half of its cards are down to a reviewer or two, and half are reserved, all among three people.
+fn crowded_board(seed: Int, people: Int) -> Board {
+  var rng = random.new(u16(seed)), board = Board {}
+  for id in 0..people {
+    from = 60 * (5 + rng.below(9))
+    hours = Hours { from, to: from + 480 }
+    board.people.push(Person { id: PersonId(id), name: "P{id}", hours })
+  }
+
+  for id in 0..3 + rng.below(12) {
+    var card = Card { id: CardId(id), title: "", stage: Stage.all[rng.below(2)] }
+    last = [PersonId(rng.below(3)), PersonId(rng.below(3))]
+    if rng.below(2) == 0 {
+      card.other_builders = board.people.map(it => it.id).filter(it => not last.has(it))
+    }
+
+    if rng.below(2) == 0 { card.asked_reviewer = PersonId(rng.below(3)) }
+    board.cards.push(card)
+  }
+
+  board
+}
+
+test "the search that larger teams rely on saves as many reviewers as the best plan does" {
+  set_time_limit(120s)
+  for seed in 0..300 {
+    board = crowded_board(seed, 6 + seed % 5)
+    morning = strict_morning(board, march(8))
+    merit = Merit(board, march(8), morning.present)
+    best_plan = seatings.best_plan(morning, merit)
+    (found, best) = (merit.rate(climb(morning, merit)), merit.rate(best_plan))
+    expect morning.allows(best_plan) and found <= best
+    if (found.pairs, found.urgency) == (best.pairs, best.urgency) {
+      expect (seed, found.reviewable) == (seed, best.reviewable)
+    }
+  }
+}
+
+test "a team that's too large to try every seating saves its reviewers too" {
+  var board = Board {}
+  board.people = List.filled_by(16, id => Person { id: PersonId(id), name: "P{id}" })
+  for id in 0..8 {
+    others = board.people.map(it => it.id).filter(it => it != PersonId(2 * id))
+    board.cards.push(Card { id: CardId(id), title: "", other_builders: others })
+  }
+
+  plan = propose(board, march(1))
+  for card in board.cards {
+    expect plan.crew(card.id).size == 2 and not plan.is_on(PersonId(2 * Int(card.id)), card.id)
+  }
+}
