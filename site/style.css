@@ -77,6 +77,9 @@ h1, h2, h3, p { margin: 0 }
 .struck .face { filter: grayscale(1); opacity: 0.6 }
 .struck .name { text-decoration: line-through }
 
+.reservation { display: flex; gap: 0.4rem; color: var(--good); font-size: 0.85rem; font-weight: 600 }
+.reservation svg { flex: none; margin-top: 0.2em }
+
 /* Tones */
 .good { background: var(--good-wash); color: var(--good) }
 .risk, .notice { background: var(--risk-wash); color: var(--risk) }

@@ -8,7 +8,7 @@ import ./rules/people { Hours }
 
 with test_tabs
 
-type CardEdit = nothing | title | add_part | drop_part | builder
+type CardEdit = nothing | title | add_part | drop_part | builder | reviewer
 
 fn CardEdit.fill_in(self, tab: BrowserTab) {
   match self {
@@ -17,6 +17,7 @@ fn CardEdit.fill_in(self, tab: BrowserTab) {
     :add_part => tab.type("Parts of the product", "Search")
     :drop_part => tab.click("Remove: Billing")
     :builder => tab.click("Cy")
+    :reviewer => tab.type("Reserved reviewer", "Di")
   }
 }
 
@@ -28,6 +29,7 @@ fn CardEdit.make(self, edit board: Board) {
     :add_part => card.parts.push(search)
     :drop_part => card.parts.retain(part => part != billing)
     :builder => card.other_builders.push(cy)
+    :reviewer => card.asked_reviewer = di
   }
 }
 

@@ -3,7 +3,7 @@ import icons { Icon }
 import extra/sortable
 import ../rules/cards { Card, CardId, Stage }
 import ../shared/badges { Face, PartTags }
-import ../shared/reviewer_line { LastReviewer, ReviewerLine }
+import ../shared/reviewer_line { LastReviewer, ReservationLine, ReviewerLine }
 import ../shared/words
 import ../state
 import ./card_form { CardForm }
@@ -78,6 +78,7 @@ view Ticket(card: Card, on.open, on.send: Stage) {
     if card.stage == :building and not @crew.is_empty() {
       <small class="crew">"Today: {words.names(state.board, @crew)}"</small>
     }
+    <ReservationLine card={card}/>
     if card.is_open() { <LastReviewer card={card}/> }
     if state.open_reviews.first_where(it => it.card.id == card.id) is some(review) {
       <ReviewerLine review={review}/>

@@ -2,15 +2,19 @@ import unicode
 import widgets/dialog
 import ../rules/cards { Card }
 import ../rules/edits { CardEntry, Opened }
+import ../rules/people { PersonId }
 import ../shared/parts_field { PartsField }
 import ../state
-import ./builder_choices { BuilderChoices }
+import ./builder_choices { BuilderChoices, is_ticked }
 
 // With no card, this is the form for a new one. A stray click outside doesn't close it.
 pub view CardForm(card: Card?, on.close) {
   var edition = state.edition
   var opened = card.map(it => Opened { id: it.id, shown: entry_for(it) })
   var entry = @opened?.shown else CardEntry { title: "", parts: [] }
+
+  live possible =
+    state.board.team().map(it => it.id).filter(id => not is_ticked(card, @entry.ticks, id))
 
   fn save() {
     state.submit(:save_card(@opened, @entry), @edition)
@@ -33,7 +37,14 @@ pub view CardForm(card: Card?, on.close) {
         hint="Pick a part, or type a new one and press Enter."
         names={edit @entry.parts}
       />
-      <BuilderChoices card={card} ticks={edit @entry.ticks}/>
+      <BuilderChoices
+        card={card}
+        ticks={edit @entry.ticks}
+        reserved={if card?.stage == :done { none } else { @entry.reviewer }}
+      />
+      if card?.is_open() != false {
+        <ReviewerField possible={@possible} chosen={edit @entry.reviewer}/>
+      }
       <footer>
         if card is some(existing) {
           <button type="button" class="ghost danger" on.click={remove(existing.id)}>
@@ -47,6 +58,24 @@ pub view CardForm(card: Card?, on.close) {
   </dialog.AlertDialog>
 }
 
+// A void reservation is listed while it's chosen, so that it can be left as it is.
+view ReviewerField(possible: [PersonId], edit chosen: PersonId?) {
+  <div class="field">
+    <label for="reviewer">"Reserved reviewer"</label>
+    <select id="reviewer" value={edit @chosen}>
+      <option value="">"Nobody"</option>
+      for id in possible {
+        <option value="{Int(id)}">{state.board.name_of(id)}</option>
+      }
+      if @chosen is some(id) and not possible.has(id) {
+        <option value="{Int(id)}">"{state.board.name_of(id)} (void)"</option>
+      }
+    </select>
+    <small class="muted">"They're kept off this card, even if that costs a pair."</small>
+  </div>
+}
+
 fn entry_for(card: Card) -> CardEntry {
-  CardEntry { title: card.title, parts: state.board.parts_of(card).map(part => part.name) }
+  parts = state.board.parts_of(card).map(part => part.name)
+  CardEntry { title: card.title, parts, reviewer: card.asked_reviewer }
 }

@@ -23,7 +23,11 @@ pub view ReviewQuestion(card: Card, move: sortable.Move<CardId>?, on.close) {
   <dialog.AlertDialog aria-label="Who built it?" on.close={on.close()}>
     <form on.submit={accept()}>
       <h2>"Who built {card.title}?"</h2>
-      <BuilderChoices card={card} ticks={edit @ticks}/>
+      <BuilderChoices
+        card={card}
+        ticks={edit @ticks}
+        reserved={state.board.card(card.id)?.asked_reviewer}
+      />
       if not @unrecorded.is_empty() {
         <p class="notice">
           "Today's pairs aren't confirmed yet, but they have {words.names(state.board, @unrecorded)} on this card. Untick anyone who didn't build it."

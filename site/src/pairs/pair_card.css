@@ -32,4 +32,4 @@ h3 { width: 100%; font-size: 1.1rem }
 .notes li { display: flex; gap: 0.5rem; margin: 0 }
 .notes :global(svg) { flex: none; margin-top: 0.2em }
 .spreads { color: var(--good); font-weight: 600 }
-.notice { font-size: 0.85rem }
+.pair :global(.notice) { font-size: 0.85rem }

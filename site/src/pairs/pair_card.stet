@@ -1,6 +1,7 @@
 import icons { Icon }
 import ../rules/pairings { Note, Pairing }
 import ../shared/badges { Face, HoursBar, PartTags }
+import ../shared/reviewer_line { ReservationLine }
 import ../shared/words
 import ../state
 import ./day
@@ -31,6 +32,9 @@ pub view PairCard(pairing: Pairing) {
         />
         if day.status == :proposed { <MoveMenu person={member.person}/> }
       </div>
+    }
+    if not day.is_closed and state.board.card(pairing.card.id) is some(card) {
+      <ReservationLine card={card}/>
     }
     if not @last_reviewers.is_empty() {
       <p class="notice used-up">

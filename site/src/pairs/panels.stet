@@ -1,6 +1,6 @@
 // What the team should see beside its pairs each morning.
 import ../shared/badges { Face }
-import ../shared/reviewer_line { ReviewerLine }
+import ../shared/reviewer_line { ReservationLine, ReviewerLine }
 import ../shared/words
 import ../state
 
@@ -10,6 +10,7 @@ pub view Reviews() {
     for review in state.open_reviews key review.card.id {
       <div class="entry">
         <b>{review.card.title}</b>
+        <ReservationLine card={review.card}/>
         <ReviewerLine review={review}/>
       </div>
     }

@@ -74,7 +74,7 @@ test "a mistyped part isn't listed anywhere once it's taken off its card" {
   tab.click("Board")
   tab.click("Add a card")
   tab.press_in("Parts of the product", "down")
-  expect tab.texts(role(:option)) == ["Billing", "Search"]
+  expect tab.texts(css("[role=option]")) == ["Billing", "Search"]
 }
 
 // What has become of a part, and whether it should then be listed.

@@ -58,6 +58,7 @@ pub data CardEntry {
   parts: List<Text>,
   // Only the builders' boxes that were clicked, and whether each was left ticked.
   ticks: Map<PersonId, Bool> = Map(),
+  reviewer: PersonId? = none,
 }
 
 // If no card was opened, this adds one at the bottom of Ready.
@@ -82,6 +83,7 @@ pub fn save_card(edit board: Board, opened: Opened<CardId, CardEntry>?, entry: C
     if entry.title != shown?.title { card.title = unicode.trim(entry.title) }
     merge(edit card.parts, shown_parts, parts)
     tick(edit card.other_builders, entry.ticks)
+    if entry.reviewer != shown?.reviewer { card.asked_reviewer = entry.reviewer }
   }
 }
 

@@ -1,6 +1,8 @@
+import icons { Icon }
 import widgets/menus
 import ../rules/cards { Card }
 import ../rules/people { Person }
+import ../rules/reservations { reservation }
 import ../rules/reviews { Review, available_reviewers, possible_reviewers }
 import ../state
 import ./badges { Face }
@@ -18,6 +20,21 @@ pub view ReviewerLine(review: Review) {
       :everyone_built_it => <NoReviewer/>
     }
   </div>
+}
+
+// Says who's reserved for a card, or why that's void, until the card is done.
+pub view ReservationLine(card: Card) {
+  found = reservation(state.board, card) else return
+  if card.stage == :done or card.is_removed { return }
+
+  name = state.board.name_of(found.person)
+  match found.standing {
+    :holds => <p class="reservation">
+      <Icon name={icons.bookmark}/>"{name} is reserved to review it."
+    </p>
+    :has_left => <p class="notice void">"The reservation is void: {name} has left."</p>
+    :has_built => <p class="notice void">"The reservation is void: {name} counts as a builder."</p>
+  }
 }
 
 // Warns that a card that's still to be built is down to one possible reviewer, or to none.
