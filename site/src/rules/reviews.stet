@@ -6,6 +6,7 @@ import ./cards { Card, CardId }
 import ./knowledge { Knowledge }
 import ./people { PersonId }
 import ./plans { Plan }
+import ./reservations { is_reserved, reserved_reviewer }
 
 pub type Reviewer =
   | proposed(PersonId)
@@ -41,13 +42,23 @@ spec fn is_right(board: Board, date: Date, card: Card, reviewer: Reviewer) -> Bo
   }
 }
 
+// Whoever is reserved is proposed whenever they're in.
+spec fn heeds_reservation(board: Board, date: Date, card: Card, reviewer: Reviewer) -> Bool {
+  every person in board.people {
+    if is_reserved(board, person.id, card) and person.is_available(date) {
+      reviewer == :proposed(person.id)
+    }
+  }
+}
+
 pub fn propose_reviews(board: Board, date: Date) -> List<Review> {
   claim result.map(review => review.card) == board.cards.filter(card => card.is_in(:review))
   claim every review in result { is_right(board, date, review.card, review.reviewer) }
+  claim every review in result { heeds_reservation(board, date, review.card, review.reviewer) }
 
   knowledge = Knowledge(board, date)
   waiting = board.cards.filter(card => card.is_in(:review))
-  var busy = waiting.filter_map(card => card.asked_reviewer)
+  var busy = waiting.filter_map(card => reserved_reviewer(board, card))
   var reviews = List<Review>()
   for card in waiting {
     reviewer = choose_reviewer(board, date, card, knowledge, busy)
@@ -86,7 +97,9 @@ pub fn last_reviewers(board: Board, plan: Plan, card: Card) -> List<PersonId> {
 pub fn newly_used_up(board: Board, before: Plan, after: Plan) -> List<Card> {
   claim every card: Card {
     result.has(card)
-      == (board.cards.has(card) and uses_up(board, after, card) and not uses_up(board, before, card))
+      == (board.cards.has(card)
+        and uses_up(board, after, card)
+        and not uses_up(board, before, card))
   }
 
   joined = after.seats.filter(seat => not before.seats.has(seat))
@@ -104,7 +117,7 @@ pub fn available_reviewers(board: Board, date: Date, card: Card) -> List<PersonI
   able.map(person => person.id)
 }
 
-// Whoever was asked comes first, then whoever has the fewest reviews, and then whoever knows the
+// Whoever is reserved comes first, then whoever has the fewest reviews, and then whoever knows the
 // card's parts best.
 fn choose_reviewer(
   board: Board,
@@ -114,6 +127,7 @@ fn choose_reviewer(
   busy: [PersonId],
 ) -> Reviewer {
   claim is_right(board, date, card, result)
+  claim heeds_reservation(board, date, card, result)
 
   best = available_reviewers(board, date, card).min_by(
     person => (

@@ -45,3 +45,10 @@ test "when nobody can review, the reason is given" {
   change_person(edit board, di, person => person.has_left = true)
   expect reviewers(board) == [:everyone_built_it]
 }
+
+test "a void reservation doesn't count as one of its person's reviews" {
+  var board = in_review()
+  board.cards[2] = Card { ..board.cards[2], stage: :review, other_builders: [ada, ben, di] }
+  board.cards[2].asked_reviewer = di
+  expect reviewers(board) == [:proposed(di), :proposed(cy)]
+}

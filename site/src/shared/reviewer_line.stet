@@ -25,12 +25,21 @@ pub view ReviewerLine(review: Review) {
 // Says who's reserved for a card, or why that's void, until the card is done.
 pub view ReservationLine(card: Card) {
   found = reservation(state.board, card) else return
+
   if card.stage == :done or card.is_removed { return }
 
   name = state.board.name_of(found.person)
+
+  is_in = state.board.person(found.person)?.is_available(state.today) == true
+
   match found.standing {
     :holds => <p class="reservation">
-      <Icon name={icons.bookmark}/>"{name} is reserved to review it."
+      <Icon name={icons.bookmark}/>
+      if card.stage == :review and not is_in {
+        "{name} is reserved to review it, but is away today."
+      } else {
+        "{name} is reserved to review it."
+      }
     </p>
     :has_left => <p class="notice void">"The reservation is void: {name} has left."</p>
     :has_built => <p class="notice void">"The reservation is void: {name} counts as a builder."</p>
