@@ -3,6 +3,7 @@ import time { Date }
 import widgets/dialog
 import widgets/toasts
 import ../rules/cards { Card, CardId }
+import ../rules/costs { costs_of_reserving }
 import ../rules/days
 import ../rules/drafts { Draft }
 import ../rules/mornings { Morning }
@@ -92,6 +93,7 @@ live board_before = if @status == :confirmed {
 
 pub live pairs = pairings.describe(@board_before, @date, @plan)
 pub live withheld = pairings.withheld(@board, @date, @plan)
+pub live costs = costs_of_reserving(@board, @date, @morning, @plan)
 
 // The rules' claims end at the values that they're given, so these check what's passed between
 // them.

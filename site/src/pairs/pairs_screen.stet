@@ -1,5 +1,6 @@
 // The day's pairs, as they're proposed or as they were confirmed.
 import locale
+import ../rules/plans { Seat }
 import ../state
 import ./attendance { Attendance }
 import ./day
@@ -29,11 +30,18 @@ fn why_there_are_no_pairs() -> Text {
   }
 
   if day.morning.present.is_empty() { return "Nobody is in on this day." }
+  if not day.costs.cardless.is_empty() {
+    return "There's nothing else to build. Add a card to Ready, or release a reviewer."
+  }
+
   "There's nothing to build. Add a card to Ready on the board."
 }
 
 view Warnings() {
-  live free = day.morning.present.filter(person => day.plan.card_of(person.id) is none)
+  live free = day.morning.present.filter(person => {
+    day.plan.card_of(person.id) is none and not day.costs.cardless.any(it => it.person == person.id)
+  })
+
   live waiting =
     state.board.cards.filter(card => card.is_in(:building) and not day.plan.is_staffed(card.id))
 
@@ -43,6 +51,7 @@ view Warnings() {
       <button class="small" on.click={day.pair_again()}>"Pair again"</button>
     </p>
   }
+  if day.status != :unrecorded { <ReservationCosts/> }
   if day.pairs.is_empty() { return }
   if day.is_draft_set_aside {
     <p class="notice">"Your changes by hand no longer fit the day, so this is a fresh proposal."</p>
@@ -65,4 +74,24 @@ view Warnings() {
       }
     </p>
   }
+}
+
+view ReservationCosts() {
+  for person in day.morning.present {
+    titles = day.costs.cardless.filter(it => it.person == person.id).map(title_of)
+    if titles.is_empty() { continue }
+    <p class="notice cost">
+      "{person.name} has no card because they're reserved to review {locale.list(titles)}."
+    </p>
+  }
+  if not day.costs.pairless.is_empty() {
+    kept_off = day.costs.pairless.map(it => "{state.board.name_of(it.person)} off {title_of(it)}")
+    <p class="notice cost">
+      "There are fewer pairs because reservations keep {locale.list(kept_off)}."
+    </p>
+  }
+}
+
+fn title_of(seat: Seat) -> Text {
+  state.board.card(seat.card)?.title else panic("it's an open card")
 }

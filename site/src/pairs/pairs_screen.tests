@@ -1,6 +1,6 @@
 import json
-import test_tabs { css, wait }
-import ../page_fixtures { monday_board, open_board }
+import test_tabs { BrowserTab, css, role, wait }
+import ../page_fixtures { monday_board, on_pair, open_board }
 import ../rules/boards { Board }
 import ../rules/fixtures { ada, ben, cy, di, filters, march, receipts, record, refunds }
 import ../rules/people { Hours }
@@ -302,4 +302,89 @@ test "someone who turns up after the pairs are confirmed is named as missed by t
     "Refunds goes without Ada, who's staying on Receipts.",
     "Refunds goes without Ben, who isn't in these pairs.",
   ]
+}
+
+// Only Di could review Refunds or Filters on Wednesday, and Ready is empty.
+fn only_di_could_review() -> Board {
+  var board = fixtures.small_board()
+  board.cards.truncate(2)
+  record(edit board, march(1), [(ada, refunds), (ben, refunds), (cy, filters)])
+  record(edit board, march(2), [(ben, refunds), (cy, filters), (ada, filters)])
+  board.cards[0].other_builders = [cy]
+  board.cards[1].other_builders = [ben]
+  board
+}
+
+fn reserve_di(tab: BrowserTab, title: Str) {
+  tab.click("Board")
+  tab.click("Edit {title}")
+  expect tab.texts(css("select option")) == ["Nobody", "Di"]
+  tab.type("Reserved reviewer", "Di")
+  tab.click("Save")
+  tab.click(role(:tab, "Pairs"))
+}
+
+test "someone who's reserved for every card has none, and the page says why" {
+  tab = open_board(only_di_could_review(), day: 3)
+  expect tab.count(css(".pair")) == 2 and tab.count(css(".who")) == 4
+  expect tab.count(css(".used-up")) == 1
+
+  reserve_di(tab, "Refunds")
+  expect on_pair(tab, "Filters", ".who b").has("Di")
+    and on_pair(tab, "Filters", ".used-up").size == 1
+  expect tab.count(css(".notice")) == 1
+
+  reserve_di(tab, "Filters")
+  expect tab.count(css(".pair")) == 2 and tab.texts(css(".who b")).sorted() == ["Ada", "Ben", "Cy"]
+  reason = "Di has no card because they're reserved to review Refunds and Filters."
+  expect tab.texts(css(".notice"))[0] == reason and not tab.has_text(css("main"), "Without a card")
+  tab.click("Confirm pairs")
+  expect tab.is_visible(reason)
+  tab.click("Undo")
+
+  tab.click("Board")
+  tab.click("Add a card")
+  tab.type("Title", "Receipts")
+  tab.click("Save")
+  tab.click(role(:tab, "Pairs"))
+  expect on_pair(tab, "Receipts", ".who b").has("Di") and not tab.is_visible(reason)
+}
+
+test "the page says when a reservation costs a pair, though everyone has a card" {
+  var board = fixtures.after_monday()
+  board.cards[0].asked_reviewer = di
+  board.cards[1].stage = :done
+  for edit person in board.people[1..3] { person.mark_away(march(2)) }
+  tab = open_board(board, day: 2)
+  expect tab.texts(css(".pair h3, .who b")) == ["Refunds", "Ada", "Receipts", "Di"]
+  expect tab.texts(css(".notice"))
+    == ["There are fewer pairs because reservations keep Di off Refunds."]
+}
+
+test "the page explains a reservation that leaves no pairs at all" {
+  var board = only_di_could_review()
+  for edit card in board.cards { card.asked_reviewer = di }
+  for edit person in board.people[..3] { person.mark_away(march(3)) }
+  tab = open_board(board, day: 3)
+  expect tab.texts(css(".notice, .empty")) == [
+    "Di has no card because they're reserved to review Refunds and Filters.",
+    "There's nothing else to build. Add a card to Ready, or release a reviewer.",
+  ]
+}
+
+test "a reservation isn't blamed for someone who'd have had no card anyway" {
+  var board = monday_board()
+  board.cards.truncate(1)
+  board.cards[0].asked_reviewer = di
+  expect open_board(board).texts(css(".notice")) == ["Without a card: Ben and Di"]
+}
+
+test "a reservation isn't blamed for a pair that was split by hand" {
+  var board = monday_board()
+  board.cards[0].asked_reviewer = di
+  tab = open_board(board)
+  expect on_pair(tab, "Filters", ".who") == ["Di stays", "Ben joins"]
+  tab.click("Move Ben")
+  tab.click("Move to Receipts")
+  expect tab.count(css(".pair")) == 3 and tab.count(css(".notice")) == 0
 }
