@@ -112,6 +112,9 @@ h1, h2, h3, p { margin: 0 }
   .top-bar [role="tablist"] { order: 1; width: 100%; justify-content: space-between }
 }
 
+/* A move's reason or warning goes below it if there's no room beside it. */
+[role="menuitem"]:has(> small) { flex-wrap: wrap; row-gap: 0; height: auto; padding-block: 0.3rem; white-space: normal }
+
 /* Forms */
 .field { display: grid; gap: 0.35rem }
 fieldset.choices { display: flex; flex-flow: row wrap; gap: 0.4rem 1rem }

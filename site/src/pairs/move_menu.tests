@@ -175,3 +175,14 @@ test "pairs can't be confirmed once another tab has reserved one of them for the
   expect tab.stored(:local, "board") == json.encode(board)
   expect on_pair(tab, "Filters", ".who b").has("Di")
 }
+
+test "a long reason isn't cut off on a phone" {
+  var board = fixtures.after_monday()
+  board.cards[0].title = "Refund part of a booking that was paid for with a gift card"
+  board.cards[0].asked_reviewer = di
+  tab = open_board(board, day: 2)
+  tab.resize(390, 800)
+  tab.click("Move Di")
+  reasons = tab.bounding_boxes(css("[role=menuitem] small"))
+  expect reasons.size >= 2 and reasons.all(it => it.x + it.width < 390.0)
+}
