@@ -58,6 +58,16 @@ spec fn may_halt(change: Change, after: Board, card: CardId) -> Bool {
   }
 }
 
+// The only changes that reserve a card's reviewer, change them or release them.
+spec fn may_reserve(change: Change, card: CardId, reviewer: PersonId?) -> Bool {
+  match change {
+    :save_card(some(opened), entry) =>
+      opened.id == card and entry.reviewer != opened.shown.reviewer and entry.reviewer == reviewer
+    :card(id, :ask_to_review(person)) => id == card and reviewer == person
+    else => false
+  }
+}
+
 // The change was meant for a board that has since been cleared or replaced.
 pub data Replaced {}
 
@@ -81,6 +91,15 @@ fn Change.apply(self, edit board: Board) {
           board.has_built(person, now) or may_forget(self, person, card.id)
         }
       }
+    }
+  }
+
+  // A reservation outlasts absences, ticks and moves from stage to stage.
+  claim is_replaced or every card in before.cards {
+    any now in board.cards {
+      now.id == card.id
+        and (now.asked_reviewer == card.asked_reviewer
+          or may_reserve(self, card.id, now.asked_reviewer))
     }
   }
 

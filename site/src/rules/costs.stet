@@ -27,7 +27,9 @@ pub fn costs_of_reserving(board: Board, date: Date, morning: Morning, plan: Plan
   wanted = morning.reserved.filter(seat => unreserved.seats.has(seat))
   kept_out = idle.filter(seat => {
     wanted.has(seat)
-      or morning.allows_but_for_reservations(Move.place(seat.person, seat.card).applied_to(plan))
+      or morning.allows_but_for_reservations(
+        Move.place(seat.person, seat.card).applied_to(copy plan)
+      )
   })
 
   // The pair may have been lost to a change by hand, so this asks the planner too.
@@ -41,7 +43,7 @@ pub fn costs_of_reserving(board: Board, date: Date, morning: Morning, plan: Plan
 
 fn has_nowhere_to_go(person: PersonId, morning: Morning, plan: Plan) -> Bool {
   plan.card_of(person) is none and not (morning.building + morning.ready).any(card => {
-    morning.allows(Move.place(person, card).applied_to(plan))
+    morning.allows(Move.place(person, card).applied_to(copy plan))
   })
 }
 

@@ -2,8 +2,11 @@
 import time { Date }
 import ./boards { Board, Session }
 import ./mornings { Morning }
+import ./people { PersonId }
 import ./planner
 import ./plans { Plan }
+import ./reservations { is_reserved }
+import ./reviews { has_a_reviewer, uses_up }
 
 // Records the pairs, and moves their cards to Building. Returns false if they break a rule, as they
 // may if another tab has changed the board since they were proposed.
@@ -16,6 +19,21 @@ pub fn confirm(edit board: Board, date: Date, plan: Plan) -> Bool {
       and board.sessions.last() is some(added)
       and added.plan == plan
       and added.date == date
+  }
+
+  // Confirming never voids a reservation.
+  claim every card in old board.cards {
+    every id: PersonId {
+      if card.is_open() and is_reserved(old board, id, card) { is_reserved(board, id, card) }
+    }
+  }
+
+  // A card loses its last possible reviewer just when the pairs carried the warning.
+  claim if result {
+    every card in old board.cards {
+      uses_up(old board, plan, card)
+        == (has_a_reviewer(old board, card) and not has_a_reviewer(board, card))
+    }
   }
 
   if not Morning(board, date).allows(plan) { return false }

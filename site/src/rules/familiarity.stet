@@ -36,12 +36,18 @@ pub fn strict_morning(board: Board, date: Date) -> Morning {
   prove every seat in strict.familiar { morning.is_present(seat.person) }
   prove every seat in strict.anchors.seats { morning.building.has(seat.card) }
   prove every id in morning.ready { not morning.building.has(id) }
+  prove are_builders(board, strict.familiar)
+  prove every seat in strict.reserved { not strict.familiar.has(seat) }
+  prove strict.keeps_reservations(strict.anchors)
   prove strict.allows(strict.anchors)
+  prove every plan: Plan {
+    if strict.keeps_continuity(plan) { morning.keeps_continuity(plan) }
+  }
+
   prove every plan: Plan {
     if strict.allows(plan) { morning.allows(plan) }
   }
 
-  prove are_builders(board, strict.familiar)
   prove are_in_building(board, strict.anchors)
   prove offers_every_builder(board, morning, strict)
   prove every plan: Plan {
@@ -101,7 +107,9 @@ proof fn anchors_are_builders(board: Board, morning: Morning, strict: Morning, p
 
   prove every rival: Plan {
     every card in board.cards {
-      if morning.allows_but_for_reservations(rival) and card.is_in(:building) and has_a_builder(board, rival, card) {
+      if morning.allows_but_for_reservations(rival)
+          and card.is_in(:building)
+          and has_a_builder(board, rival, card) {
         has_anchor(rival, card.id, strict.familiar)
       }
     }

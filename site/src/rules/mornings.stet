@@ -2,7 +2,7 @@
 import time { Date }
 import ./anchors { choose_anchors, has_anchor }
 import ./boards { Board }
-import ./cards { CardId }
+import ./cards { Card, CardId }
 import ./people { Person, PersonId, shared_minutes }
 import ./plans { Plan, Seat }
 import ./reservations { is_reserved, reserved_reviewer }
@@ -31,6 +31,19 @@ pub fn Morning.new(board: Board, date: Date) -> Morning {
         and board.was_in_last_pair(seat.person, seat.card, date))
   }
 
+  claim every id: CardId {
+    if result.is_open(id) {
+      any card in board.cards { card.id == id and card.is_open() }
+    }
+  }
+
+  // Whoever is reserved for a card hasn't built it, and so is never needed to anchor it.
+  claim every seat in result.reserved {
+    any card in board.cards {
+      card.id == seat.card and not board.has_built(seat.person, card)
+    }
+  }
+
   claim every seat in result.anchors.seats { result.building.has(seat.card) }
   claim every card in result.building {
     yields_only_to_later_cards(board, date, result.anchors, result.familiar, card)
@@ -40,13 +53,15 @@ pub fn Morning.new(board: Board, date: Date) -> Morning {
   building = board.cards.filter(card => card.is_in(:building)).map(card => card.id)
   ready = board.cards.filter(card => card.is_in(:ready)).map(card => card.id)
   familiar = familiar_seats(board, date, building + ready, present)
+  reserved = reserved_seats(board, present)
+  prove every seat in reserved { not familiar.has(seat) }
   Morning {
     present,
     building,
     ready,
     familiar,
     anchors: anchors_for(board, date, building, familiar),
-    reserved: reserved_seats(board, present),
+    reserved,
     least_shared_minutes: board.settings.least_shared_hours * 60,
   }
 }
@@ -224,17 +239,27 @@ pub proof fn allowed_plans_keep_the_rules(board: Board, date: Date, plan: Plan) 
     }
   }
 
-  // Nobody builds a card while they're reserved to review it.
-  claim every card in board.cards {
-    every seat in plan.seats {
-      not (card.is_open() and seat.card == card.id and is_reserved(board, seat.person, card))
-    }
-  }
-
   // Nobody builds a card that's in review, done or removed.
   claim every seat in plan.seats {
     any card in board.cards {
       card.id == seat.card and not card.is_removed and card.stage is :ready | :building
     }
+  }
+
+  prove Morning(board, date).allows_but_for_reservations(plan)
+  prove every seat in plan.seats { Morning(board, date).is_open(seat.card) }
+}
+
+// Nobody builds a card while they're reserved to review it.
+pub proof fn allowed_plans_keep_reservations(board: Board, date: Date, plan: Plan, card: Card) {
+  require Morning(board, date).allows(plan)
+  require board.cards.has(card) and card.is_open()
+  claim every seat in plan.seats {
+    seat.card != card.id or not is_reserved(board, seat.person, card)
+  }
+
+  morning = Morning(board, date)
+  prove every seat in plan.seats {
+    morning.is_present(seat.person) and not morning.reserved.has(seat)
   }
 }

@@ -27,6 +27,10 @@ pub spec fn could_review(board: Board, id: PersonId, card: Card) -> Bool {
     and any person in board.people { person.id == id and not person.has_left }
 }
 
+pub spec fn has_a_reviewer(board: Board, card: Card) -> Bool {
+  any person in board.people { could_review(board, person.id, card) }
+}
+
 spec fn is_right(board: Board, date: Date, card: Card, reviewer: Reviewer) -> Bool {
   exists = any person in board.people {
     not person.has_left and never_built(board, person.id, card)
@@ -80,8 +84,9 @@ pub fn possible_reviewers(board: Board, card: Card) -> List<PersonId> {
 
 // Whether the card has possible reviewers before these pairs, and would have none after them.
 pub spec fn uses_up(board: Board, plan: Plan, card: Card) -> Bool {
-  (any id: PersonId { could_review(board, id, card) })
-    and every id: PersonId { not could_review(board, id, card) or plan.is_on(id, card.id) }
+  has_a_reviewer(board, card) and every person in board.people {
+    not could_review(board, person.id, card) or plan.is_on(person.id, card.id)
+  }
 }
 
 // The card's possible reviewers if these pairs would use it up, and otherwise nobody.

@@ -43,7 +43,11 @@ fn crews_for(card: CardId, morning: Morning, merit: Merit) -> List<Seating> {
   for at, person in morning.present {
     for crew in crews.filter(it => it.seats.size < 2) {
       seats = crew.seats + [Seat { person: person.id, card }]
-      crews.push(Seating { people: crew.people | (1 << at), seats, rating: merit.rate(plan_with(seats)) })
+      crews.push(Seating {
+        people: crew.people | (1 << at),
+        seats,
+        rating: merit.rate(plan_with(seats)),
+      })
     }
   }
 
