@@ -38,6 +38,16 @@ pub fn confirm(edit board: Board, date: Date, plan: Plan) -> Bool {
 
   if not Morning(board, date).allows(plan) { return false }
 
+  prove every card in board.cards {
+    every seat in plan.seats {
+      not (card.is_open() and seat.card == card.id and is_reserved(board, seat.person, card))
+    }
+  } by {
+    if card.is_open() {
+      mornings.allowed_plans_keep_reservations(board, date, plan, card)
+    }
+  }
+
   var session = Session { date, plan }
   for edit card in board.cards {
     if card.is_in(:ready) and plan.is_staffed(card.id) {

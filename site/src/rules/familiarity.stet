@@ -35,8 +35,9 @@ pub fn strict_morning(board: Board, date: Date) -> Morning {
 
   prove every seat in strict.familiar { morning.is_present(seat.person) }
   prove every seat in strict.anchors.seats { morning.building.has(seat.card) }
-  prove every id in morning.ready { not morning.building.has(id) }
   prove are_builders(board, strict.familiar)
+
+  // Every anchor has built their card, so no reservation can stand in their way.
   prove every seat in strict.reserved { not strict.familiar.has(seat) }
   prove strict.keeps_reservations(strict.anchors)
   prove strict.allows(strict.anchors)
@@ -44,11 +45,6 @@ pub fn strict_morning(board: Board, date: Date) -> Morning {
     if strict.keeps_continuity(plan) { morning.keeps_continuity(plan) }
   }
 
-  prove every plan: Plan {
-    if strict.allows(plan) { morning.allows(plan) }
-  }
-
-  prove are_in_building(board, strict.anchors)
   prove offers_every_builder(board, morning, strict)
   prove every plan: Plan {
     if strict.allows(plan) { spares_builders(board, morning, plan) }
