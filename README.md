@@ -3,7 +3,7 @@
 A task board that chooses each day's programming pairs. It keeps someone familiar on every card, and spreads what only one person knows. It has no server, saves in the browser, and opens on a sample team.
 
 - **Pairs:** mark who's away, swap people if you like, and confirm. Only confirmed days count. The arrows show earlier days, and a forecast of the next week.
-- **Board:** add cards, name their parts, and drag them through Ready, Building, Review and Done.
+- **Board:** add cards, name their parts, reserve their reviewers, and drag them through Ready, Building, Review and Done.
 - **Knowledge:** see who knows each part, and pick people to see what would be lost if they left.
 - **Team:** set hours, weekdays, time off and what people already know.
 
@@ -37,10 +37,14 @@ These are proved:
   - While anyone is in who built a card in Building on its last day, one of those people is on it, or else is on another card in Building that they built on that card's last day.
   - A card that was put back in Ready may wait. If it's taken up while one of its last pair is in, one of them is on it.
   - Nobody in them is away, and nobody builds a card that's in review, done or removed. A card has at most two people, who share enough hours.
-- A proposal leaves a card in Building without one of its builders only if none can be spared: any plan that kept the rules of the day and gave it one would take the builders off a card that was built at least as recently (rules/continuity.stet and familiarity.stet). That a tie goes to the more urgent is only tested.
+  - Nobody is on a card while their reservation for it holds, so confirming never voids one (rules/days.stet). The rules above about last pairs make no exception for reservations, or for saving a reviewer.
+- A proposal leaves a card in Building without one of its builders only if none can be spared: any plan that kept the rules of the day, reservations aside, and gave it one would take the builders off a card that was built at least as recently (rules/continuity.stet and familiarity.stet). That a tie goes to the more urgent is only tested.
 - The list of people whom a card goes without has just those of its last pair who are in, when none of that pair is on it, each with the card that the plan has them on (rules/pairings.stet).
 - The list of pairs that the screen draws from has just the plan's cards, each with just the plan's people (rules/pairings.stet).
-- Anyone who's proposed or offered as a reviewer is available, and isn't recorded as having built the card. There's no reviewer only when no such person exists, and the reason is right: either everyone built it, or the others are away.
+- The list of a card's possible reviewers is right. The list that a pair's warning is drawn from has just those people if the pairs would use up the card, and is otherwise empty. Confirming takes away a card's last possible reviewer in just those cases. The list that a move's warning is drawn from has just the further cards that it would use up (rules/reviews.stet and days.stet).
+- A reservation holds just while its person is on the team and isn't recorded as having built the card, and the reason for a void one is right (rules/reservations.stet). In Review, a person whose reservation holds is proposed whenever they're in.
+- No change alters who's reserved for a card, except editing that field of its form, picking its reviewer, clearing the sample or opening a file (rules/changes.stet). That the first two save the choice is only tested.
+- Anyone who's proposed or offered as a reviewer in Review is available, and isn't recorded as having built the card. There's no reviewer only when no such person exists, and the reason is right: either everyone built it, or the others are away.
 - No change puts a card in Review except the answer to "Who built it?", or opening a file. Whoever is ticked in that answer then counts as having built the card (rules/changes.stet). Which boxes start ticked is only tested.
 - No change forgets who built a card, except unticking that builder on that card, taking back pairs that had them on it, clearing the sample or opening a file. Only those last two drop a person or a card from the record, and only the sample can be cleared. No change gives two people, cards or parts one id.
 - A card leaves Building only when it's moved or removed, when the board is cleared or replaced, or when pairs are taken back and no later day has built it.
@@ -54,8 +58,10 @@ The compiler also checks that only the dialog that asks who built a card can mak
 These are only tested:
 
 - That the page passes the rules the right board, day and plan, draws their answers, and saves what was asked for. Two tested claims in pairs/day.stet check, in every page test, that a proposal or a forecast keeps the rules and that its list of pairs matches it.
-- That the rules refuse nothing else, and how they break a tie. A model that tries every plan agrees with them on 2,000 small boards, and with the cards that a proposal gives builders to on 3,000.
+- That the rules refuse nothing else, and how they break a tie. A model that tries every plan agrees with them on 3,000 small boards, and with the cards that a proposal gives builders to on 5,000. A third or more of each are made with reservations.
 - Which of the allowed plans is chosen. Each preference has a test of what it's worth. Nobody is left idle who could take a card, on 1,000 long backlogs. The search may miss the best plan: it finds the most pairs that keep the builders for 1,000 small teams over seven days, and for 5,000 teams of four with tangled pasts. For six to ten people whose days start up to twelve hours apart, it missed a pair on about one board in 1,000, when that was measured without the rule about builders. It may also pass over a more urgent card when cards have been put back in Ready, or hours don't overlap.
+- That a proposal uses up the fewest cards. When someone who's in is reserved, or a pair could use up a card, the planner tries every seating of up to twelve people. Among 3,000 teams of four, it matches the model's pairs, urgency and cards used up on every such morning. With more people in, it has only the search above, which never used up a needless card on 300 crowded boards of six to ten. In each of ten sets of five twelve-week trials, fewer than one finished card in ten has no reviewer. In the first set it's 1 of 119.
+- Whom a card's form offers to reserve, and when the page says that a reservation costs a pair or leaves someone with no card.
 - The estimate of who knows what, against a second way of working it out.
 - Which parts are listed, the year on time off, the reason that's given for refusing a file, that an unreadable board stays on offer, and that Undo and Redo stop at midnight.
 - That a stale tab's form, Undo, or taking back pairs doesn't erase another tab's work. The browser has no lock, so of two saves within a few milliseconds, one may still be lost.
@@ -65,7 +71,7 @@ These are only tested:
 - The three settings are fixed, and the page has no controls for them: days halve every 60, it takes three to know a part, and a pair shares three hours. So someone who works less than that never pairs.
 - The board is in one browser until it's downloaded. Clearing the browser's data erases it, and a browser that's killed can lose its last minute of saves.
 - The page doesn't remember a proposal that was never confirmed, as the owner has decided. Such pairs are worked out afresh after each change. So once one card has gone to Review, the others' pairs may be reshuffled, and the next card's question can tick people who didn't build it and miss those who did. It also doesn't tick anyone from an earlier day that was never confirmed. The team is always asked, and can correct the ticks. Confirming in the morning avoids all this.
-- A proposal takes about 0.1 s for 22 people, and 0.7 s for 40. If some of them share hours with nobody, that's about 0.4 s and 3 s, and over 10 s for 40 if there are also more cards in Building than pairs. A forecast takes that long for each day ahead.
+- A proposal takes about 0.1 s for 22 people, and 0.7 s for 40. If some of them share hours with nobody, that's about 0.4 s and 3 s, and over 10 s for 40 if there are also more cards in Building than pairs. A forecast takes that long for each day ahead. If there are reservations and people are left unpaired, explaining their cost can take two more proposals.
 
 ## Where the brief was silent
 
@@ -75,8 +81,13 @@ These are only tested:
 - A pair shares at least three hours. Hours are on one clock, and can't cross midnight. Someone left over works alone.
 - A card's builders are those in its confirmed pairs, and those who are ticked on it. A card that has only ticks counts as built longest ago.
 - Once cards have their builders, the planner wants the most pairs, then the most urgent cards, and then to use up the fewest. After that it weighs familiarity, rare knowledge, fresh partners and shared hours.
+- The form for a new card can reserve a reviewer too. A form offers whoever its own boxes leave unticked. In Review a reservation is changed by picking someone who's in, and to release one, the card has to go back.
+- A void reservation holds again once its person is brought back or unticked. It doesn't count toward how many reviews they have.
+- A reviewer who was picked on an older board counts as reserved, whichever stage the card is in now.
+- Reservations also bind the pairs for an earlier day that was never confirmed. To record that a reserved person did build the card, tick them first.
+- The page blames a reservation for someone having no card only if they can't join any other, and would otherwise have been proposed for that one or could have joined it. It blames reservations for a lost pair only if releasing them all would give the proposal more pairs.
 - A review is done beside pairing, and doesn't count as a day on the card.
-- Saving a form changes only what was edited in it. If two tabs edit the same title, name or hours, the later save wins.
+- Saving a form changes only what was edited in it. If two tabs edit the same title, reservation, name or hours, the later save wins.
 - A change by hand stays for as long as it keeps the rules and the same people are in. Otherwise the page sets it aside, and says so. It isn't saved until it's confirmed, so a reload drops it, and so does clearing or replacing the board.
 - Confirmed pairs don't change by themselves. If today's stop fitting, the page says so.
 - Days in a part count toward listing it until they round to 0.0, even if that person has left. A person's own form still shows all that they said they knew, so that it can be taken off.
@@ -85,4 +96,4 @@ These are only tested:
 
 ## Stet's parts
 
-It uses the look, sortable, data_table, undo, uploads' FileButton, avatar, icons, dialog, toasts, tabs, menus, tooltips and MultiSelect. It leaves out shortcuts, since it has few commands and each has a button.
+It uses the look, sortable, data_table, undo, uploads' FileButton, avatar, icons, dialog, toasts, tabs, menus, tooltips and MultiSelect. It leaves out shortcuts, since it has few commands and each has a button. The reserved reviewer is a plain `<select>`, since its options are only names.
