@@ -3,7 +3,7 @@
 A task board that chooses each day's programming pairs. It keeps someone familiar on every card, and spreads what only one person knows. It has no server, saves in the browser, and opens on a sample team.
 
 - **Pairs:** mark who's away, swap people if you like, and confirm. Only confirmed days count. The arrows show earlier days, and a forecast of the next week.
-- **Board:** add cards, name their parts, reserve their reviewers, and drag them through Ready, Building, Review and Done.
+- **Board:** add cards, name their parts, reserve their reviewers, merge two that are the same work, and drag them through Ready, Building, Review and Done.
 - **Knowledge:** see who knows each part, and pick people to see what would be lost if they left.
 - **Team:** set hours, weekdays, time off and what people already know.
 
@@ -21,6 +21,8 @@ It's written in Stet, whose pages are experimental. Serve it with `stet run`, an
 - **A reviewer can be reserved,** changed or released on a card's form, in Ready or Building. One person may be reserved for several cards. Keeping them off the card is a rule of the day, even if it costs a pair or leaves them with no card, which the page then explains.
 - **In Review,** the reserved person is proposed whenever they're in. While they're away someone stands in, and the reservation is kept. Picking a reviewer there reserves them, and being proposed doesn't.
 - **A reservation is void** while its person has left or counts as a builder. They can still be ticked as one, with a note. A void reservation binds nothing, and the card says so and why, until it's changed or released, or the card is done.
+- **Two cards can be merged** from the form of the one that goes, if both are in Ready, Building or Review. The page asks first, and a yes closes the form without saving its edits. The picked card keeps its title, stage, place and reviewer, gains the parts that it lacked, and takes over the other's reservation if it has none. Days on the other card count in Knowledge as they did. A merge is one Undo step. If either card has meanwhile been removed, merged away or finished, nothing changes, and the page says so.
+- **The search for pairs stays as it is,** though it may pass over a more urgent card.
 - **The whole board can be downloaded as a file, and opened again.** Opening asks first, replaces the board, and is one Undo step. A file is refused, with the reason, if it can't be read, repeats an id or has someone in two pairs. A saved board with any of those faults is unreadable, and is offered for download until it's dismissed.
 - **A part is listed** only while it's on a card in one of the four columns, or someone has days in it.
 - **Undo and Redo** reach only changes made on the same calendar day.
@@ -86,6 +88,9 @@ These are only tested:
 - A reviewer who was picked on an older board counts as reserved, whichever stage the card is in now.
 - Reservations also bind the pairs for an earlier day that was never confirmed. To record that a reserved person did build the card, tick them first.
 - The page blames a reservation for someone having no card only if they can't join any other, and would otherwise have been proposed for that one or could have joined it. It blames reservations for a lost pair only if releasing them all would give the proposal more pairs.
+- Merged cards are one card, so whoever built either has built it, and can't review it. That holds even for its reserved reviewer, whose reservation is then void. Its last pair is the later of the two cards', or both pairs if they built in one session.
+- In a merge, a void reservation counts like any other: the picked card keeps its own, or takes over the other's.
+- Pairs that were confirmed before a merge are still shown on the card that they had. If today's had the card that went, the page says that they no longer fit.
 - A review is done beside pairing, and doesn't count as a day on the card.
 - Saving a form changes only what was edited in it. If two tabs edit the same title, reservation, name or hours, the later save wins.
 - A change by hand stays for as long as it keeps the rules and the same people are in. Otherwise the page sets it aside, and says so. It isn't saved until it's confirmed, so a reload drops it, and so does clearing or replacing the board.
