@@ -69,7 +69,7 @@ pub view BoardScreen() {
 }
 
 view Ticket(card: Card, on.open, on.send: Stage) {
-  live crew = state.board.plan_on(state.today)?.crew(card.id) else []
+  live crew = state.board.confirmed_on(state.today)?.crew(card.id) else []
   live builders = state.board.people.filter(person => state.board.has_built(person.id, card))
 
   <div class="ticket">

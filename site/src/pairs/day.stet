@@ -52,7 +52,7 @@ live board = if @date > state.today {
   state.board
 }
 
-live recorded = state.board.plan_on(@date)
+live recorded = state.board.confirmed_on(@date)
 
 pub live morning = Morning(@board, @date)
 pub live is_closed = days.is_closed(state.board, @date, state.today)

@@ -8,11 +8,17 @@ import ./plans { Plan }
 // Pairs that were confirmed. A day has several sessions if the team paired again partway through.
 pub data Session is Json {
   date: Date,
+  // Who built which card. A merge passes a card's people on to the one that stays, so the rules
+  // about builders and last pairs see the two as one.
   plan: Plan,
   // The cards that it took from Ready, which go back there if it's taken back, unless a later day
   // has built them.
   started: List<CardId> = [],
+  before_merges: Plan? = none,
 }
+
+// Who sat with whom, and on which card, whatever has been merged since.
+pub fn Session.as_confirmed(self) -> read Plan { @before_merges else @plan }
 
 // Someone said on this date that they already knew a part.
 pub data HeadStart is Json { person: PersonId, part: PartId, date: Date }
@@ -88,9 +94,14 @@ pub fn Board.parts_of(self, card: Card) -> List<Part> {
   @parts.filter(part => card.parts.has(part.id))
 }
 
-// The pairs that were confirmed last for this date.
+// Who built which card in this date's last session.
 pub fn Board.plan_on(self, date: Date) -> Plan? {
   @sessions.last_where(session => session.date == date)?.plan
+}
+
+// The pairs that were confirmed last for this date, as the page shows them.
+pub fn Board.confirmed_on(self, date: Date) -> Plan? {
+  @sessions.last_where(session => session.date == date)?.as_confirmed()
 }
 
 // Whether one position in `sessions` was worked no earlier than another. A forgotten day may be

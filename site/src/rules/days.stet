@@ -65,14 +65,15 @@ pub fn confirm(edit board: Board, date: Date, plan: Plan) -> Bool {
 pub fn take_back(edit board: Board, date: Date, seen: Plan) {
   spec before = old board.sessions
   claim match before.find_last_where(session => session.date == date) {
-    some(at) if before[at].plan == seen => board.sessions == before[..at] + before[at + 1..]
+    some(at) if before[at].as_confirmed() == seen =>
+      board.sessions == before[..at] + before[at + 1..]
     else => identical(board, old board)
   }
 
   claim every card in board.cards { card.stage != :review or (old board.cards).has(card) }
 
   at = board.sessions.find_last_where(session => session.date == date) else return
-  if board.sessions[at].plan != seen { return }
+  if board.sessions[at].as_confirmed() != seen { return }
   started = board.sessions.remove(at).started
   for edit card in board.cards {
     if not started.has(card.id) or card.stage != :building { continue }
@@ -92,13 +93,24 @@ pub fn before_confirming(take board: Board, date: Date) -> Board {
   claim result.cards.map(card => card.id) == (old board.cards).map(card => card.id)
 
   at = board.sessions.find_last_where(session => session.date == date) else return board
-  started = board.sessions.remove(at).started
+  last = board.sessions.remove(at)
   board.sessions.retain(session => session.date <= date)
   for edit card in board.cards {
-    card.stage = if started.has(card.id) { :ready } else { :building }
+    card.stage = if last.started.has(card.id) { :ready } else { :building }
   }
 
+  if last.before_merges is some(shown) { unmerge(edit board.sessions, shown) }
   board
+}
+
+// Gives the cards in these pairs their own days back, since the pairs are shown on those cards.
+fn unmerge(edit sessions: List<Session>, shown: Plan) {
+  for edit session in sessions {
+    seats = session.before_merges?.seats else continue
+    for seat in seats {
+      if shown.is_staffed(seat.card) { session.plan.place(seat.person, seat.card) }
+    }
+  }
 }
 
 // The board on a later morning, if every proposal is confirmed until then and no card moves on.

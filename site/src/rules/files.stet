@@ -35,12 +35,14 @@ pub fn read_file(text: Str) -> BoardFile {
 
 // Unlike a Plan, these seats can be read even if they break its rule.
 data Outline is Json { sessions: List<SessionOutline> }
-data SessionOutline is Json { plan: PlanOutline }
+data SessionOutline is Json { plan: PlanOutline, before_merges: PlanOutline? = none }
 data PlanOutline is Json { seats: List<Seat> }
 
 fn why_unreadable(text: Str) -> Refusal {
   outline = json.try_decode<Outline>(text) else return :unreadable
-  keeps_rule = outline.sessions.all(it => are_distinct(it.plan.seats.map(seat => seat.person)))
+  outlines =
+    outline.sessions.map(it => it.plan) + outline.sessions.filter_map(it => it.before_merges)
+  keeps_rule = outlines.all(it => are_distinct(it.seats.map(seat => seat.person)))
   if keeps_rule { :unreadable } else { :in_two_pairs }
 }
 

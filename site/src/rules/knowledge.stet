@@ -25,7 +25,7 @@ pub fn Knowledge.new(board: Board, date: Date) -> Knowledge {
   for session in board.sessions {
     if session.date > date { continue }
     worth = fading(time.days_between(session.date, date), settings.half_life)
-    for seat in session.plan.seats {
+    for seat in session.as_confirmed().seats {
       // Someone who changed pairs partway through a day still only worked one day.
       share = worth / F64(session_counts[(seat.person, session.date)])
       parts = parts_by_card.get(seat.card) else continue
@@ -46,7 +46,9 @@ pub fn Knowledge.new(board: Board, date: Date) -> Knowledge {
 fn count_sessions(sessions: [Session]) -> Map<(PersonId, Date), Int> {
   var counts = Map<(PersonId, Date), Int>()
   for session in sessions {
-    for seat in session.plan.seats { counts.get_or_insert((seat.person, session.date), 0) += 1 }
+    for seat in session.as_confirmed().seats {
+      counts.get_or_insert((seat.person, session.date), 0) += 1
+    }
   }
 
   counts

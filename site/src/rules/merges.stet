@@ -25,6 +25,12 @@ pub fn Merge.apply(self, edit board: Board) {
     if card.id == @kept { absorb(edit card, gone) }
     if card.id == @gone { card.is_removed = true }
   }
+
+  for edit session in board.sessions {
+    if not session.plan.is_staffed(@gone) { continue }
+    if session.before_merges is none { session.before_merges = session.plan }
+    session.plan.move_crew(@gone, @kept)
+  }
 }
 
 fn absorb(edit card: Card, other: Card) {

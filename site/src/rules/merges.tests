@@ -1,6 +1,17 @@
+import json
 import ./cards { Stage }
-import ./fixtures { ada, ben, billing, cy, di, filters, receipts, refunds, search, small_board }
+import ./days
+import ./files
+import ./fixtures {
+  ada, after_monday, ben, billing, cy, di, filters, march, plan_of, receipts, record, refunds,
+  search, small_board,
+}
+import ./knowledge { Knowledge }
+import ./mornings { Morning }
+import ./pairings
 import ./people { PersonId }
+import ./reviews { possible_reviewers }
+import ./rotation { Rotation }
 
 test "the picked card gains the parts and ticks that it lacked, and the other leaves the board" {
   var board = small_board()
@@ -52,4 +63,71 @@ test "a card isn't merged with itself, or with one that Undo has taken away" {
   (gone, kept) = each((refunds, refunds), (refunds, CardId(9)), (CardId(9), refunds))
   expect Merge { gone, kept }.apply(edit board) fails CardHasGone {}
   expect board == small_board()
+}
+
+test "whoever built either card can't review it, however many merges follow" {
+  var board = after_monday()
+  Merge { gone: refunds, kept: receipts }.apply(edit board)
+  expect possible_reviewers(board, board.cards[2]) == [cy, di]
+  Merge { gone: receipts, kept: filters }.apply(edit board)
+  expect possible_reviewers(board, board.cards[1]).is_empty()
+  expect board.confirmed_on(march(1)) == after_monday().confirmed_on(march(1))
+}
+
+test "a merged card keeps one of the pair that built either card last" {
+  var board = small_board()
+  record(edit board, march(1), [(ada, refunds), (ben, refunds)])
+  record(edit board, march(2), [(cy, filters), (di, filters)])
+  (gone, kept) = each((refunds, filters), (filters, refunds), (filters, receipts))
+  Merge { gone, kept }.apply(edit board)
+  expect board.last_pair(kept, march(3)) == [cy, di]
+
+  morning = Morning(board, march(3))
+  expect not morning.allows(plan_of([(ben, kept)]))
+  expect morning.allows(
+    plan_of([(di, kept)] + if kept == receipts { [(ada, refunds)] } else { [] })
+  )
+}
+
+test "two pairs that built the cards side by side both count as last, but not as partners" {
+  var board = after_monday()
+  Merge { gone: filters, kept: refunds }.apply(edit board)
+  expect board.last_pair(refunds, march(2)) == [ada, ben, cy, di]
+  rotation = Rotation(board, march(2))
+  expect rotation.days_together(cy, di) == [march(1)] and rotation.days_together(ada, cy).is_empty()
+}
+
+test "days on the card that went count for its own parts, and the other's for the parts of both" {
+  var board = after_monday()
+  Merge { gone: filters, kept: refunds }.apply(edit board)
+  known = Knowledge(board, march(1))
+  expect (known.tenths(cy, billing), known.tenths(cy, search)) == (0, 10)
+  expect (known.tenths(ada, billing), known.tenths(ada, search)) == (10, 10)
+}
+
+test "taking back pairs from before a merge forgets that they built the merged card" {
+  var board = after_monday()
+  Merge { gone: refunds, kept: receipts }.apply(edit board)
+  days.take_back(edit board, march(1), after_monday().sessions[0].plan)
+  expect possible_reviewers(board, board.cards[2]) == [ada, ben, cy, di]
+}
+
+fn roles_on_tuesday(board: Board) -> List<(Text, PersonId, pairings.Role)> {
+  plan = board.confirmed_on(march(2)) else panic("Tuesday is confirmed")
+  pairs = pairings.describe(days.before_confirming(board, march(2)), march(2), plan)
+  pairs.flat_map(pair => pair.members.map(it => (pair.card.title, it.person.id, it.role)))
+}
+
+test "an earlier day still shows who stayed on the card that went, and who joined it" {
+  var board = fixtures.after_swapping()
+  before = roles_on_tuesday(board)
+  Merge { gone: refunds, kept: each(filters, receipts) }.apply(edit board)
+  expect roles_on_tuesday(board) == before
+}
+
+test "a file is refused if it had someone in two pairs before a merge" {
+  var board = after_monday()
+  Merge { gone: refunds, kept: receipts }.apply(edit board)
+  text = json.encode(board).replace(`{"person":2,"card":1}`, `{"person":3,"card":1}`)
+  expect files.read_file(text) fails files.Refusal.in_two_pairs
 }

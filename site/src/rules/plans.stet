@@ -43,6 +43,10 @@ pub fn Plan.place(edit self, person: PersonId, card: CardId?) {
   if card is some(id) { @seats.push(Seat { person, card: id }) }
 }
 
+pub fn Plan.move_crew(edit self, from: CardId, to: CardId) {
+  for person in @crew(from) { @place(person, to) }
+}
+
 pub fn Plan.swap(edit self, one: PersonId, other: PersonId) {
   (ones_card, others_card) = (@card_of(one), @card_of(other))
   @place(one, others_card)

@@ -24,8 +24,9 @@ pub fn Rotation.new(board: Board, date: Date) -> Rotation {
 }
 
 fn Rotation.note_partners(edit self, session: Session) {
-  for seat in session.plan.seats {
-    for partner in session.plan.crew(seat.card) {
+  pairs = session.as_confirmed()
+  for seat in pairs.seats {
+    for partner in pairs.crew(seat.card) {
       if partner == seat.person { continue }
       add_day(edit @together.get_or_insert((seat.person, partner), []), session.date)
     }
