@@ -22,9 +22,11 @@ claim never uses Storage.set except [
   backup.delete_unread,
 ]
 
-// These are the changes that can erase confirmed pairs, so the page always asks first.
+// These are the changes that can erase confirmed pairs or pass them to another card, so the page
+// always asks first.
 claim before state.submit(wanted, _) {
-  wanted is not :clear_sample | :open_file(_) | :take_back(_, _) or dialog.confirm returned true
+  wanted is not :clear_sample | :open_file(_) | :take_back(_, _) | :merge_cards(_)
+    or dialog.confirm returned true
 }
 
 claim before backup.delete_unread(_) { dialog.confirm returned true }
@@ -37,6 +39,7 @@ claim before state.change(wanted) {
   wanted is not :save_card(_, _)
     | :enter_review(_, _)
     | :card(_, :remove)
+    | :merge_cards(_)
     | :save_person(_, _, _)
     | :person(_, :add_absence(_))
     | :take_back(_, _)

@@ -126,6 +126,7 @@ table Prompt  | clicks: Str                    | answer: Str {
   new_card    | "Board/Add a card"             | "Save"
   edit_card   | "Board/Edit Refunds"           | "Save"
   remove_card | "Board/Edit Refunds"           | "Remove card"
+  merge       | "Board/Edit Refunds/Merge into another card/Filters" | "Merge"
   review      | "Board/Send Refunds to Review" | "Send to Review"
   new_person  | "Team/Add a person"            | "Save"
   edit_person | "Team/Edit Ada"                | "Save"

@@ -5,9 +5,10 @@ import time { Date }
 import extra/undo
 import widgets/toasts
 import ./rules/boards { Board, Edition }
-import ./rules/changes { Change }
+import ./rules/changes { Change, Replaced }
 import ./rules/files
 import ./rules/knowledge { Knowledge }
+import ./rules/merges { CardHasGone }
 import ./rules/reviews { propose_reviews }
 import ./rules/sample { sample_board }
 
@@ -67,9 +68,15 @@ pub fn submit(wanted: Change, seen: Edition) {
     unchanged = copy newest
     wanted.apply_to_edition(edit newest, seen)
     unchanged
-  }) catch _ {
+  }) catch refusal {
     @saved.read_again()
-    toasts.show("The board has been cleared or replaced, so nothing was saved.", kind: :warning)
+    reason = match refusal {
+      Replaced(_) => "The board has been cleared or replaced, so nothing was saved."
+      CardHasGone(_) =>
+        "One of those cards has been removed, merged away or finished, so nothing was changed."
+    }
+
+    toasts.show(reason, kind: :warning)
     return
   }
 

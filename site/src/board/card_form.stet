@@ -1,7 +1,10 @@
+import icons { Icon }
 import unicode
 import widgets/dialog
+import widgets/menus { Menu, MenuItem }
 import ../rules/cards { Card }
 import ../rules/edits { CardEntry, Opened }
+import ../rules/merges { Merge, merge_targets }
 import ../rules/people { PersonId }
 import ../shared/parts_field { PartsField }
 import ../state
@@ -26,6 +29,19 @@ pub view CardForm(card: Card?, on.close) {
     on.close()
   }
 
+  action ask_to_merge(gone: Card, kept: Card) {
+    skip if running
+
+    is_sure = await dialog.confirm(
+      "Merge “{gone.title}” into “{kept.title}”?",
+      detail: "“{kept.title}” stays, and gains the parts and builders of “{gone.title}”, which leaves the board. Edits on this form won't be saved.",
+      accept: "Merge",
+    )
+    if not is_sure { return }
+    state.submit(:merge_cards(Merge { gone: gone.id, kept: kept.id }), @edition)
+    await on.close()
+  }
+
   <dialog.AlertDialog aria-label="Card" on.close={on.close()}>
     <form on.submit={save()}>
       <h2>
@@ -44,6 +60,9 @@ pub view CardForm(card: Card?, on.close) {
       />
       if card?.is_open() != false {
         <ReviewerField possible={@possible} chosen={edit @entry.reviewer}/>
+      }
+      if card is some(existing) {
+        <MergeMenu card={existing.id} on.pick={ask_to_merge(existing, value)}/>
       }
       <footer>
         if card is some(existing) {
@@ -72,6 +91,26 @@ view ReviewerField(possible: [PersonId], edit chosen: PersonId?) {
       }
     </select>
     <small class="muted">"They're kept off this card, even if that costs a pair."</small>
+  </div>
+}
+
+view MergeMenu(card: cards.CardId, on.pick: Card) {
+  live targets = merge_targets(state.board, card)
+
+  if @targets.is_empty() { return }
+  <div>
+    <Menu>
+      view label() { <Icon name={icons.merge}/>"Merge into another card" }
+      for target in @targets {
+        <MenuItem
+          aria-label={target.title}
+          aria-description={target.stage.title}
+          on.click={on.pick(target)}
+        >
+          {target.title}" "<small class="end">{target.stage.title}</small>
+        </MenuItem>
+      }
+    </Menu>
   </div>
 }
 

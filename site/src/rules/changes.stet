@@ -6,6 +6,7 @@ import ./cards { Card, CardId, Stage }
 import ./days
 import ./edits { CardEntry, Handover, Opened, PersonEntry }
 import ./files { BoardFile }
+import ./merges { Merge }
 import ./mornings { Morning }
 import ./people { Absence, Person, PersonId }
 import ./plans { Plan }
@@ -17,6 +18,7 @@ pub type Change =
   | drag_card(moves.Move<CardId>, Stage)
   | enter_review(Handover, moves.Move<CardId>?)
   | card(CardId, CardChange)
+  | merge_cards(Merge)
   | save_person(Opened<PersonId, PersonEntry>?, PersonEntry, today: Date)
   | person(PersonId, PersonChange)
   | clear_sample
@@ -164,6 +166,7 @@ fn Change.apply(self, edit board: Board) {
       if edit board.card(answer.card) is some(card) { answer.apply(edit card) }
     }
     :card(id, change) => if edit board.card(id) is some(card) { change.apply(edit card) }
+    :merge_cards(merge) => merge.apply(edit board)
     :save_person(opened, entry, today) => edits.save_person(edit board, opened, entry, today)
     :person(id, change) => if edit board.person(id) is some(person) { change.apply(edit person) }
     :clear_sample => if board.is_sample { board.replace_with(Board {}) }

@@ -1,0 +1,287 @@
+// Merging two cards, from the form of the one that goes.
+import json
+import test_tabs { BrowserTab, css, open_tab, role }
+import ../page_fixtures { choose_file, on_pair, open_board }
+import ../rules/boards { Board }
+import ../rules/cards { Card, CardId, Part, PartId, Stage }
+import ../rules/fixtures { ada, ben, billing, cy, di, filters, march, record, refunds, search }
+
+with test_tabs
+
+const emails = PartId(3)
+const money_back = CardId(3)
+const menu = "Merge into another card"
+
+fn three_ready() -> Board {
+  var board = fixtures.small_board()
+  board.parts.push(Part { id: emails, name: "Emails" })
+  board.cards = [
+    Card { id: refunds, title: "Refunds", parts: [billing] },
+    Card { id: filters, title: "Filters", parts: [search] },
+    Card { id: money_back, title: "Money back", parts: [billing, emails] },
+  ]
+  board
+}
+
+// Ada and Ben were on Refunds on Monday, and Cy and Di were on Filters.
+fn after_monday() -> Board {
+  var board = three_ready()
+  record(edit board, march(1), [(ada, refunds), (ben, refunds), (cy, filters), (di, filters)])
+  (board.cards[0].stage, board.cards[1].stage) = (:building, :building)
+  board
+}
+
+fn on_the_board(board: Board, day: Int = 1) -> BrowserTab {
+  tab = open_board(board, day: day)
+  tab.click("Board")
+  tab
+}
+
+fn pick(tab: BrowserTab, kept: Str) {
+  tab.click(menu)
+  tab.click(role(:menuitem, kept))
+}
+
+fn merge(tab: BrowserTab, gone: Str, kept: Str) {
+  tab.click("Edit {gone}")
+  pick(tab, kept)
+  tab.click("Merge")
+}
+
+// Each card's title, and then its parts.
+fn lane(tab: BrowserTab, stage: Stage) -> List<Text> {
+  tab.texts(css(".lane-{stage.name} :is(h3, .tag)"))
+}
+
+fn offers(tab: BrowserTab, title: Str) -> List<Text> {
+  tab.click("Edit {title}")
+  tab.click(menu)
+  found = tab.texts(css("[role=menuitem]"))
+  tab.press("escape")
+  tab.click("Cancel")
+  found
+}
+
+// The days of Ada, Ben, Cy and Di on Billing, then on Search, and then on Emails.
+fn knowledge(tab: BrowserTab) -> List<Text> {
+  tab.click("Knowledge")
+  rows = tab.texts(css(".days")).chunks(4).map(row => row.join(" "))
+  tab.click("Board")
+  rows
+}
+
+test "a merge asks first, is one Undo step, and survives a reload and a download" {
+  set_time_limit(120s)
+  tab = on_the_board(three_ready())
+  expect offers(tab, "Money back") == ["Refunds Ready", "Filters Ready"]
+  tab.click("Edit Money back")
+  pick(tab, "Refunds")
+  expect tab.is_visible("Merge “Money back” into “Refunds”?")
+  expect tab.screen().contains("“Refunds” stays, and gains the parts and builders of “Money back”")
+  tab.click(css("dialog:not([aria-label=Card]) button", text: "Cancel"))
+  expect tab.stored(:local, "board") == json.encode(three_ready())
+
+  merged: List<Text> = ["Refunds", "Billing", "Emails", "Filters", "Search"]
+  pick(tab, "Refunds")
+  tab.click("Merge")
+  expect lane(tab, :ready) == merged and not tab.is_visible("Edit card")
+  tab.click("Undo")
+  expect lane(tab, :ready)
+    == ["Refunds", "Billing", "Filters", "Search", "Money back", "Billing", "Emails"]
+  expect tab.stored(:local, "board") == json.encode(three_ready()) and tab.is_disabled("Undo")
+  tab.click("Redo")
+  tab.reload()
+  expect lane(tab, :ready) == merged
+
+  tab.click("Download the board")
+  fresh = open_tab("/?screen=board", browser: "fresh")
+  choose_file(fresh, tab.downloads().last()?.text() else "")
+  fresh.click("Replace the board")
+  expect lane(fresh, :ready) == merged
+}
+
+test "the picked card keeps its place, and edits on the form aren't saved" {
+  tab = on_the_board(three_ready())
+  tab.click("Edit Refunds")
+  tab.type("Title", "Returns")
+  tab.type("Parts of the product", "Maps")
+  tab.click(role(:checkbox, "Cy"))
+  tab.type("Reserved reviewer", "Di")
+  pick(tab, "Money back")
+  expect tab.is_visible("Merge “Refunds” into “Money back”?")
+  tab.click("Merge")
+  expect lane(tab, :ready) == ["Filters", "Search", "Money back", "Billing", "Emails"]
+
+  var expected = three_ready()
+  expected.cards[0].is_removed = true
+  expect tab.stored(:local, "board") == json.encode(expected)
+  tab.click("Undo")
+  expect tab.stored(:local, "board") == json.encode(three_ready())
+}
+
+test "canceling the question leaves the form open, with its edits" {
+  tab = on_the_board(three_ready())
+  tab.click("Edit Refunds")
+  tab.type("Title", "Returns")
+  pick(tab, "Money back")
+  tab.press("escape")
+  expect tab.value("Title") == "Returns"
+  expect tab.stored(:local, "board") == json.encode(three_ready())
+}
+
+test "the picked card takes over a reservation, unless it has its own" {
+  var board = three_ready()
+  board.cards[2].asked_reviewer = di
+  has_its_own = each(false, true)
+  if has_its_own { board.cards[0].asked_reviewer = cy }
+  tab = on_the_board(board)
+  merge(tab, "Money back", "Refunds")
+  tab.click(role(:tab, "Pairs"))
+  name = if has_its_own { "Cy" } else { "Di" }
+  expect on_pair(tab, "Refunds", ".reservation") == ["{name} is reserved to review it."]
+  expect on_pair(tab, "Filters", ".who b").has(name)
+}
+
+test "the picked card stays in Building, and its days count for the parts that it gains" {
+  tab = on_the_board(after_monday(), day: 2)
+  merge(tab, "Money back", "Refunds")
+  expect lane(tab, :building) == ["Refunds", "Billing", "Emails", "Filters", "Search"]
+  expect lane(tab, :ready).is_empty()
+  expect knowledge(tab) == ["1.0 1.0 – –", "– – 1.0 1.0", "1.0 1.0 – –"]
+}
+
+test "days on the card that went count in Knowledge as they did" {
+  var board = three_ready()
+  record(edit board, march(1), [(ada, refunds), (ben, refunds)])
+  record(edit board, march(2), [(ada, money_back), (ben, money_back)])
+  board.cards[2].stage = :building
+  tab = on_the_board(board, day: 3)
+  expected: List<Text> = ["2.0 2.0 – –", "– – – –", "1.0 1.0 – –"]
+  expect knowledge(tab) == expected
+  merge(tab, "Refunds", "Money back")
+  expect knowledge(tab) == expected
+  tab.reload()
+  expect knowledge(tab) == expected
+  expect lane(tab, :ready) == ["Filters", "Search"]
+}
+
+test "a card in Done, a new card and the last card left have no merge" {
+  var board = three_ready()
+  board.cards[1].stage = :done
+  tab = on_the_board(board)
+  expect offers(tab, "Money back") == ["Refunds Ready"]
+  for button in ["Edit Filters", "Add a card", "Edit Refunds"] {
+    if button == "Edit Refunds" { merge(tab, "Money back", "Refunds") }
+    tab.click(button)
+    expect tab.is_visible("Title") and not tab.is_visible(menu)
+    tab.click("Cancel")
+  }
+}
+
+test "cards are offered with their stages, in the order of the columns" {
+  var board = after_monday()
+  board.cards[0].stage = :review
+  tab = on_the_board(board, day: 2)
+  expect offers(tab, "Money back") == ["Filters Building", "Refunds Review"]
+  expect offers(tab, "Refunds") == ["Money back Ready", "Filters Building"]
+}
+
+type Meanwhile = merged_away | removed | finished
+
+test "a yes changes nothing, and says so, once another tab has taken either card off" {
+  set_time_limit(120s)
+  var board = three_ready()
+  (title, at, rest) = each(("Refunds", 0, "Money back"), ("Money back", 2, "Refunds"))
+  event = each(Meanwhile.all)
+  if event == :finished { board.cards[at].stage = :review }
+  tab = on_the_board(board)
+  tab.click("Edit Money back")
+  pick(tab, "Refunds")
+
+  // This is in another browser, so that the test can choose whether the first tab hears of it.
+  other = test_tabs.open_blank_tab(browser: "other")
+  other.store(:local, "board", json.encode(board))
+  other.visit("/?screen=board")
+  match event {
+    :merged_away => merge(other, title, rest)
+    :removed => {
+      other.click("Edit {title}")
+      other.click("Remove card")
+    }
+    :finished => other.click("Send {title} to Done")
+  }
+
+  saved = other.stored(:local, "board")
+  tab.store(:local, "board", saved, is_heard: each(true, false))
+  tab.click("Merge")
+  expect tab.stored(:local, "board") == saved and tab.is_disabled("Undo")
+  expect tab.is_visible(
+    "One of those cards has been removed, merged away or finished, so nothing was changed."
+  )
+  expect lane(tab, :ready).has(rest) and not lane(tab, :ready).has(title)
+}
+
+test "a merge goes by the cards as they are when the answer comes" {
+  var board = three_ready()
+  tab = on_the_board(board)
+  tab.click("Edit Money back")
+  pick(tab, "Refunds")
+  board.cards[2].parts.push(search)
+  tab.store(:local, "board", json.encode(board), is_heard: each(true, false))
+  tab.click("Merge")
+  expect lane(tab, :ready) == ["Refunds", "Billing", "Search", "Emails", "Filters", "Search"]
+}
+
+test "a reviewer who built the card that went is replaced, until the merge is undone" {
+  var board = after_monday()
+  board.cards[0].other_builders = [cy]
+  (board.cards[2].stage, board.cards[2].asked_reviewer) = (:review, ada)
+  tab = on_the_board(board, day: 2)
+  merge(tab, "Refunds", "Money back")
+  expect tab.texts(css(".reviewer .name")) == ["Di reviews"]
+  expect tab.texts(css(".void")) == ["The reservation is void: Ada counts as a builder."]
+  tab.click("Edit Money back")
+  expect tab.is_checked("Ben") and tab.is_disabled("Ben")
+  tab.click("Cancel")
+
+  tab.click("Undo")
+  expect tab.stored(:local, "board") == json.encode(board)
+  expect tab.texts(css(".reviewer .name")) == ["Ada reviews"]
+}
+
+test "one of yesterday's pair on the card that went stays on the merged card" {
+  tab = on_the_board(after_monday(), day: 2)
+  merge(tab, "Refunds", "Money back")
+  tab.click(role(:tab, "Pairs"))
+  expect on_pair(tab, "Money back", ".who").count(it => it is "Ada stays" | "Ben stays") == 1
+}
+
+test "today's confirmed pairs stay as they were, and can be chosen again or taken back" {
+  tab = on_the_board(after_monday())
+  merge(tab, "Refunds", "Filters")
+  expect tab.texts(css(".crew")) == ["Today: Cy and Di"]
+  tab.click(role(:tab, "Pairs"))
+  expect on_pair(tab, "Refunds", ".who b") == ["Ada", "Ben"]
+  expect tab.has_text(css("main"), "People or cards have changed since these pairs were confirmed.")
+
+  if each(true, false) {
+    tab.click(css(".notice button", text: "Pair again"))
+    expect tab.texts(css(".pair h3")) == ["Filters", "Money back"]
+  } else {
+    for label in ["Change pairs", "Take back these pairs", "Take them back", "Board"] {
+      tab.click(label)
+    }
+
+    expect tab.count(css(".builders")) == 0
+  }
+}
+
+test "a board that was saved before cards could be merged still opens" {
+  text = json.encode(after_monday()).replace(`,"before_merges":null`, "")
+  expect not text.contains("before_merges")
+  tab = open_board(Board {}, day: 2)
+  tab.store(:local, "board", text)
+  tab.visit("/?screen=board")
+  merge(tab, "Refunds", "Money back")
+  expect tab.attribute(css(".lane-ready .builders"), "aria-label") == "Built by Ada and Ben"
+}
