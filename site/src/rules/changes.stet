@@ -39,11 +39,14 @@ pub type PersonChange =
 
 // Replacing the board aside, the only changes after which someone may no longer count as having
 // built a card.
-spec fn may_forget(change: Change, person: PersonId, card: CardId) -> Bool {
+spec fn may_forget(change: Change, before: Board, person: PersonId, card: CardId) -> Bool {
   match change {
     :save_card(opened, entry) => opened?.id == card and entry.ticks.get(person) == false
     :enter_review(answer, _) => answer.card == card and answer.ticks.get(person) == false
-    :take_back(_, plan) => plan.is_on(person, card)
+    :take_back(_, plan) => any session in before.sessions {
+      session.as_confirmed() == plan and session.plan.is_on(person, card)
+    }
+    :merge_cards(merge) => merge.gone == card  // They pass to the card that stays.
     else => false
   }
 }
@@ -53,6 +56,7 @@ spec fn may_halt(change: Change, after: Board, card: CardId) -> Bool {
     :drag_card(move, _) => move.id == card
     :enter_review(answer, _) => answer.card == card
     :card(id, :send_to(_) | :remove) => id == card
+    :merge_cards(merge) => merge.gone == card
     :take_back(date, _) => every session in after.sessions {
       session.date <= date or not session.plan.is_staffed(card)
     }
@@ -61,11 +65,15 @@ spec fn may_halt(change: Change, after: Board, card: CardId) -> Bool {
 }
 
 // The only changes that reserve a card's reviewer, change them or release them.
-spec fn may_reserve(change: Change, card: CardId, reviewer: PersonId?) -> Bool {
+spec fn may_reserve(change: Change, before: Board, card: Card, reviewer: PersonId?) -> Bool {
   match change {
-    :save_card(some(opened), entry) =>
-      opened.id == card and entry.reviewer != opened.shown.reviewer and entry.reviewer == reviewer
-    :card(id, :ask_to_review(person)) => id == card and reviewer == person
+    :save_card(some(opened), entry) => opened.id == card.id
+      and entry.reviewer != opened.shown.reviewer
+      and entry.reviewer == reviewer
+    :card(id, :ask_to_review(person)) => id == card.id and reviewer == person
+    :merge_cards(merge) => merge.kept == card.id
+      and card.asked_reviewer is none
+      and reviewer == before.card(merge.gone)?.asked_reviewer
     else => false
   }
 }
@@ -74,7 +82,9 @@ spec fn may_reserve(change: Change, card: CardId, reviewer: PersonId?) -> Bool {
 pub data Replaced {}
 
 pub fn Change.apply_to_edition(self, edit board: Board, seen: Edition) {
-  claim fails == (old board.edition() != seen)
+  claim fails
+    == (old board.edition() != seen
+      or (self is :merge_cards(merge) and not merge.is_possible(old board)))
   claim if fails { identical(board, old board) }
 
   if board.edition() != seen { fail Replaced {} }
@@ -85,12 +95,15 @@ fn Change.apply(self, edit board: Board) {
   spec before = old board
   spec is_replaced = self is :open_file(_) or (self is :clear_sample and before.is_sample)
 
+  claim fails == (self is :merge_cards(merge) and not merge.is_possible(before))
+  claim if fails { identical(board, before) }
+
   // No card is dropped, and none forgets a builder.
   claim is_replaced or every card in before.cards {
     any now in board.cards {
       now.id == card.id and every person: PersonId {
         if before.has_built(person, card) {
-          board.has_built(person, now) or may_forget(self, person, card.id)
+          board.has_built(person, now) or may_forget(self, before, person, card.id)
         }
       }
     }
@@ -101,7 +114,7 @@ fn Change.apply(self, edit board: Board) {
     any now in board.cards {
       now.id == card.id
         and (now.asked_reviewer == card.asked_reviewer
-          or may_reserve(self, card.id, now.asked_reviewer))
+          or may_reserve(self, before, card, now.asked_reviewer))
     }
   }
 
@@ -112,11 +125,15 @@ fn Change.apply(self, edit board: Board) {
       and board.sessions[..before.sessions.size] == before.sessions
       and board.sessions.last()?.plan == plan
     :take_back(_, _) => every session in board.sessions { before.sessions.has(session) }
+    :merge_cards(_) => board.sessions.size == before.sessions.size
+      and every at in 0..before.sessions.size {
+        board.sessions[at].as_confirmed() == before.sessions[at].as_confirmed()
+      }
     else => is_replaced or board.sessions == before.sessions
   }
 
-  // Only moving a card by hand can stop it from continuing, unless the pairs that are taken back
-  // were the last to build it.
+  // Only moving or merging a card by hand can stop it from continuing, unless the pairs that are
+  // taken back were the last to build it.
   claim is_replaced or every card in before.cards {
     not card.is_in(:building)
       or board.cards.any(now => now.id == card.id and now.is_in(:building))
@@ -166,7 +183,16 @@ fn Change.apply(self, edit board: Board) {
       if edit board.card(answer.card) is some(card) { answer.apply(edit card) }
     }
     :card(id, change) => if edit board.card(id) is some(card) { change.apply(edit card) }
-    :merge_cards(merge) => merge.apply(edit board)
+    :merge_cards(merge) => {
+      merge.apply(edit board)
+      prove board.cards.size == before.cards.size
+      prove every at in 0..before.cards.size {
+        (card, now) = (before.cards[at], board.cards[at])
+        now.id == card.id
+          and now.stage == card.stage
+          and now.is_removed == (card.is_removed or card.id == merge.gone)
+      }
+    }
     :save_person(opened, entry, today) => edits.save_person(edit board, opened, entry, today)
     :person(id, change) => if edit board.person(id) is some(person) { change.apply(edit person) }
     :clear_sample => if board.is_sample { board.replace_with(Board {}) }

@@ -1,6 +1,9 @@
 // Two cards that are the same work can be made one.
-import ./boards { Board }
+import ./boards { Board, Session }
 import ./cards { Card, CardId }
+import ./people { PersonId }
+import ./plans { Seat }
+import ./reviews { could_review }
 
 pub data Merge { gone: CardId, kept: CardId }
 
@@ -9,14 +12,68 @@ pub data CardHasGone {}
 
 fn can_merge(card: Card) -> Bool { card.is_open() or card.is_in(:review) }
 
+// This is the rule as the owner gives it, and is kept apart from the code that it checks.
+pub spec fn Merge.is_possible(self, board: Board) -> Bool {
+  @gone != @kept and is_unfinished(board, @gone) and is_unfinished(board, @kept)
+}
+
+spec fn is_unfinished(board: Board, id: CardId) -> Bool {
+  board.card(id) is some(card) and not card.is_removed and card.stage != :done
+}
+
 // The cards that this one can be merged into, in the order of the board's columns.
 pub fn merge_targets(board: Board, id: CardId) -> List<Card> {
+  claim if board.repeats_no_id() {
+    every card: Card {
+      result.has(card)
+        == (board.cards.has(card) and Merge { gone: id, kept: card.id }.is_possible(board))
+    }
+  }
+
   gone = board.card(id) else return []
   if not can_merge(gone) { return [] }
   board.cards.filter(card => card.id != id and can_merge(card)).sorted_by(card => Int(card.stage))
 }
 
 pub fn Merge.apply(self, edit board: Board) {
+  spec before = old board
+  claim succeeds == @is_possible(before)
+  claim if fails { identical(board, before) }
+  claim identical(board, Board { ..before, cards: board.cards, sessions: board.sessions })
+
+  // Every card keeps its place, and no third card changes.
+  claim board.cards.map(card => card.id) == before.cards.map(card => card.id)
+  claim if succeeds and before.card(@gone) is some(other) {
+    every at in 0..before.cards.size {
+      (card, now) = (before.cards[at], board.cards[at])
+      if card.id == @kept {
+        has_absorbed(card, other, now)
+      } else {
+        now == Card { ..card, is_removed: card.is_removed or card.id == @gone }
+      }
+    }
+  }
+
+  claim if before.repeats_no_id() { board.repeats_no_id() }
+
+  // The pairs stay on record as they were confirmed, and count for the card that stays.
+  claim board.sessions.size == before.sessions.size
+  claim if succeeds {
+    every at in 0..before.sessions.size { @carries_over(before.sessions[at], board.sessions[at]) }
+  }
+
+  // Whoever built either card can't review the one that stays.
+  claim if succeeds and before.card(@gone) is some(other) {
+    every at in 0..before.cards.size {
+      every person: PersonId {
+        has_built = before.has_built(person, before.cards[at]) or before.has_built(person, other)
+        not (before.cards[at].id == @kept
+          and has_built
+          and could_review(board, person, board.cards[at]))
+      }
+    }
+  }
+
   gone = copy (board.card(@gone) else fail CardHasGone {})
   kept = board.card(@kept) else fail CardHasGone {}
   if @gone == @kept or not can_merge(gone) or not can_merge(kept) { fail CardHasGone {} }
@@ -31,15 +88,58 @@ pub fn Merge.apply(self, edit board: Board) {
     if session.before_merges is none { session.before_merges = session.plan }
     session.plan.move_crew(@gone, @kept)
   }
+
+  prove every at in 0..before.sessions.size {
+    @carries_over(before.sessions[at], board.sessions[at])
+  }
+
+  prove every person: PersonId {
+    if before.sessions.any(it => it.plan.is_on(person, @gone) or it.plan.is_on(person, @kept)) {
+      board.sessions.any(it => it.plan.is_on(person, @kept))
+    }
+  }
+}
+
+spec fn has_absorbed(card: Card, other: Card, now: Card) -> Bool {
+  reviewer = if card.asked_reviewer is none { other.asked_reviewer } else { card.asked_reviewer }
+  now == Card {
+    ..card,
+    parts: now.parts,
+    other_builders: now.other_builders,
+    asked_reviewer: reviewer,
+  }
+    and is_union(now.parts, card.parts, other.parts)
+    and is_union(now.other_builders, card.other_builders, other.other_builders)
+}
+
+spec fn is_union<T: Equal>(all: [T], own: [T], more: [T]) -> Bool {
+  (every item: T { all.has(item) == (own.has(item) or more.has(item)) })
+    and (not own.all_distinct(item => item) or all.all_distinct(item => item))
+}
+
+spec fn Merge.carries_over(self, session: Session, now: Session) -> Bool {
+  now.date == session.date
+    and now.started == session.started
+    and now.as_confirmed() == session.as_confirmed()
+    and every seat: Seat {
+      now.plan.seats.has(seat)
+        == (seat.card != @gone
+          and (session.plan.seats.has(seat)
+            or (seat.card == @kept and session.plan.is_on(seat.person, @gone))))
+    }
 }
 
 fn absorb(edit card: Card, other: Card) {
+  claim has_absorbed(old card, other, card)
+
   add_missing(edit card.parts, other.parts)
   add_missing(edit card.other_builders, other.other_builders)
   if card.asked_reviewer is none { card.asked_reviewer = other.asked_reviewer }
 }
 
 fn add_missing<T: Equal + Copy + Owned>(edit items: List<T>, more: [T]) {
+  claim is_union(items, old items, more)
+
   for item in more {
     if not items.has(item) { items.push(item) }
   }

@@ -44,6 +44,12 @@ pub fn Plan.place(edit self, person: PersonId, card: CardId?) {
 }
 
 pub fn Plan.move_crew(edit self, from: CardId, to: CardId) {
+  claim every seat: Seat {
+    @seats.has(seat)
+      == ((seat.card != from and old @seats.has(seat))
+        or (seat.card == to and old @is_on(seat.person, from)))
+  }
+
   for person in @crew(from) { @place(person, to) }
 }
 
