@@ -5,6 +5,7 @@ import ./boards { Session }
 import ./cards { Stage }
 import ./days
 import ./fixtures { march }
+import ./merges { Merge, merge_targets }
 import ./people { Hours, Person }
 import ./planner
 
@@ -268,5 +269,40 @@ test "with reviewers at stake, no plan has more pairs, more urgent cards or fewe
     if not is_reserved and plans.all(plan => rank(board, plan).2 == 0) { continue }
     expect (seed, some(rank(board, planner.propose(board, march(8)))))
       == (seed, plans.map(plan => rank(board, plan)).max())
+  }
+}
+
+// The board as it would be if the work had only ever been written up once.
+fn as_one_card(take board: Board, merge: Merge) -> Board {
+  gone = copy board.cards[Int(merge.gone)]
+  board.cards[Int(merge.gone)].is_removed = true
+  edit kept = board.cards[Int(merge.kept)]
+  kept.other_builders += gone.other_builders
+  if kept.asked_reviewer is none { kept.asked_reviewer = gone.asked_reviewer }
+  for edit session in board.sessions {
+    session.plan = fixtures.plan_of(
+      session.plan.seats.map(
+        it => (it.person, if it.card == merge.gone { merge.kept } else { it.card })
+      )
+    )
+  }
+
+  board
+}
+
+test "after a merge, the rules and the proposal are the model's for one card with both pasts" {
+  set_time_limit(120s)
+  for seed in 0..1000 {
+    var board = board_with_reservations(seed)
+    gone = card_ids[seed / 2 % 4]
+    kept = merge_targets(board, gone).get(seed / 8 % 2)?.id else continue
+    model = as_one_card(board, Merge { gone, kept })
+    Merge { gone, kept }.apply(edit board)
+
+    morning = Morning(board, march(8))
+    allowed = every_plan(board.people).filter(plan => morning.allows(plan))
+    expect (seed, allowed) == (seed, allowed_by_the_model(model))
+    expect (seed, some(count_pairs(planner.propose(board, march(8)))))
+      == (seed, proposable_by_the_model(model).map(count_pairs).max())
   }
 }
