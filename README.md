@@ -45,14 +45,17 @@ These are proved:
 - The list of pairs that the screen draws from has just the plan's cards, each with just the plan's people (rules/pairings.stet).
 - The list of a card's possible reviewers is right. The list that a pair's warning is drawn from has just those people if the pairs would use up the card, and is otherwise empty. Confirming takes away a card's last possible reviewer in just those cases. The list that a move's warning is drawn from has just the further cards that it would use up (rules/reviews.stet and days.stet).
 - A reservation holds just while its person is on the team and isn't recorded as having built the card, and the reason for a void one is right (rules/reservations.stet). In Review, a person whose reservation holds is proposed whenever they're in.
-- No change alters who's reserved for a card, except editing that field of its form, picking its reviewer, clearing the sample or opening a file (rules/changes.stet). That the first two save the choice is only tested.
+- No change alters who's reserved for a card, except editing that field of its form, picking its reviewer, merging a card into it while it has nobody reserved, clearing the sample or opening a file (rules/changes.stet). That the first two save the choice is only tested.
 - Anyone who's proposed or offered as a reviewer in Review is available, and isn't recorded as having built the card. There's no reviewer only when no such person exists, and the reason is right: either everyone built it, or the others are away.
 - No change puts a card in Review except the answer to "Who built it?", or opening a file. Whoever is ticked in that answer then counts as having built the card (rules/changes.stet). Which boxes start ticked is only tested.
-- No change forgets who built a card, except unticking that builder on that card, taking back pairs that had them on it, clearing the sample or opening a file. Only those last two drop a person or a card from the record, and only the sample can be cleared. No change gives two people, cards or parts one id.
-- A card leaves Building only when it's moved or removed, when the board is cleared or replaced, or when pairs are taken back and no later day has built it.
+- No change forgets who built a card, except unticking that builder on that card, taking back pairs that had them on it or on a card that was merged into it, clearing the sample or opening a file. A card that's merged away passes its builders on. Only those last two drop a person or a card from the record, and only the sample can be cleared. No change gives two people, cards or parts one id.
+- A card leaves Building only when it's moved, removed or merged away, when the board is cleared or replaced, or when pairs are taken back and no later day has built it.
+- A merge is made just when both cards are in Ready, Building or Review, and otherwise changes nothing. The list that its menu is drawn from has just the cards for which it would be made (rules/merges.stet).
+  - The picked card ends with just the parts and ticks of both, and with the other's reservation if it had none. The rest of it stays as it was, the other card is removed, and no third card changes or moves.
+  - Days on the other card pass to the picked one, so nobody who built either is a possible reviewer, and the rules above about last pairs cover both. The pairs also stay on record as they were confirmed. That Knowledge and earlier days go by that record is only tested.
 - Reading the text of a downloaded board gives back that board, and opening it leaves just that board, apart from the browser's count of replacements (rules/files.stet). No file or saved board is accepted if it repeats an id or has someone in two pairs.
 - A change that was meant for a board that has since been cleared or replaced by a file changes nothing. That each form says which board it was opened on, and that Undo and Redo count when they cross such a change, are only tested.
-- The page clears the sample, opens a file, takes back pairs or deletes an unreadable board only after someone has answered yes in a dialog (app.stet).
+- The page clears the sample, opens a file, takes back pairs, merges cards or deletes an unreadable board only after someone has answered yes in a dialog (app.stet).
 - A part counts as lost just when someone on the team knows it and all who do are leaving. The estimate of who knows it is only tested.
 
 The compiler also checks that only the dialog that asks who built a card can make that answer, and that storage is only written by `submit`, Undo and Redo, in state.stet, and by the two functions in backup.stet that move and delete unreadable boards. Undo and Redo put back a whole earlier board, so they can forget a builder or move a card too, and they don't ask first.
@@ -60,11 +63,12 @@ The compiler also checks that only the dialog that asks who built a card can mak
 These are only tested:
 
 - That the page passes the rules the right board, day and plan, draws their answers, and saves what was asked for. Two tested claims in pairs/day.stet check, in every page test, that a proposal or a forecast keeps the rules and that its list of pairs matches it.
-- That the rules refuse nothing else, and how they break a tie. A model that tries every plan agrees with them on 3,000 small boards, and with the cards that a proposal gives builders to on 5,000. A third or more of each are made with reservations.
+- That the rules refuse nothing else, and how they break a tie. A model that tries every plan agrees with them on 3,000 small boards, and with the cards that a proposal gives builders to on 5,000. A third or more of each are made with reservations. It also agrees after a merge, on those of 1,000 boards that allow the one that's tried.
 - Which of the allowed plans is chosen. Each preference has a test of what it's worth. Nobody is left idle who could take a card, on 1,000 long backlogs. The search may miss the best plan: it finds the most pairs that keep the builders for 1,000 small teams over seven days, and for 5,000 teams of four with tangled pasts. For six to ten people whose days start up to twelve hours apart, it missed a pair on about one board in 1,000, when that was measured without the rule about builders. It may also pass over a more urgent card when cards have been put back in Ready, or hours don't overlap.
 - That a proposal uses up the fewest cards. When someone who's in is reserved, or a pair could use up a card, the planner tries every seating of up to twelve people. Among 3,000 teams of four, it matches the model's pairs, urgency and cards used up on every such morning. With more people in, it has only the search above, which never used up a needless card on 300 crowded boards of six to ten. In each of ten sets of five twelve-week trials, fewer than one finished card in ten has no reviewer. In the first set it's 1 of 119.
 - Whom a card's form offers to reserve, and when the page says that a reservation costs a pair or leaves someone with no card.
 - The estimate of who knows what, against a second way of working it out.
+- That Undo puts both cards of a merge back as they were, and that a merge saves none of its form's edits.
 - Which parts are listed, the year on time off, the reason that's given for refusing a file, that an unreadable board stays on offer, and that Undo and Redo stop at midnight.
 - That a stale tab's form, Undo, or taking back pairs doesn't erase another tab's work. The browser has no lock, so of two saves within a few milliseconds, one may still be lost.
 
@@ -92,7 +96,7 @@ These are only tested:
 - In a merge, a void reservation counts like any other: the picked card keeps its own, or takes over the other's.
 - Pairs that were confirmed before a merge are still shown on the card that they had. If today's had the card that went, the page says that they no longer fit.
 - A review is done beside pairing, and doesn't count as a day on the card.
-- Saving a form changes only what was edited in it. If two tabs edit the same title, reservation, name or hours, the later save wins.
+- Saving a form changes only what was edited in it. If another tab has removed its card or merged it away, the edit goes to that card, which is off the board. If two tabs edit the same title, reservation, name or hours, the later save wins.
 - A change by hand stays for as long as it keeps the rules and the same people are in. Otherwise the page sets it aside, and says so. It isn't saved until it's confirmed, so a reload drops it, and so does clearing or replacing the board.
 - Confirmed pairs don't change by themselves. If today's stop fitting, the page says so.
 - Days in a part count toward listing it until they round to 0.0, even if that person has left. A person's own form still shows all that they said they knew, so that it can be taken off.
