@@ -31,34 +31,60 @@ It's written in Stet, whose pages are experimental. Serve it with `stet run`, an
 
 ## The rules
 
-These are proved:
+The rules below are proved, within three bounds:
 
-- Nobody is in two pairs at once, in any plan.
-- The planner's pairs, a change by hand and the pairs that Confirm records all keep the rules of the day (rules/continuity.stet, mornings.stet and drafts.stet):
-  - Every card in Building keeps one of its last pair whenever either is available, if any plan at all can do that for every card. If none can, a card goes without only for the sake of one that was built at least as recently, and only while each of its last pair who's in is the only one staying on another card in Building. The cards of the last pairs that were confirmed before that day never go without. None of this binds the afternoon to the same day's morning.
-  - While anyone is in who built a card in Building on its last day, one of those people is on it, or else is on another card in Building that they built on that card's last day.
-  - A card that was put back in Ready may wait. If it's taken up while one of its last pair is in, one of them is on it.
-  - Nobody in them is away, and nobody builds a card that's in review, done or removed. A card has at most two people, who share enough hours.
-  - Nobody is on a card while their reservation for it holds, so confirming never voids one (rules/days.stet). The rules above about last pairs make no exception for reservations, or for saving a reviewer.
-- A proposal leaves a card in Building without one of its builders only if none can be spared: any plan that kept the rules of the day, reservations aside, and gave it one would take the builders off a card that was built at least as recently (rules/continuity.stet and familiarity.stet). That a tie goes to the more urgent is only tested.
-- The list of people whom a card goes without has just those of its last pair who are in, when none of that pair is on it, each with the card that the plan has them on (rules/pairings.stet).
-- The list of pairs that the screen draws from has just the plan's cards, each with just the plan's people (rules/pairings.stet).
-- The list of a card's possible reviewers is right. The list that a pair's warning is drawn from has just those people if the pairs would use up the card, and is otherwise empty. Confirming takes away a card's last possible reviewer in just those cases. The list that a move's warning is drawn from has just the further cards that it would use up (rules/reviews.stet and days.stet).
-- A reservation holds just while its person is on the team and isn't recorded as having built the card, and the reason for a void one is right (rules/reservations.stet). In Review, a person whose reservation holds is proposed whenever they're in.
-- No change alters who's reserved for a card, except editing that field of its form, picking its reviewer, merging a card into it while it has nobody reserved, clearing the sample or opening a file (rules/changes.stet). That the first two save the choice is only tested.
-- Anyone who's proposed or offered as a reviewer in Review is available, and isn't recorded as having built the card. There's no reviewer only when no such person exists, and the reason is right: either everyone built it, or the others are away.
-- No change puts a card in Review except the answer to "Who built it?", or opening a file. Whoever is ticked in that answer then counts as having built the card (rules/changes.stet). Which boxes start ticked is only tested.
-- No change forgets who built a card, except unticking that builder on that card, taking back pairs that had them on it or on a card that was merged into it, clearing the sample or opening a file. A card that's merged away passes its builders on. Only those last two drop a person or a card from the record, and only the sample can be cleared. No change gives two people, cards or parts one id.
-- A card leaves Building only when it's moved, removed or merged away, when the board is cleared or replaced, or when pairs are taken back and no later day has built it.
-- A merge is made just when both cards are in Ready, Building or Review, and otherwise changes nothing. The list that its menu is drawn from has just the cards for which it would be made (rules/merges.stet).
-  - The picked card ends with just the parts and ticks of both, and with the other's reservation if it had none. The rest of it stays as it was, the other card is removed, and no third card changes or moves.
-  - Days on the other card pass to the picked one, so nobody who built either is a possible reviewer, and the rules above about last pairs cover both. The pairs also stay on record as they were confirmed. That Knowledge and earlier days go by that record is only tested.
-- Reading the text of a downloaded board gives back that board, and opening it leaves just that board, apart from the browser's count of replacements (rules/files.stet). No file or saved board is accepted if it repeats an id or has someone in two pairs.
-- A change that was meant for a board that has since been cleared or replaced by a file changes nothing. That each form says which board it was opened on, and that Undo and Redo count when they cross such a change, are only tested.
+- "Built" means confirmed or ticked. The page can't know of any other work.
+- The rules about changes leave out Undo and Redo, which put back a whole earlier board without asking. They also leave out replacing the board, by clearing the sample or opening a file, unless they mention it.
+- The proofs cover the answers that the screens are given. What the screens ask for, and what they draw, is only tested.
+
+**Pairs** (rules/continuity.stet, mornings.stet, familiarity.stet and pairings.stet)
+
+- Nobody is in two pairs at once.
+- A proposal, a change by hand and the pairs that Confirm records all keep the *rules of the day*:
+  - Nobody who's away is in a pair, and nobody builds a card that's in review, done or removed. A card has at most two people, who share enough hours.
+  - Every card in Building keeps one of its last pair if either is in, whenever that can be done for all the cards at once. The cards in the last pairs that were confirmed before that day always do. A last pair is always from an earlier day, so this doesn't hold "Pair again" to that morning's pairs.
+  - When it can't be done, a card goes without only for the sake of one that was built at least as recently. Each of its last pair who's in is then the only one staying on another card in Building.
+  - If a card in Building had several pairs on its last day, and any of those people is in, one of them is on it, or on another card in Building that they built on that card's last day.
+  - A card in Ready may wait, even if it has been built. If it's taken up while one of its last pair is in, one of them is on it.
+  - Nobody builds a card while their reservation for it holds, so confirming never voids one. Reserving or saving a reviewer never costs a card its last pair.
+- A proposal gives each card in Building one of its builders, unless the rules of the day prevent it, or it would take the builders off a card that was built at least as recently. A reservation never costs a card its builder. That a tie goes to the more urgent card is only tested.
+- The list of pairs has just the people and cards that were chosen.
+- When a card in Building has none of its last pair, the list of whom it goes without has just those of them who are in, each with the card that they're on.
+
+**Reviewers** (rules/reviews.stet, reservations.stet and days.stet)
+
+- Anyone who's proposed or offered as a reviewer in Review is in, and hasn't built the card. There's no reviewer only when no such person exists, and the reason is right: either everyone built it, or the others are away.
+- A card's possible reviewers are just those on the team who haven't built it.
+- A pair's warning comes just when confirming would take away the card's last possible reviewers, and names just those people. A move's warning names just the further cards that it would use up.
+- A reservation holds just while its person is on the team and hasn't built the card, and the reason for a void one is right. In Review, a person whose reservation holds is proposed whenever they're in.
+
+**Changes** (rules/changes.stet)
+
+- A card enters Review only by an answer to "Who built it?", and whoever is ticked then counts as having built that card. Which boxes start ticked is only tested. Merging a card into one that's already in Review doesn't ask who built it.
+- A card forgets a builder only when they're unticked on it, or when pairs are taken back that had them on it, or on a card that was merged into it. A card that's merged away passes its builders on.
+- Who's reserved for a card changes only when that's edited on its form, when its reviewer is picked, or when a card is merged into it while it has nobody reserved. That the form and the pick save the choice is only tested.
+- A card leaves Building only when it's moved, removed or merged away, or when pairs are taken back and no later day has built it.
+- No person or card is dropped from the record, and no two people, cards or parts get the same id. Only the sample can be cleared.
 - The page clears the sample, opens a file, takes back pairs, merges cards or deletes an unreadable board only after someone has answered yes in a dialog (app.stet).
+
+**Merges** (rules/merges.stet)
+
+- A merge is offered and made just when both cards are in Ready, Building or Review. Otherwise nothing changes.
+- The picked card ends with just the parts and ticks of both, and with the other's reservation if it had none. The rest of it stays as it was, the other card is removed, and no third card changes or moves.
+- Nobody who had built either card by then can review the one that stays. A tick that's saved later, from a form or question still open on the card that went, doesn't reach it.
+- The rules of the day treat the two as one card, in the picked card's stage, with the later of their last pairs. So work that's merged into a card in Ready may wait.
+- Confirmed pairs stay on record as they were. That Knowledge and earlier days go by that record is only tested.
+
+**Files** (rules/files.stet)
+
+- Opening a downloaded file gives back the same board. No file or saved board is accepted if it repeats an id or has someone in two pairs.
+- A change that was meant for a board that has since been cleared or replaced changes nothing. That each form knows which board it was opened on, even across Undo and Redo, is only tested.
+
+**Knowledge** (rules/knowledge.stet)
+
 - A part counts as lost just when someone on the team knows it and all who do are leaving. The estimate of who knows it is only tested.
 
-The compiler also checks that only the dialog that asks who built a card can make that answer, and that storage is only written by `submit`, Undo and Redo, in state.stet, and by the two functions in backup.stet that move and delete unreadable boards. Undo and Redo put back a whole earlier board, so they can forget a builder or move a card too, and they don't ask first.
+The compiler also checks that only the "Who built it?" dialog can make that answer, and that storage is only written by `submit`, Undo and Redo, in state.stet, and by the two functions in backup.stet that move and delete unreadable boards.
 
 These are only tested:
 
