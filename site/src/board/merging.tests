@@ -3,25 +3,12 @@ import json
 import test_tabs { BrowserTab, css, open_tab, role }
 import ../page_fixtures { choose_file, on_pair, open_board }
 import ../rules/boards { Board }
-import ../rules/cards { Card, CardId, Part, PartId, Stage }
-import ../rules/fixtures { ada, ben, billing, cy, di, filters, march, record, refunds, search }
+import ../rules/cards { Stage }
+import ../rules/fixtures { ada, ben, cy, di, filters, march, money_back, record, refunds, search, three_ready }
 
 with test_tabs
 
-const emails = PartId(3)
-const money_back = CardId(3)
 const menu = "Merge into another card"
-
-fn three_ready() -> Board {
-  var board = fixtures.small_board()
-  board.parts.push(Part { id: emails, name: "Emails" })
-  board.cards = [
-    Card { id: refunds, title: "Refunds", parts: [billing] },
-    Card { id: filters, title: "Filters", parts: [search] },
-    Card { id: money_back, title: "Money back", parts: [billing, emails] },
-  ]
-  board
-}
 
 // Ada and Ben were on Refunds on Monday, and Cy and Di were on Filters.
 fn after_monday() -> Board {

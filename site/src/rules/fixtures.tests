@@ -12,10 +12,12 @@ pub const di = PersonId(4)
 
 pub const billing = PartId(1)
 pub const search = PartId(2)
+pub const emails = PartId(3)
 
 pub const refunds = CardId(1)
 pub const filters = CardId(2)
 pub const receipts = CardId(3)
+pub const money_back = CardId(3)  // It takes the place of Receipts in `three_ready`.
 
 // The first of March 2027 is a Monday.
 pub fn march(day: Int) -> Date { Date.of(2027, 3, day) else panic("not a day in March") }
@@ -35,6 +37,17 @@ pub fn small_board() -> Board {
       Card { id: receipts, title: "Receipts", parts: [billing, search] },
     ],
   }
+}
+
+pub fn three_ready() -> Board {
+  var board = small_board()
+  board.parts.push(Part { id: emails, name: "Emails" })
+  board.cards = [
+    Card { id: refunds, title: "Refunds", parts: [billing] },
+    Card { id: filters, title: "Filters", parts: [search] },
+    Card { id: money_back, title: "Money back", parts: [billing, emails] },
+  ]
+  board
 }
 
 pub fn plan_of(seats: [(PersonId, CardId)]) -> Plan {

@@ -1,0 +1,44 @@
+// A card's form or question can stay open while another tab takes the card off the board.
+import test_tabs { BrowserTab, css, open_tab, role }
+import ../page_fixtures { open_board }
+import ../rules/fixtures { ada, ben, three_ready }
+
+with test_tabs
+
+const nothing_was_saved = "That card is no longer on the board, so nothing was saved."
+
+fn click_through(tab: BrowserTab, labels: Str) {
+  for label in labels.split('/') { tab.click(label) }
+}
+
+test "an answer or an edit for a card that has gone changes nothing, and the page says so" {
+  set_time_limit(120s)
+  var board = three_ready()
+  board.cards[0].stage = :building
+  (board.cards[2].stage, board.cards[2].other_builders) = (:review, [ada, ben])
+  tab = open_board(board, day: 1)
+  answer = each("Send to Review", "Save")
+  if answer == "Save" {
+    click_through(tab, "Board/Edit Refunds")
+    tab.type("Reserved reviewer", "Di")
+    tab.type("Parts of the product", "Maps")
+    tab.press("enter")
+  } else {
+    click_through(tab, "Board/Send Refunds to Review/Cy")
+  }
+
+  other = open_tab("/?screen=board")
+  other.click("Edit Refunds")
+  if each(true, false) {
+    other.click("Remove card")
+  } else {
+    other.click("Merge into another card")
+    other.click(role(:menuitem, "Money back"))
+    other.click("Merge")
+  }
+
+  saved = other.stored(:local, "board")
+  expect other.texts(css(".lane h3")) == ["Filters", "Money back"]
+  tab.click(answer)
+  expect tab.stored(:local, "board") == saved and tab.is_visible(nothing_was_saved)
+}
