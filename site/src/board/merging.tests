@@ -4,7 +4,9 @@ import test_tabs { BrowserTab, css, open_tab, role }
 import ../page_fixtures { choose_file, on_pair, open_board }
 import ../rules/boards { Board }
 import ../rules/cards { Stage }
-import ../rules/fixtures { ada, ben, cy, di, filters, march, money_back, record, refunds, search, three_ready }
+import ../rules/fixtures {
+  ada, ben, cy, di, filters, march, money_back, record, refunds, search, three_ready,
+}
 
 with test_tabs
 

@@ -78,6 +78,19 @@ spec fn may_reserve(change: Change, before: Board, card: Card, reviewer: PersonI
   }
 }
 
+// The one card that a change is for, unless it adds a new one.
+spec fn subject(change: Change) -> CardId? {
+  match change {
+    :save_card(opened, _) => opened?.id
+    :drag_card(move, _) => move.id
+    :enter_review(answer, _) => answer.card
+    :card(id, _) => id
+    :merge_cards(merge) => merge.kept
+    :confirm(_, _) | :take_back(_, _) | :save_person(_, _, _) | :person(_, _) => none
+    :clear_sample | :open_file(_) => none
+  }
+}
+
 // The change was meant for a board that has since been cleared or replaced.
 pub data Replaced {}
 
@@ -97,6 +110,11 @@ fn Change.apply(self, edit board: Board) {
 
   claim fails == (self is :merge_cards(merge) and not merge.is_possible(before))
   claim if fails { identical(board, before) }
+
+  // Nothing is saved to a card that's off the board, where nobody would see it.
+  claim if succeeds and subject(self) is some(id) {
+    before.card(id)?.is_removed != true and board.card(id) is not none
+  }
 
   // No card is dropped, and none forgets a builder.
   claim is_replaced or every card in before.cards {
