@@ -26,7 +26,7 @@ It's written in Stet, whose pages are experimental. Serve it with `stet run`, an
 - **The whole board can be downloaded as a file, and opened again.** Opening asks first, replaces the board, and is one Undo step. A file is refused, with the reason, if it can't be read, repeats an id or has someone in two pairs. A saved board with any of those faults is unreadable, and is offered for download until it's dismissed.
 - **A part is listed** only while it's on a card in one of the four columns, or someone has days in it.
 - **Undo and Redo** reach only changes made on the same calendar day.
-- **A form or a question** that was opened before the board was cleared or replaced saves nothing, and says so.
+- **A form or a question** that was opened before the board was cleared or replaced saves nothing, and says so. The same goes for one whose card has meanwhile been merged away or removed.
 - **Time off** shows its year whenever either date is outside this year.
 
 ## The rules
@@ -64,6 +64,7 @@ The rules below are proved, within three bounds:
 - A card forgets a builder only when they're unticked on it, or when pairs are taken back that had them on it, or on a card that was merged into it. A card that's merged away passes its builders on.
 - Who's reserved for a card changes only when that's edited on its form, when its reviewer is picked, or when a card is merged into it while it has nobody reserved. That the form and the pick save the choice is only tested.
 - A card leaves Building only when it's moved, removed or merged away, or when pairs are taken back and no later day has built it.
+- Nothing is saved to a card that has been removed or merged away. Such a change is refused, and leaves the board as it was. That the page then says so is only tested.
 - No person or card is dropped from the record, and no two people, cards or parts get the same id. Only the sample can be cleared.
 - The page clears the sample, opens a file, takes back pairs, merges cards or deletes an unreadable board only after someone has answered yes in a dialog (app.stet).
 
@@ -71,7 +72,7 @@ The rules below are proved, within three bounds:
 
 - A merge is offered and made just when both cards are in Ready, Building or Review. Otherwise nothing changes.
 - The picked card ends with just the parts and ticks of both, and with the other's reservation if it had none. The rest of it stays as it was, the other card is removed, and no third card changes or moves.
-- Nobody who had built either card by then can review the one that stays. A tick that's saved later, from a form or question still open on the card that went, doesn't reach it.
+- Nobody who had built either card by then can review the one that stays.
 - The rules of the day treat the two as one card, in the picked card's stage, with the later of their last pairs. So work that's merged into a card in Ready may wait.
 - Confirmed pairs stay on record as they were. That Knowledge and earlier days go by that record is only tested.
 
@@ -122,7 +123,7 @@ These are only tested:
 - In a merge, a void reservation counts like any other: the picked card keeps its own, or takes over the other's.
 - Pairs that were confirmed before a merge are still shown on the card that they had. If today's had the card that went, the page says that they no longer fit.
 - A review is done beside pairing, and doesn't count as a day on the card.
-- Saving a form changes only what was edited in it. If another tab has removed its card or merged it away, the edit goes to that card, which is off the board. If two tabs edit the same title, reservation, name or hours, the later save wins.
+- Saving a form changes only what was edited in it. If another tab's Undo has taken its card away, saving puts the card back, while a question about that card saves nothing and says so. If two tabs edit the same title, reservation, name or hours, the later save wins.
 - A change by hand stays for as long as it keeps the rules and the same people are in. Otherwise the page sets it aside, and says so. It isn't saved until it's confirmed, so a reload drops it, and so does clearing or replacing the board.
 - Confirmed pairs don't change by themselves. If today's stop fitting, the page says so.
 - Days in a part count toward listing it until they round to 0.0, even if that person has left. A person's own form still shows all that they said they knew, so that it can be taken off.

@@ -5,7 +5,7 @@ import time { Date }
 import extra/undo
 import widgets/toasts
 import ./rules/boards { Board, Edition }
-import ./rules/changes { Change, Replaced }
+import ./rules/changes { Change, OffTheBoard, Replaced }
 import ./rules/files
 import ./rules/knowledge { Knowledge }
 import ./rules/merges { CardHasGone }
@@ -72,6 +72,7 @@ pub fn submit(wanted: Change, seen: Edition) {
     @saved.read_again()
     reason = match refusal {
       Replaced(_) => "The board has been cleared or replaced, so nothing was saved."
+      OffTheBoard(_) => "That card is no longer on the board, so nothing was saved."
       CardHasGone(_) =>
         "One of those cards has been removed, merged away or finished, so nothing was changed."
     }

@@ -1,6 +1,8 @@
 // A card's form or question can stay open while another tab takes the card off the board.
+import json
 import test_tabs { BrowserTab, css, open_tab, role }
 import ../page_fixtures { open_board }
+import ../rules/cards { Stage }
 import ../rules/fixtures { ada, ben, three_ready }
 
 with test_tabs
@@ -41,4 +43,30 @@ test "an answer or an edit for a card that has gone changes nothing, and the pag
   expect other.texts(css(".lane h3")) == ["Filters", "Money back"]
   tab.click(answer)
   expect tab.stored(:local, "board") == saved and tab.is_visible(nothing_was_saved)
+}
+
+// Each way to change Refunds, with the clicks that lead up to it and the one that would save.
+table Way | stage: Stage | clicks: Str                    | last_click: Str {
+  save    | :building    | "Board/Edit Refunds/Cy"        | "Save"
+  remove  | :building    | "Board/Edit Refunds"           | "Remove card"
+  answer  | :building    | "Board/Send Refunds to Review" | "Send to Review"
+  send_on | :ready       | "Board"                        | "Send Refunds to Building"
+  pick    | :review      | "Board/Reviewer of Refunds"    | "Di"
+}
+
+test "every control on a card says so if the card went before this tab heard of it" {
+  set_time_limit(120s)
+  way = each(Way.all)
+  var board = three_ready()
+  board.cards[0].stage = way.stage
+  tab = open_board(board, day: 1)
+  click_through(tab, way.clicks)
+
+  // A form puts back a card that Undo has taken away, as app.tests shows.
+  is_undone = way != :save and each(false, true)
+  if is_undone { _ = board.cards.remove(0) } else { board.cards[0].is_removed = true }
+  tab.store(:local, "board", json.encode(board), is_heard: false)
+  tab.click(way.last_click)
+  expect tab.stored(:local, "board") == json.encode(board) and tab.is_disabled("Undo")
+  expect tab.is_visible(nothing_was_saved) and not tab.texts(css(".lane h3")).has("Refunds")
 }

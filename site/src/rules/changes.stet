@@ -91,13 +91,23 @@ spec fn subject(change: Change) -> CardId? {
   }
 }
 
+spec fn is_refused(change: Change, board: Board) -> Bool {
+  match change {
+    :merge_cards(merge) => not merge.is_possible(board)
+    // A form has all of its card, so it can put back one that Undo has taken away.
+    :save_card(some(opened), _) => board.card(opened.id)?.is_removed == true
+    else => subject(change) is some(id) and board.card(id)?.is_removed != false
+  }
+}
+
+// Another tab has removed the card, merged it away, or undone its adding.
+pub data OffTheBoard {}
+
 // The change was meant for a board that has since been cleared or replaced.
 pub data Replaced {}
 
 pub fn Change.apply_to_edition(self, edit board: Board, seen: Edition) {
-  claim fails
-    == (old board.edition() != seen
-      or (self is :merge_cards(merge) and not merge.is_possible(old board)))
+  claim fails == (old board.edition() != seen or is_refused(self, old board))
   claim if fails { identical(board, old board) }
 
   if board.edition() != seen { fail Replaced {} }
@@ -108,7 +118,7 @@ fn Change.apply(self, edit board: Board) {
   spec before = old board
   spec is_replaced = self is :open_file(_) or (self is :clear_sample and before.is_sample)
 
-  claim fails == (self is :merge_cards(merge) and not merge.is_possible(before))
+  claim fails == is_refused(self, before)
   claim if fails { identical(board, before) }
 
   // Nothing is saved to a card that's off the board, where nobody would see it.
@@ -166,7 +176,7 @@ fn Change.apply(self, edit board: Board) {
   }
 
   // Whoever they tick then counts as having built it.
-  claim if self is :enter_review(answer, _) and board.card(answer.card) is some(card) {
+  claim if succeeds and self is :enter_review(answer, _) and board.card(answer.card) is some(card) {
     card.stage == :review
       and every person, is_ticked in answer.ticks { not is_ticked or board.has_built(person, card) }
   }
@@ -188,8 +198,13 @@ fn Change.apply(self, edit board: Board) {
   match self {
     :confirm(date, plan) => _ = days.confirm(edit board, date, plan)
     :take_back(date, plan) => days.take_back(edit board, date, plan)
-    :save_card(opened, entry) => edits.save_card(edit board, opened, entry)
+    :save_card(opened, entry) => {
+      if opened is some(it) and board.card(it.id)?.is_removed == true { fail OffTheBoard {} }
+      edits.save_card(edit board, opened, entry)
+    }
     :drag_card(move, stage) => {
+      check_on_board(board, move.id)
+
       // A card that was dragged within Review may have just been taken out of it by another tab.
       is_in_review = board.cards.any(card => card.id == move.id and card.is_in(:review))
       if stage == :review and not is_in_review { return }
@@ -197,10 +212,14 @@ fn Change.apply(self, edit board: Board) {
       if edit board.card(move.id) is some(card) { card.stage = stage }
     }
     :enter_review(answer, drop) => {
+      check_on_board(board, answer.card)
       if drop is some(move) { move.apply(edit board.cards, card => card.id) }
       if edit board.card(answer.card) is some(card) { answer.apply(edit card) }
     }
-    :card(id, change) => if edit board.card(id) is some(card) { change.apply(edit card) }
+    :card(id, change) => {
+      check_on_board(board, id)
+      if edit board.card(id) is some(card) { change.apply(edit card) }
+    }
     :merge_cards(merge) => {
       merge.apply(edit board)
       prove board.cards.size == before.cards.size
@@ -216,6 +235,10 @@ fn Change.apply(self, edit board: Board) {
     :clear_sample => if board.is_sample { board.replace_with(Board {}) }
     :open_file(file) => board.replace_with(file.board)
   }
+}
+
+fn check_on_board(board: Board, id: CardId) {
+  if board.card(id)?.is_removed != false { fail OffTheBoard {} }
 }
 
 fn CardChange.apply(self, edit card: Card) {
