@@ -27,6 +27,11 @@ pub fn open_board(board: Board, day: Int = 8, time: Duration = 9h) -> BrowserTab
   tab
 }
 
+// The labels are separated by slashes.
+pub fn click_through(tab: BrowserTab, labels: Str) {
+  for label in labels.split('/') { tab.click(label) }
+}
+
 // What matches within the pair that's on the card with this title.
 pub fn on_pair(tab: BrowserTab, title: Str, selector: Str) -> List<Text> {
   at = tab.texts(css(".pair h3")).find(title) else return []

@@ -1,17 +1,13 @@
 // A card's form or question can stay open while another tab takes the card off the board.
 import json
 import test_tabs { BrowserTab, css, open_tab, role }
-import ../page_fixtures { open_board }
+import ../page_fixtures { click_through, open_board }
 import ../rules/cards { Stage }
 import ../rules/fixtures { ada, ben, three_ready }
 
 with test_tabs
 
 const nothing_was_saved = "That card is no longer on the board, so nothing was saved."
-
-fn click_through(tab: BrowserTab, labels: Str) {
-  for label in labels.split('/') { tab.click(label) }
-}
 
 test "an answer or an edit for a card that has gone changes nothing, and the page says so" {
   set_time_limit(120s)

@@ -1,9 +1,9 @@
 import json
 import test_tabs { BrowserTab, css, role }
-import ../page_fixtures { open_board }
+import ../page_fixtures { click_through, open_board }
 import ../rules/boards { Board }
 import ../rules/fixtures {
-  ada, ben, cy, di, filters, march, record, refunds, set_stage, small_board,
+  ada, ben, cy, di, filters, march, record, refunds, set_stage, small_board, three_ready,
 }
 
 with test_tabs
@@ -130,4 +130,25 @@ test "someone who was ticked on the card's form starts ticked, and can be untick
   tab.click("Cy")
   tab.click("Send to Review")
   expect offered(tab) == ["Cy", "Di"]
+}
+
+const take_back = "Change pairs/Take back these pairs/Take them back"
+
+test "builders who were shown ticked stay builders when their pairs are taken back" {
+  set_time_limit(120s)
+  tab = open_board(three_ready(), day: 1)
+  expect tab.texts(css(".pair :is(h3, .who b)")) == ["Refunds", "Ada", "Ben", "Filters", "Cy", "Di"]
+  tab.click("Confirm pairs")
+  ask_about_refunds(tab)
+  click_through(tab, "Send to Review/Pairs/{take_back}/Board")
+  expect offered(tab) == ["Cy", "Di"]
+  tab.reload()
+  expect offered(tab) == ["Cy", "Di"] and tab.texts(css(".reviewer .name")) == ["Cy reviews"]
+  expect tab.texts(css(".lane-ready h3")) == ["Filters", "Money back"]
+  expect tab.count(css(".builders")) == 1 and tab.count(css(".lane-review .builders")) == 1
+
+  tab.click("Knowledge")
+  expect tab.texts(css(".days")) == List.filled(12, Text("–"))
+  click_through(tab, "Board/Edit Refunds/Ada/Save")
+  expect offered(tab) == ["Ada", "Cy", "Di"]
 }
