@@ -152,3 +152,34 @@ test "builders who were shown ticked stay builders when their pairs are taken ba
   click_through(tab, "Board/Edit Refunds/Ada/Save")
   expect offered(tab) == ["Ada", "Cy", "Di"]
 }
+
+// What may become of a card once the team has said who built it.
+table Afterward | clicks: Str            | title: Str {
+  stays         | "Board"                | "Refunds"
+  finished      | "Send Refunds to Done" | "Refunds"
+  merged        | "Edit Refunds/Merge into another card/Filters/Merge" | "Filters"
+}
+
+test "whoever was shown ticked outlasts every day's pairs, wherever the card has gone since" {
+  set_time_limit(120s)
+  afterward = each(Afterward.all)
+  var board = small_board()
+  record(edit board, march(1), [(ada, refunds), (ben, refunds)])
+  record(edit board, march(1), [(ada, refunds), (di, filters)])
+  board.cards[0].other_builders = [cy]
+  tab = open_board(board, day: 1)
+  ask_about_refunds(tab)
+  shown = ticked(tab)
+  expect shown == ["Ada", "Ben", "Cy"]
+
+  // Another tab may take the pairs back first, before this one hears of it.
+  is_overtaken = each(false, true)
+  if is_overtaken {
+    tab.store(:local, "board", json.encode(Board { ..board, sessions: [] }), is_heard: false)
+  }
+
+  click_through(tab, "Send to Review/{afterward.clicks}")
+  if not is_overtaken { click_through(tab, "Pairs/{take_back}/{take_back}/Board") }
+  tab.click("Edit {afterward.title}")
+  expect saved(tab).sessions.is_empty() and ticked(tab) == shown
+}

@@ -39,14 +39,16 @@ pub type PersonChange =
 
 // Replacing the board aside, the only changes after which someone may no longer count as having
 // built a card.
-spec fn may_forget(change: Change, before: Board, person: PersonId, card: CardId) -> Bool {
+spec fn may_forget(change: Change, before: Board, person: PersonId, card: Card) -> Bool {
   match change {
-    :save_card(opened, entry) => opened?.id == card and entry.ticks.get(person) == false
-    :enter_review(answer, _) => answer.card == card and answer.ticks.get(person) == false
-    :take_back(_, plan) => any session in before.sessions {
-      session.as_confirmed() == plan and session.plan.is_on(person, card)
-    }
-    :merge_cards(merge) => merge.gone == card  // They pass to the card that stays.
+    :save_card(opened, entry) => opened?.id == card.id and entry.ticks.get(person) == false
+    :enter_review(answer, _) => answer.card == card.id and answer.ticks.get(person) == false
+    :take_back(_, plan) => not card.is_in(:review)
+      and not card.other_builders.has(person)
+      and any session in before.sessions {
+        session.as_confirmed() == plan and session.plan.is_on(person, card.id)
+      }
+    :merge_cards(merge) => merge.gone == card.id  // They pass to the card that stays.
     else => false
   }
 }
@@ -131,7 +133,7 @@ fn Change.apply(self, edit board: Board) {
     any now in board.cards {
       now.id == card.id and every person: PersonId {
         if before.has_built(person, card) {
-          board.has_built(person, now) or may_forget(self, before, person, card.id)
+          board.has_built(person, now) or may_forget(self, before, person, card)
         }
       }
     }
