@@ -14,6 +14,7 @@ It's written in Stet, whose pages are experimental. Serve it with `stet run`, an
 ## What the owner has decided
 
 - **The page knows only what's confirmed or ticked.** So whenever a card enters Review from another stage, by button or by drag, it first asks who built it. Recorded builders are ticked as on the card's form. Anyone whom today's unconfirmed pairs have on it, changes by hand included, starts ticked too, and can be unticked. Accepting saves the ticks and the move as one Undo step, and canceling changes nothing. Ticks add no knowledge.
+- **Everyone who's shown ticked in that answer stays a builder** until they're unticked on the card, even if their pairs are taken back. The day still leaves Knowledge.
 - **Familiarity comes before pairing.** Yesterday's pairs are served first. Then a proposal gives every other card in Building someone who has built it, today included, if one is in and can be spared, even if people then work alone. If not all can be served, the card built last comes first, and then the more urgent. A change by hand may overrule this, but not the rules of the day.
 - **Someone who's wanted on two cards** stays on the one that they built last, or on the more urgent if both were built in one session. Whenever a card in Building goes without its last pair though one of them is in, the page says who, and which card kept them.
 - **Proposals save a reviewer.** A card's *possible reviewers* are those on the team, in or away, who haven't built it. Pairs *use up* a card if it has some before them, and none after. After builders, the most pairs and the most urgent cards, a proposal uses up as few cards as it can. So do forecasts and "Pair again".
@@ -60,8 +61,8 @@ The rules below are proved, within three bounds:
 
 **Changes** (rules/changes.stet)
 
-- A card enters Review only by an answer to "Who built it?", and whoever is ticked then counts as having built that card. Which boxes start ticked is only tested. Merging a card into one that's already in Review doesn't ask who built it.
-- A card forgets a builder only when they're unticked on it, or when pairs are taken back that had them on it, or on a card that was merged into it. A card that's merged away passes its builders on.
+- A card enters Review only by an answer to "Who built it?", and whoever is ticked then counts as having built that card. That includes everyone on the team whom confirmed pairs have on it. Which other boxes start ticked is only tested. Merging a card into one that's already in Review doesn't ask who built it.
+- A card forgets a builder only when they're unticked on it, or when pairs are taken back that had them on it, or on a card that was merged into it. Taking back pairs never forgets someone who was ticked, or any builder of a card in Review. A card that's merged away passes its builders on.
 - Who's reserved for a card changes only when that's edited on its form, when its reviewer is picked, or when a card is merged into it while it has nobody reserved. That the form and the pick save the choice is only tested.
 - A card leaves Building only when it's moved, removed or merged away, or when pairs are taken back and no later day has built it.
 - Nothing is saved to a card that has been removed or merged away. Such a change is refused, and leaves the board as it was. That the page then says so is only tested.
@@ -114,6 +115,7 @@ These are only tested:
 - A pair shares at least three hours. Hours are on one clock, and can't cross midnight. Someone left over works alone.
 - A card's builders are those in its confirmed pairs, and those who are ticked on it. A card that has only ticks counts as built longest ago.
 - Once cards have their builders, the planner wants the most pairs, then the most urgent cards, and then to use up the fewest. After that it weighs familiarity, rare knowledge, fresh partners and shared hours.
+- A named builder's box stays locked while confirmed pairs have them on the card. An older board didn't note whom the team had named, so there it's only the cards still in Review that keep their builders when pairs are taken back.
 - The form for a new card can reserve a reviewer too. A form offers whoever its own boxes leave unticked. In Review a reservation is changed by picking someone who's in, and to release one, the card has to go back.
 - A void reservation holds again once its person is brought back or unticked. It doesn't count toward how many reviews they have.
 - A reviewer who was picked on an older board counts as reserved, whichever stage the card is in now.

@@ -1,3 +1,4 @@
+import ../rules/boards
 import ../rules/cards { Card }
 import ../rules/people { PersonId }
 import ../state
@@ -26,7 +27,7 @@ pub view BuilderChoices(card: read Card?, edit ticks: Map<PersonId, Bool>, reser
 }
 
 fn is_recorded(card: read Card?, person: PersonId) -> Bool {
-  card is some(it) and state.board.has_built(person, Card { ..it, other_builders: [] })
+  card is some(it) and boards.is_recorded(state.board.sessions, person, it.id)
 }
 
 pub fn is_ticked(card: read Card?, ticks: Map<PersonId, Bool>, person: PersonId) -> Bool {

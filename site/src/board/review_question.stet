@@ -16,7 +16,7 @@ pub view ReviewQuestion(card: Card, move: sortable.Move<CardId>?, on.close) {
   live unrecorded = @proposed.filter(person => not state.board.has_built(person, card))
 
   fn accept() {
-    state.submit(:enter_review(Handover(card.id, @ticks), move), @edition)
+    state.submit(:enter_review(Handover(state.board, card.id, @ticks), move), @edition)
     on.close()
   }
 

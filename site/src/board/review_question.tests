@@ -183,3 +183,30 @@ test "whoever was shown ticked outlasts every day's pairs, wherever the card has
   tab.click("Edit {afterward.title}")
   expect saved(tab).sessions.is_empty() and ticked(tab) == shown
 }
+
+test "naming a card's builders doesn't change how their days are shown" {
+  tab = open_board(fixtures.after_swapping(), day: 2)
+  tuesday = tab.texts(css(".who"))
+  expect tuesday.has("Di joins")
+  ask_about_refunds(tab)
+  click_through(tab, "Send to Review/Pairs")
+  expect tab.texts(css(".who")) == tuesday
+  tab.click("Previous day")
+  expect tab.texts(css(".who")) == ["Ada starts", "Ben starts", "Cy starts", "Di starts"]
+}
+
+test "a card that was in Review before builders were named keeps them too, as the question says" {
+  var board = confirmed_monday()
+  set_stage(edit board, refunds, :review)
+  text = json.encode(board).replace(`"named_builders":[],`, "")
+  expect text != json.encode(board)
+  tab = open_board(Board {}, day: 1)
+  tab.store(:local, "board", text)
+  click_through(tab, "Change pairs/Take back these pairs")
+  expect tab.has_text(
+    css("dialog"),
+    "ticked on a card, or when it went to Review, stays a builder.",
+  )
+  tab.click("Take them back")
+  expect offered(tab) == ["Cy", "Di"]
+}

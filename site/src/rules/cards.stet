@@ -21,6 +21,9 @@ pub data Card is Json {
   stage: Stage = :ready,
   // People who built some of it on days that weren't recorded here.
   other_builders: List<PersonId> = [],
+  // People in its confirmed pairs whom the team has also named as having built it. They join the
+  // other builders only if those pairs are taken back, or their first day would show them returning.
+  named_builders: List<PersonId> = [],
   // Who's reserved to review it, though that may be void (reservations.stet).
   asked_reviewer: PersonId? = none,
   // A card that's taken off the board is kept, since people still know what it taught them.
@@ -28,6 +31,10 @@ pub data Card is Json {
 }
 
 pub fn Card.is_in(self, stage: Stage) -> Bool { @stage == stage and not @is_removed }
+
+pub spec fn Card.names(self, person: PersonId) -> Bool {
+  @other_builders.has(person) or @named_builders.has(person)
+}
 
 // Whether pairs may be put on it.
 pub fn Card.is_open(self) -> Bool { @is_in(:ready) or @is_in(:building) }

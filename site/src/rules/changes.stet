@@ -37,19 +37,25 @@ pub type PersonChange =
   | leave
   | come_back
 
+spec fn unticks(change: Change, person: PersonId, card: CardId) -> Bool {
+  match change {
+    :save_card(opened, entry) => opened?.id == card and entry.ticks.get(person) == false
+    :enter_review(answer, _) => answer.card == card and answer.ticks.get(person) == false
+    else => false
+  }
+}
+
 // Replacing the board aside, the only changes after which someone may no longer count as having
 // built a card.
 spec fn may_forget(change: Change, before: Board, person: PersonId, card: Card) -> Bool {
   match change {
-    :save_card(opened, entry) => opened?.id == card.id and entry.ticks.get(person) == false
-    :enter_review(answer, _) => answer.card == card.id and answer.ticks.get(person) == false
     :take_back(_, plan) => not card.is_in(:review)
-      and not card.other_builders.has(person)
+      and not card.names(person)
       and any session in before.sessions {
         session.as_confirmed() == plan and session.plan.is_on(person, card.id)
       }
     :merge_cards(merge) => merge.gone == card.id  // They pass to the card that stays.
-    else => false
+    else => unticks(change, person, card.id)
   }
 }
 
@@ -139,6 +145,15 @@ fn Change.apply(self, edit board: Board) {
     }
   }
 
+  // Whoever is named on a card stays named until they're unticked there.
+  claim is_replaced or every card in before.cards {
+    any now in board.cards {
+      now.id == card.id and every person: PersonId {
+        if card.names(person) { now.names(person) or unticks(self, person, card.id) }
+      }
+    }
+  }
+
   // A reservation outlasts absences, ticks and moves from stage to stage.
   claim is_replaced or every card in before.cards {
     any now in board.cards {
@@ -177,10 +192,10 @@ fn Change.apply(self, edit board: Board) {
       or any card in before.cards { card.id == now.id and card.is_in(:review) }
   }
 
-  // Whoever they tick then counts as having built it.
+  // Whoever they tick then counts as having built it, and is named on the card.
   claim if succeeds and self is :enter_review(answer, _) and board.card(answer.card) is some(card) {
     card.stage == :review
-      and every person, is_ticked in answer.ticks { not is_ticked or board.has_built(person, card) }
+      and every person, is_ticked in answer.ticks { not is_ticked or (board.has_built(person, card) and card.names(person)) }
   }
 
   // Nobody's record can pass to someone else, and a real board never comes to be the sample.
@@ -216,7 +231,10 @@ fn Change.apply(self, edit board: Board) {
     :enter_review(answer, drop) => {
       check_on_board(board, answer.card)
       if drop is some(move) { move.apply(edit board.cards, card => card.id) }
-      if edit board.card(answer.card) is some(card) { answer.apply(edit card) }
+      if edit board.cards.first_where(it => it.id == answer.card) is some(card) {
+        answer.apply(edit card, board.sessions)
+        card.stage = :review
+      }
     }
     :card(id, change) => {
       check_on_board(board, id)

@@ -1,6 +1,9 @@
 // Confirming a day's pairs, and taking them back.
 import time { Date }
 import ./boards { Board, Session }
+import ./cards { Card }
+import ./edits { keep_named_builders }
+import ./lists { add_missing }
 import ./mornings { Morning }
 import ./people { PersonId }
 import ./planner
@@ -60,8 +63,9 @@ pub fn confirm(edit board: Board, date: Date, plan: Plan) -> Bool {
   true
 }
 
-// Forgets the last session of this date, as if it had never been worked. It does nothing if those
-// aren't the pairs that were seen, as when another tab has confirmed new ones.
+// Forgets the last session of this date, as if it had never been worked, though whoever the team
+// has named stays a builder. It does nothing if those aren't the pairs that were seen, as when
+// another tab has confirmed new ones.
 pub fn take_back(edit board: Board, date: Date, seen: Plan) {
   spec before = old board.sessions
   claim match before.find_last_where(session => session.date == date) {
@@ -70,13 +74,27 @@ pub fn take_back(edit board: Board, date: Date, seen: Plan) {
     else => identical(board, old board)
   }
 
-  claim every card in board.cards { card.stage != :review or (old board.cards).has(card) }
+  // A card in Review was there already, and only its lists of builders may have changed.
+  claim every now in board.cards {
+    now.stage != :review or any card in old board.cards {
+      now == Card { ..card, other_builders: now.other_builders, named_builders: now.named_builders }
+    }
+  }
 
   at = board.sessions.find_last_where(session => session.date == date) else return
   if board.sessions[at].as_confirmed() != seen { return }
-  started = board.sessions.remove(at).started
+  taken = board.sessions.remove(at)
   for edit card in board.cards {
-    if not started.has(card.id) or card.stage != :building { continue }
+    if taken.plan.is_staffed(card.id) {
+      // These were named as the card entered Review, though an older board didn't note it.
+      if card.is_in(:review) {
+        add_missing(edit card.named_builders, taken.plan.crew(card.id))
+      }
+
+      keep_named_builders(edit card, board.sessions)
+    }
+
+    if not taken.started.has(card.id) or card.stage != :building { continue }
     is_carried_on = board.sessions.any(it => it.date > date and it.plan.is_staffed(card.id))
     if not is_carried_on { card.stage = :ready }
   }

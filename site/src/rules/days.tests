@@ -50,3 +50,12 @@ test "a forecast saves each card's last reviewer, day after day" {
   expect not board.has_built(fixtures.di, board.cards[0])
     and not board.has_built(ada, board.cards[1])
 }
+
+test "a card that's back from Review keeps whom the team named, but not those who joined it later" {
+  var board = fixtures.after_monday()
+  edits.Handover(board, refunds, Map()).apply(edit board.cards[0], board.sessions)
+  record(edit board, march(2), [(ada, refunds), (cy, refunds)])
+  for session in board.sessions.reversed() { take_back(edit board, session.date, session.plan) }
+  expect board.sessions.is_empty()
+  expect board.cards.map(card => card.other_builders) == [[ada, ben], [], []]
+}

@@ -2,8 +2,9 @@
 // doesn't undo what has happened to the rest since the form was opened.
 import time { Date }
 import unicode
-import ./boards { Board, HeadStart }
+import ./boards { Board, HeadStart, Session, is_recorded }
 import ./cards { Card, CardId, Part, PartId }
+import ./lists { add_missing }
 import ./people { Person, PersonId }
 
 pub fn is_same_name(one: Str, other: Str) -> Bool {
@@ -99,13 +100,33 @@ fn tick(edit builders: List<PersonId>, ticks: Map<PersonId, Bool>) {
 // The team's answer, when they were asked who built a card that was on its way to Review.
 pub type Handover { pub readonly card: CardId, pub readonly ticks: Map<PersonId, Bool> }
 
-pub fn Handover.new(card: CardId, take ticks: Map<PersonId, Bool>) -> Handover {
-  Handover { card, ticks }
+// Those whom confirmed pairs have on the card were shown ticked too, in boxes that are locked.
+pub fn Handover.new(board: Board, card: CardId, ticks: Map<PersonId, Bool>) -> Handover {
+  claim result.card == card
+  claim every id: PersonId {
+    is_locked = board.team().any(it => it.id == id) and is_recorded(board.sessions, id, card)
+    result.ticks.get(id) == if is_locked { some(true) } else { ticks.get(id) }
+  }
+
+  var shown = copy ticks
+  for person in board.team() {
+    if is_recorded(board.sessions, person.id, card) { shown[person.id] = true }
+  }
+
+  Handover { card, ticks: shown }
 }
 
-pub fn Handover.apply(self, edit card: Card) {
-  tick(edit card.other_builders, @ticks)
-  card.stage = :review
+pub fn Handover.apply(self, edit card: Card, sessions: [Session]) {
+  card.other_builders.retain(person => @ticks.get(person) != false)
+  tick(edit card.named_builders, @ticks)
+  keep_named_builders(edit card, sessions)
+}
+
+// Whoever the team has named is a builder, even if no confirmed pairs have them on the card.
+pub fn keep_named_builders(edit card: Card, sessions: [Session]) {
+  unrecorded = card.named_builders.filter(person => not is_recorded(sessions, person, card.id))
+  add_missing(edit card.other_builders, unrecorded)
+  card.named_builders.retain(person => not unrecorded.has(person))
 }
 
 pub data PersonEntry {

@@ -1,6 +1,7 @@
 // Two cards that are the same work can be made one.
 import ./boards { Board, Session }
 import ./cards { Card, CardId }
+import ./lists { add_missing, is_union }
 import ./people { PersonId }
 import ./plans { Seat }
 import ./reviews { could_review }
@@ -106,15 +107,12 @@ spec fn has_absorbed(card: Card, other: Card, now: Card) -> Bool {
     ..card,
     parts: now.parts,
     other_builders: now.other_builders,
+    named_builders: now.named_builders,
     asked_reviewer: reviewer,
   }
     and is_union(now.parts, card.parts, other.parts)
     and is_union(now.other_builders, card.other_builders, other.other_builders)
-}
-
-spec fn is_union<T: Equal>(all: [T], own: [T], more: [T]) -> Bool {
-  (every item: T { all.has(item) == (own.has(item) or more.has(item)) })
-    and (not own.all_distinct(item => item) or all.all_distinct(item => item))
+    and is_union(now.named_builders, card.named_builders, other.named_builders)
 }
 
 spec fn Merge.carries_over(self, session: Session, now: Session) -> Bool {
@@ -134,13 +132,6 @@ fn absorb(edit card: Card, other: Card) {
 
   add_missing(edit card.parts, other.parts)
   add_missing(edit card.other_builders, other.other_builders)
+  add_missing(edit card.named_builders, other.named_builders)
   if card.asked_reviewer is none { card.asked_reviewer = other.asked_reviewer }
-}
-
-fn add_missing<T: Equal + Copy + Owned>(edit items: List<T>, more: [T]) {
-  claim is_union(items, old items, more)
-
-  for item in more {
-    if not items.has(item) { items.push(item) }
-  }
 }
