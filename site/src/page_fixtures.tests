@@ -32,6 +32,12 @@ pub fn click_through(tab: BrowserTab, labels: Str) {
   for label in labels.split('/') { tab.click(label) }
 }
 
+// Whose boxes are ticked, on a card's form or in its question.
+pub fn ticked(tab: BrowserTab) -> List<Text> {
+  names: List<Text> = ["Ada", "Ben", "Cy", "Di"]
+  names.filter(name => tab.is_checked(name))
+}
+
 // What matches within the pair that's on the card with this title.
 pub fn on_pair(tab: BrowserTab, title: Str, selector: Str) -> List<Text> {
   at = tab.texts(css(".pair h3")).find(title) else return []

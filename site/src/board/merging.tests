@@ -1,7 +1,7 @@
 // Merging two cards, from the form of the one that goes.
 import json
 import test_tabs { BrowserTab, css, open_tab, role }
-import ../page_fixtures { choose_file, on_pair, open_board }
+import ../page_fixtures { choose_file, on_pair, open_board, ticked }
 import ../rules/boards { Board }
 import ../rules/cards { Stage }
 import ../rules/fixtures {
@@ -273,4 +273,55 @@ test "a board that was saved before cards could be merged still opens" {
   tab.visit("/?screen=board")
   merge(tab, "Refunds", "Money back")
   expect tab.attribute(css(".lane-ready .builders"), "aria-label") == "Built by Ada and Ben"
+}
+
+// Monday's proposal has Ada and Ben on Refunds, while Cy and Di's Money back waits for a review.
+fn money_back_in_review() -> Board {
+  var board = three_ready()
+  (board.cards[0].stage, board.cards[1].stage, board.cards[2].stage) = (:building, :done, :review)
+  board.cards[2].other_builders = [cy, di]
+  board
+}
+
+test "merging into a card in Review asks who built the card that goes, as one Undo step" {
+  set_time_limit(120s)
+  board = money_back_in_review()
+  tab = on_the_board(board)
+  merge(tab, "Refunds", "Money back")
+  expect tab.is_visible("Who built Refunds?") and ticked(tab) == ["Ada", "Ben"]
+  tab.click("Cancel")
+  expect tab.is_visible("Edit card") and tab.stored(:local, "board") == json.encode(board)
+
+  pick(tab, "Money back")
+  tab.click("Merge")
+  tab.click("Merge")
+  expect lane(tab, :review) == ["Money back", "Billing", "Emails"] and lane(tab, :building) == []
+  expect tab.has_text(css(".reviewer"), "No reviewer exists") and not tab.is_visible("Edit card")
+  tab.click("Undo")
+  expect tab.stored(:local, "board") == json.encode(board) and tab.is_disabled("Undo")
+
+  merge(tab, "Refunds", "Money back")
+  tab.click("Ben")
+  tab.click("Merge")
+  expect tab.texts(css(".reviewer .name")) == ["Ben reviews"]
+}
+
+test "the card in Review keeps its own builders, and a card that's there already isn't asked about" {
+  var board = three_ready()
+  record(edit board, march(1), [(ada, refunds), (ben, refunds)])
+  stage = each(Stage.ready, Stage.building, Stage.review)
+  (board.cards[0].stage, board.cards[1].stage, board.cards[2].stage) = (:review, :done, stage)
+  for at in [1, 3] { board.people[at].mark_away(march(2)) }
+  tab = on_the_board(board, day: 2)
+  merge(tab, "Money back", "Refunds")
+  if stage == :review {
+    expect tab.count(css("dialog")) == 0 and tab.texts(css(".reviewer .name")) == ["Cy reviews"]
+    return
+  }
+
+  expect tab.is_visible("Who built Money back?") and ticked(tab) == ["Ada", "Cy"]
+  if each(false, true) { tab.click("Ada") }
+  tab.click("Merge")
+  expect tab.has_text(css(".reviewer"), "No reviewer today")
+  expect tab.attribute(css(".lane-review .builders"), "aria-label") == "Built by Ada, Ben, and Cy"
 }

@@ -1,17 +1,12 @@
 import json
 import test_tabs { BrowserTab, css, role }
-import ../page_fixtures { click_through, open_board }
+import ../page_fixtures { click_through, open_board, ticked }
 import ../rules/boards { Board }
 import ../rules/fixtures {
   ada, ben, cy, di, filters, march, record, refunds, set_stage, small_board, three_ready,
 }
 
 with test_tabs
-
-fn ticked(tab: BrowserTab) -> List<Text> {
-  names: List<Text> = ["Ada", "Ben", "Cy", "Di"]
-  names.filter(name => tab.is_checked(name))
-}
 
 fn offered(tab: BrowserTab) -> List<Text> {
   tab.click("Reviewer of Refunds")
