@@ -155,8 +155,7 @@ pub action take_back() {
   skip if running
 
   (day, seen, edition) = (@date, copy @plan, state.edition)
-  detail =
-    "These pairs will no longer count toward what people know, or as having built their cards. Anyone who was ticked on a card, or when it went to Review, stays a builder. If they've begun, choose Pair again."
+  detail = "These pairs will no longer count toward what people know, or as having built their cards. Anyone who was ticked on a card, or when it went to Review, stays a builder. If they've begun, choose Pair again."
   is_sure = await dialog.confirm("Take back these pairs?", detail: detail, accept: "Take them back")
   if is_sure { state.submit(:take_back(day, seen), edition) }
 }

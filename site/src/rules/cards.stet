@@ -22,7 +22,8 @@ pub data Card is Json {
   // People who built some of it on days that weren't recorded here.
   other_builders: List<PersonId> = [],
   // People in its confirmed pairs whom the team has also named as having built it. They join the
-  // other builders only if those pairs are taken back, or their first day would show them returning.
+  // other builders only if those pairs are taken back, or their first day would show them
+  // returning.
   named_builders: List<PersonId> = [],
   // Who's reserved to review it, though that may be void (reservations.stet).
   asked_reviewer: PersonId? = none,

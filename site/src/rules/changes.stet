@@ -37,6 +37,19 @@ pub type PersonChange =
   | leave
   | come_back
 
+// What the team said when they were asked who built a card, if the change comes with that.
+spec fn answer_in(change: Change) -> Handover? {
+  match change {
+    :enter_review(answer, _) => answer
+    else => none
+  }
+}
+
+// The card that has this one's work after the change.
+spec fn successor(change: Change, card: CardId) -> CardId {
+  if change is :merge_cards(merge) and merge.gone == card { merge.kept } else { card }
+}
+
 spec fn unticks(change: Change, person: PersonId, card: CardId) -> Bool {
   match change {
     :save_card(opened, entry) => opened?.id == card and entry.ticks.get(person) == false
@@ -185,17 +198,21 @@ fn Change.apply(self, edit board: Board) {
       or may_halt(self, board, card.id)
   }
 
-  // No card enters Review without the team saying who built it.
-  claim self is :open_file(_) or every now in board.cards {
-    not now.is_in(:review)
-      or (self is :enter_review(answer, _) and answer.card == now.id)
-      or any card in before.cards { card.id == now.id and card.is_in(:review) }
+  // No work enters Review without the team saying who built it, on its own card or on another.
+  claim fails or self is :open_file(_) or every now in board.cards {
+    every id: CardId {
+      if now.is_in(:review) and (id == now.id or successor(self, id) == now.id) {
+        answer_in(self)?.card == id
+          or any card in before.cards { card.id == id and card.is_in(:review) }
+      }
+    }
   }
 
   // Whoever they tick then counts as having built it, and is named on the card.
   claim if succeeds and self is :enter_review(answer, _) and board.card(answer.card) is some(card) {
-    card.stage == :review
-      and every person, is_ticked in answer.ticks { not is_ticked or (board.has_built(person, card) and card.names(person)) }
+    card.stage == :review and every person, is_ticked in answer.ticks {
+      not is_ticked or (board.has_built(person, card) and card.names(person))
+    }
   }
 
   // Nobody's record can pass to someone else, and a real board never comes to be the sample.
