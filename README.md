@@ -22,7 +22,7 @@ It's written in Stet, whose pages are experimental. Serve it with `stet run`, an
 - **A reviewer can be reserved,** changed or released on a card's form, in Ready or Building. One person may be reserved for several cards. Keeping them off the card is a rule of the day, even if it costs a pair or leaves them with no card, which the page then explains.
 - **In Review,** the reserved person is proposed whenever they're in. While they're away someone stands in, and the reservation is kept. Picking a reviewer there reserves them, and being proposed doesn't.
 - **A reservation is void** while its person has left or counts as a builder. They can still be ticked as one, with a note. A void reservation binds nothing, and the card says so and why, until it's changed or released, or the card is done.
-- **Two cards can be merged** from the form of the one that goes, if both are in Ready, Building or Review. The page asks first, and a yes closes the form without saving its edits. The picked card keeps its title, stage, place and reviewer, gains the parts that it lacked, and takes over the other's reservation if it has none. Days on the other card count in Knowledge as they did. A merge is one Undo step. If either card has meanwhile been removed, merged away or finished, nothing changes, and the page says so.
+- **Two cards can be merged** from the form of the one that goes, if both are in Ready, Building or Review. The page asks first, and a yes closes the form without saving its edits. The picked card keeps its title, stage, place and reviewer, gains the parts that it lacked, and takes over the other's reservation if it has none. Days on the other card count in Knowledge as they did. If a card in Ready or Building is merged into one in Review, the page then asks who built the card that goes, with the same starting ticks as if it were sent there. The picked card keeps its own builders, and canceling changes nothing. A merge is one Undo step, with any ticks. If either card has meanwhile been removed, merged away or finished, nothing changes, and the page says so.
 - **The search for pairs stays as it is,** though it may pass over a more urgent card.
 - **The whole board can be downloaded as a file, and opened again.** Opening asks first, replaces the board, and is one Undo step. A file is refused, with the reason, if it can't be read, repeats an id or has someone in two pairs. A saved board with any of those faults is unreadable, and is offered for download until it's dismissed.
 - **A part is listed** only while it's on a card in one of the four columns, or someone has days in it.
@@ -61,7 +61,7 @@ The rules below are proved, within three bounds:
 
 **Changes** (rules/changes.stet)
 
-- A card enters Review only by an answer to "Who built it?", and whoever is ticked then counts as having built that card. That includes everyone on the team whom confirmed pairs have on it. Which other boxes start ticked is only tested. Merging a card into one that's already in Review doesn't ask who built it.
+- A card's work enters Review, on that card or by a merge, only with an answer to "Who built it?" Whoever is ticked then counts as having built the card that has the work. That includes everyone on the team whom confirmed pairs have on it. Which other boxes start ticked is only tested.
 - A card forgets a builder only when they're unticked on it, or when pairs are taken back that had them on it, or on a card that was merged into it. Taking back pairs never forgets someone who was ticked, or any builder of a card in Review. A card that's merged away passes its builders on.
 - Who's reserved for a card changes only when that's edited on its form, when its reviewer is picked, or when a card is merged into it while it has nobody reserved. That the form and the pick save the choice is only tested.
 - A card leaves Building only when it's moved, removed or merged away, or when pairs are taken back and no later day has built it.
@@ -71,7 +71,7 @@ The rules below are proved, within three bounds:
 
 **Merges** (rules/merges.stet)
 
-- A merge is offered and made just when both cards are in Ready, Building or Review. Otherwise nothing changes.
+- A merge is offered just when both cards are in Ready, Building or Review. It's made just then too, unless it would take work into Review without an answer. Otherwise nothing changes.
 - The picked card ends with just the parts and ticks of both, and with the other's reservation if it had none. The rest of it stays as it was, the other card is removed, and no third card changes or moves.
 - Nobody who had built either card by then can review the one that stays.
 - The rules of the day treat the two as one card, in the picked card's stage, with the later of their last pairs. So work that's merged into a card in Ready may wait.
@@ -122,6 +122,7 @@ These are only tested:
 - Reservations also bind the pairs for an earlier day that was never confirmed. To record that a reserved person did build the card, tick them first.
 - The page blames a reservation for someone having no card only if they can't join any other, and would otherwise have been proposed for that one or could have joined it. It blames reservations for a lost pair only if releasing them all would give the proposal more pairs.
 - Merged cards are one card, so whoever built either has built it, and can't review it. That holds even for its reserved reviewer, whose reservation is then void. Its last pair is the later of the two cards', or both pairs if they built in one session.
+- If another tab moves a card so that a merge would take work into Review, a tab that has heard asks who built it. One that hasn't changes nothing, and says so.
 - In a merge, a void reservation counts like any other: the picked card keeps its own, or takes over the other's.
 - Pairs that were confirmed before a merge are still shown on the card that they had. If today's had the card that went, the page says that they no longer fit.
 - A review is done beside pairing, and doesn't count as a day on the card.

@@ -5,7 +5,7 @@ import widgets/toasts
 import widgets/tooltips
 import ./backup { FileButtons, UnreadNotices }
 import ./board/board_screen { BoardScreen }
-import ./board/review_question { ReviewQuestion }
+import ./board/review_question { BuildersQuestion }
 import ./knowledge/knowledge_screen { KnowledgeScreen }
 import ./pairs/pairs_screen { PairsScreen }
 import ./rules/edits { Handover }
@@ -25,21 +25,21 @@ claim never uses Storage.set except [
 // These are the changes that can erase confirmed pairs or pass them to another card, so the page
 // always asks first.
 claim before state.submit(wanted, _) {
-  wanted is not :clear_sample | :open_file(_) | :take_back(_, _) | :merge_cards(_)
+  wanted is not :clear_sample | :open_file(_) | :take_back(_, _) | :merge_cards(_, _)
     or dialog.confirm returned true
 }
 
 claim before backup.delete_unread(_) { dialog.confirm returned true }
 
-// A card needs a Handover to enter Review, and only the question of who built it can make one.
-claim never uses Handover.new except [ReviewQuestion]
+// Work needs a Handover to enter Review, and only the question of who built it can make one.
+claim never uses Handover.new except [BuildersQuestion]
 
 // What comes from a form or a question has to say which edition of the board that was opened on.
 claim before state.change(wanted) {
   wanted is not :save_card(_, _)
     | :enter_review(_, _)
     | :card(_, :remove)
-    | :merge_cards(_)
+    | :merge_cards(_, _)
     | :save_person(_, _, _)
     | :person(_, :add_absence(_))
     | :take_back(_, _)

@@ -5,7 +5,7 @@ import time { Date }
 import extra/undo
 import widgets/toasts
 import ./rules/boards { Board, Edition }
-import ./rules/changes { Change, OffTheBoard, Replaced }
+import ./rules/changes { Change, OffTheBoard, Replaced, Unasked }
 import ./rules/files
 import ./rules/knowledge { Knowledge }
 import ./rules/merges { CardHasGone }
@@ -73,6 +73,7 @@ pub fn submit(wanted: Change, seen: Edition) {
     reason = match refusal {
       Replaced(_) => "The board has been cleared or replaced, so nothing was saved."
       OffTheBoard(_) => "That card is no longer on the board, so nothing was saved."
+      Unasked(_) => "One of those cards has just moved, so nothing was changed. Merge them again."
       CardHasGone(_) =>
         "One of those cards has been removed, merged away or finished, so nothing was changed."
     }

@@ -3,18 +3,21 @@ import unicode
 import widgets/dialog
 import widgets/menus { Menu, MenuItem }
 import ../rules/cards { Card }
-import ../rules/edits { CardEntry, Opened }
+import ../rules/edits { CardEntry, Handover, Opened }
 import ../rules/merges { Merge, merge_targets }
 import ../rules/people { PersonId }
 import ../shared/parts_field { PartsField }
 import ../state
 import ./builder_choices { BuilderChoices, is_ticked }
+import ./review_question { BuildersQuestion }
 
 // With no card, this is the form for a new one. A stray click outside doesn't close it.
 pub view CardForm(card: Card?, on.close) {
   var edition = state.edition
   var opened = card.map(it => Opened { id: it.id, shown: entry_for(it) })
   var entry = @opened?.shown else CardEntry { title: "", parts: [] }
+  var asking: (Card, Card)? = none  // The card that goes and the one that stays.
+  var answer: Handover? = none
 
   live possible =
     state.board.team().map(it => it.id).filter(id => not is_ticked(card, @entry.ticks, id))
@@ -38,7 +41,14 @@ pub view CardForm(card: Card?, on.close) {
       accept: "Merge",
     )
     if not is_sure { return }
-    state.submit(:merge_cards(Merge { gone: gone.id, kept: kept.id }), @edition)
+    merge = Merge { gone: gone.id, kept: kept.id }
+    if merge.enters_review(state.board) {
+      @asking = (state.board.card(gone.id) else gone, state.board.card(kept.id) else kept)
+      await until @asking is none
+      if @answer is none { return }
+    }
+
+    state.submit(:merge_cards(merge, @answer), @edition)
     await on.close()
   }
 
@@ -75,6 +85,15 @@ pub view CardForm(card: Card?, on.close) {
       </footer>
     </form>
   </dialog.AlertDialog>
+  if @asking is some((gone, kept)) {
+    <BuildersQuestion
+      key={gone.id}
+      card={gone}
+      kept={kept}
+      on.answer={(@answer, @asking) = (value, none)}
+      on.cancel={@asking = none}
+    />
+  }
 }
 
 // A void reservation is listed while it's chosen, so that it can be left as it is.

@@ -32,7 +32,7 @@ test "an answer or an edit for a card that has gone changes nothing, and the pag
   } else {
     other.click("Merge into another card")
     other.click(role(:menuitem, "Money back"))
-    other.click("Merge")
+    click_through(other, "Merge/Merge")
   }
 
   saved = other.stored(:local, "board")

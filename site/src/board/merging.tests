@@ -1,7 +1,7 @@
 // Merging two cards, from the form of the one that goes.
 import json
 import test_tabs { BrowserTab, css, open_tab, role }
-import ../page_fixtures { choose_file, on_pair, open_board, ticked }
+import ../page_fixtures { choose_file, click_through, on_pair, open_board, ticked }
 import ../rules/boards { Board }
 import ../rules/cards { Stage }
 import ../rules/fixtures {
@@ -201,8 +201,12 @@ test "a yes changes nothing, and says so, once another tab has taken either card
   }
 
   saved = other.stored(:local, "board")
-  tab.store(:local, "board", saved, is_heard: each(true, false))
+  is_heard = each(true, false)
+  tab.store(:local, "board", saved, is_heard: is_heard)
   tab.click("Merge")
+
+  // Until it hears, this tab has Refunds in Review, and so asks who built Money back.
+  if not is_heard and board.cards[0].stage == :review { tab.click("Merge") }
   expect tab.stored(:local, "board") == saved and tab.is_disabled("Undo")
   expect tab.is_visible(
     "One of those cards has been removed, merged away or finished, so nothing was changed."
@@ -227,6 +231,8 @@ test "a reviewer who built the card that went is replaced, until the merge is un
   (board.cards[2].stage, board.cards[2].asked_reviewer) = (:review, ada)
   tab = on_the_board(board, day: 2)
   merge(tab, "Refunds", "Money back")
+  expect tab.is_visible("Counting Ada as a builder voids their reservation to review it.")
+  tab.click("Merge")
   expect tab.texts(css(".reviewer .name")) == ["Di reviews"]
   expect tab.texts(css(".void")) == ["The reservation is void: Ada counts as a builder."]
   tab.click("Edit Money back")
@@ -324,4 +330,40 @@ test "the card in Review keeps its own builders, and a card that's there already
   tab.click("Merge")
   expect tab.has_text(css(".reviewer"), "No reviewer today")
   expect tab.attribute(css(".lane-review .builders"), "aria-label") == "Built by Ada, Ben, and Cy"
+}
+
+test "a yes doesn't take work into Review unasked, if another tab has just sent the card there" {
+  var board = money_back_in_review()
+  tab = on_the_board(Board { ..board, cards: three_ready().cards })
+  tab.click("Edit Refunds")
+  pick(tab, "Money back")
+  is_heard = each(true, false)
+  tab.store(:local, "board", json.encode(board), is_heard: is_heard)
+  tab.click("Merge")
+  expect tab.stored(:local, "board") == json.encode(board)
+  expect tab.is_visible("Who built Refunds?") == is_heard
+  expect tab.is_visible(
+    "One of those cards has just moved, so nothing was changed. Merge them again."
+  ) != is_heard
+}
+
+test "neither the ticks nor the merge is saved if either card goes while the team is asked" {
+  var board = money_back_in_review()
+  tab = on_the_board(board)
+  merge(tab, "Refunds", "Money back")
+  board.cards[each(0, 2)].is_removed = true
+  tab.store(:local, "board", json.encode(board), is_heard: each(true, false))
+  tab.click("Merge")
+  expect tab.stored(:local, "board") == json.encode(board)
+  expect tab.has_text(css(".toasts"), "so nothing was changed.")
+}
+
+test "the confirmed builders of a card that's merged into Review outlast their pairs" {
+  var board = after_monday()
+  board.cards[2].stage = :review
+  tab = on_the_board(board)
+  merge(tab, "Refunds", "Money back")
+  expect ticked(tab) == ["Ada", "Ben"] and tab.is_disabled("Ada")
+  click_through(tab, "Merge/Pairs/Change pairs/Take back these pairs/Take them back/Board")
+  expect tab.attribute(css(".builders"), "aria-label") == "Built by Ada and Ben"
 }

@@ -3,6 +3,7 @@ import widgets/dialog
 import ../pairs/day
 import ../rules/cards { Card, CardId }
 import ../rules/edits { Handover }
+import ../rules/people { PersonId }
 import ../shared/words
 import ../state
 import ./builder_choices { BuilderChoices }
@@ -10,32 +11,44 @@ import ./builder_choices { BuilderChoices }
 // Asks who built a card before it enters Review. If it was dragged there, `move` says to where.
 pub view ReviewQuestion(card: Card, move: sortable.Move<CardId>?, on.close) {
   var edition = state.edition
+
+  fn send(answer: Handover) {
+    state.submit(:enter_review(answer, move), @edition)
+    on.close()
+  }
+
+  <BuildersQuestion key={card.id} card={card} on.answer={send(value)} on.cancel={on.close()}/>
+}
+
+// If the card is being merged into one that's in Review, that one is `kept`.
+pub view BuildersQuestion(card: Card, kept: Card? = none, on.answer: Handover, on.cancel) {
   var proposed = day.unconfirmed_crew(card.id)
   var ticks = Map.of(card.other_builders + @proposed, person => (person, true))
 
   live unrecorded = @proposed.filter(person => not state.board.has_built(person, card))
-
-  fn accept() {
-    state.submit(:enter_review(Handover(state.board, card.id, @ticks), move), @edition)
-    on.close()
+  live reserved: PersonId? = if kept?.asked_reviewer is some(id) {
+    id
+  } else {
+    state.board.card(card.id)?.asked_reviewer
   }
 
-  <dialog.AlertDialog aria-label="Who built it?" on.close={on.close()}>
-    <form on.submit={accept()}>
+  <dialog.AlertDialog aria-label="Who built it?" on.close={on.cancel()}>
+    <form on.submit={on.answer(Handover(state.board, card.id, @ticks))}>
       <h2>"Who built {card.title}?"</h2>
-      <BuilderChoices
-        card={card}
-        ticks={edit @ticks}
-        reserved={state.board.card(card.id)?.asked_reviewer}
-      />
+      if kept is some(other) {
+        <p>"It's joining “{other.title}”, which is in Review and keeps its own builders."</p>
+      }
+      <BuilderChoices card={card} ticks={edit @ticks} reserved={@reserved}/>
       if not @unrecorded.is_empty() {
         <p class="notice">
           "Today's pairs aren't confirmed yet, but they have {words.names(state.board, @unrecorded)} on this card. Untick anyone who didn't build it."
         </p>
       }
       <footer>
-        <button type="button" on.click={on.close()}>"Cancel"</button>
-        <button class="primary">"Send to Review"</button>
+        <button type="button" on.click={on.cancel()}>"Cancel"</button>
+        <button class="primary">
+          if kept is none { "Send to Review" } else { "Merge" }
+        </button>
       </footer>
     </form>
   </dialog.AlertDialog>

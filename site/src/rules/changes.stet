@@ -18,7 +18,7 @@ pub type Change =
   | drag_card(moves.Move<CardId>, Stage)
   | enter_review(Handover, moves.Move<CardId>?)
   | card(CardId, CardChange)
-  | merge_cards(Merge)
+  | merge_cards(Merge, Handover?)
   | save_person(Opened<PersonId, PersonEntry>?, PersonEntry, today: Date)
   | person(PersonId, PersonChange)
   | clear_sample
@@ -41,20 +41,20 @@ pub type PersonChange =
 spec fn answer_in(change: Change) -> Handover? {
   match change {
     :enter_review(answer, _) => answer
+    :merge_cards(_, answer) => answer
     else => none
   }
 }
 
 // The card that has this one's work after the change.
 spec fn successor(change: Change, card: CardId) -> CardId {
-  if change is :merge_cards(merge) and merge.gone == card { merge.kept } else { card }
+  if change is :merge_cards(merge, _) and merge.gone == card { merge.kept } else { card }
 }
 
 spec fn unticks(change: Change, person: PersonId, card: CardId) -> Bool {
   match change {
     :save_card(opened, entry) => opened?.id == card and entry.ticks.get(person) == false
-    :enter_review(answer, _) => answer.card == card and answer.ticks.get(person) == false
-    else => false
+    else => answer_in(change) is some(answer) and answer.card == card and answer.ticks.get(person) == false
   }
 }
 
@@ -67,7 +67,7 @@ spec fn may_forget(change: Change, before: Board, person: PersonId, card: Card) 
       and any session in before.sessions {
         session.as_confirmed() == plan and session.plan.is_on(person, card.id)
       }
-    :merge_cards(merge) => merge.gone == card.id  // They pass to the card that stays.
+    :merge_cards(merge, _) => merge.gone == card.id  // They pass to the card that stays.
     else => unticks(change, person, card.id)
   }
 }
@@ -77,7 +77,7 @@ spec fn may_halt(change: Change, after: Board, card: CardId) -> Bool {
     :drag_card(move, _) => move.id == card
     :enter_review(answer, _) => answer.card == card
     :card(id, :send_to(_) | :remove) => id == card
-    :merge_cards(merge) => merge.gone == card
+    :merge_cards(merge, _) => merge.gone == card
     :take_back(date, _) => every session in after.sessions {
       session.date <= date or not session.plan.is_staffed(card)
     }
@@ -92,7 +92,7 @@ spec fn may_reserve(change: Change, before: Board, card: Card, reviewer: PersonI
       and entry.reviewer != opened.shown.reviewer
       and entry.reviewer == reviewer
     :card(id, :ask_to_review(person)) => id == card.id and reviewer == person
-    :merge_cards(merge) => merge.kept == card.id
+    :merge_cards(merge, _) => merge.kept == card.id
       and card.asked_reviewer is none
       and reviewer == before.card(merge.gone)?.asked_reviewer
     else => false
@@ -106,7 +106,7 @@ spec fn subject(change: Change) -> CardId? {
     :drag_card(move, _) => move.id
     :enter_review(answer, _) => answer.card
     :card(id, _) => id
-    :merge_cards(merge) => merge.kept
+    :merge_cards(merge, _) => merge.kept
     :confirm(_, _) | :take_back(_, _) | :save_person(_, _, _) | :person(_, _) => none
     :clear_sample | :open_file(_) => none
   }
@@ -114,7 +114,9 @@ spec fn subject(change: Change) -> CardId? {
 
 spec fn is_refused(change: Change, board: Board) -> Bool {
   match change {
-    :merge_cards(merge) => not merge.is_possible(board)
+    :merge_cards(merge, some(answer)) => not merge.is_possible(board) or answer.card != merge.gone
+    :merge_cards(merge, none) => not merge.is_possible(board)
+      or (board.card(merge.kept)?.stage == :review and board.card(merge.gone)?.stage != :review)
     // A form has all of its card, so it can put back one that Undo has taken away.
     :save_card(some(opened), _) => board.card(opened.id)?.is_removed == true
     else => subject(change) is some(id) and board.card(id)?.is_removed != false
@@ -123,6 +125,9 @@ spec fn is_refused(change: Change, board: Board) -> Bool {
 
 // Another tab has removed the card, merged it away, or undone its adding.
 pub data OffTheBoard {}
+
+// A merge would bring work into Review, and the team hasn't said who built it.
+pub data Unasked {}
 
 // The change was meant for a board that has since been cleared or replaced.
 pub data Replaced {}
@@ -183,7 +188,7 @@ fn Change.apply(self, edit board: Board) {
       and board.sessions[..before.sessions.size] == before.sessions
       and board.sessions.last()?.plan == plan
     :take_back(_, _) => every session in board.sessions { before.sessions.has(session) }
-    :merge_cards(_) => board.sessions.size == before.sessions.size
+    :merge_cards(_, _) => board.sessions.size == before.sessions.size
       and every at in 0..before.sessions.size {
         board.sessions[at].as_confirmed() == before.sessions[at].as_confirmed()
       }
@@ -208,11 +213,13 @@ fn Change.apply(self, edit board: Board) {
     }
   }
 
-  // Whoever they tick then counts as having built it, and is named on the card.
-  claim if succeeds and self is :enter_review(answer, _) and board.card(answer.card) is some(card) {
-    card.stage == :review and every person, is_ticked in answer.ticks {
-      not is_ticked or (board.has_built(person, card) and card.names(person))
-    }
+  // Whoever they tick is then named on the card that has the work, and counts as having built it.
+  claim if succeeds and answer_in(self) is some(answer) {
+    board.card(successor(self, answer.card)) is some(card)
+      and (card.stage == :review or self is :merge_cards(_, _))
+      and every person, is_ticked in answer.ticks {
+        not is_ticked or (board.has_built(person, card) and card.names(person))
+      }
   }
 
   // Nobody's record can pass to someone else, and a real board never comes to be the sample.
@@ -248,16 +255,22 @@ fn Change.apply(self, edit board: Board) {
     :enter_review(answer, drop) => {
       check_on_board(board, answer.card)
       if drop is some(move) { move.apply(edit board.cards, card => card.id) }
-      if edit board.cards.first_where(it => it.id == answer.card) is some(card) {
-        answer.apply(edit card, board.sessions)
-        card.stage = :review
-      }
+      answer.apply(edit board)
+      if edit board.card(answer.card) is some(card) { card.stage = :review }
     }
     :card(id, change) => {
       check_on_board(board, id)
       if edit board.card(id) is some(card) { change.apply(edit card) }
     }
-    :merge_cards(merge) => {
+    :merge_cards(merge, answer) => {
+      merge.check(board)
+      if answer is some(it) {
+        if it.card != merge.gone { fail Unasked {} }
+        it.apply(edit board)
+      } else if merge.enters_review(board) {
+        fail Unasked {}
+      }
+
       merge.apply(edit board)
       prove board.cards.size == before.cards.size
       prove every at in 0..before.cards.size {

@@ -53,7 +53,7 @@ test "a forecast saves each card's last reviewer, day after day" {
 
 test "a card that's back from Review keeps whom the team named, but not those who joined it later" {
   var board = fixtures.after_monday()
-  edits.Handover(board, refunds, Map()).apply(edit board.cards[0], board.sessions)
+  edits.Handover(board, refunds, Map()).apply(edit board)
   record(edit board, march(2), [(ada, refunds), (cy, refunds)])
   for session in board.sessions.reversed() { take_back(edit board, session.date, session.plan) }
   expect board.sessions.is_empty()

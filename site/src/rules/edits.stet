@@ -97,7 +97,7 @@ fn tick(edit builders: List<PersonId>, ticks: Map<PersonId, Bool>) {
   builders.append(ticks.keys().filter(it => ticks.get(it) == true and not builders.has(it)))
 }
 
-// The team's answer, when they were asked who built a card that was on its way to Review.
+// The team's answer, when they were asked who built a card whose work was on its way to Review.
 pub type Handover { pub readonly card: CardId, pub readonly ticks: Map<PersonId, Bool> }
 
 // Those whom confirmed pairs have on the card were shown ticked too, in boxes that are locked.
@@ -116,10 +116,12 @@ pub fn Handover.new(board: Board, card: CardId, ticks: Map<PersonId, Bool>) -> H
   Handover { card, ticks: shown }
 }
 
-pub fn Handover.apply(self, edit card: Card, sessions: [Session]) {
-  card.other_builders.retain(person => @ticks.get(person) != false)
-  tick(edit card.named_builders, @ticks)
-  keep_named_builders(edit card, sessions)
+pub fn Handover.apply(self, edit board: Board) {
+  if edit board.cards.first_where(it => it.id == @card) is some(card) {
+    card.other_builders.retain(person => @ticks.get(person) != false)
+    tick(edit card.named_builders, @ticks)
+    keep_named_builders(edit card, board.sessions)
+  }
 }
 
 // Whoever the team has named is a builder, even if no confirmed pairs have them on the card.

@@ -36,6 +36,17 @@ pub fn merge_targets(board: Board, id: CardId) -> List<Card> {
   board.cards.filter(card => card.id != id and can_merge(card)).sorted_by(card => Int(card.stage))
 }
 
+pub fn Merge.check(self, board: Board) {
+  gone = board.card(@gone) else fail CardHasGone {}
+  kept = board.card(@kept) else fail CardHasGone {}
+  if @gone == @kept or not can_merge(gone) or not can_merge(kept) { fail CardHasGone {} }
+}
+
+// Whether it takes work into Review, so that the team has to say who built the card that goes.
+pub fn Merge.enters_review(self, board: Board) -> Bool {
+  board.card(@gone)?.is_open() == true and board.card(@kept)?.is_in(:review) == true
+}
+
 pub fn Merge.apply(self, edit board: Board) {
   spec before = old board
   claim succeeds == @is_possible(before)
@@ -75,10 +86,8 @@ pub fn Merge.apply(self, edit board: Board) {
     }
   }
 
-  gone = copy (board.card(@gone) else fail CardHasGone {})
-  kept = board.card(@kept) else fail CardHasGone {}
-  if @gone == @kept or not can_merge(gone) or not can_merge(kept) { fail CardHasGone {} }
-
+  @check(board)
+  gone = copy (board.card(@gone) else panic("it has just been checked"))
   for edit card in board.cards {
     if card.id == @kept { absorb(edit card, gone) }
     if card.id == @gone { card.is_removed = true }
