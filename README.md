@@ -26,6 +26,7 @@ It's written in Stet, whose pages are experimental. Serve it with `stet run`, an
 - **The search for pairs stays as it is,** though it may pass over a more urgent card.
 - **The whole board can be downloaded as a file, and opened again.** Opening asks first, replaces the board, and is one Undo step. A file is refused, with the reason, if it can't be read, repeats an id or has someone in two pairs. A saved board with any of those faults is unreadable, and is offered for download until it's dismissed.
 - **A part is listed** only while it's on a card in one of the four columns, or someone has days in it.
+- **Enter adds the part that was typed,** on a card or under "Already knows": the one of that name, whatever its capitals, or else a new one. Any other suggestion has to be picked, by mouse or arrow keys.
 - **Undo and Redo** reach only changes made on the same calendar day.
 - **A form or a question** that was opened before the board was cleared or replaced saves nothing, and says so. The same goes for one whose card has meanwhile been merged away or removed.
 - **Time off** shows its year whenever either date is outside this year.
@@ -97,7 +98,7 @@ These are only tested:
 - Whom a card's form offers to reserve, and when the page says that a reservation costs a pair or leaves someone with no card.
 - The estimate of who knows what, against a second way of working it out.
 - That Undo puts both cards of a merge back as they were, and that a merge saves none of its form's edits.
-- Which parts are listed, the year on time off, the reason that's given for refusing a file, that an unreadable board stays on offer, and that Undo and Redo stop at midnight.
+- Which part Enter adds, which parts are listed, the year on time off, the reason that's given for refusing a file, that an unreadable board stays on offer, and that Undo and Redo stop at midnight.
 - That a stale tab's form, Undo, or taking back pairs doesn't erase another tab's work. The browser has no lock, so of two saves within a few milliseconds, one may still be lost.
 
 ## Limits
@@ -135,4 +136,4 @@ These are only tested:
 
 ## Stet's parts
 
-It uses the look, sortable, data_table, undo, uploads' FileButton, avatar, icons, dialog, toasts, tabs, menus, tooltips and MultiSelect. It leaves out shortcuts, since it has few commands and each has a button. The reserved reviewer is a plain `<select>`, since its options are only names.
+It uses the look, sortable, data_table, undo, uploads' FileButton, avatar, icons, dialog, toasts, tabs, menus, tooltips and MultiSelect. MultiSelect gives Enter to its first option, so the list of parts starts with what was typed. It leaves out shortcuts, since it has few commands and each has a button. The reserved reviewer is a plain `<select>`, since its options are only names.

@@ -74,7 +74,7 @@ test "a mistyped part isn't listed anywhere once it's taken off its card" {
   tab.click("Board")
   tab.click("Add a card")
   tab.press_in("Parts of the product", "down")
-  expect tab.texts(css("[role=option]")) == ["Billing", "Search"]
+  expect tab.texts(css("[role=option]")) == ["Type a name, or pick one", "Billing", "Search"]
 }
 
 // What has become of a part, and whether it should then be listed.
@@ -127,5 +127,5 @@ test "every list has just the parts that are on a card, or that someone has days
   tab.click(screen)
   tab.click(button)
   tab.press_in(field, "down")
-  expect tab.texts(css("[role=option]")) == listed
+  expect tab.texts(css("[role=option]")) == ["Type a name, or pick one"] + listed
 }

@@ -67,3 +67,14 @@ test "Enter adds just what was typed, for every piece of a name, in any capitals
   tab.press("enter")
   expect tab.texts(css(".multi-select .chip")) == expected
 }
+
+test "the list starts with what was typed, and the arrow keys pick from the rest" {
+  tab = open_board(three_ready(), day: 1)
+  click_through(tab, "Board/Add a card")
+  tab.type(parts, "il")
+  expect tab.texts(css("[role=option]")) == ["il", "Billing", "Emails"]
+  for key in ["down", "down", "enter"] { tab.press(key) }
+  expect tab.texts(css(".multi-select .chip")) == ["Emails ×"]
+  tab.type(parts, "BILLING")
+  expect tab.texts(css("[role=option]")) == ["Billing"]
+}
