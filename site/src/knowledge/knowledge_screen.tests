@@ -1,6 +1,7 @@
-import test_tabs { css }
-import ../page_fixtures { monday_board, open_board }
-import ../rules/fixtures { march }
+import test_tabs { BrowserTab, css, role }
+import ../page_fixtures { click_through, monday_board, open_board }
+import ../rules/boards { Board, HeadStart }
+import ../rules/fixtures { ada, ben, billing, cy, di, filters, march, record, refunds, three_ready }
 import ../rules/sample { sample_board }
 
 with test_tabs
@@ -43,4 +44,35 @@ test "everyone's column is as wide as the rest, and a phone shows three of them"
     expect cells[2].x + cells[2].width < frame.x + frame.width
     expect not tab.overflows_horizontally(css("html"))
   }
+}
+
+// Ada and Ben have Refunds up to this day, when Ben goes home and Di takes his place.
+fn after_ben_goes_home(take board: Board, day: Int) -> BrowserTab {
+  for worked in 1..=day {
+    record(edit board, march(worked), [
+      (ada, refunds),
+      (ben, refunds),
+      (cy, filters),
+      (di, filters),
+    ])
+  }
+
+  (board.cards[0].stage, board.cards[1].stage) = (:building, :building)
+  tab = open_board(board, day: day)
+  click_through(tab, "Ben is in/Change pairs/Pair again for the rest of the day")
+  click_through(tab, "Move Di/Move to Refunds/Confirm pairs/Knowledge")
+  tab
+}
+
+test "someone who goes home at midday gets half a day" {
+  tab = after_ben_goes_home(three_ready(), 1)
+  expect tab.texts(css(".days"))[..8] == ["1.0", "0.5", "–", "0.5", "–", "–", "1.0", "0.5"]
+}
+
+test "half a day doesn't hide a part that rests on one person" {
+  head_starts: List<HeadStart> = [HeadStart { person: ada, part: billing, date: march(1) }]
+  tab = after_ben_goes_home(Board { ..three_ready(), head_starts }, 3)
+  expect tab.texts(css(".days"))[1] == "2.5"
+  tab.click(role(:tab, "Pairs"))
+  expect tab.has_text(css("#risks"), "Without Ada, nobody would know Billing.")
 }
