@@ -17,7 +17,7 @@ test "a day counts for each of its card's parts, and halves with each half-life"
   expect Knowledge(board, march(31)).tenths(ben, billing) == 0
 }
 
-test "a day is shared between the sessions that someone worked in" {
+test "a day is shared between its sessions" {
   var board = small_board()
   record(edit board, march(1), [(ada, refunds), (ben, refunds)])
   record(edit board, march(1), [(ada, filters), (ben, refunds)])
@@ -72,10 +72,10 @@ fn days_by_the_model(board: Board, person: PersonId, part: PartId, last_day: Int
   var total = 0.0
   for day in 1..=last_day {
     total /= 2.0.pow(1.0 / F64(board.settings.half_life))
-    worked =
-      board.sessions.filter(it => it.date == march(day)).filter_map(it => it.plan.card_of(person))
+    confirmed = board.sessions.filter(it => it.date == march(day))
+    worked = confirmed.filter_map(it => it.plan.card_of(person))
     on_part = worked.count(id => board.cards.any(card => card.id == id and card.parts.has(part)))
-    if on_part > 0 { total += F64(on_part) / F64(worked.size) }
+    if on_part > 0 { total += F64(on_part) / F64(confirmed.size) }
     if board.head_starts.has(HeadStart { person, part, date: march(day) }) {
       total += F64(3 * board.settings.days_to_know)
     }
@@ -111,4 +111,17 @@ test "the estimate agrees with a running total" (seed: u16) {
       expect (F64(known.tenths(person, part)) - exact).abs() < 0.500001
     }
   }
+}
+
+test "however often people come and go, one pair's day on a card is two days in all" (seed: u16) {
+  var rng = random.new(seed), board = small_board()
+  var team: List<PersonId> = [ada, ben, cy, di]
+  for _ in 0..=rng.below(6) {
+    rng.shuffle(edit team)
+    record(edit board, march(1), [(team[0], refunds), (team[1], refunds), (team[2], filters)])
+  }
+
+  known = Knowledge(board, march(1))
+  total = team.sum(person => known.days.get((person, billing)) else 0.0)
+  expect (total - 2.0).abs() < 0.000001
 }
