@@ -96,7 +96,7 @@ These are only tested:
 - Which of the allowed plans is chosen. Each preference has a test of what it's worth. Nobody is left idle who could take a card, on 1,000 long backlogs. The search may miss the best plan: it finds the most pairs that keep the builders for 1,000 small teams over seven days, and for 5,000 teams of four with tangled pasts. For six to ten people whose days start up to twelve hours apart, it missed a pair on about one board in 1,000, when that was measured without the rule about builders. It may also pass over a more urgent card when cards have been put back in Ready, or hours don't overlap.
 - That a proposal uses up the fewest cards. When someone who's in is reserved, or a pair could use up a card, the planner tries every seating of up to twelve people. Among 3,000 teams of four, it matches the model's pairs, urgency and cards used up on every such morning. With more people in, it has only the search above, which never used up a needless card on 300 crowded boards of six to ten. In each of ten sets of five twelve-week trials, fewer than one finished card in ten has no reviewer. In the first set it's 1 of 119.
 - Whom a card's form offers to reserve, and when the page says that a reservation costs a pair or leaves someone with no card.
-- The estimate of who knows what, against a second way of working it out.
+- The estimate of who knows what, against a second way of working it out, and that nobody gets more of a day than their share.
 - That Undo puts both cards of a merge back as they were, and that a merge saves none of its form's edits.
 - Which part Enter adds, which parts are listed, the year on time off, the reason that's given for refusing a file, that an unreadable board stays on offer, and that Undo and Redo stop at midnight.
 - That a stale tab's form, Undo, or taking back pairs doesn't erase another tab's work. The browser has no lock, so of two saves within a few milliseconds, one may still be lost.
@@ -104,6 +104,7 @@ These are only tested:
 ## Limits
 
 - The three settings are fixed, and the page has no controls for them: days halve every 60, it takes three to know a part, and a pair shares three hours. So someone who works less than that never pairs.
+- The page doesn't know the hour. So each time that a day's pairs were confirmed counts for an equal share of that day in Knowledge, for everyone, and on days already recorded too. Someone who leaves at ten, or at four, gets half a day if the rest pair again once, and a whole day if they don't.
 - The board is in one browser until it's downloaded. Clearing the browser's data erases it, and a browser that's killed can lose its last minute of saves.
 - The page doesn't remember a proposal that was never confirmed, as the owner has decided. Such pairs are worked out afresh after each change. So once one card has gone to Review, the others' pairs may be reshuffled, and the next card's question can tick people who didn't build it and miss those who did. It also doesn't tick anyone from an earlier day that was never confirmed. The team is always asked, and can correct the ticks. Confirming in the morning avoids all this.
 - A proposal takes about 0.1 s for 22 people, and 0.7 s for 40. If some of them share hours with nobody, that's about 0.4 s and 3 s, and over 10 s for 40 if there are also more cards in Building than pairs. A forecast takes that long for each day ahead. If there are reservations and people are left unpaired, explaining their cost can take two more proposals.
@@ -112,7 +113,7 @@ These are only tested:
 
 - A card's "yesterday's pair" is the last pair that was confirmed on that card before the day, however long ago. So Monday follows Friday even if someone else worked on Saturday, and a card that comes back from review gets one of its pair back. If the card had several pairs on that day, it's the last of them that has someone in.
 - A day when nobody works shows the next working day.
-- A day on a card counts for each of its parts, and halves every 60 days. Three such days mean knowing a part, and "already knows" is worth nine. Pairing again at midday splits the day.
+- A day on a card counts for each of its parts, and halves every 60 days. Three such days mean knowing a part, and "already knows" is worth nine.
 - A pair shares at least three hours. Hours are on one clock, and can't cross midnight. Someone left over works alone.
 - A card's builders are those in its confirmed pairs, and those who are ticked on it. A card that has only ticks counts as built longest ago.
 - Once cards have their builders, the planner wants the most pairs, then the most urgent cards, and then to use up the fewest. After that it weighs familiarity, rare knowledge, fresh partners and shared hours.

@@ -25,9 +25,10 @@ pub fn Knowledge.new(board: Board, date: Date) -> Knowledge {
   for session in board.sessions {
     if session.date > date { continue }
     worth = fading(time.days_between(session.date, date), settings.half_life)
+
+    // The page doesn't know the hour, so a day's sessions count equally, whoever was in them.
+    share = worth / F64(session_counts[session.date])
     for seat in session.as_confirmed().seats {
-      // Someone who changed pairs partway through a day still only worked one day.
-      share = worth / F64(session_counts[(seat.person, session.date)])
       parts = parts_by_card.get(seat.card) else continue
       for part in parts { days.get_or_insert((seat.person, part), 0.0) += share }
     }
@@ -43,14 +44,9 @@ pub fn Knowledge.new(board: Board, date: Date) -> Knowledge {
   Knowledge { days, team: board.team().map(person => person.id), settings }
 }
 
-fn count_sessions(sessions: [Session]) -> Map<(PersonId, Date), Int> {
-  var counts = Map<(PersonId, Date), Int>()
-  for session in sessions {
-    for seat in session.as_confirmed().seats {
-      counts.get_or_insert((seat.person, session.date), 0) += 1
-    }
-  }
-
+fn count_sessions(sessions: [Session]) -> Map<Date, Int> {
+  var counts = Map<Date, Int>()
+  for session in sessions { counts.get_or_insert(session.date, 0) += 1 }
   counts
 }
 
