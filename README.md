@@ -99,19 +99,22 @@ These are only tested:
 - The estimate of who knows what, against a second way of working it out, and that nobody gets more of a day than their share.
 - That Undo puts both cards of a merge back as they were, and that a merge saves none of its form's edits.
 - Which part Enter adds, which parts are listed, the year on time off, the reason that's given for refusing a file, that an unreadable board stays on offer, and that Undo and Redo stop at midnight.
-- That a stale tab's form, Undo, or taking back pairs doesn't erase another tab's work. The browser has no lock, so of two saves within a few milliseconds, one may still be lost.
+- That a stale tab's form, Undo, or taking back pairs doesn't erase another tab's work. A save can still be lost, as the limits say.
 
 ## Limits
 
 - The three settings are fixed, and the page has no controls for them: days halve every 60, it takes three to know a part, and a pair shares three hours. So someone who works less than that never pairs.
 - The page doesn't know the hour. So each time that a day's pairs were confirmed counts for an equal share of that day in Knowledge, for everyone, and on days already recorded too. Someone who leaves at ten, or at four, gets half a day if the rest pair again once, and a whole day if they don't.
 - The board is in one browser until it's downloaded. Clearing the browser's data erases it, and a browser that's killed can lose its last minute of saves.
+- The browser has no lock, so a save in one tab can erase another tab's, and neither says so. That takes two saves close together, but while a tab is busy planning for a large team, they can be seconds apart. It has been seen with 40 people.
 - The page doesn't remember a proposal that was never confirmed, as the owner has decided. Such pairs are worked out afresh after each change. So once one card has gone to Review, the others' pairs may be reshuffled, and the next card's question can tick people who didn't build it and miss those who did. It also doesn't tick anyone from an earlier day that was never confirmed. The team is always asked, and can correct the ticks. Confirming in the morning avoids all this.
 - A proposal takes about 0.1 s for 22 people, and 0.7 s for 40. If some of them share hours with nobody, that's about 0.4 s and 3 s, and over 10 s for 40 if there are also more cards in Building than pairs. A forecast takes that long for each day ahead. If there are reservations and people are left unpaired, explaining their cost can take two more proposals.
+- Pairs can say that someone is "staying on" a card when they aren't. That happens on a confirmed day, if a card comes back from Review or two are merged.
+- A part's capitals can't be corrected. Once it's been saved as "PAyroll", typing "Payroll" gives that part again, even if it's no longer in use.
 
 ## Where the brief was silent
 
-- A card's "yesterday's pair" is the last pair that was confirmed on that card before the day, however long ago. So Monday follows Friday even if someone else worked on Saturday, and a card that comes back from review gets one of its pair back. If the card had several pairs on that day, it's the last of them that has someone in.
+- A card's "yesterday's pair" is the last pair that was confirmed on that card before the day, however long ago. A card's last pair is its own, even if that was one person on a Saturday. So Monday follows Friday only for the cards that nobody built in between, and a card that comes back from review gets one of its pair back. If the card had several pairs on that day, it's the last of them that has someone in.
 - A day when nobody works shows the next working day.
 - A day on a card counts for each of its parts, and halves every 60 days. Three such days mean knowing a part, and "already knows" is worth nine.
 - A pair shares at least three hours. Hours are on one clock, and can't cross midnight. Someone left over works alone.
