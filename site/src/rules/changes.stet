@@ -1,10 +1,10 @@
 // Every change that the page can make to the board, so that one claim can cover them all.
 import time { Date }
 import extra/sortable/moves
-import ./boards { Board, Edition }
+import ./boards { Board, Edition, is_recorded }
 import ./cards { Card, CardId, Stage }
 import ./days
-import ./edits { CardEntry, Handover, Opened, PersonEntry }
+import ./edits { CardEntry, Handover, Opened, PersonEntry, keeps }
 import ./files { BoardFile }
 import ./merges { Merge }
 import ./mornings { Morning }
@@ -54,7 +54,9 @@ spec fn successor(change: Change, card: CardId) -> CardId {
 spec fn unticks(change: Change, person: PersonId, card: CardId) -> Bool {
   match change {
     :save_card(opened, entry) => opened?.id == card and entry.ticks.get(person) == false
-    else => answer_in(change) is some(answer) and answer.card == card and answer.ticks.get(person) == false
+    else => answer_in(change) is some(answer)
+      and answer.card == card
+      and answer.ticks.get(person) == false
   }
 }
 
@@ -206,7 +208,8 @@ fn Change.apply(self, edit board: Board) {
   // No work enters Review without the team saying who built it, on its own card or on another.
   claim fails or self is :open_file(_) or every now in board.cards {
     every id: CardId {
-      if now.is_in(:review) and (id == now.id or successor(self, id) == now.id) {
+      has_its_work = id == now.id or (successor(self, id) == now.id and before.repeats_no_id())
+      if now.is_in(:review) and has_its_work {
         answer_in(self)?.card == id
           or any card in before.cards { card.id == id and card.is_in(:review) }
       }
@@ -217,9 +220,7 @@ fn Change.apply(self, edit board: Board) {
   claim if succeeds and answer_in(self) is some(answer) {
     board.card(successor(self, answer.card)) is some(card)
       and (card.stage == :review or self is :merge_cards(_, _))
-      and every person, is_ticked in answer.ticks {
-        not is_ticked or (board.has_built(person, card) and card.names(person))
-      }
+      and answer.is_kept_on(card, board)
   }
 
   // Nobody's record can pass to someone else, and a real board never comes to be the sample.
@@ -252,38 +253,117 @@ fn Change.apply(self, edit board: Board) {
       move.apply(edit board.cards, card => card.id)
       if edit board.card(move.id) is some(card) { card.stage = stage }
     }
-    :enter_review(answer, drop) => {
-      check_on_board(board, answer.card)
-      if drop is some(move) { move.apply(edit board.cards, card => card.id) }
-      answer.apply(edit board)
-      if edit board.card(answer.card) is some(card) { card.stage = :review }
-    }
+    :enter_review(answer, drop) => enter_review(edit board, answer, drop)
     :card(id, change) => {
       check_on_board(board, id)
       if edit board.card(id) is some(card) { change.apply(edit card) }
     }
-    :merge_cards(merge, answer) => {
-      merge.check(board)
-      if answer is some(it) {
-        if it.card != merge.gone { fail Unasked {} }
-        it.apply(edit board)
-      } else if merge.enters_review(board) {
-        fail Unasked {}
-      }
-
-      merge.apply(edit board)
-      prove board.cards.size == before.cards.size
-      prove every at in 0..before.cards.size {
-        (card, now) = (before.cards[at], board.cards[at])
-        now.id == card.id
-          and now.stage == card.stage
-          and now.is_removed == (card.is_removed or card.id == merge.gone)
-      }
-    }
+    :merge_cards(merge, answer) => merge_cards(edit board, merge, answer)
     :save_person(opened, entry, today) => edits.save_person(edit board, opened, entry, today)
     :person(id, change) => if edit board.person(id) is some(person) { change.apply(edit person) }
     :clear_sample => if board.is_sample { board.replace_with(Board {}) }
     :open_file(file) => board.replace_with(file.board)
+  }
+}
+
+fn enter_review(edit board: Board, answer: Handover, drop: moves.Move<CardId>?) {
+  spec before = old board
+  claim fails == (before.card(answer.card)?.is_removed != false)
+  claim if fails { identical(board, before) }
+  claim identical(board, Board { ..before, cards: board.cards })
+  claim if before.repeats_no_id() { board.repeats_no_id() }
+  claim every card in before.cards {
+    any now in board.cards { follows_answer(answer, card, now) }
+  }
+
+  claim every now in board.cards {
+    any card in before.cards { follows_answer(answer, card, now) }
+  }
+
+  claim if succeeds {
+    board.card(answer.card) is some(card)
+      and card.stage == :review
+      and answer.is_kept_on(card, board)
+  }
+
+  check_on_board(board, answer.card)
+  if drop is some(move) { move.apply(edit board.cards, card => card.id) }
+  spec moved = board
+  answer.apply(edit board)
+  if edit board.card(answer.card) is some(card) { card.stage = :review }
+  prove board.cards.map(card => card.id) == moved.cards.map(card => card.id)
+  prove every at in 0..moved.cards.size { follows_answer(answer, moved.cards[at], board.cards[at]) }
+  prove every card in before.cards { moved.cards.has(card) }
+  prove every card in moved.cards { before.cards.has(card) }
+}
+
+spec fn follows_answer(answer: Handover, card: Card, now: Card) -> Bool {
+  now.id == card.id
+    and now.asked_reviewer == card.asked_reviewer
+    and now.is_removed == card.is_removed
+    and (now.stage == card.stage or card.id == answer.card)
+    and every person: PersonId {
+      keeps(card, now, person) or (card.id == answer.card and answer.ticks.get(person) == false)
+    }
+}
+
+// The ticks are for the card that goes, so the one that stays keeps its own builders.
+fn merge_cards(edit board: Board, merge: Merge, answer: Handover?) {
+  spec before = old board
+  spec change = Change.merge_cards(merge, answer)
+  claim fails == is_refused(change, before)
+  claim if fails { identical(board, before) }
+  claim identical(board, Board { ..before, cards: board.cards, sessions: board.sessions })
+  claim board.cards.size == before.cards.size and board.sessions.size == before.sessions.size
+  claim if before.repeats_no_id() { board.repeats_no_id() }
+  claim every at in 0..before.sessions.size {
+    board.sessions[at].as_confirmed() == before.sessions[at].as_confirmed()
+  }
+
+  claim fails or every at in 0..before.cards.size {
+    (card, now) = (before.cards[at], board.cards[at])
+    now.id == card.id
+      and now.stage == card.stage
+      and now.is_removed == (card.is_removed or card.id == merge.gone)
+      and (now.asked_reviewer == card.asked_reviewer
+        or may_reserve(change, before, card, now.asked_reviewer))
+  }
+
+  claim every at in 0..before.cards.size {
+    (card, now) = (before.cards[at], board.cards[at])
+    every person: PersonId {
+      (card.id == merge.gone or not before.has_built(person, card) or board.has_built(person, now))
+        and (not card.names(person) or now.names(person) or unticks(change, person, card.id))
+    }
+  }
+
+  claim if succeeds and answer is some(it) {
+    board.card(merge.kept) is some(card) and it.is_kept_on(card, board)
+  }
+
+  merge.check(board)
+  if answer is some(it) {
+    if it.card != merge.gone { fail Unasked {} }
+    it.apply(edit board)
+  } else if merge.enters_review(board) {
+    fail Unasked {}
+  }
+
+  spec answered = board
+  prove answered.cards.map(card => card.id) == before.cards.map(card => card.id)
+  prove answered.card(merge.gone)?.asked_reviewer == before.card(merge.gone)?.asked_reviewer
+  prove merge.is_possible(answered)
+  merge.apply(edit board)
+  prove every at in 0..before.cards.size {
+    every person: PersonId { keeps(answered.cards[at], board.cards[at], person) }
+  }
+
+  prove every person: PersonId {
+    every id: CardId {
+      if is_recorded(before.sessions, person, id) {
+        is_recorded(board.sessions, person, successor(change, id))
+      }
+    }
   }
 }
 

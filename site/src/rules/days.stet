@@ -2,7 +2,7 @@
 import time { Date }
 import ./boards { Board, Session }
 import ./cards { Card }
-import ./edits { keep_named_builders }
+import ./edits { differs_only_in_builders, keep_named_builders, keeps }
 import ./lists { add_missing }
 import ./mornings { Morning }
 import ./people { PersonId }
@@ -22,6 +22,11 @@ pub fn confirm(edit board: Board, date: Date, plan: Plan) -> Bool {
       and board.sessions.last() is some(added)
       and added.plan == plan
       and added.date == date
+  }
+
+  claim board.cards.size == (old board.cards).size
+  claim every at, card in old board.cards {
+    board.cards[at] == card or board.cards[at] == Card { ..card, stage: :building }
   }
 
   // Confirming never voids a reservation.
@@ -74,11 +79,29 @@ pub fn take_back(edit board: Board, date: Date, seen: Plan) {
     else => identical(board, old board)
   }
 
+  // Whoever the team has named stays a builder, and so does every builder of a card in Review.
+  claim board.cards.size == (old board.cards).size
+  claim every at in 0..board.cards.size {
+    (card, now) = ((old board.cards)[at], board.cards[at])
+    differs_only_in_builders(Card { ..card, stage: now.stage }, now) and every person: PersonId {
+      is_named = card.names(person) or card.is_in(:review)
+      keeps(card, now, person)
+        and (not (is_named and (old board).has_built(person, card)) or board.has_built(person, now))
+    }
+  }
+
+  // A card leaves Building only if no later day has built it.
+  claim every at in 0..board.cards.size {
+    (card, now) = ((old board.cards)[at], board.cards[at])
+    now.stage == card.stage
+      or (now.stage == :ready and every session in board.sessions {
+        session.date <= date or not session.plan.is_staffed(card.id)
+      })
+  }
+
   // A card in Review was there already, and only its lists of builders may have changed.
   claim every now in board.cards {
-    now.stage != :review or any card in old board.cards {
-      now == Card { ..card, other_builders: now.other_builders, named_builders: now.named_builders }
-    }
+    now.stage != :review or any card in old board.cards { differs_only_in_builders(card, now) }
   }
 
   at = board.sessions.find_last_where(session => session.date == date) else return

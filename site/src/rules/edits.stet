@@ -117,6 +117,18 @@ pub fn Handover.new(board: Board, card: CardId, ticks: Map<PersonId, Bool>) -> H
 }
 
 pub fn Handover.apply(self, edit board: Board) {
+  spec before = old board
+  claim identical(board, Board { ..before, cards: board.cards })
+  claim board.cards.size == before.cards.size
+  claim every at in 0..before.cards.size {
+    (card, now) = (before.cards[at], board.cards[at])
+    differs_only_in_builders(card, now) and every person: PersonId {
+      (card.id == @card and @ticks.get(person) == false) or keeps(card, now, person)
+    }
+  }
+
+  claim if board.card(@card) is some(card) { @is_kept_on(card, board) }
+
   if edit board.cards.first_where(it => it.id == @card) is some(card) {
     card.other_builders.retain(person => @ticks.get(person) != false)
     tick(edit card.named_builders, @ticks)
@@ -124,8 +136,33 @@ pub fn Handover.apply(self, edit board: Board) {
   }
 }
 
+// Whether everyone who was ticked is named on this card, and counts as having built it.
+pub spec fn Handover.is_kept_on(self, card: Card, board: Board) -> Bool {
+  every person: PersonId {
+    if @ticks.get(person) == true { card.names(person) and board.has_built(person, card) }
+  }
+}
+
+pub spec fn differs_only_in_builders(card: Card, now: Card) -> Bool {
+  now == Card { ..card, other_builders: now.other_builders, named_builders: now.named_builders }
+}
+
+// Whether someone who was ticked on the card still is, and someone who was named still is.
+pub spec fn keeps(card: Card, now: Card, person: PersonId) -> Bool {
+  (not card.other_builders.has(person) or now.other_builders.has(person))
+    and (not card.names(person) or now.names(person))
+}
+
 // Whoever the team has named is a builder, even if no confirmed pairs have them on the card.
 pub fn keep_named_builders(edit card: Card, sessions: [Session]) {
+  claim differs_only_in_builders(old card, card)
+  claim every person: PersonId {
+    keeps(old card, card, person)
+      and (not card.names(person)
+        or card.other_builders.has(person)
+        or is_recorded(sessions, person, card.id))
+  }
+
   unrecorded = card.named_builders.filter(person => not is_recorded(sessions, person, card.id))
   add_missing(edit card.other_builders, unrecorded)
   card.named_builders.retain(person => not unrecorded.has(person))
@@ -145,6 +182,8 @@ pub fn save_person(
   entry: PersonEntry,
   today: Date,
 ) {
+  claim identical(board.cards, old board.cards)
+
   id = opened?.id
     else PersonId(next_number(board.people.map(person => Int(person.id)), board.retired_id))
   is_new = board.person(id) is none
