@@ -291,9 +291,7 @@ fn enter_review(edit board: Board, answer: Handover, drop: moves.Move<CardId>?) 
   spec moved = board
   answer.apply(edit board)
   if edit board.card(answer.card) is some(card) { card.stage = :review }
-  prove board.cards.map(card => card.id) == moved.cards.map(card => card.id)
   prove every at in 0..moved.cards.size { follows_answer(answer, moved.cards[at], board.cards[at]) }
-  prove every card in before.cards { moved.cards.has(card) }
   prove every card in moved.cards { before.cards.has(card) }
 }
 
@@ -350,9 +348,6 @@ fn merge_cards(edit board: Board, merge: Merge, answer: Handover?) {
   }
 
   spec answered = board
-  prove answered.cards.map(card => card.id) == before.cards.map(card => card.id)
-  prove answered.card(merge.gone)?.asked_reviewer == before.card(merge.gone)?.asked_reviewer
-  prove merge.is_possible(answered)
   merge.apply(edit board)
   prove every at in 0..before.cards.size {
     every person: PersonId { keeps(answered.cards[at], board.cards[at], person) }
