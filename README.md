@@ -22,7 +22,8 @@ It's written in Stet, whose pages are experimental. Serve it with `stet run`, an
 - **A reviewer can be reserved,** changed or released on a card's form, in Ready or Building. One person may be reserved for several cards. Keeping them off the card is a rule of the day, even if it costs a pair or leaves them with no card, which the page then explains.
 - **In Review,** the reserved person is proposed whenever they're in. While they're away someone stands in, and the reservation is kept. Picking a reviewer there reserves them, and being proposed doesn't.
 - **A reservation is void** while its person has left or counts as a builder. They can still be ticked as one, with a note. A void reservation binds nothing, and the card says so and why, until it's changed or released, or the card is done.
-- **Two cards can be merged** from the form of the one that goes, if both are in Ready, Building or Review. The page asks first, and a yes closes the form without saving its edits. The picked card keeps its title, stage, place and reviewer, gains the parts that it lacked, and takes over the other's reservation if it has none. Days on the other card count in Knowledge as they did. If a card in Ready or Building is merged into one in Review, the page then asks who built the card that goes, with the same starting ticks as if it were sent there. The picked card keeps its own builders, and canceling changes nothing. A merge is one Undo step, with any ticks. If either card has meanwhile been removed, merged away or finished, nothing changes, and the page says so.
+- **Two cards can be merged** from the form of the one that goes, if both are in Ready, Building or Review. The page asks first, and a yes closes the form without saving its edits. The picked card keeps its title, stage, place and reviewer, gains the parts that it lacked, and takes over the other's reservation if it has none. Days on the other card count in Knowledge as they did. A merge is one Undo step. If either card has meanwhile been removed, merged away or finished, nothing changes, and the page says so.
+- **Merging a card in Ready or Building into one in Review** also asks who built the card that goes, with the same starting ticks as if it were sent there. Accepting saves the ticks and the merge as one Undo step. Canceling changes nothing, and leaves the form open. The picked card keeps its own builders.
 - **The search for pairs stays as it is,** though it may pass over a more urgent card.
 - **The whole board can be downloaded as a file, and opened again.** Opening asks first, replaces the board, and is one Undo step. A file is refused, with the reason, if it can't be read, repeats an id or has someone in two pairs. A saved board with any of those faults is unreadable, and is offered for download until it's dismissed.
 - **A part is listed** only while it's on a card in one of the four columns, or someone has days in it.
@@ -66,7 +67,7 @@ The rules below are proved, within three bounds:
 - A card forgets a builder only when they're unticked on it, or when pairs are taken back that had them on it, or on a card that was merged into it. Taking back pairs never forgets someone who was ticked, or any builder of a card in Review. A card that's merged away passes its builders on.
 - Who's reserved for a card changes only when that's edited on its form, when its reviewer is picked, or when a card is merged into it while it has nobody reserved. That the form and the pick save the choice is only tested.
 - A card leaves Building only when it's moved, removed or merged away, or when pairs are taken back and no later day has built it.
-- Nothing is saved to a card that has been removed or merged away. Such a change is refused, and leaves the board as it was. That the page then says so is only tested.
+- An edit, an answer or a move for a card that has been removed or merged away is refused, and leaves the board as it was. That the page then says so is only tested.
 - No person or card is dropped from the record, and no two people, cards or parts get the same id. Only the sample can be cleared.
 - The page clears the sample, opens a file, takes back pairs, merges cards or deletes an unreadable board only after someone has answered yes in a dialog (app.stet).
 
@@ -114,7 +115,7 @@ These are only tested:
 
 ## Where the brief was silent
 
-- A card's "yesterday's pair" is the last pair that was confirmed on that card before the day, however long ago. A card's last pair is its own, even if that was one person on a Saturday. So Monday follows Friday only for the cards that nobody built in between, and a card that comes back from review gets one of its pair back. If the card had several pairs on that day, it's the last of them that has someone in.
+- A card's "yesterday's pair" is the last pair that was confirmed on that card before the day, however long ago. That's so even if it was one person on a Saturday, so Monday follows Friday only on cards that nobody built in between. A card that comes back from review gets one of its pair back. If the card had several pairs on that day, it's the last of them that has someone in.
 - A day when nobody works shows the next working day.
 - A day on a card counts for each of its parts, and halves every 60 days. Three such days mean knowing a part, and "already knows" is worth nine.
 - A pair shares at least three hours. Hours are on one clock, and can't cross midnight. Someone left over works alone.

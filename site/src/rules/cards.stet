@@ -21,9 +21,9 @@ pub data Card is Json {
   stage: Stage = :ready,
   // People who built some of it on days that weren't recorded here.
   other_builders: List<PersonId> = [],
-  // People in its confirmed pairs whom the team has also named as having built it. They join the
-  // other builders only if those pairs are taken back, or their first day would show them
-  // returning.
+  // People in its confirmed pairs whom the team has also named as having built it. They become
+  // other builders if those pairs are taken back. Any sooner, and their first day on the card would
+  // show them as returning to it.
   named_builders: List<PersonId> = [],
   // Who's reserved to review it, though that may be void (reservations.stet).
   asked_reviewer: PersonId? = none,
@@ -33,6 +33,7 @@ pub data Card is Json {
 
 pub fn Card.is_in(self, stage: Stage) -> Bool { @stage == stage and not @is_removed }
 
+// Whether they were ticked on its form, or shown ticked in an answer to who built it.
 pub spec fn Card.names(self, person: PersonId) -> Bool {
   @other_builders.has(person) or @named_builders.has(person)
 }
