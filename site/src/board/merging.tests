@@ -5,20 +5,12 @@ import ../page_fixtures { choose_file, click_through, on_pair, open_board, ticke
 import ../rules/boards { Board }
 import ../rules/cards { Stage }
 import ../rules/fixtures {
-  ada, ben, cy, di, filters, march, money_back, record, refunds, search, three_ready,
+  ada, after_monday, ben, cy, di, march, money_back, record, refunds, search, three_ready,
 }
 
 with test_tabs
 
 const menu = "Merge into another card"
-
-// Ada and Ben were on Refunds on Monday, and Cy and Di were on Filters.
-fn after_monday() -> Board {
-  var board = three_ready()
-  record(edit board, march(1), [(ada, refunds), (ben, refunds), (cy, filters), (di, filters)])
-  (board.cards[0].stage, board.cards[1].stage) = (:building, :building)
-  board
-}
 
 fn on_the_board(board: Board, day: Int = 1) -> BrowserTab {
   tab = open_board(board, day: day)
@@ -132,7 +124,7 @@ test "the picked card takes over a reservation, unless it has its own" {
 }
 
 test "the picked card stays in Building, and its days count for the parts that it gains" {
-  tab = on_the_board(after_monday(), day: 2)
+  tab = on_the_board(after_monday(board: three_ready()), day: 2)
   merge(tab, "Money back", "Refunds")
   expect lane(tab, :building) == ["Refunds", "Billing", "Emails", "Filters", "Search"]
   expect lane(tab, :ready).is_empty()
@@ -168,7 +160,7 @@ test "a card in Done, a new card and the last card left have no merge" {
 }
 
 test "cards are offered with their stages, in the order of the columns" {
-  var board = after_monday()
+  var board = after_monday(board: three_ready())
   board.cards[0].stage = :review
   tab = on_the_board(board, day: 2)
   expect offers(tab, "Money back") == ["Filters Building", "Refunds Review"]
@@ -226,7 +218,7 @@ test "a merge goes by the cards as they are when the answer comes" {
 }
 
 test "a reviewer who built the card that went is replaced, until the merge is undone" {
-  var board = after_monday()
+  var board = after_monday(board: three_ready())
   board.cards[0].other_builders = [cy]
   (board.cards[2].stage, board.cards[2].asked_reviewer) = (:review, ada)
   tab = on_the_board(board, day: 2)
@@ -245,14 +237,14 @@ test "a reviewer who built the card that went is replaced, until the merge is un
 }
 
 test "one of yesterday's pair on the card that went stays on the merged card" {
-  tab = on_the_board(after_monday(), day: 2)
+  tab = on_the_board(after_monday(board: three_ready()), day: 2)
   merge(tab, "Refunds", "Money back")
   tab.click(role(:tab, "Pairs"))
   expect on_pair(tab, "Money back", ".who").count(it => it is "Ada stays" | "Ben stays") == 1
 }
 
 test "today's confirmed pairs stay as they were, and can be chosen again or taken back" {
-  tab = on_the_board(after_monday())
+  tab = on_the_board(after_monday(board: three_ready()))
   merge(tab, "Refunds", "Filters")
   expect tab.texts(css(".crew")) == ["Today: Cy and Di"]
   tab.click(role(:tab, "Pairs"))
@@ -272,7 +264,7 @@ test "today's confirmed pairs stay as they were, and can be chosen again or take
 }
 
 test "a board that was saved before cards could be merged still opens" {
-  text = json.encode(after_monday()).replace(`,"before_merges":null`, "")
+  text = json.encode(after_monday(board: three_ready())).replace(`,"before_merges":null`, "")
   expect not text.contains("before_merges")
   tab = open_board(Board {}, day: 2)
   tab.store(:local, "board", text)
@@ -359,7 +351,7 @@ test "neither the ticks nor the merge is saved if either card goes while the tea
 }
 
 test "the confirmed builders of a card that's merged into Review outlast their pairs" {
-  var board = after_monday()
+  var board = after_monday(board: three_ready())
   board.cards[2].stage = :review
   tab = on_the_board(board)
   merge(tab, "Refunds", "Money back")

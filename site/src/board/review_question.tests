@@ -3,7 +3,8 @@ import test_tabs { BrowserTab, css, role }
 import ../page_fixtures { click_through, open_board, ticked }
 import ../rules/boards { Board }
 import ../rules/fixtures {
-  ada, ben, cy, di, filters, march, record, refunds, set_stage, small_board, three_ready,
+  ada, after_monday, after_swapping, ben, cy, di, filters, march, record, refunds, set_stage,
+  small_board, three_ready,
 }
 
 with test_tabs
@@ -20,12 +21,6 @@ fn saved(tab: BrowserTab) -> Board { json.decode<Board>(tab.stored(:local, "boar
 fn ask_about_refunds(tab: BrowserTab) {
   tab.click("Board")
   tab.click("Send Refunds to Review")
-}
-
-fn confirmed_monday() -> Board {
-  var board = small_board()
-  record(edit board, march(1), [(ada, refunds), (ben, refunds), (cy, filters), (di, filters)])
-  board
 }
 
 test "a pair that was proposed but never confirmed isn't offered to review its own card" {
@@ -50,7 +45,7 @@ test "a pair that was proposed but never confirmed isn't offered to review its o
 }
 
 test "confirmed builders are locked, and ticking the others adds no knowledge" {
-  tab = open_board(confirmed_monday(), day: 1)
+  tab = open_board(after_monday(), day: 1)
   tab.click("Knowledge")
   grid = tab.texts(css(".days"))
   tab.click("Board")
@@ -66,7 +61,7 @@ test "confirmed builders are locked, and ticking the others adds no knowledge" {
 }
 
 test "a card that's dragged in from any stage waits for the answer, and lands where it was put" {
-  var board = confirmed_monday()
+  var board = after_monday()
   set_stage(edit board, refunds, :review)
   set_stage(edit board, filters, each(:ready, :building, :done))
   tab = open_board(board, day: 1)
@@ -80,7 +75,7 @@ test "a card that's dragged in from any stage waits for the answer, and lands wh
 }
 
 test "reordering Review asks nothing, and doesn't bring back a card that has just left it" {
-  var board = confirmed_monday()
+  var board = after_monday()
   for card in [refunds, filters] { set_stage(edit board, card, :review) }
   tab = open_board(board, day: 1)
   tab.click("Board")
@@ -106,7 +101,7 @@ test "the ticks follow today's changes by hand, whichever day the pairs screen w
 }
 
 test "pairs that are being chosen again count as unconfirmed" {
-  tab = open_board(confirmed_monday(), day: 1)
+  tab = open_board(after_monday(), day: 1)
   tab.click("Change pairs")
   tab.click("Pair again for the rest of the day")
   tab.click("Move Ada")
@@ -117,7 +112,7 @@ test "pairs that are being chosen again count as unconfirmed" {
 }
 
 test "someone who was ticked on the card's form starts ticked, and can be unticked" {
-  var board = confirmed_monday()
+  var board = after_monday()
   board.cards[0].other_builders = [cy]
   tab = open_board(board, day: 1)
   ask_about_refunds(tab)
@@ -180,7 +175,7 @@ test "whoever was shown ticked outlasts every day's pairs, wherever the card has
 }
 
 test "naming a card's builders doesn't change how their days are shown" {
-  tab = open_board(fixtures.after_swapping(), day: 2)
+  tab = open_board(after_swapping(), day: 2)
   tuesday = tab.texts(css(".who"))
   expect tuesday.has("Di joins")
   ask_about_refunds(tab)
@@ -191,7 +186,7 @@ test "naming a card's builders doesn't change how their days are shown" {
 }
 
 test "a card that was in Review before builders were named keeps them too, as the question says" {
-  var board = confirmed_monday()
+  var board = after_monday()
   set_stage(edit board, refunds, :review)
   text = json.encode(board).replace(`"named_builders":[],`, "")
   expect text != json.encode(board)

@@ -1,7 +1,7 @@
 import test_tabs { BrowserTab, css, role }
 import ../page_fixtures { click_through, monday_board, open_board }
 import ../rules/boards { Board, HeadStart }
-import ../rules/fixtures { ada, ben, billing, cy, di, filters, march, record, refunds, three_ready }
+import ../rules/fixtures { ada, billing, march, record_usual_pairs, refunds, three_ready }
 import ../rules/sample { sample_board }
 
 with test_tabs
@@ -48,16 +48,7 @@ test "everyone's column is as wide as the rest, and a phone shows three of them"
 
 // Ada and Ben have Refunds up to this day, when Ben goes home and Di takes his place.
 fn after_ben_goes_home(take board: Board, day: Int) -> BrowserTab {
-  for worked in 1..=day {
-    record(edit board, march(worked), [
-      (ada, refunds),
-      (ben, refunds),
-      (cy, filters),
-      (di, filters),
-    ])
-  }
-
-  (board.cards[0].stage, board.cards[1].stage) = (:building, :building)
+  for worked in 1..=day { record_usual_pairs(edit board, worked) }
   tab = open_board(board, day: day)
   click_through(tab, "Ben is in/Change pairs/Pair again for the rest of the day")
   click_through(tab, "Move Di/Move to Refunds/Confirm pairs/Knowledge")

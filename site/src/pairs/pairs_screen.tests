@@ -2,7 +2,9 @@ import json
 import test_tabs { BrowserTab, css, role, wait }
 import ../page_fixtures { monday_board, on_pair, open_board }
 import ../rules/boards { Board }
-import ../rules/fixtures { ada, ben, cy, di, filters, march, receipts, record, refunds }
+import ../rules/fixtures {
+  ada, after_monday, ben, cy, di, filters, march, receipts, record, refunds,
+}
 import ../rules/people { Hours }
 
 with test_tabs
@@ -239,8 +241,7 @@ test "a card keeps the one of yesterday's pair who went home early, if the other
 }
 
 test "pairing again keeps a card that was started that morning, unless it's changed by hand" {
-  var board = fixtures.small_board()
-  record(edit board, march(1), [(ada, refunds), (ben, refunds), (cy, filters), (di, filters)])
+  var board = after_monday()
   record(edit board, march(2), [(ada, refunds), (cy, refunds), (ben, receipts), (di, receipts)])
   fixtures.set_stage(edit board, filters, :done)
   fixtures.set_stage(edit board, receipts, :building)
@@ -265,8 +266,7 @@ test "a card whose last pair is away gets an older builder, even if people then 
 
 // Ada and Ben moved on from Refunds to Receipts at midday on Monday, and Ben is away on Tuesday.
 fn wanted_on_two_cards() -> Board {
-  var board = fixtures.small_board()
-  record(edit board, march(1), [(ada, refunds), (ben, refunds), (cy, filters), (di, filters)])
+  var board = after_monday()
   record(edit board, march(1), [(ada, receipts), (ben, receipts), (cy, filters), (di, filters)])
   fixtures.set_stage(edit board, receipts, :building)
   board.people[1].mark_away(march(2))
@@ -351,7 +351,7 @@ test "someone who's reserved for every card has none, and the page says why" {
 }
 
 test "the page says when a reservation costs a pair, though everyone has a card" {
-  var board = fixtures.after_monday()
+  var board = after_monday()
   board.cards[0].asked_reviewer = di
   board.cards[1].stage = :done
   for edit person in board.people[1..3] { person.mark_away(march(2)) }

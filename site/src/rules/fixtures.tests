@@ -17,11 +17,12 @@ pub const emails = PartId(3)
 pub const refunds = CardId(1)
 pub const filters = CardId(2)
 pub const receipts = CardId(3)
-pub const money_back = CardId(3)  // It takes the place of Receipts in `three_ready`.
+pub const money_back = CardId(4)
 
 // The first of March 2027 is a Monday.
 pub fn march(day: Int) -> Date { Date.of(2027, 3, day) else panic("not a day in March") }
 
+// Refunds and Filters are in Building, and Receipts is in Ready.
 pub fn small_board() -> Board {
   Board {
     people: [
@@ -39,6 +40,7 @@ pub fn small_board() -> Board {
   }
 }
 
+// Refunds, Filters and Money back are all in Ready.
 pub fn three_ready() -> Board {
   var board = small_board()
   board.parts.push(Part { id: emails, name: "Emails" })
@@ -68,23 +70,27 @@ pub fn set_stage(edit board: Board, id: CardId, stage: Stage) {
   if edit board.card(id) is some(card) { card.stage = stage }
 }
 
+// Ada and Ben built Refunds on this day in March, while Cy and Di built Filters.
+pub fn record_usual_pairs(edit board: Board, day: Int) {
+  record(edit board, march(day), [(ada, refunds), (ben, refunds), (cy, filters), (di, filters)])
+  for card in [refunds, filters] { set_stage(edit board, card, :building) }
+}
+
+// The board once the usual pairs have worked on Monday the first.
+pub fn after_monday(take board: Board = small_board()) -> Board {
+  record_usual_pairs(edit board, 1)
+  board
+}
+
 // Those who built each card on Monday swapped partners on Tuesday. On Wednesday the third, both of
 // Refunds' last pair are away.
 pub fn after_swapping() -> Board {
-  var board = small_board()
-  record(edit board, march(1), [(ada, refunds), (ben, refunds), (cy, filters), (di, filters)])
+  var board = after_monday()
   record(edit board, march(2), [(ada, refunds), (di, refunds), (cy, filters), (ben, filters)])
   for id in [ada, di] {
     change_person(edit board, id, person => person.mark_away(march(3)))
   }
 
-  board
-}
-
-// Ada and Ben built Refunds on Monday the first, while Cy and Di built Filters.
-pub fn after_monday() -> Board {
-  var board = small_board()
-  record(edit board, march(1), [(ada, refunds), (ben, refunds), (cy, filters), (di, filters)])
   board
 }
 

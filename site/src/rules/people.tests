@@ -1,7 +1,6 @@
-// The first of March 2027 is a Monday.
-fn march(day: Int) -> Date { Date.of(2027, 3, day) else panic("not a day in March") }
+import ./fixtures { march, small_board }
 
-fn ada() -> Person { Person { id: PersonId(1), name: "Ada" } }
+fn ada() -> Person { small_board().people[0] }
 
 fn days_in(person: Person) -> List<Int> {
   List.filled_by(9, index => index + 1).filter(day => person.is_available(march(day)))

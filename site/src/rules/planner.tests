@@ -3,8 +3,8 @@ import ./boards { HeadStart, Session }
 import ./cards { Card, CardId, Stage }
 import ./days
 import ./fixtures {
-  ada, ben, billing, change_person, cy, di, filters, march, receipts, record, refunds, search,
-  set_stage, small_board,
+  ada, after_monday, ben, billing, change_person, cy, di, filters, march, receipts, record, refunds,
+  search, set_stage, small_board,
 }
 import ./knowledge { Knowledge }
 import ./people { Hours, Person }
@@ -83,8 +83,7 @@ test "Ready cards that wait for their last pair don't hide the ones below them" 
 }
 
 test "pairing again partway through a day moves only those whose card is finished" {
-  var board = small_board()
-  record(edit board, march(1), [(ada, refunds), (ben, refunds), (cy, filters), (di, filters)])
+  var board = after_monday()
   set_stage(edit board, refunds, :review)
   plan = propose(board, march(1))
   expect [ada, ben].all(person => plan.is_on(person, receipts))

@@ -1,21 +1,18 @@
-const ada = PersonId(1)
-const ben = PersonId(2)
-const login = CardId(1)
-const refunds = CardId(2)
+import ./fixtures { ada, ben, filters, refunds }
 
 test "placing someone takes them off the card that they had" {
   var plan = Plan()
-  plan.place(ada, login)
-  plan.place(ben, login)
+  plan.place(ada, filters)
+  plan.place(ben, filters)
   plan.place(ada, refunds)
-  expect plan.crew(login) == [ben] and plan.crew(refunds) == [ada]
+  expect plan.crew(filters) == [ben] and plan.crew(refunds) == [ada]
 }
 
 test "swapping with someone who's free leaves the first one free" {
   var plan = Plan()
-  plan.place(ada, login)
+  plan.place(ada, filters)
   plan.swap(ada, ben)
-  expect plan.crew(login) == [ben] and plan.card_of(ada) is none
+  expect plan.crew(filters) == [ben] and plan.card_of(ada) is none
 }
 
 test "a saved plan can't be read if it has someone in two pairs" {
