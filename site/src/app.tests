@@ -1,7 +1,10 @@
 // A form can stay open while another tab changes the same card or person.
 import json
 import test_tabs { BrowserTab, css }
-import ./page_fixtures { choose_file, monday_board, open_board }
+import ./page_fixtures {
+  choose_file, clear_the_sample, click_through, monday_board, on_the_board, open_board, open_copy,
+  save_elsewhere, saved_board, saved_text,
+}
 import ./rules/boards { Board, HeadStart }
 import ./rules/fixtures { billing, cy, di, march, search }
 import ./rules/people { Hours }
@@ -37,18 +40,17 @@ test "saving a card makes just the edit in its form, whatever another tab has do
   set_time_limit(120s)
   mine = each(CardEdit.all)
   var board = monday_board()
-  tab = open_board(board)
-  tab.click("Board")
+  tab = on_the_board(board)
   tab.click("Edit Refunds")
   for theirs in CardEdit.all {
     if theirs != mine { theirs.make(edit board) }
   }
 
-  tab.store(:local, "board", json.encode(board), is_heard: each(true, false))
+  save_elsewhere(tab, board, is_heard: each(true, false))
   mine.fill_in(tab)
   tab.click("Save")
   mine.make(edit board)
-  expect json.decode<Board>(tab.stored(:local, "board") else "") == board
+  expect saved_board(tab) == board
 }
 
 type PersonEdit = nothing | name | hours | add_day | drop_day | add_part | drop_part
@@ -88,21 +90,16 @@ test "saving a person makes just the edit in their form, whatever another tab ha
     if theirs != mine { theirs.make(edit board) }
   }
 
-  tab.store(:local, "board", json.encode(board), is_heard: each(true, false))
+  save_elsewhere(tab, board, is_heard: each(true, false))
   mine.fill_in(tab)
   tab.click("Save")
   mine.make(edit board)
-  expect json.decode<Board>(tab.stored(:local, "board") else "") == board
+  expect saved_board(tab) == board
 }
 
 const nothing_was_saved = "The board has been cleared or replaced, so nothing was saved."
 
 fn sample_tab() -> BrowserTab { open_board(Board { ..monday_board(), is_sample: true }) }
-
-fn clear_the_sample(tab: BrowserTab) {
-  tab.click("Clear it and start your own")
-  tab.click("Clear everything")
-}
 
 test "a form that was opened on the sample doesn't rename a card of the team that replaced it" {
   tab = sample_tab()
@@ -113,11 +110,11 @@ test "a form that was opened on the sample doesn't rename a card of the team tha
   other.click("Add a card")
   other.type("Title", "Payroll")
   other.click("Save")
-  saved = other.stored(:local, "board")
+  saved = saved_text(other)
 
   tab.type("Title", "Returns")
   tab.click("Save")
-  expect tab.texts(css(".lane h3")) == ["Payroll"] and tab.stored(:local, "board") == saved
+  expect tab.texts(css(".lane h3")) == ["Payroll"] and saved_text(tab) == saved
   expect tab.is_visible(nothing_was_saved)
 }
 
@@ -137,7 +134,7 @@ table Prompt  | clicks: Str                    | answer: Str {
 }
 
 fn Prompt.open(self, tab: BrowserTab) {
-  for label in @clicks.split('/') { tab.click(label) }
+  click_through(tab, @clicks)
   if self is :new_card | :edit_card { tab.type("Title", "Returns") }
   if self is :new_person | :edit_person { tab.type("Name", "Zoe") }
   if self == :open_file { choose_file(tab, json.encode(monday_board())) }
@@ -147,7 +144,7 @@ type Replacement = clear | clear_and_undo | open_same_board
 
 fn Replacement.make(self, tab: BrowserTab) {
   if self == :open_same_board {
-    choose_file(tab, tab.stored(:local, "board") else "")
+    choose_file(tab, saved_text(tab) else "")
     tab.click("Replace the board")
   } else {
     clear_the_sample(tab)
@@ -161,21 +158,18 @@ test "no form or question saves anything once another tab has replaced the board
   tab = sample_tab()
   prompt.open(tab)
 
-  // This is in another browser, so that the test can choose whether the first tab hears of it.
-  other = test_tabs.open_blank_tab(browser: "other")
-  other.store(:local, "board", tab.stored(:local, "board"))
-  other.visit("/")
+  other = open_copy(tab, "/")
   (replacement, is_heard) = each(
     (Replacement.clear, true),
     (Replacement.clear_and_undo, false),
     (Replacement.open_same_board, true),
   )
   replacement.make(other)
-  saved = other.stored(:local, "board")
-  tab.store(:local, "board", saved, is_heard: is_heard)
+  saved = saved_text(other)
+  save_elsewhere(tab, saved_board(other), is_heard: is_heard)
 
   tab.click(prompt.answer)
-  expect tab.stored(:local, "board") == saved and tab.is_visible(nothing_was_saved)
+  expect saved_text(tab) == saved and tab.is_visible(nothing_was_saved)
 }
 
 test "every form and question still saves after another tab has made a change and undone it" {
@@ -186,10 +180,10 @@ test "every form and question still saves after another tab has made a change an
   other = test_tabs.open_tab("/")
   other.click("Cy is in")
   other.click("Undo")
-  saved = other.stored(:local, "board")
+  saved = saved_text(other)
 
   tab.click(prompt.answer)
-  expect tab.stored(:local, "board") != saved and not tab.is_visible(nothing_was_saved)
+  expect saved_text(tab) != saved and not tab.is_visible(nothing_was_saved)
 }
 
 test "a form doesn't save to a newcomer after Undo has taken away its own card or person" {

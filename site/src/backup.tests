@@ -1,22 +1,17 @@
 import json
 import random
 import test_tabs { BrowserTab, css, role }
-import ./page_fixtures { choose_file, monday_board, open_board }
+import ./page_fixtures {
+  choose_file, clear_the_sample, downloaded, monday_board, open_board, open_saved, saved_text,
+}
 import ./rules/fixtures { after_swapping }
 
 with test_tabs
 
 fn cut_off(size: Int) -> Text { json.encode(monday_board()).first_bytes(size) }
 
-fn open_saved(text: Str) -> BrowserTab {
-  tab = test_tabs.open_blank_tab()
-  tab.store(:local, "board", text)
-  tab.visit("/")
-  tab
-}
-
 test "an unreadable board is still offered for download after a change and a reload" {
-  tab = open_saved(cut_off(300))
+  tab = open_saved(cut_off(300), day: 1)
   tab.click("Confirm pairs")
   tab.reload()
   expect tab.has_text(css("main"), "couldn't be read")
@@ -32,10 +27,7 @@ fn Event.happen(self, tab: BrowserTab, edit owed: List<Text>, step: Int) {
     :change => if tab.is_visible("Chen is in") { tab.click("Chen is in") }
     :undo => if tab.is_enabled("Undo") { tab.click("Undo") }
     :reload => tab.reload()
-    :clear => if tab.is_visible("Clear it and start your own") {
-      tab.click("Clear it and start your own")
-      tab.click("Clear everything")
-    }
+    :clear => if tab.is_visible("Clear it and start your own") { clear_the_sample(tab) }
     :more_damage => {
       tab.click("Team")
       tab.click("Add a person")
@@ -56,7 +48,7 @@ fn Event.happen(self, tab: BrowserTab, edit owed: List<Text>, step: Int) {
 test "each unreadable board is offered in every tab until it's dismissed, whatever happens" {
   set_time_limit(120s)
   var rng = random.new(u16(each(0..8))), owed: List<Text> = [cut_off(300)]
-  tab = open_saved(cut_off(300))
+  tab = open_saved(cut_off(300), day: 1)
   other = test_tabs.open_tab("/")
   for step in 1..=8 {
     Event.all[rng.below(Event.all.size)].happen(tab, edit owed, step)
@@ -77,11 +69,6 @@ fn screens(tab: BrowserTab) -> List<List<Text>> {
   })
 }
 
-fn downloaded(tab: BrowserTab) -> Text {
-  tab.click("Download the board")
-  tab.downloads().last()?.text() else panic("nothing was downloaded")
-}
-
 test "a downloaded board opens the same in a fresh browser, after a yes and as one Undo step" {
   set_time_limit(120s)
   first = open_board(after_swapping(), day: 3)
@@ -92,7 +79,7 @@ test "a downloaded board opens the same in a fresh browser, after a yes and as o
   sample = screens(fresh)
   choose_file(fresh, text)
   fresh.click("Cancel")
-  expect fresh.stored(:local, "board") is none and fresh.is_disabled("Undo")
+  expect saved_text(fresh) is none and fresh.is_disabled("Undo")
 
   choose_file(fresh, text)
   fresh.click("Replace the board")
@@ -118,7 +105,7 @@ test "a file that's refused changes nothing, and the page says why" {
   expect tab.has_text(css(".toast"), "board.json wasn't opened.")
     and tab.has_text(css(".toast"), reason)
   expect not tab.is_visible("Replace the board") and tab.is_disabled("Undo")
-  expect tab.stored(:local, "board") == json.encode(after_swapping())
+  expect saved_text(tab) == json.encode(after_swapping())
 }
 
 test "changes by hand and picked leavers don't carry over to a board that's opened" {

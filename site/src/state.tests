@@ -1,5 +1,5 @@
 import test_tabs { css, wait }
-import ./page_fixtures { monday_board, open_board }
+import ./page_fixtures { monday_board, open_board, saved_text }
 
 with test_tabs
 
@@ -20,25 +20,25 @@ test "Undo and Redo reach a change until midnight, and no longer" {
   tab.click("Ada is in")
   tab.click("Ben is in")
   tab.click("Undo")
-  before = tab.stored(:local, "board")
+  before = saved_text(tab)
 
   past_midnight = each(-1m, 1s, 5m)
   wait(100s + past_midnight)
   button = each("Undo", "Redo")
   if tab.is_enabled(button) { tab.click(button) }
-  expect (tab.stored(:local, "board") == before) == (past_midnight > 0s)
+  expect (saved_text(tab) == before) == (past_midnight > 0s)
 }
 
 test "a new day's changes can be undone, back to the start of that day" {
   tab = open_board(monday_board(), time: 24h - 100s)
   tab.click("Ada is in")
-  before = tab.stored(:local, "board")
+  before = saved_text(tab)
 
   wait(100s + each(1s, 5m))
   tab.click("Ben is in")
   wait(1m)
   tab.click("Undo")
-  expect tab.stored(:local, "board") == before and tab.is_disabled("Undo")
+  expect saved_text(tab) == before and tab.is_disabled("Undo")
 }
 
 test "a saved board that repeats the id of a person, a card or a part is unreadable" {

@@ -1,13 +1,11 @@
-import json
 import test_tabs { css, role }
-import ../page_fixtures { monday_board, open_board }
+import ../page_fixtures { monday_board, on_the_board, open_board, save_elsewhere }
 import ../rules/fixtures { cy, di, march }
 
 with test_tabs
 
 test "a new card goes to the bottom of Ready, with a part that was typed but not entered" {
-  tab = open_board(monday_board())
-  tab.click("Board")
+  tab = on_the_board(monday_board())
   tab.click("Add a card")
   expect tab.is_disabled("Save")
   tab.type("Title", "Pins")
@@ -20,8 +18,7 @@ test "a new card goes to the bottom of Ready, with a part that was typed but not
 }
 
 test "a canceled edit is forgotten, and a removed card isn't built" {
-  tab = open_board(monday_board())
-  tab.click("Board")
+  tab = on_the_board(monday_board())
   tab.click("Edit Refunds")
   tab.type("Title", "Oops")
   tab.click("Cancel")
@@ -49,8 +46,7 @@ test "someone who joined a card this morning can't review it this afternoon" {
 }
 
 test "a card can be dragged to an empty stage" {
-  tab = open_board(monday_board(), day: 1)
-  tab.click("Board")
+  tab = on_the_board(monday_board(), day: 1)
   tab.drag(css("h3", text: "Filters"), css(".lane-done ul"))
   expect tab.texts(css(".lane-done h3")) == ["Filters"]
 }
@@ -59,8 +55,7 @@ test "a card's other builders are kept through a new title, until one is unticke
   var board = monday_board()
   board.cards[0].stage = :review
   board.cards[0].other_builders = [cy, di]
-  tab = open_board(board)
-  tab.click("Board")
+  tab = on_the_board(board)
   tab.click("Edit Refunds")
   expect tab.is_checked("Cy") and tab.is_checked("Di")
   tab.type("Title", "Returns")
@@ -79,11 +74,10 @@ test "a card's other builders are kept through a new title, until one is unticke
 test "saving a card keeps a builder whom another tab ticked while the form was open" {
   var board = monday_board()
   board.cards[0].stage = :review
-  tab = open_board(board)
-  tab.click("Board")
+  tab = on_the_board(board)
   tab.click("Edit Refunds")
   board.cards[0].other_builders = [cy]
-  tab.store(:local, "board", json.encode(board), is_heard: each(true, false))
+  save_elsewhere(tab, board, is_heard: each(true, false))
   tab.type("Title", "Returns")
   tab.click("Save")
   expect tab.texts(css(".reviewer .name")) == ["Di reviews"]
@@ -106,8 +100,7 @@ test "a card in Ready or Building names its only possible reviewer, even one who
   var board = fixtures.one_reviewer_each()
   board.cards[0].stage = each(:ready, :building)
   board.people[3].mark_away(march(3))
-  tab = open_board(board, day: 3)
-  tab.click("Board")
+  tab = on_the_board(board, day: 3)
   expect tab.has_text(css(".ticket", showing: "Refunds"), "Only Di could review it.")
   expect tab.texts(css(".ticket .notice"))
     == ["Only Di could review it.", "Only Ada could review it."]
@@ -117,12 +110,11 @@ test "a card with no possible reviewer says so until it's done" {
   var board = fixtures.one_reviewer_each()
   board.people[3].has_left = true
   board.cards[1].stage = :done
-  tab = open_board(board, day: 3)
-  tab.click("Board")
+  tab = on_the_board(board, day: 3)
   expect tab.texts(css(".ticket .notice"))
     == ["No reviewer exists: everyone on the team helped to build it."]
 
   board.people.clear()
-  tab.store(:local, "board", json.encode(board))
+  save_elsewhere(tab, board)
   expect tab.texts(css(".lane-ready .notice")) == ["No reviewer exists: nobody is on the team."]
 }

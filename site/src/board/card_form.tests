@@ -1,18 +1,12 @@
 import json
 import test_tabs { BrowserTab, css, role }
-import ../page_fixtures { on_pair, open_board }
+import ../page_fixtures { on_pair, on_the_board, reserve, saved_text }
 import ../rules/boards { Board }
 import ../rules/fixtures { after_monday, cy, di, march }
 
 with test_tabs
 
 const field = "Reserved reviewer"
-
-fn on_the_board(board: Board) -> BrowserTab {
-  tab = open_board(board, day: 2)
-  tab.click("Board")
-  tab
-}
 
 fn with_di_reserved() -> Board {
   var board = after_monday()
@@ -24,19 +18,13 @@ fn choices(tab: BrowserTab) -> List<Text> { tab.texts(css("select option")) }
 
 fn lines(tab: BrowserTab) -> List<Text> { tab.texts(css(".ticket :is(.reservation, .notice)")) }
 
-fn reserve(tab: BrowserTab, name: Str) {
-  tab.click("Edit Refunds")
-  tab.type(field, name)
-  tab.click("Save")
-}
-
 test "a reviewer is reserved, changed and released on the form, and shown on the card and its pair" {
   var board = after_monday()
   board.cards[0].stage = each(:ready, :building)
   board.cards.truncate(2)
-  tab = on_the_board(board)
+  tab = on_the_board(board, day: 2)
   for name in ["Di", "Cy", "Nobody"] {
-    reserve(tab, name)
+    reserve(tab, name, "Refunds")
     expected: List<Text> = if name == "Nobody" { [] } else { ["{name} is reserved to review it."] }
     expect lines(tab) == expected
     tab.click(role(:tab, "Pairs"))
@@ -47,7 +35,7 @@ test "a reviewer is reserved, changed and released on the form, and shown on the
 }
 
 test "a reservation is saved with the rest of the form, as one step" {
-  tab = on_the_board(after_monday())
+  tab = on_the_board(after_monday(), day: 2)
   tab.click("Edit Refunds")
   tab.type(field, "Di")
   tab.click("Cancel")
@@ -59,14 +47,14 @@ test "a reservation is saved with the rest of the form, as one step" {
   tab.click("Save")
   expect lines(tab) == ["Di is reserved to review it."]
   tab.click("Undo")
-  expect tab.stored(:local, "board") == json.encode(after_monday()) and tab.is_disabled("Undo")
+  expect saved_text(tab) == json.encode(after_monday()) and tab.is_disabled("Undo")
 }
 
 test "only possible reviewers are offered, in or away, going by the form's own ticks" {
   var board = after_monday()
   board.cards[0].other_builders = [cy]
   board.people[3].mark_away(march(2))
-  tab = on_the_board(board)
+  tab = on_the_board(board, day: 2)
   tab.click("Edit Refunds")
   expect choices(tab) == ["Nobody", "Di"]
   tab.click(role(:checkbox, "Cy"))
@@ -77,7 +65,7 @@ test "only possible reviewers are offered, in or away, going by the form's own t
 test "a new card can have a reviewer reserved, but one in Review or Done has no such field" {
   var board = after_monday()
   board.cards[0].stage = each(:review, :done)
-  tab = on_the_board(board)
+  tab = on_the_board(board, day: 2)
   tab.click("Add a card")
   tab.type("Title", "Pins")
   tab.type(field, "Ben")
@@ -88,7 +76,7 @@ test "a new card can have a reviewer reserved, but one in Review or Done has no 
 }
 
 test "ticking the reserved person voids the reservation, until they're unticked" {
-  tab = on_the_board(with_di_reserved())
+  tab = on_the_board(with_di_reserved(), day: 2)
   tab.click("Edit Refunds")
   expect tab.count(css("dialog .notice")) == 0
   tab.click(role(:checkbox, "Di"))
@@ -107,7 +95,7 @@ test "ticking the reserved person voids the reservation, until they're unticked"
 }
 
 test "a leaver's reservation is void, and Undo brings it back" {
-  tab = on_the_board(with_di_reserved())
+  tab = on_the_board(with_di_reserved(), day: 2)
   tab.click("Team")
   tab.click("Remove Di from the team")
   tab.click("Board")
@@ -119,7 +107,7 @@ test "a leaver's reservation is void, and Undo brings it back" {
 test "a void reservation is shown until it's changed or released, or the card is done" {
   var board = with_di_reserved()
   board.people[3].has_left = true
-  tab = on_the_board(board)
+  tab = on_the_board(board, day: 2)
   tab.click("Edit Refunds")
   tab.type("Parts of the product", "Maps")
   tab.click("Save")
@@ -132,7 +120,7 @@ test "a void reservation is shown until it's changed or released, or the card is
       expect tab.count(css(".void")) == 1
       tab.click("Send Refunds to Done")
     }
-    name => reserve(tab, name)
+    name => reserve(tab, name, "Refunds")
   }
 
   expect tab.count(css(".void")) == 0

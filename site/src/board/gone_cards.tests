@@ -1,7 +1,7 @@
 // A card's form or question can stay open while another tab takes the card off the board.
 import json
-import test_tabs { BrowserTab, css, open_tab, role }
-import ../page_fixtures { click_through, open_board }
+import test_tabs { css, open_tab }
+import ../page_fixtures { click_through, open_board, pick_to_merge, save_elsewhere, saved_text }
 import ../rules/cards { Stage }
 import ../rules/fixtures { ada, ben, three_ready }
 
@@ -30,15 +30,14 @@ test "an answer or an edit for a card that has gone changes nothing, and the pag
   if each(true, false) {
     other.click("Remove card")
   } else {
-    other.click("Merge into another card")
-    other.click(role(:menuitem, "Money back"))
+    pick_to_merge(other, "Money back")
     click_through(other, "Merge/Merge")
   }
 
-  saved = other.stored(:local, "board")
+  saved = saved_text(other)
   expect other.texts(css(".lane h3")) == ["Filters", "Money back"]
   tab.click(answer)
-  expect tab.stored(:local, "board") == saved and tab.is_visible(nothing_was_saved)
+  expect saved_text(tab) == saved and tab.is_visible(nothing_was_saved)
 }
 
 // Each way to change Refunds, with the clicks that lead up to it and the one that would save.
@@ -61,8 +60,8 @@ test "every control on a card says so if the card went before this tab heard of 
   // A form puts back a card that Undo has taken away, as app.tests shows.
   is_undone = way != :save and each(false, true)
   if is_undone { _ = board.cards.remove(0) } else { board.cards[0].is_removed = true }
-  tab.store(:local, "board", json.encode(board), is_heard: false)
+  save_elsewhere(tab, board, is_heard: false)
   tab.click(way.last_click)
-  expect tab.stored(:local, "board") == json.encode(board) and tab.is_disabled("Undo")
+  expect saved_text(tab) == json.encode(board) and tab.is_disabled("Undo")
   expect tab.is_visible(nothing_was_saved) and not tab.texts(css(".lane h3")).has("Refunds")
 }

@@ -1,7 +1,10 @@
 // Merging two cards, from the form of the one that goes.
 import json
-import test_tabs { BrowserTab, css, open_tab, role }
-import ../page_fixtures { choose_file, click_through, on_pair, open_board, ticked }
+import test_tabs { BrowserTab, css, role }
+import ../page_fixtures {
+  click_through, downloaded, lane, merge, on_pair, on_the_board, open_copy, open_in_fresh_browser,
+  open_saved, pick_to_merge, save_elsewhere, saved_board, saved_text, take_back_pairs, ticked,
+}
 import ../rules/boards { Board }
 import ../rules/cards { Stage }
 import ../rules/fixtures {
@@ -11,28 +14,6 @@ import ../rules/fixtures {
 with test_tabs
 
 const menu = "Merge into another card"
-
-fn on_the_board(board: Board, day: Int = 1) -> BrowserTab {
-  tab = open_board(board, day: day)
-  tab.click("Board")
-  tab
-}
-
-fn pick(tab: BrowserTab, kept: Str) {
-  tab.click(menu)
-  tab.click(role(:menuitem, kept))
-}
-
-fn merge(tab: BrowserTab, gone: Str, kept: Str) {
-  tab.click("Edit {gone}")
-  pick(tab, kept)
-  tab.click("Merge")
-}
-
-// Each card's title, and then its parts.
-fn lane(tab: BrowserTab, stage: Stage) -> List<Text> {
-  tab.texts(css(".lane-{stage.name} :is(h3, .tag)"))
-}
 
 fn offers(tab: BrowserTab, title: Str) -> List<Text> {
   tab.click("Edit {title}")
@@ -53,61 +34,57 @@ fn knowledge(tab: BrowserTab) -> List<Text> {
 
 test "a merge asks first, is one Undo step, and survives a reload and a download" {
   set_time_limit(120s)
-  tab = on_the_board(three_ready())
+  tab = on_the_board(three_ready(), day: 1)
   expect offers(tab, "Money back") == ["Refunds Ready", "Filters Ready"]
   tab.click("Edit Money back")
-  pick(tab, "Refunds")
+  pick_to_merge(tab, "Refunds")
   expect tab.is_visible("Merge “Money back” into “Refunds”?")
   expect tab.screen().contains("“Refunds” stays, and gains the parts and builders of “Money back”")
   tab.click(css("dialog:not([aria-label=Card]) button", text: "Cancel"))
-  expect tab.stored(:local, "board") == json.encode(three_ready())
+  expect saved_text(tab) == json.encode(three_ready())
 
   merged: List<Text> = ["Refunds", "Billing", "Emails", "Filters", "Search"]
-  pick(tab, "Refunds")
+  pick_to_merge(tab, "Refunds")
   tab.click("Merge")
   expect lane(tab, :ready) == merged and not tab.is_visible("Edit card")
   tab.click("Undo")
   expect lane(tab, :ready)
     == ["Refunds", "Billing", "Filters", "Search", "Money back", "Billing", "Emails"]
-  expect tab.stored(:local, "board") == json.encode(three_ready()) and tab.is_disabled("Undo")
+  expect saved_text(tab) == json.encode(three_ready()) and tab.is_disabled("Undo")
   tab.click("Redo")
   tab.reload()
   expect lane(tab, :ready) == merged
 
-  tab.click("Download the board")
-  fresh = open_tab("/?screen=board", browser: "fresh")
-  choose_file(fresh, tab.downloads().last()?.text() else "")
-  fresh.click("Replace the board")
-  expect lane(fresh, :ready) == merged
+  expect lane(open_in_fresh_browser(downloaded(tab)), :ready) == merged
 }
 
 test "the picked card keeps its place, and edits on the form aren't saved" {
-  tab = on_the_board(three_ready())
+  tab = on_the_board(three_ready(), day: 1)
   tab.click("Edit Refunds")
   tab.type("Title", "Returns")
   tab.type("Parts of the product", "Maps")
   tab.click(role(:checkbox, "Cy"))
   tab.type("Reserved reviewer", "Di")
-  pick(tab, "Money back")
+  pick_to_merge(tab, "Money back")
   expect tab.is_visible("Merge “Refunds” into “Money back”?")
   tab.click("Merge")
   expect lane(tab, :ready) == ["Filters", "Search", "Money back", "Billing", "Emails"]
 
   var expected = three_ready()
   expected.cards[0].is_removed = true
-  expect tab.stored(:local, "board") == json.encode(expected)
+  expect saved_text(tab) == json.encode(expected)
   tab.click("Undo")
-  expect tab.stored(:local, "board") == json.encode(three_ready())
+  expect saved_text(tab) == json.encode(three_ready())
 }
 
 test "canceling the question leaves the form open, with its edits" {
-  tab = on_the_board(three_ready())
+  tab = on_the_board(three_ready(), day: 1)
   tab.click("Edit Refunds")
   tab.type("Title", "Returns")
-  pick(tab, "Money back")
+  pick_to_merge(tab, "Money back")
   tab.press("escape")
   expect tab.value("Title") == "Returns"
-  expect tab.stored(:local, "board") == json.encode(three_ready())
+  expect saved_text(tab) == json.encode(three_ready())
 }
 
 test "the picked card takes over a reservation, unless it has its own" {
@@ -115,7 +92,7 @@ test "the picked card takes over a reservation, unless it has its own" {
   board.cards[2].asked_reviewer = di
   has_its_own = each(false, true)
   if has_its_own { board.cards[0].asked_reviewer = cy }
-  tab = on_the_board(board)
+  tab = on_the_board(board, day: 1)
   merge(tab, "Money back", "Refunds")
   tab.click(role(:tab, "Pairs"))
   name = if has_its_own { "Cy" } else { "Di" }
@@ -149,7 +126,7 @@ test "days on the card that went count in Knowledge as they did" {
 test "a card in Done, a new card and the last card left have no merge" {
   var board = three_ready()
   board.cards[1].stage = :done
-  tab = on_the_board(board)
+  tab = on_the_board(board, day: 1)
   expect offers(tab, "Money back") == ["Refunds Ready"]
   for button in ["Edit Filters", "Add a card", "Edit Refunds"] {
     if button == "Edit Refunds" { merge(tab, "Money back", "Refunds") }
@@ -175,14 +152,11 @@ test "a yes changes nothing, and says so, once another tab has taken either card
   (title, at, rest) = each(("Refunds", 0, "Money back"), ("Money back", 2, "Refunds"))
   event = each(Meanwhile.all)
   if event == :finished { board.cards[at].stage = :review }
-  tab = on_the_board(board)
+  tab = on_the_board(board, day: 1)
   tab.click("Edit Money back")
-  pick(tab, "Refunds")
+  pick_to_merge(tab, "Refunds")
 
-  // This is in another browser, so that the test can choose whether the first tab hears of it.
-  other = test_tabs.open_blank_tab(browser: "other")
-  other.store(:local, "board", json.encode(board))
-  other.visit("/?screen=board")
+  other = open_copy(tab, "/?screen=board")
   match event {
     :merged_away => merge(other, title, rest)
     :removed => {
@@ -192,14 +166,14 @@ test "a yes changes nothing, and says so, once another tab has taken either card
     :finished => other.click("Send {title} to Done")
   }
 
-  saved = other.stored(:local, "board")
+  saved = saved_text(other)
   is_heard = each(true, false)
-  tab.store(:local, "board", saved, is_heard: is_heard)
+  save_elsewhere(tab, saved_board(other), is_heard: is_heard)
   tab.click("Merge")
 
   // Until it hears, this tab has Refunds in Review, and so asks who built Money back.
   if not is_heard and board.cards[0].stage == :review { tab.click("Merge") }
-  expect tab.stored(:local, "board") == saved and tab.is_disabled("Undo")
+  expect saved_text(tab) == saved and tab.is_disabled("Undo")
   expect tab.is_visible(
     "One of those cards has been removed, merged away or finished, so nothing was changed."
   )
@@ -208,11 +182,11 @@ test "a yes changes nothing, and says so, once another tab has taken either card
 
 test "a merge goes by the cards as they are when the answer comes" {
   var board = three_ready()
-  tab = on_the_board(board)
+  tab = on_the_board(board, day: 1)
   tab.click("Edit Money back")
-  pick(tab, "Refunds")
+  pick_to_merge(tab, "Refunds")
   board.cards[2].parts.push(search)
-  tab.store(:local, "board", json.encode(board), is_heard: each(true, false))
+  save_elsewhere(tab, board, is_heard: each(true, false))
   tab.click("Merge")
   expect lane(tab, :ready) == ["Refunds", "Billing", "Search", "Emails", "Filters", "Search"]
 }
@@ -232,7 +206,7 @@ test "a reviewer who built the card that went is replaced, until the merge is un
   tab.click("Cancel")
 
   tab.click("Undo")
-  expect tab.stored(:local, "board") == json.encode(board)
+  expect saved_text(tab) == json.encode(board)
   expect tab.texts(css(".reviewer .name")) == ["Ada reviews"]
 }
 
@@ -244,7 +218,7 @@ test "one of yesterday's pair on the card that went stays on the merged card" {
 }
 
 test "today's confirmed pairs stay as they were, and can be chosen again or taken back" {
-  tab = on_the_board(after_monday(board: three_ready()))
+  tab = on_the_board(after_monday(board: three_ready()), day: 1)
   merge(tab, "Refunds", "Filters")
   expect tab.texts(css(".crew")) == ["Today: Cy and Di"]
   tab.click(role(:tab, "Pairs"))
@@ -255,10 +229,8 @@ test "today's confirmed pairs stay as they were, and can be chosen again or take
     tab.click(css(".notice button", text: "Pair again"))
     expect tab.texts(css(".pair h3")) == ["Filters", "Money back"]
   } else {
-    for label in ["Change pairs", "Take back these pairs", "Take them back", "Board"] {
-      tab.click(label)
-    }
-
+    take_back_pairs(tab)
+    tab.click("Board")
     expect tab.count(css(".builders")) == 0
   }
 }
@@ -266,9 +238,8 @@ test "today's confirmed pairs stay as they were, and can be chosen again or take
 test "a board that was saved before cards could be merged still opens" {
   text = json.encode(after_monday(board: three_ready())).replace(`,"before_merges":null`, "")
   expect not text.contains("before_merges")
-  tab = open_board(Board {}, day: 2)
-  tab.store(:local, "board", text)
-  tab.visit("/?screen=board")
+  tab = open_saved(text, day: 2)
+  tab.click("Board")
   merge(tab, "Refunds", "Money back")
   expect tab.attribute(css(".lane-ready .builders"), "aria-label") == "Built by Ada and Ben"
 }
@@ -284,19 +255,19 @@ fn money_back_in_review() -> Board {
 test "merging into a card in Review asks who built the card that goes, as one Undo step" {
   set_time_limit(120s)
   board = money_back_in_review()
-  tab = on_the_board(board)
+  tab = on_the_board(board, day: 1)
   merge(tab, "Refunds", "Money back")
   expect tab.is_visible("Who built Refunds?") and ticked(tab) == ["Ada", "Ben"]
   tab.click("Cancel")
-  expect tab.is_visible("Edit card") and tab.stored(:local, "board") == json.encode(board)
+  expect tab.is_visible("Edit card") and saved_text(tab) == json.encode(board)
 
-  pick(tab, "Money back")
+  pick_to_merge(tab, "Money back")
   tab.click("Merge")
   tab.click("Merge")
   expect lane(tab, :review) == ["Money back", "Billing", "Emails"] and lane(tab, :building) == []
   expect tab.has_text(css(".reviewer"), "No reviewer exists") and not tab.is_visible("Edit card")
   tab.click("Undo")
-  expect tab.stored(:local, "board") == json.encode(board) and tab.is_disabled("Undo")
+  expect saved_text(tab) == json.encode(board) and tab.is_disabled("Undo")
 
   merge(tab, "Refunds", "Money back")
   tab.click("Ben")
@@ -326,13 +297,13 @@ test "the card in Review keeps its own builders, and a card that's there already
 
 test "a yes doesn't take work into Review unasked, if another tab has just sent the card there" {
   var board = money_back_in_review()
-  tab = on_the_board(Board { ..board, cards: three_ready().cards })
+  tab = on_the_board(Board { ..board, cards: three_ready().cards }, day: 1)
   tab.click("Edit Refunds")
-  pick(tab, "Money back")
+  pick_to_merge(tab, "Money back")
   is_heard = each(true, false)
-  tab.store(:local, "board", json.encode(board), is_heard: is_heard)
+  save_elsewhere(tab, board, is_heard: is_heard)
   tab.click("Merge")
-  expect tab.stored(:local, "board") == json.encode(board)
+  expect saved_text(tab) == json.encode(board)
   expect tab.is_visible("Who built Refunds?") == is_heard
   expect tab.is_visible(
     "One of those cards has just moved, so nothing was changed. Merge them again."
@@ -341,21 +312,23 @@ test "a yes doesn't take work into Review unasked, if another tab has just sent 
 
 test "neither the ticks nor the merge is saved if either card goes while the team is asked" {
   var board = money_back_in_review()
-  tab = on_the_board(board)
+  tab = on_the_board(board, day: 1)
   merge(tab, "Refunds", "Money back")
   board.cards[each(0, 2)].is_removed = true
-  tab.store(:local, "board", json.encode(board), is_heard: each(true, false))
+  save_elsewhere(tab, board, is_heard: each(true, false))
   tab.click("Merge")
-  expect tab.stored(:local, "board") == json.encode(board)
+  expect saved_text(tab) == json.encode(board)
   expect tab.has_text(css(".toasts"), "so nothing was changed.")
 }
 
 test "the confirmed builders of a card that's merged into Review outlast their pairs" {
   var board = after_monday(board: three_ready())
   board.cards[2].stage = :review
-  tab = on_the_board(board)
+  tab = on_the_board(board, day: 1)
   merge(tab, "Refunds", "Money back")
   expect ticked(tab) == ["Ada", "Ben"] and tab.is_disabled("Ada")
-  click_through(tab, "Merge/Pairs/Change pairs/Take back these pairs/Take them back/Board")
+  click_through(tab, "Merge/Pairs")
+  take_back_pairs(tab)
+  tab.click("Board")
   expect tab.attribute(css(".builders"), "aria-label") == "Built by Ada and Ben"
 }

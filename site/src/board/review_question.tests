@@ -1,6 +1,9 @@
 import json
 import test_tabs { BrowserTab, css, role }
-import ../page_fixtures { click_through, open_board, ticked }
+import ../page_fixtures {
+  click_through, on_the_board, open_board, open_saved, save_elsewhere, saved_board, take_back_pairs,
+  ticked,
+}
 import ../rules/boards { Board }
 import ../rules/fixtures {
   ada, after_monday, after_swapping, ben, cy, di, filters, march, record, refunds, set_stage,
@@ -16,8 +19,6 @@ fn offered(tab: BrowserTab) -> List<Text> {
   names
 }
 
-fn saved(tab: BrowserTab) -> Board { json.decode<Board>(tab.stored(:local, "board") else "") }
-
 fn ask_about_refunds(tab: BrowserTab) {
   tab.click("Board")
   tab.click("Send Refunds to Review")
@@ -30,13 +31,13 @@ test "a pair that was proposed but never confirmed isn't offered to review its o
   expect ticked(tab) == ["Ada", "Ben"]
   expect tab.has_text(css("dialog"), "aren't confirmed yet, but they have Ada and Ben on this card")
   tab.click("Cancel")
-  expect saved(tab) == small_board() and tab.is_disabled("Undo")
+  expect saved_board(tab) == small_board() and tab.is_disabled("Undo")
 
   tab.click("Send Refunds to Review")
   tab.click("Send to Review")
   expect offered(tab) == ["Cy", "Di"]
   tab.click("Undo")
-  expect saved(tab) == small_board() and tab.is_disabled("Undo")
+  expect saved_board(tab) == small_board() and tab.is_disabled("Undo")
 
   tab.click("Send Refunds to Review")
   tab.click("Ada")
@@ -64,25 +65,23 @@ test "a card that's dragged in from any stage waits for the answer, and lands wh
   var board = after_monday()
   set_stage(edit board, refunds, :review)
   set_stage(edit board, filters, each(:ready, :building, :done))
-  tab = open_board(board, day: 1)
-  tab.click("Board")
+  tab = on_the_board(board, day: 1)
   tab.drag(css("h3", text: "Filters"), css("h3", text: "Refunds"))
-  expect tab.is_visible("Who built Filters?") and saved(tab) == board
+  expect tab.is_visible("Who built Filters?") and saved_board(tab) == board
   tab.click("Send to Review")
   expect tab.texts(css(".lane-review h3")) == ["Filters", "Refunds"]
   tab.click("Undo")
-  expect saved(tab) == board
+  expect saved_board(tab) == board
 }
 
 test "reordering Review asks nothing, and doesn't bring back a card that has just left it" {
   var board = after_monday()
   for card in [refunds, filters] { set_stage(edit board, card, :review) }
-  tab = open_board(board, day: 1)
-  tab.click("Board")
+  tab = on_the_board(board, day: 1)
   has_left = each(false, true)
   if has_left {
     set_stage(edit board, filters, :building)
-    tab.store(:local, "board", json.encode(board), is_heard: false)
+    save_elsewhere(tab, board, is_heard: false)
   }
 
   tab.drag(css("h3", text: "Filters"), css("h3", text: "Refunds"))
@@ -122,15 +121,15 @@ test "someone who was ticked on the card's form starts ticked, and can be untick
   expect offered(tab) == ["Cy", "Di"]
 }
 
-const take_back = "Change pairs/Take back these pairs/Take them back"
-
 test "builders who were shown ticked stay builders when their pairs are taken back" {
   set_time_limit(120s)
   tab = open_board(three_ready(), day: 1)
   expect tab.texts(css(".pair :is(h3, .who b)")) == ["Refunds", "Ada", "Ben", "Filters", "Cy", "Di"]
   tab.click("Confirm pairs")
   ask_about_refunds(tab)
-  click_through(tab, "Send to Review/Pairs/{take_back}/Board")
+  click_through(tab, "Send to Review/Pairs")
+  take_back_pairs(tab)
+  tab.click("Board")
   expect offered(tab) == ["Cy", "Di"]
   tab.reload()
   expect offered(tab) == ["Cy", "Di"] and tab.texts(css(".reviewer .name")) == ["Cy reviews"]
@@ -165,13 +164,18 @@ test "whoever was shown ticked outlasts every day's pairs, wherever the card has
   // Another tab may take the pairs back first, before this one hears of it.
   is_overtaken = each(false, true)
   if is_overtaken {
-    tab.store(:local, "board", json.encode(Board { ..board, sessions: [] }), is_heard: false)
+    save_elsewhere(tab, Board { ..board, sessions: [] }, is_heard: false)
   }
 
   click_through(tab, "Send to Review/{afterward.clicks}")
-  if not is_overtaken { click_through(tab, "Pairs/{take_back}/{take_back}/Board") }
+  if not is_overtaken {
+    tab.click("Pairs")
+    for _ in board.sessions { take_back_pairs(tab) }
+    tab.click("Board")
+  }
+
   tab.click("Edit {afterward.title}")
-  expect saved(tab).sessions.is_empty() and ticked(tab) == shown
+  expect saved_board(tab).sessions.is_empty() and ticked(tab) == shown
 }
 
 test "naming a card's builders doesn't change how their days are shown" {
@@ -190,8 +194,7 @@ test "a card that was in Review before builders were named keeps them too, as th
   set_stage(edit board, refunds, :review)
   text = json.encode(board).replace(`"named_builders":[],`, "")
   expect text != json.encode(board)
-  tab = open_board(Board {}, day: 1)
-  tab.store(:local, "board", text)
+  tab = open_saved(text, day: 1)
   click_through(tab, "Change pairs/Take back these pairs")
   expect tab.has_text(
     css("dialog"),

@@ -1,7 +1,8 @@
 import json
 import test_tabs { css }
-import ../page_fixtures { monday_board, on_pair, open_board }
-import ../rules/boards { Board }
+import ../page_fixtures {
+  monday_board, on_pair, open_board, save_elsewhere, saved_board, saved_text,
+}
 import ../rules/cards { Card, CardId }
 import ../rules/fixtures { ada, ben, cy, di, filters, march, refunds }
 import ../rules/people { Hours, Person, PersonId }
@@ -123,10 +124,10 @@ test "a change by hand stays for as long as it fits, and the page says when it d
     :reserved_for_other_card => board.cards[0].asked_reviewer = di
   }
 
-  tab.store(:local, "board", json.encode(board))
+  save_elsewhere(tab, board)
   expect tab.has_text(css("main"), "Your changes by hand no longer fit") == not still_fits(made)
   tab.click("Confirm pairs")
-  saved = json.decode<Board>(tab.stored(:local, "board") else "")
+  saved = saved_board(tab)
   plan = saved.plan_on(march(8)) else panic("nothing was confirmed")
   is_kept =
     [ada, ben, cy, di].map(person => plan.card_of(person)) == [refunds, refunds, filters, filters]
@@ -169,10 +170,10 @@ test "pairs can't be confirmed once another tab has reserved one of them for the
   tab = open_board(board)
   expect on_pair(tab, "Refunds", ".who b") == ["Ada", "Di"]
   board.cards[0].asked_reviewer = di
-  tab.store(:local, "board", json.encode(board), is_heard: false)
+  save_elsewhere(tab, board, is_heard: false)
   tab.click("Confirm pairs")
   expect tab.is_visible("The board has just changed, so look over the pairs again.")
-  expect tab.stored(:local, "board") == json.encode(board)
+  expect saved_text(tab) == json.encode(board)
   expect on_pair(tab, "Filters", ".who b").has("Di")
 }
 

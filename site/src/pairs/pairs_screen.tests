@@ -1,6 +1,7 @@
-import json
 import test_tabs { BrowserTab, css, role, wait }
-import ../page_fixtures { monday_board, on_pair, open_board }
+import ../page_fixtures {
+  monday_board, on_pair, open_board, save_elsewhere, saved_board, take_back_pairs,
+}
 import ../rules/boards { Board }
 import ../rules/fixtures {
   ada, after_monday, ben, cy, di, filters, march, receipts, record, refunds,
@@ -73,9 +74,7 @@ test "someone falls ill after the pairs are confirmed" {
 test "pairs can be taken back, and that can be undone and redone" {
   tab = open_board(monday_board())
   tab.click("Confirm pairs")
-  tab.click("Change pairs")
-  tab.click("Take back these pairs")
-  tab.click("Take them back")
+  take_back_pairs(tab)
   expect tab.is_visible("Confirm pairs")
   tab.click("Undo")
   expect tab.is_visible("These pairs are confirmed.")
@@ -87,7 +86,7 @@ test "pairs aren't confirmed if another tab has just sent one of them home" {
   var board = monday_board()
   tab = open_board(board)
   board.people[0].mark_away(march(8))
-  tab.store(:local, "board", json.encode(board), is_heard: false)
+  save_elsewhere(tab, board, is_heard: false)
   tab.click("Confirm pairs")
   expect tab.is_visible("The board has just changed, so look over the pairs again.")
   expect not tab.texts(css(".pair .who b")).has("Ada")
@@ -121,7 +120,7 @@ test "taking pairs back doesn't remove later ones that another tab has just conf
   tab.click("Change pairs")
   tab.click("Take back these pairs")
   record(edit board, march(8), [(ada, refunds), (di, refunds), (cy, filters)])
-  tab.store(:local, "board", json.encode(board), is_heard: each(true, false))
+  save_elsewhere(tab, board, is_heard: each(true, false))
   tab.click("Take them back")
   tab.reload()
   expect tab.texts(css(".pair .who b")) == ["Ada", "Di", "Cy"]
@@ -139,7 +138,7 @@ test "taking back yesterday's pairs leaves a card in Building if today's have ju
   other = test_tabs.open_tab("/")
   other.click("Confirm pairs")
   tab.click("Take them back")
-  saved = json.decode<Board>(tab.stored(:local, "board") else "")
+  saved = saved_board(tab)
   expect saved.plan_on(march(8)) is none and saved.plan_on(march(9))?.is_staffed(receipts) == true
   expect saved.card(receipts)?.stage == :building
 }
@@ -149,7 +148,7 @@ test "Undo can't erase what another tab did, even before this one has heard of i
   tab = open_board(board)
   tab.click("Ada is in")
   record(edit board, march(8), [(ben, refunds), (cy, filters)])
-  tab.store(:local, "board", json.encode(board), is_heard: false)
+  save_elsewhere(tab, board, is_heard: false)
   tab.click("Undo")
   expect tab.is_visible("These pairs are confirmed.") and tab.is_disabled("Undo")
 }
@@ -164,7 +163,7 @@ test "each pair that's drawn is what gets saved, over the sample team's next day
     })
 
     tab.click("Confirm pairs")
-    board = json.decode<Board>(tab.stored(:local, "board") else "")
+    board = saved_board(tab)
     plan = board.sessions.last()?.plan else panic("nothing was confirmed")
     saved = board.cards.filter(card => plan.is_staffed(card.id)).map(card => {
       (card.title, plan.crew(card.id).map(id => board.name_of(id)).sorted())
@@ -195,7 +194,7 @@ test "the page says when confirmed pairs stop fitting, whatever the cause" {
     :new_hours => board.people[3].hours = Hours { from: 14 * 60 + 30, to: 19 * 60 }
   }
 
-  tab.store(:local, "board", json.encode(board))
+  save_elsewhere(tab, board)
   expect tab.has_text(css("main"), "People or cards have changed since these pairs were confirmed.")
   expect tab.texts(css(".pair .who b")).sorted() == ["Ada", "Ben", "Cy", "Di"]
   tab.click("Pair again")

@@ -1,6 +1,6 @@
 import test_tabs { css, role }
 import time { Date }
-import ../page_fixtures { monday_board, open_board }
+import ../page_fixtures { monday_board, on_the_board, open_board }
 import ../rules/boards { Board, HeadStart }
 import ../rules/cards { Card, CardId, Part, PartId }
 import ../rules/fixtures { ben, cy, di, march, record }
@@ -55,8 +55,7 @@ test "on a weekend, the risks are those of the Monday that's shown" {
 }
 
 test "a mistyped part isn't listed anywhere once it's taken off its card" {
-  tab = open_board(monday_board())
-  tab.click("Board")
+  tab = on_the_board(monday_board())
   tab.click("Edit Refunds")
   tab.type("Parts of the product", "Biling")
   tab.click("Save")

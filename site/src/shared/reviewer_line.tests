@@ -1,5 +1,7 @@
 import test_tabs { BrowserTab, css, role }
-import ../page_fixtures { choose_file, on_pair, open_board }
+import ../page_fixtures {
+  downloaded, on_pair, on_the_board, open_board, open_in_fresh_browser, reserve,
+}
 import ../rules/boards { Board, HeadStart }
 import ../rules/fixtures { after_monday, billing, cy, di, march }
 
@@ -14,8 +16,7 @@ fn cy_knows_billing() -> Board {
 fn in_review() -> BrowserTab {
   var board = cy_knows_billing()
   board.cards[0].stage = :review
-  tab = open_board(board, day: 2)
-  tab.click("Board")
+  tab = on_the_board(board, day: 2)
   expect reviewer(tab) == ["Cy reviews"]
   tab
 }
@@ -33,9 +34,7 @@ test "someone who's reserved while away is kept off the card, and reviews it whe
   tab = open_board(cy_knows_billing(), day: 2)
   tab.click("Di is in")
   tab.click("Board")
-  tab.click("Edit Refunds")
-  tab.type("Reserved reviewer", "Di")
-  tab.click("Save")
+  reserve(tab, "Di", "Refunds")
   tab.click(role(:tab, "Pairs"))
   tab.click("Di is in")
   loop {
@@ -78,18 +77,13 @@ test "someone who's picked in Review stays reserved, after a reload and in a dow
   tab.reload()
   expect reservations(tab) == expected
 
-  tab.click("Download the board")
-  fresh = test_tabs.open_tab("/?screen=board", browser: "fresh")
-  choose_file(fresh, tab.downloads()[0].body)
-  fresh.click("Replace the board")
-  expect reservations(fresh) == expected
+  expect reservations(open_in_fresh_browser(downloaded(tab))) == expected
 }
 
 test "the question of who built it notes that ticking the reserved person voids that" {
   var board = after_monday()
   board.cards[0].asked_reviewer = di
-  tab = open_board(board, day: 1)
-  tab.click("Board")
+  tab = on_the_board(board, day: 1)
   tab.click("Send Refunds to Review")
   expect not tab.has_text(css("dialog"), "voids")
   tab.click("Di")

@@ -1,7 +1,7 @@
 import json
 import test_tabs { css, role }
 import time { Date }
-import ../page_fixtures { monday_board, open_board }
+import ../page_fixtures { clear_the_sample, monday_board, open_board, save_elsewhere, saved_text }
 import ../rules/boards { HeadStart }
 import ../rules/fixtures { ben, billing, march }
 import ../rules/people { Absence }
@@ -10,8 +10,7 @@ with test_tabs
 
 test "a new team replaces the sample" {
   tab = test_tabs.open_tab("/?screen=team")
-  tab.click("Clear it and start your own")
-  tab.click("Clear everything")
+  clear_the_sample(tab)
   tab.click("Add a person")
   tab.type("Name", "Zoe")
   tab.type("Starts", "18:00")
@@ -42,7 +41,7 @@ test "nobody is paired who has time off or has left" {
 test "clearing the sample doesn't erase a real team that another tab has just started" {
   tab = test_tabs.open_tab("/?screen=team")
   tab.click("Clear it and start your own")
-  tab.store(:local, "board", json.encode(monday_board()), is_heard: each(true, false))
+  save_elsewhere(tab, monday_board(), is_heard: each(true, false))
   tab.click("Clear everything")
   expect tab.texts(css(".profile h2")) == ["Ada", "Ben", "Cy", "Di"]
 }
@@ -70,7 +69,7 @@ test "renaming someone keeps their hours, their weekdays and what they know" {
   tab.type("Name", "Dinah")
   tab.click("Save")
   board.people[3].name = "Dinah"
-  expect tab.stored(:local, "board") == json.encode(board)
+  expect saved_text(tab) == json.encode(board)
 }
 
 test "renaming someone keeps the weekdays and the knowledge that another tab has just given them" {
@@ -80,11 +79,11 @@ test "renaming someone keeps the weekdays and the knowledge that another tab has
   tab.click("Edit Ben")
   board.people[1].weekdays = [2, 3]
   board.head_starts.push(HeadStart { person: ben, part: billing, date: march(8) })
-  tab.store(:local, "board", json.encode(board), is_heard: each(true, false))
+  save_elsewhere(tab, board, is_heard: each(true, false))
   tab.type("Name", "Benny")
   tab.click("Save")
   board.people[1].name = "Benny"
-  expect tab.stored(:local, "board") == json.encode(board)
+  expect saved_text(tab) == json.encode(board)
 }
 
 test "someone who was added to the sample isn't erased by one stray click" {
