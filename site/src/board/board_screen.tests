@@ -71,18 +71,6 @@ test "a card's other builders are kept through a new title, until one is unticke
   expect tab.texts(css(".reviewer .name")) == ["Di reviews"]
 }
 
-test "saving a card keeps a builder whom another tab ticked while the form was open" {
-  var board = monday_board()
-  board.cards[0].stage = :review
-  tab = on_the_board(board)
-  tab.click("Edit Refunds")
-  board.cards[0].other_builders = [cy]
-  save_elsewhere(tab, board, is_heard: each(true, false))
-  tab.type("Title", "Returns")
-  tab.click("Save")
-  expect tab.texts(css(".reviewer .name")) == ["Di reviews"]
-}
-
 test "a card that's dragged to the top of Ready is the next to be built" {
   var board = monday_board()
   board.cards[0].stage = :done

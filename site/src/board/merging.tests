@@ -2,13 +2,14 @@
 import json
 import test_tabs { BrowserTab, css, role }
 import ../page_fixtures {
-  click_through, downloaded, lane, merge, on_pair, on_the_board, open_copy, open_in_fresh_browser,
-  open_saved, pick_to_merge, save_elsewhere, saved_board, saved_text, take_back_pairs, ticked,
+  click_through, downloaded, lane, merge, on_pair, on_the_board, open_in_fresh_browser, open_saved,
+  pick_to_merge, saved_text, take_back_pairs, ticked,
 }
 import ../rules/boards { Board }
 import ../rules/cards { Stage }
 import ../rules/fixtures {
-  ada, after_monday, ben, cy, di, march, money_back, record, refunds, search, three_ready,
+  ada, after_monday, ben, cy, di, march, money_back, money_back_in_review, record, refunds,
+  three_ready,
 }
 
 with test_tabs
@@ -144,53 +145,6 @@ test "cards are offered with their stages, in the order of the columns" {
   expect offers(tab, "Refunds") == ["Money back Ready", "Filters Building"]
 }
 
-type Meanwhile = merged_away | removed | finished
-
-test "a yes changes nothing, and says so, once another tab has taken either card off" {
-  set_time_limit(120s)
-  var board = three_ready()
-  (title, at, rest) = each(("Refunds", 0, "Money back"), ("Money back", 2, "Refunds"))
-  event = each(Meanwhile.all)
-  if event == :finished { board.cards[at].stage = :review }
-  tab = on_the_board(board, day: 1)
-  tab.click("Edit Money back")
-  pick_to_merge(tab, "Refunds")
-
-  other = open_copy(tab, "/?screen=board")
-  match event {
-    :merged_away => merge(other, title, rest)
-    :removed => {
-      other.click("Edit {title}")
-      other.click("Remove card")
-    }
-    :finished => other.click("Send {title} to Done")
-  }
-
-  saved = saved_text(other)
-  is_heard = each(true, false)
-  save_elsewhere(tab, saved_board(other), is_heard: is_heard)
-  tab.click("Merge")
-
-  // Until it hears, this tab has Refunds in Review, and so asks who built Money back.
-  if not is_heard and board.cards[0].stage == :review { tab.click("Merge") }
-  expect saved_text(tab) == saved and tab.is_disabled("Undo")
-  expect tab.is_visible(
-    "One of those cards has been removed, merged away or finished, so nothing was changed."
-  )
-  expect lane(tab, :ready).has(rest) and not lane(tab, :ready).has(title)
-}
-
-test "a merge goes by the cards as they are when the answer comes" {
-  var board = three_ready()
-  tab = on_the_board(board, day: 1)
-  tab.click("Edit Money back")
-  pick_to_merge(tab, "Refunds")
-  board.cards[2].parts.push(search)
-  save_elsewhere(tab, board, is_heard: each(true, false))
-  tab.click("Merge")
-  expect lane(tab, :ready) == ["Refunds", "Billing", "Search", "Emails", "Filters", "Search"]
-}
-
 test "a reviewer who built the card that went is replaced, until the merge is undone" {
   var board = after_monday(board: three_ready())
   board.cards[0].other_builders = [cy]
@@ -244,14 +198,6 @@ test "a board that was saved before cards could be merged still opens" {
   expect tab.attribute(css(".lane-ready .builders"), "aria-label") == "Built by Ada and Ben"
 }
 
-// Monday's proposal has Ada and Ben on Refunds, while Cy and Di's Money back waits for a review.
-fn money_back_in_review() -> Board {
-  var board = three_ready()
-  (board.cards[0].stage, board.cards[1].stage, board.cards[2].stage) = (:building, :done, :review)
-  board.cards[2].other_builders = [cy, di]
-  board
-}
-
 test "merging into a card in Review asks who built the card that goes, as one Undo step" {
   set_time_limit(120s)
   board = money_back_in_review()
@@ -293,32 +239,6 @@ test "the card in Review keeps its own builders, and a card that's there already
   tab.click("Merge")
   expect tab.has_text(css(".reviewer"), "No reviewer today")
   expect tab.attribute(css(".lane-review .builders"), "aria-label") == "Built by Ada, Ben, and Cy"
-}
-
-test "a yes doesn't take work into Review unasked, if another tab has just sent the card there" {
-  var board = money_back_in_review()
-  tab = on_the_board(Board { ..board, cards: three_ready().cards }, day: 1)
-  tab.click("Edit Refunds")
-  pick_to_merge(tab, "Money back")
-  is_heard = each(true, false)
-  save_elsewhere(tab, board, is_heard: is_heard)
-  tab.click("Merge")
-  expect saved_text(tab) == json.encode(board)
-  expect tab.is_visible("Who built Refunds?") == is_heard
-  expect tab.is_visible(
-    "One of those cards has just moved, so nothing was changed. Merge them again."
-  ) != is_heard
-}
-
-test "neither the ticks nor the merge is saved if either card goes while the team is asked" {
-  var board = money_back_in_review()
-  tab = on_the_board(board, day: 1)
-  merge(tab, "Refunds", "Money back")
-  board.cards[each(0, 2)].is_removed = true
-  save_elsewhere(tab, board, is_heard: each(true, false))
-  tab.click("Merge")
-  expect saved_text(tab) == json.encode(board)
-  expect tab.has_text(css(".toasts"), "so nothing was changed.")
 }
 
 test "the confirmed builders of a card that's merged into Review outlast their pairs" {

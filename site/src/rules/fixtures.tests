@@ -100,3 +100,11 @@ pub fn one_reviewer_each() -> Board {
   record(edit board, march(2), [(ada, refunds), (cy, refunds), (di, filters), (ben, filters)])
   board
 }
+
+// Monday's proposal has Ada and Ben on Refunds, while Cy and Di's Money back waits for a review.
+pub fn money_back_in_review() -> Board {
+  var board = three_ready()
+  (board.cards[0].stage, board.cards[1].stage, board.cards[2].stage) = (:building, :done, :review)
+  board.cards[2].other_builders = [cy, di]
+  board
+}

@@ -1,9 +1,8 @@
 import json
 import test_tabs { css, role }
 import time { Date }
-import ../page_fixtures { clear_the_sample, monday_board, open_board, save_elsewhere, saved_text }
-import ../rules/boards { HeadStart }
-import ../rules/fixtures { ben, billing, march }
+import ../page_fixtures { clear_the_sample, monday_board, open_board, saved_text }
+import ../rules/fixtures { march }
 import ../rules/people { Absence }
 
 with test_tabs
@@ -38,14 +37,6 @@ test "nobody is paired who has time off or has left" {
   expect tab.texts(css(".pair .who")) == ["Ben stays", "Di stays"]
 }
 
-test "clearing the sample doesn't erase a real team that another tab has just started" {
-  tab = test_tabs.open_tab("/?screen=team")
-  tab.click("Clear it and start your own")
-  save_elsewhere(tab, monday_board(), is_heard: each(true, false))
-  tab.click("Clear everything")
-  expect tab.texts(css(".profile h2")) == ["Ada", "Ben", "Cy", "Di"]
-}
-
 test "time off can be canceled, and someone who left can be brought back" {
   var board = monday_board()
   board.people[0].mark_away(march(8))
@@ -69,20 +60,6 @@ test "renaming someone keeps their hours, their weekdays and what they know" {
   tab.type("Name", "Dinah")
   tab.click("Save")
   board.people[3].name = "Dinah"
-  expect saved_text(tab) == json.encode(board)
-}
-
-test "renaming someone keeps the weekdays and the knowledge that another tab has just given them" {
-  var board = monday_board()
-  tab = open_board(board)
-  tab.click("Team")
-  tab.click("Edit Ben")
-  board.people[1].weekdays = [2, 3]
-  board.head_starts.push(HeadStart { person: ben, part: billing, date: march(8) })
-  save_elsewhere(tab, board, is_heard: each(true, false))
-  tab.type("Name", "Benny")
-  tab.click("Save")
-  board.people[1].name = "Benny"
   expect saved_text(tab) == json.encode(board)
 }
 

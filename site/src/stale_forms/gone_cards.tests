@@ -1,7 +1,9 @@
-// A card's form or question can stay open while another tab takes the card off the board.
+// A form or a question can stay open while another tab takes its card off the board, or undoes the
+// adding of its card or person.
 import json
 import test_tabs { css, open_tab }
 import ../page_fixtures { click_through, open_board, pick_to_merge, save_elsewhere, saved_text }
+import ../rules/boards { Board }
 import ../rules/cards { Stage }
 import ../rules/fixtures { ada, ben, three_ready }
 
@@ -57,11 +59,33 @@ test "every control on a card says so if the card went before this tab heard of 
   tab = open_board(board, day: 1)
   click_through(tab, way.clicks)
 
-  // A form puts back a card that Undo has taken away, as app.tests shows.
+  // A form puts back a card that Undo has taken away, as the next test shows.
   is_undone = way != :save and each(false, true)
   if is_undone { _ = board.cards.remove(0) } else { board.cards[0].is_removed = true }
   save_elsewhere(tab, board, is_heard: false)
   tab.click(way.last_click)
   expect saved_text(tab) == json.encode(board) and tab.is_disabled("Undo")
   expect tab.is_visible(nothing_was_saved) and not tab.texts(css(".lane h3")).has("Refunds")
+}
+
+test "a form doesn't save to a newcomer after Undo has taken away its own card or person" {
+  (screen, button, field, names) = each(
+    ("board", "Add a card", "Title", ".lane-ready h3"),
+    ("team", "Add a person", "Name", ".profile h2"),
+  )
+  tab = open_board(Board {})
+  tab.visit("/?screen={screen}")
+  other = open_tab("/?screen={screen}")
+  other.click(button)
+  other.type(field, "First")
+  other.click("Save")
+  tab.click("Edit First")
+
+  other.click("Undo")
+  other.click(button)
+  other.type(field, "Second")
+  other.click("Save")
+  tab.type(field, "Third")
+  tab.click("Save")
+  expect tab.texts(css(names)) == ["Second", "Third"]
 }
