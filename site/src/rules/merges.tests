@@ -10,8 +10,13 @@ import ./knowledge { Knowledge }
 import ./mornings { Morning }
 import ./pairings
 import ./people { PersonId }
+import ./planner
 import ./reviews { possible_reviewers }
 import ./rotation { Rotation }
+import ./slow_model {
+  allowed_by_the_model, as_one_card, count_pairs, every_plan, proposable_by_the_model,
+}
+import ./tangled_boards { board_with_reservations, card_ids }
 
 test "the picked card gains the parts and ticks that it lacked, and the other leaves the board" {
   var board = small_board()
@@ -130,4 +135,21 @@ test "a file is refused if it had someone in two pairs before a merge" {
   Merge { gone: refunds, kept: receipts }.apply(edit board)
   text = json.encode(board).replace(`{"person":2,"card":1}`, `{"person":3,"card":1}`)
   expect files.read_file(text) fails files.Refusal.in_two_pairs
+}
+
+test "after a merge, the rules and the proposal are the model's for one card with both pasts" {
+  set_time_limit(120s)
+  for seed in 0..1000 {
+    var board = board_with_reservations(seed)
+    gone = card_ids[seed / 2 % 4]
+    kept = merge_targets(board, gone).get(seed / 8 % 2)?.id else continue
+    model = as_one_card(board, Merge { gone, kept })
+    Merge { gone, kept }.apply(edit board)
+
+    morning = Morning(board, march(8))
+    allowed = every_plan(board.people).filter(plan => morning.allows(plan))
+    expect (seed, allowed) == (seed, allowed_by_the_model(model))
+    expect (seed, some(count_pairs(planner.propose(board, march(8)))))
+      == (seed, proposable_by_the_model(model).map(count_pairs).max())
+  }
 }

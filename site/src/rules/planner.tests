@@ -9,6 +9,8 @@ import ./fixtures {
 import ./knowledge { Knowledge }
 import ./people { Hours, Person }
 import ./rotation { Rotation }
+import ./slow_model { count_pairs, proposable_by_the_model }
+import ./tangled_boards { tangled_board }
 
 fn are_paired(plan: Plan, one: PersonId, other: PersonId) -> Bool {
   plan.card_of(one) is not none and plan.card_of(one) == plan.card_of(other)
@@ -341,5 +343,37 @@ test "a team that's too large to try every seating saves its reviewers too" {
   plan = propose(board, march(1))
   for card in board.cards {
     expect plan.crew(card.id).size == 2 and not plan.is_on(PersonId(2 * Int(card.id)), card.id)
+  }
+}
+
+test "after a tangled past, the proposal has the most pairs, and still fits once confirmed" {
+  set_time_limit(120s)
+  for seed in 0..2000 {
+    var board = tangled_board(seed)
+    plan = propose(board, march(8))
+    expect (seed, some(count_pairs(plan)))
+      == (seed, proposable_by_the_model(board).map(count_pairs).max())
+    expect days.confirm(edit board, march(8), plan)
+    expect Morning(board, march(8)).allows(plan)
+  }
+}
+
+test "a pair takes over a card from someone working alone, who can then pair elsewhere" {
+  board = tangled_board(each(2720, 7499, 25798, 26279, 56225, 57541, 64876))
+  expect some(count_pairs(propose(board, march(8))))
+    == proposable_by_the_model(board).map(count_pairs).max()
+}
+
+test "a team that's spread around the clock gets the most pairs too" {
+  set_time_limit(120s)
+  for seed in 0..3000 {
+    var board = tangled_board(seed), rng = random.new(u16(seed + 1))
+    for edit person in board.people {
+      from = 60 * [3, 6, 6, 9, 12, 12, 15][rng.below(7)]
+      person = Person { ..person, hours: Hours { from, to: from + 480 }, absences: [] }
+    }
+
+    expect (seed, some(count_pairs(propose(board, march(8)))))
+      == (seed, proposable_by_the_model(board).map(count_pairs).max())
   }
 }

@@ -3,6 +3,10 @@ import ./fixtures {
   ada, ben, billing, change_person, cy, di, march, receipts, record, refunds, set_stage,
   small_board,
 }
+import ./mornings { Morning }
+import ./planner
+import ./slow_model { proposable_by_the_model, rank }
+import ./tangled_boards { board_short_of_reviewers, board_with_reservations }
 
 // Ada and Ben built Refunds, and Ada and Di know its part.
 fn in_review() -> Board {
@@ -51,4 +55,26 @@ test "a void reservation doesn't count as one of its person's reviews" {
   board.cards[2] = Card { ..board.cards[2], stage: :review, other_builders: [ada, ben, di] }
   board.cards[2].asked_reviewer = di
   expect reviewers(board) == [:proposed(di), :proposed(cy)]
+}
+
+test "a proposal uses up as few cards as the model does, with as many pairs on as urgent cards" {
+  set_time_limit(120s)
+  for seed in 0..3000 {
+    board = board_short_of_reviewers(seed)
+    found = rank(board, planner.propose(board, march(8)))
+    rivals = proposable_by_the_model(board).map(plan => rank(board, plan))
+    expect (seed, rivals.filter(it => it.0 == found.0 and it.1 == found.1).max()) == (seed, found)
+  }
+}
+
+test "with reviewers at stake, no plan has more pairs, more urgent cards or fewer that are used up" {
+  set_time_limit(120s)
+  for seed in 0..3000 {
+    board = board_with_reservations(seed)
+    is_reserved = not Morning(board, march(8)).reserved.is_empty()
+    plans = proposable_by_the_model(board)
+    if not is_reserved and plans.all(plan => rank(board, plan).2 == 0) { continue }
+    expect (seed, some(rank(board, planner.propose(board, march(8)))))
+      == (seed, plans.map(plan => rank(board, plan)).max())
+  }
 }
