@@ -2,9 +2,11 @@ import json
 import random
 import test_tabs { BrowserTab, css, role }
 import ./page_fixtures {
-  choose_file, clear_the_sample, downloaded, monday_board, open_board, open_saved, saved_text,
+  choose_file, clear_the_sample, click_through, downloaded, merge, monday_board, on_pair,
+  on_the_board, open_board, open_in_fresh_browser, open_saved, reserve, saved_text, take_back_pairs,
+  ticked,
 }
-import ./rules/fixtures { after_swapping }
+import ./rules/fixtures { after_swapping, three_ready }
 
 with test_tabs
 
@@ -119,4 +121,40 @@ test "changes by hand and picked leavers don't carry over to a board that's open
   choose_file(tab, text)
   tab.click("Replace the board")
   expect tab.texts(css("main")) == before[1] and screens(tab) == before
+}
+
+// The page wrote this, and people have files like it. So if a test of it fails, mend the page.
+const earlier_download: Str = embed "downloaded_board.json"
+
+test "a board with ticks, a reservation and a merge is downloaded in the form that it always had" {
+  set_time_limit(120s)
+  tab = on_the_board(three_ready(), day: 1)
+  reserve(tab, "Ada", "Filters")
+  click_through(tab, "Pairs/Confirm pairs/Board/Send Refunds to Review/Send to Review")
+  merge(tab, "Refunds", "Money back")
+  tab.click("Edit Filters")
+  tab.click(role(:checkbox, "Ben"))
+  tab.click("Save")
+  expect downloaded(tab) == earlier_download and saved_text(tab) == earlier_download
+}
+
+test "an earlier download opens with its ticks, reservation and merge, and is downloaded unchanged" {
+  set_time_limit(120s)
+  tab = if each(true, false) {
+    open_in_fresh_browser(earlier_download)
+  } else {
+    open_saved(earlier_download, day: 1)
+  }
+
+  expect downloaded(tab) == earlier_download
+  tab.click("Board")
+  expect tab.has_text(css(".ticket", showing: "Filters"), "Ada is reserved to review it.")
+  tab.click("Pairs")
+  expect on_pair(tab, "Refunds", ".who b") == ["Ada", "Ben"]
+
+  take_back_pairs(tab)
+  click_through(tab, "Board/Edit Money back")
+  expect ticked(tab) == ["Ada", "Ben"]
+  click_through(tab, "Cancel/Edit Filters")
+  expect ticked(tab) == ["Ben"]
 }

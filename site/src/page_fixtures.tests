@@ -95,6 +95,12 @@ pub fn lane(tab: BrowserTab, stage: Stage) -> List<Text> {
   tab.texts(css(".lane-{stage.name} :is(h3, .tag)"))
 }
 
+// Goes to Knowledge, and reads the days of Ada, Ben, Cy and Di on each part.
+pub fn days_by_part(tab: BrowserTab) -> List<Text> {
+  tab.click("Knowledge")
+  tab.texts(css(".days")).chunks(4).map(row => row.join(" "))
+}
+
 // Whose boxes are ticked, on a card's form or in its question.
 pub fn ticked(tab: BrowserTab) -> List<Text> {
   names: List<Text> = ["Ada", "Ben", "Cy", "Di"]

@@ -1,5 +1,6 @@
 import test_tabs { css, wait }
 import ./page_fixtures { monday_board, open_board, saved_text }
+import ./rules/fixtures { three_ready }
 
 with test_tabs
 
@@ -52,4 +53,16 @@ test "a saved board that repeats the id of a person, a card or a part is unreada
   tab = open_board(edited)
   expect tab.has_text(css("main"), "Your saved board couldn't be read, so this is the sample.")
   expect tab.is_visible("Amara is in")
+}
+
+test "Undo reaches back fifty changes" {
+  set_time_limit(120s)
+  tab = open_board(three_ready(), day: 1)
+  for _ in 0..51 { tab.click("Ada is in") }
+  for _ in 0..50 {
+    expect tab.is_enabled("Undo")
+    tab.click("Undo")
+  }
+
+  expect tab.is_disabled("Undo") and tab.attribute("Ada is in", "aria-pressed") == "false"
 }

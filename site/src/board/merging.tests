@@ -2,8 +2,9 @@
 import json
 import test_tabs { BrowserTab, css, role }
 import ../page_fixtures {
-  click_through, downloaded, lane, merge, on_pair, on_the_board, open_in_fresh_browser, open_saved,
-  pick_to_merge, saved_text, take_back_pairs, ticked,
+  click_through, days_by_part, downloaded, lane, merge, on_pair, on_the_board,
+  open_in_fresh_browser, open_saved, pick_to_merge, saved_board, saved_text, take_back_pairs,
+  ticked,
 }
 import ../rules/boards { Board }
 import ../rules/cards { Stage }
@@ -23,14 +24,6 @@ fn offers(tab: BrowserTab, title: Str) -> List<Text> {
   tab.press("escape")
   tab.click("Cancel")
   found
-}
-
-// The days of Ada, Ben, Cy and Di on Billing, then on Search, and then on Emails.
-fn knowledge(tab: BrowserTab) -> List<Text> {
-  tab.click("Knowledge")
-  rows = tab.texts(css(".days")).chunks(4).map(row => row.join(" "))
-  tab.click("Board")
-  rows
 }
 
 test "a merge asks first, is one Undo step, and survives a reload and a download" {
@@ -106,7 +99,7 @@ test "the picked card stays in Building, and its days count for the parts that i
   merge(tab, "Money back", "Refunds")
   expect lane(tab, :building) == ["Refunds", "Billing", "Emails", "Filters", "Search"]
   expect lane(tab, :ready).is_empty()
-  expect knowledge(tab) == ["1.0 1.0 – –", "– – 1.0 1.0", "1.0 1.0 – –"]
+  expect days_by_part(tab) == ["1.0 1.0 – –", "– – 1.0 1.0", "1.0 1.0 – –"]
 }
 
 test "days on the card that went count in Knowledge as they did" {
@@ -116,11 +109,13 @@ test "days on the card that went count in Knowledge as they did" {
   board.cards[2].stage = :building
   tab = on_the_board(board, day: 3)
   expected: List<Text> = ["2.0 2.0 – –", "– – – –", "1.0 1.0 – –"]
-  expect knowledge(tab) == expected
+  expect days_by_part(tab) == expected
+  tab.click("Board")
   merge(tab, "Refunds", "Money back")
-  expect knowledge(tab) == expected
+  expect days_by_part(tab) == expected
   tab.reload()
-  expect knowledge(tab) == expected
+  expect days_by_part(tab) == expected
+  tab.click("Board")
   expect lane(tab, :ready) == ["Filters", "Search"]
 }
 
@@ -251,4 +246,21 @@ test "the confirmed builders of a card that's merged into Review outlast their p
   take_back_pairs(tab)
   tab.click("Board")
   expect tab.attribute(css(".builders"), "aria-label") == "Built by Ada and Ben"
+}
+
+test "Escape closes only the question of who built it, and the form can then be saved" {
+  var board = money_back_in_review()
+  tab = on_the_board(board, day: 1)
+  tab.click("Edit Refunds")
+  tab.type("Title", "Returns")
+  pick_to_merge(tab, "Money back")
+  tab.click("Merge")
+  question = "It's joining “Money back”, which is in Review and keeps its own builders."
+  expect tab.is_visible(question)
+  tab.press("escape")
+  expect not tab.is_visible(question) and tab.value("Title") == "Returns"
+
+  tab.click("Save")
+  board.cards[0].title = "Returns"
+  expect lane(tab, :building) == ["Returns", "Billing"] and saved_board(tab) == board
 }

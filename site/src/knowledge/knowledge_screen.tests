@@ -1,5 +1,7 @@
 import test_tabs { BrowserTab, css, role }
-import ../page_fixtures { click_through, monday_board, open_board }
+import ../page_fixtures {
+  click_through, days_by_part, monday_board, on_pair, open_board, take_back_pairs,
+}
 import ../rules/boards { Board, HeadStart }
 import ../rules/fixtures { ada, billing, march, record_usual_pairs, refunds, three_ready }
 import ../rules/sample { sample_board }
@@ -66,4 +68,21 @@ test "half a day doesn't hide a part that rests on one person" {
   expect tab.texts(css(".days"))[1] == "2.5"
   tab.click(role(:tab, "Pairs"))
   expect tab.has_text(css("#risks"), "Without Ada, nobody would know Billing.")
+}
+
+test "a day that's confirmed three times is shared in thirds, until the last pairs are taken back" {
+  set_time_limit(120s)
+  pair_again = "Change pairs/Pair again for the rest of the day"
+  tab = open_board(three_ready(), day: 1)
+  click_through(tab, "Confirm pairs/{pair_again}")
+  expect tab.texts(css(".pair :is(h3, .who b)")) == ["Refunds", "Ada", "Ben", "Filters", "Cy", "Di"]
+  for title in ["Refunds", "Filters"] {
+    expect on_pair(tab, title, ".notes li").has("Also paired earlier in the day")
+  }
+
+  click_through(tab, "Confirm pairs/{pair_again}/Move Ben/Swap with Di/Confirm pairs")
+  expect days_by_part(tab) == ["1.0 0.7 – 0.3", "– 0.3 1.0 0.7", "– – – –"]
+  tab.click("Pairs")
+  take_back_pairs(tab)
+  expect days_by_part(tab) == ["1.0 1.0 – –", "– – 1.0 1.0", "– – – –"]
 }

@@ -1,5 +1,6 @@
 import test_tabs { css, wait }
-import ../page_fixtures { monday_board, open_board }
+import ../page_fixtures { click_through, monday_board, open_board }
+import ../rules/fixtures { three_ready }
 
 with test_tabs
 
@@ -48,4 +49,11 @@ test "marking someone away in a forecast leaves them in today" {
   expect tab.texts(css(".pair .who b")).sorted() == ["Ben", "Cy", "Di"]
   tab.click("Back to today")
   expect tab.texts(css(".pair .who b")).sorted() == ["Ada", "Ben", "Cy", "Di"]
+}
+
+test "the pairs are copied for chat, with someone who works alone" {
+  tab = open_board(three_ready(), day: 1)
+  click_through(tab, "Di is in/Confirm pairs/Copy for chat")
+  expect tab.copied() == "Pairs for Monday, Mar 1\nAda + Ben: Refunds\nCy: Filters"
+  expect tab.is_visible("The pairs are copied.")
 }

@@ -1,8 +1,8 @@
 import json
 import test_tabs { css, role }
 import time { Date }
-import ../page_fixtures { clear_the_sample, monday_board, open_board, saved_text }
-import ../rules/fixtures { march }
+import ../page_fixtures { clear_the_sample, click_through, monday_board, open_board, saved_text }
+import ../rules/fixtures { march, three_ready }
 import ../rules/people { Absence }
 
 with test_tabs
@@ -104,3 +104,10 @@ test "time off shows its years just when either date is outside this year" {
 }
 
 fn april(day: Int, year: Int) -> Date { Date.of(year, 4, day) else panic("not a day in April") }
+
+test "the name of someone who has left is still taken" {
+  tab = open_board(three_ready(), day: 1)
+  click_through(tab, "Team/Remove Di from the team/Add a person")
+  tab.type("Name", "di")
+  expect tab.is_visible("Someone already has that name.") and tab.is_disabled("Save")
+}
