@@ -28,18 +28,6 @@ fn parts_named(edit board: Board, names: [Text]) -> List<PartId> {
 
 fn next_number(used: [Int], retired: Int = 0) -> Int { max(used.max() else 0, retired) + 1 }
 
-pub fn rename_part(edit board: Board, id: PartId, name: Str) {
-  if edit board.parts.first_where(it => it.id == id) is some(part) {
-    part.name = unicode.trim(name)
-  }
-}
-
-pub fn remove_part(edit board: Board, id: PartId) {
-  board.parts.retain(part => part.id != id)
-  board.head_starts.retain(start => start.part != id)
-  for edit card in board.cards { card.parts.retain(part => part != id) }
-}
-
 // The card or the person that a form was opened on, and what the form showed then.
 pub data Opened<Id, Entry> { id: Id, shown: Entry }
 

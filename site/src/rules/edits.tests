@@ -40,16 +40,6 @@ test "saving someone again doesn't refresh their head start" {
     == [(billing, march(1)), (search, march(9))]
 }
 
-test "a new part inherits nothing from one that was removed" {
-  var board = small_board()
-  save_person(edit board, ada_opened([]), ada_knowing(["Search"]), march(1))
-  remove_part(edit board, search)
-  save_card(edit board, none, CardEntry { title: "Pins", parts: ["Maps"] })
-  expect board.head_starts.is_empty()
-  expect board.cards.map(card => board.parts_of(card).map(it => it.name).join("+"))
-    == ["Billing", "", "Billing", "Maps"]
-}
-
 test "a card that has gone since its form was opened is saved whole" {
   var board = Board {}
   entry = CardEntry { title: "Refunds", parts: ["Billing"] }
