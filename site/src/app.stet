@@ -5,7 +5,7 @@ import widgets/toasts
 import widgets/tooltips
 import ./backup { FileButtons, UnreadNotices }
 import ./board/board_screen { BoardScreen }
-import ./board/review_question { BuildersQuestion }
+import ./board/builders_question { BuildersQuestion }
 import ./knowledge/knowledge_screen { KnowledgeScreen }
 import ./pairs/pairs_screen { PairsScreen }
 import ./rules/edits { Handover }

@@ -7,7 +7,7 @@ import ../shared/reviewer_line { LastReviewer, ReservationLine, ReviewerLine }
 import ../shared/words
 import ../state
 import ./card_form { CardForm }
-import ./review_question { ReviewQuestion }
+import ./builders_question { SendToReview }
 
 pub view BoardScreen() {
   var is_adding = false
@@ -64,7 +64,7 @@ pub view BoardScreen() {
     <CardForm key={card.id} card={card} on.close={@editing = none}/>
   }
   if @entering_review is some((card, move)) {
-    <ReviewQuestion key={card.id} card={card} move={move} on.close={@entering_review = none}/>
+    <SendToReview key={card.id} card={card} move={move} on.close={@entering_review = none}/>
   }
 }
 

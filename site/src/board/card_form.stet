@@ -9,7 +9,7 @@ import ../rules/people { PersonId }
 import ../shared/parts_field { PartsField }
 import ../state
 import ./builder_choices { BuilderChoices, is_ticked }
-import ./review_question { BuildersQuestion }
+import ./builders_question { BuildersQuestion }
 
 // With no card, this is the form for a new one. A stray click outside doesn't close it.
 pub view CardForm(card: Card?, on.close) {
@@ -135,5 +135,5 @@ view MergeMenu(card: cards.CardId, on.pick: Card) {
 
 fn entry_for(card: Card) -> CardEntry {
   parts = state.board.parts_of(card).map(part => part.name)
-  CardEntry { title: card.title, parts, reviewer: card.asked_reviewer }
+  CardEntry { title: card.title, parts, reviewer: card.reserved_reviewer }
 }

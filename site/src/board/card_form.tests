@@ -10,7 +10,7 @@ const field = "Reserved reviewer"
 
 fn with_di_reserved() -> Board {
   var board = after_monday()
-  board.cards[0].asked_reviewer = di
+  board.cards[0].reserved_reviewer = di
   board
 }
 

@@ -83,9 +83,9 @@ test "canceling the question leaves the form open, with its edits" {
 
 test "the picked card takes over a reservation, unless it has its own" {
   var board = three_ready()
-  board.cards[2].asked_reviewer = di
+  board.cards[2].reserved_reviewer = di
   has_its_own = each(false, true)
-  if has_its_own { board.cards[0].asked_reviewer = cy }
+  if has_its_own { board.cards[0].reserved_reviewer = cy }
   tab = on_the_board(board, day: 1)
   merge(tab, "Money back", "Refunds")
   tab.click(role(:tab, "Pairs"))
@@ -143,7 +143,7 @@ test "cards are offered with their stages, in the order of the columns" {
 test "a reviewer who built the card that went is replaced, until the merge is undone" {
   var board = after_monday(board: three_ready())
   board.cards[0].other_builders = [cy]
-  (board.cards[2].stage, board.cards[2].asked_reviewer) = (:review, ada)
+  (board.cards[2].stage, board.cards[2].reserved_reviewer) = (:review, ada)
   tab = on_the_board(board, day: 2)
   merge(tab, "Refunds", "Money back")
   expect tab.is_visible("Counting Ada as a builder voids their reservation to review it.")

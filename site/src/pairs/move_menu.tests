@@ -119,9 +119,9 @@ test "a change by hand stays for as long as it fits, and the page says when it d
     :newcomer => board.people.push(Person { id: PersonId(5), name: "Eve" })
     :reserved_for_own_card => {
       board.sessions[1].plan.place(cy, none)
-      board.cards[1].asked_reviewer = cy
+      board.cards[1].reserved_reviewer = cy
     }
-    :reserved_for_other_card => board.cards[0].asked_reviewer = di
+    :reserved_for_other_card => board.cards[0].reserved_reviewer = di
   }
 
   save_elsewhere(tab, board)
@@ -148,7 +148,7 @@ test "a change by hand outlasts one that's made to another day" {
 
 test "each move that would put a reserved reviewer on their card is refused, with the reason" {
   var board = fixtures.after_monday()
-  board.cards[0].asked_reviewer = di
+  board.cards[0].reserved_reviewer = di
   if each(false, true) { board.people[1].mark_away(march(2)) }
   tab = open_board(board, day: 2)
   crew = on_pair(tab, "Refunds", ".who b")
@@ -169,7 +169,7 @@ test "pairs can't be confirmed once another tab has reserved one of them for the
   var board = monday_board()
   tab = open_board(board)
   expect on_pair(tab, "Refunds", ".who b") == ["Ada", "Di"]
-  board.cards[0].asked_reviewer = di
+  board.cards[0].reserved_reviewer = di
   save_elsewhere(tab, board, is_heard: false)
   tab.click("Confirm pairs")
   expect tab.is_visible("The board has just changed, so look over the pairs again.")
@@ -180,7 +180,7 @@ test "pairs can't be confirmed once another tab has reserved one of them for the
 test "a long reason isn't cut off on a phone" {
   var board = fixtures.after_monday()
   board.cards[0].title = "Refund part of a booking that was paid for with a gift card"
-  board.cards[0].asked_reviewer = di
+  board.cards[0].reserved_reviewer = di
   tab = open_board(board, day: 2)
   tab.resize(390, 800)
   tab.click("Move Di")

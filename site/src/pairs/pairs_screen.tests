@@ -351,7 +351,7 @@ test "someone who's reserved for every card has none, and the page says why" {
 
 test "the page says when a reservation costs a pair, though everyone has a card" {
   var board = after_monday()
-  board.cards[0].asked_reviewer = di
+  board.cards[0].reserved_reviewer = di
   board.cards[1].stage = :done
   for edit person in board.people[1..3] { person.mark_away(march(2)) }
   tab = open_board(board, day: 2)
@@ -362,7 +362,7 @@ test "the page says when a reservation costs a pair, though everyone has a card"
 
 test "the page explains a reservation that leaves no pairs at all" {
   var board = only_di_could_review()
-  for edit card in board.cards { card.asked_reviewer = di }
+  for edit card in board.cards { card.reserved_reviewer = di }
   for edit person in board.people[..3] { person.mark_away(march(3)) }
   tab = open_board(board, day: 3)
   expect tab.texts(css(".notice, .empty")) == [
@@ -374,13 +374,13 @@ test "the page explains a reservation that leaves no pairs at all" {
 test "a reservation isn't blamed for someone who'd have had no card anyway" {
   var board = monday_board()
   board.cards.truncate(1)
-  board.cards[0].asked_reviewer = di
+  board.cards[0].reserved_reviewer = di
   expect open_board(board).texts(css(".notice")) == ["Without a card: Ben and Di"]
 }
 
 test "a reservation isn't blamed for a pair that was split by hand" {
   var board = monday_board()
-  board.cards[0].asked_reviewer = di
+  board.cards[0].reserved_reviewer = di
   tab = open_board(board)
   expect on_pair(tab, "Filters", ".who") == ["Di stays", "Ben joins"]
   tab.click("Move Ben")

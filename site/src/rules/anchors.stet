@@ -1,5 +1,5 @@
-// An anchor is someone who stays on a card from its last pair. One person may have been in the last
-// pair of several cards, so this works out which cards can all have an anchor at once.
+// An anchor is someone on a card who's familiar with it, such as one of its last pair. One person
+// may be familiar with several cards, so this works out which cards can all have an anchor at once.
 import ./cards { CardId }
 import ./people { PersonId }
 import ./plans { Plan, Seat }

@@ -14,7 +14,7 @@ pub table Stage | title: Str {
   done          | "Done"
 }
 
-pub data Card is Json {
+pub data Card {
   key id: CardId,
   title: Text,
   parts: List<PartId> = [],
@@ -26,10 +26,13 @@ pub data Card is Json {
   // show them as returning to it.
   named_builders: List<PersonId> = [],
   // Who's reserved to review it, though that may be void (reservations.stet).
-  asked_reviewer: PersonId? = none,
+  reserved_reviewer: PersonId? = none,
   // A card that's taken off the board is kept, since people still know what it taught them.
   is_removed: Bool = false,
 }
+
+// Saved boards and downloaded files have the names that these fields began with.
+pub Card is Json { reserved_reviewer as "asked_reviewer" }
 
 pub fn Card.is_in(self, stage: Stage) -> Bool { @stage == stage and not @is_removed }
 

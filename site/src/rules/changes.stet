@@ -27,7 +27,7 @@ pub type Change =
 // Only :enter_review can put a card in Review.
 pub type OtherStage = Stage where it != :review
 
-pub type CardChange = send_to(OtherStage) | ask_to_review(PersonId) | remove
+pub type CardChange = send_to(OtherStage) | reserve(PersonId) | remove
 
 pub type PersonChange =
   | mark_away(Date)
@@ -93,10 +93,10 @@ spec fn may_reserve(change: Change, before: Board, card: Card, reviewer: PersonI
     :save_card(some(opened), entry) => opened.id == card.id
       and entry.reviewer != opened.shown.reviewer
       and entry.reviewer == reviewer
-    :card(id, :ask_to_review(person)) => id == card.id and reviewer == person
+    :card(id, :reserve(person)) => id == card.id and reviewer == person
     :merge_cards(merge, _) => merge.kept == card.id
-      and card.asked_reviewer is none
-      and reviewer == before.card(merge.gone)?.asked_reviewer
+      and card.reserved_reviewer is none
+      and reviewer == before.card(merge.gone)?.reserved_reviewer
     else => false
   }
 }
@@ -178,8 +178,8 @@ fn Change.apply(self, edit board: Board) {
   claim is_replaced or every card in before.cards {
     any now in board.cards {
       now.id == card.id
-        and (now.asked_reviewer == card.asked_reviewer
-          or may_reserve(self, before, card, now.asked_reviewer))
+        and (now.reserved_reviewer == card.reserved_reviewer
+          or may_reserve(self, before, card, now.reserved_reviewer))
     }
   }
 
@@ -297,7 +297,7 @@ fn enter_review(edit board: Board, answer: Handover, drop: moves.Move<CardId>?) 
 
 spec fn follows_answer(answer: Handover, card: Card, now: Card) -> Bool {
   now.id == card.id
-    and now.asked_reviewer == card.asked_reviewer
+    and now.reserved_reviewer == card.reserved_reviewer
     and now.is_removed == card.is_removed
     and (now.stage == card.stage or card.id == answer.card)
     and every person: PersonId {
@@ -323,8 +323,8 @@ fn merge_cards(edit board: Board, merge: Merge, answer: Handover?) {
     now.id == card.id
       and now.stage == card.stage
       and now.is_removed == (card.is_removed or card.id == merge.gone)
-      and (now.asked_reviewer == card.asked_reviewer
-        or may_reserve(change, before, card, now.asked_reviewer))
+      and (now.reserved_reviewer == card.reserved_reviewer
+        or may_reserve(change, before, card, now.reserved_reviewer))
   }
 
   claim every at in 0..before.cards.size {
@@ -369,7 +369,7 @@ fn check_on_board(board: Board, id: CardId) {
 fn CardChange.apply(self, edit card: Card) {
   match self {
     :send_to(stage) => card.stage = stage
-    :ask_to_review(person) => card.asked_reviewer = person
+    :reserve(person) => card.reserved_reviewer = person
     :remove => card.is_removed = true
   }
 }

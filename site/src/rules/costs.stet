@@ -48,7 +48,7 @@ fn has_nowhere_to_go(person: PersonId, morning: Morning, plan: Plan) -> Bool {
 }
 
 fn released(take board: Board) -> Board {
-  for edit card in board.cards { card.asked_reviewer = none }
+  for edit card in board.cards { card.reserved_reviewer = none }
   board
 }
 

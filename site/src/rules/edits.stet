@@ -32,7 +32,7 @@ fn next_number(used: [Int], retired: Int = 0) -> Int { max(used.max() else 0, re
 pub data Opened<Id, Entry> { id: Id, shown: Entry }
 
 // Adds what the form added and drops what it dropped, and leaves the rest as it is now.
-fn merge<T: Equal + Copy + Owned>(edit items: List<T>, shown: [T], entered: [T]) {
+fn apply_list_edits<T: Equal + Copy + Owned>(edit items: List<T>, shown: [T], entered: [T]) {
   claim every item: T {
     is_untouched = shown.has(item) == entered.has(item)
     items.has(item) == if is_untouched { (old items).has(item) } else { entered.has(item) }
@@ -70,9 +70,9 @@ pub fn save_card(edit board: Board, opened: Opened<CardId, CardEntry>?, entry: C
   parts = parts_named(edit board, entry.parts)
   if edit board.card(id) is some(card) {
     if entry.title != shown?.title { card.title = unicode.trim(entry.title) }
-    merge(edit card.parts, shown_parts, parts)
+    apply_list_edits(edit card.parts, shown_parts, parts)
     tick(edit card.other_builders, entry.ticks)
-    if entry.reviewer != shown?.reviewer { card.asked_reviewer = entry.reviewer }
+    if entry.reviewer != shown?.reviewer { card.reserved_reviewer = entry.reviewer }
   }
 }
 
@@ -181,14 +181,14 @@ pub fn save_person(
   if edit board.person(id) is some(person) {
     if entry.name != shown?.name { person.name = unicode.trim(entry.name) }
     if entry.hours != shown?.hours { person.hours = entry.hours }
-    merge(edit person.weekdays, shown?.weekdays else [], entry.weekdays)
+    apply_list_edits(edit person.weekdays, shown?.weekdays else [], entry.weekdays)
     person.weekdays.sort()
   }
 
   shown_parts = parts_named(edit board, shown?.already_knows else [])
   parts = parts_named(edit board, entry.already_knows)
   var known = board.head_starts.filter(start => start.person == id).map(start => start.part)
-  merge(edit known, shown_parts, parts)
+  apply_list_edits(edit known, shown_parts, parts)
   set_head_starts(edit board.head_starts, id, known, today)
 }
 

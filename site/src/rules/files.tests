@@ -12,7 +12,7 @@ test "any board with distinct ids comes back from its file as it was" (board: Bo
 test "the sample comes back from its file, with a title that needs escapes" {
   var board = sample_board(march(1))
   board.cards[0].title = "\"Tides\" \\ \n 潮 🌊"
-  board.cards[0].asked_reviewer = board.people[0].id
+  board.cards[0].reserved_reviewer = board.people[0].id
   expect read_file(write_file(board)).board == board
 }
 

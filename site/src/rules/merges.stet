@@ -111,13 +111,18 @@ pub fn Merge.apply(self, edit board: Board) {
 }
 
 spec fn has_absorbed(card: Card, other: Card, now: Card) -> Bool {
-  reviewer = if card.asked_reviewer is none { other.asked_reviewer } else { card.asked_reviewer }
+  reviewer = if card.reserved_reviewer is none {
+    other.reserved_reviewer
+  } else {
+    card.reserved_reviewer
+  }
+
   now == Card {
     ..card,
     parts: now.parts,
     other_builders: now.other_builders,
     named_builders: now.named_builders,
-    asked_reviewer: reviewer,
+    reserved_reviewer: reviewer,
   }
     and is_union(now.parts, card.parts, other.parts)
     and is_union(now.other_builders, card.other_builders, other.other_builders)
@@ -142,5 +147,5 @@ fn absorb(edit card: Card, other: Card) {
   add_missing(edit card.parts, other.parts)
   add_missing(edit card.other_builders, other.other_builders)
   add_missing(edit card.named_builders, other.named_builders)
-  if card.asked_reviewer is none { card.asked_reviewer = other.asked_reviewer }
+  if card.reserved_reviewer is none { card.reserved_reviewer = other.reserved_reviewer }
 }

@@ -41,9 +41,9 @@ test "a reservation is taken over only by a card that has none, not even a void 
     (cy, none, cy),
     (ada, di, ada),
   )
-  (board.cards[0].asked_reviewer, board.cards[2].asked_reviewer) = (own, others)
+  (board.cards[0].reserved_reviewer, board.cards[2].reserved_reviewer) = (own, others)
   Merge { gone: receipts, kept: refunds }.apply(edit board)
-  expect board.cards[0].asked_reviewer == expected
+  expect board.cards[0].reserved_reviewer == expected
 }
 
 test "a merge is offered and made just when both cards are in Ready, Building or Review" {

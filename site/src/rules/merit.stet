@@ -6,7 +6,7 @@ import ./cards { Card, CardId, PartId }
 import ./knowledge { Knowledge, fading }
 import ./people { Person, PersonId, shared_minutes }
 import ./plans { Plan }
-import ./reservations { reserved_reviewer }
+import ./reservations { reservation_holder }
 import ./reviews { possible_reviewers }
 import ./rotation { Rotation }
 
@@ -88,7 +88,7 @@ fn top_of_ready(board: Board, date: Date, people: Int) -> List<Card> {
     top.push(card)
     if board.last_build(card.id, date) is not none { continue }
     fresh += 1
-    if reserved_reviewer(board, card) is some(person) { reserved.get_or_insert(person, 0) += 1 }
+    if reservation_holder(board, card) is some(person) { reserved.get_or_insert(person, 0) += 1 }
   }
 
   top

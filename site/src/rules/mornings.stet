@@ -5,17 +5,21 @@ import ./boards { Board }
 import ./cards { Card, CardId }
 import ./people { Person, PersonId, shared_minutes }
 import ./plans { Plan, Seat }
-import ./reservations { is_reserved, reserved_reviewer }
+import ./reservations { is_reserved, reservation_holder }
 
-// The facts that the rules go by.
+// The facts that the rules go by. `Morning.new` gives the rules of the day, which every plan has to
+// keep. The planner uses `strict_morning` (familiarity.stet), which adds to `familiar` and
+// `anchors`.
 pub data Morning {
   present: List<Person>,
   building: List<CardId>,
   ready: List<CardId>,
-  // Each person who's in, on each open card whose last pair they were in.
+  // Each person who's in, on each open card that they could anchor. Those are the cards whose last
+  // pair they were in. On a strict morning, any builder could also anchor a card in Building that
+  // can't keep one of its last pair.
   familiar: List<Seat>,
-  // The least that the rules allow, which is one person on each continuing card that can keep one.
-  // It shows that they can be kept on any morning, and gives the planner somewhere to start.
+  // The smallest plan that this morning allows: one familiar person on each card in Building that
+  // has to have one. It shows that the rules can be kept, and gives the planner somewhere to start.
   anchors: Plan,
   // Each person who's in, on each open card that they're reserved to review and so can't build.
   reserved: List<Seat>,
@@ -75,7 +79,7 @@ fn reserved_seats(board: Board, present: [Person]) -> List<Seat> {
   }
 
   board.cards.filter(card => card.is_open()).filter_map(card => {
-    person = try reserved_reviewer(board, card)
+    person = try reservation_holder(board, card)
     if present.any(it => it.id == person) { Seat { person, card: card.id } } else { none }
   })
 }

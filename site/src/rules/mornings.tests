@@ -101,7 +101,7 @@ test "nobody may stay on one card if that leaves another without, when their par
 test "someone who's reserved can't build the card, though they can build another" {
   var board = after_friday()
   set_stage(edit board, refunds, each(:ready, :building))
-  board.cards[0].asked_reviewer = di
+  board.cards[0].reserved_reviewer = di
   expect not monday_allows(board, [(ada, refunds), (di, refunds)])
   expect monday_allows(board, [(ada, refunds), (cy, refunds), (di, filters)])
 }
@@ -109,6 +109,6 @@ test "someone who's reserved can't build the card, though they can build another
 test "a reservation binds nothing while its person counts as a builder" {
   var board = after_friday()
   board.cards[0].other_builders = [di]
-  board.cards[0].asked_reviewer = each(ada, di)
+  board.cards[0].reserved_reviewer = each(ada, di)
   expect monday_allows(board, [(ada, refunds), (di, refunds)])
 }

@@ -117,7 +117,7 @@ test "pairing again saves a reviewer, even if that moves someone who could have 
 test "Ready cards that are reserved don't hide one below them that a pair could take" {
   var board = Board { people: small_board().people[..2] }
   board.cards = List.filled_by(12, id => Card { id: CardId(id), title: "C{id}" })
-  for at in 0..10 { board.cards[at].asked_reviewer = [ada, ben][at % 2] }
+  for at in 0..10 { board.cards[at].reserved_reviewer = [ada, ben][at % 2] }
   expect propose(board, march(1)).crew(CardId(10)).size == 2
 }
 
@@ -256,7 +256,7 @@ fn board_with_backlog(seed: Int) -> Board {
   board.cards = List.filled_by(10, id => Card { id: CardId(id), title: "C{id}" })
   for edit card in board.cards {
     if rng.below(8) == 0 { card.stage = :building }
-    if seed >= 1000 and rng.below(4) > 0 { card.asked_reviewer = PersonId(rng.below(3)) }
+    if seed >= 1000 and rng.below(4) > 0 { card.reserved_reviewer = PersonId(rng.below(3)) }
     if board.people.is_empty() or rng.below(5) == 0 { continue }
     builder = board.people[rng.below(min(2, board.people.size))]
     board.sessions.push(Session {
@@ -288,7 +288,7 @@ test "a card that's reserved for whoever is free is still built, by way of a cha
   board.people.truncate(2)
   change_person(edit board, ben, person => person.hours = Hours { from: 15 * 60, to: 23 * 60 })
   for edit card in board.cards { card.stage = :ready }
-  board.cards[1].asked_reviewer = ben
+  board.cards[1].reserved_reviewer = ben
   board.head_starts.push(HeadStart { person: ada, part: billing, date: march(1) })
   plan = propose(board, march(1))
   expect plan.is_on(ben, refunds) and plan.is_on(ada, filters)
@@ -310,7 +310,7 @@ fn crowded_board(seed: Int, people: Int) -> Board {
       card.other_builders = board.people.map(it => it.id).filter(it => not last.has(it))
     }
 
-    if rng.below(2) == 0 { card.asked_reviewer = PersonId(rng.below(3)) }
+    if rng.below(2) == 0 { card.reserved_reviewer = PersonId(rng.below(3)) }
     board.cards.push(card)
   }
 

@@ -10,17 +10,17 @@ pub type Standing = holds | has_left | has_built
 pub data Reservation { person: PersonId, standing: Standing }
 
 pub spec fn is_reserved(board: Board, person: PersonId, card: Card) -> Bool {
-  card.asked_reviewer == person and could_review(board, person, card)
+  card.reserved_reviewer == person and could_review(board, person, card)
 }
 
 pub fn reservation(board: Board, card: Card) -> Reservation? {
-  claim result?.person == card.asked_reviewer
+  claim result?.person == card.reserved_reviewer
   claim if result is some(it) {
     (it.standing == :holds) == is_reserved(board, it.person, card)
       and (it.standing == :has_built) == board.has_built(it.person, card)
   }
 
-  person = try card.asked_reviewer
+  person = try card.reserved_reviewer
   standing: Standing = if board.has_built(person, card) {
     :has_built
   } else if board.people.any(it => it.id == person and not it.has_left) {
@@ -32,8 +32,9 @@ pub fn reservation(board: Board, card: Card) -> Reservation? {
   Reservation { person, standing }
 }
 
-// A void reservation binds nothing, so the rules go by this.
-pub fn reserved_reviewer(board: Board, card: Card) -> PersonId? {
+// Who's reserved for the card, unless that's void. A void reservation binds nothing, so the rules
+// go by this and not by the card's own field.
+pub fn reservation_holder(board: Board, card: Card) -> PersonId? {
   claim every person: PersonId { (result == person) == is_reserved(board, person, card) }
 
   found = try reservation(board, card)

@@ -21,7 +21,7 @@ test "releasing every reservation gives builders to no other cards" {
   for seed in 0..2000 {
     board = board_with_reservations(seed)
     var released = copy board
-    for edit card in released.cards { card.asked_reviewer = none }
+    for edit card in released.cards { card.reserved_reviewer = none }
     served = [planner.propose(board, march(8)), proposable_by_the_model(released)[0]].map(plan => {
       board.cards.filter(card => card.is_in(:building) and is_built_by_one_of(board, card, plan))
     })

@@ -6,7 +6,7 @@ import ./cards { Card, CardId }
 import ./knowledge { Knowledge }
 import ./people { PersonId }
 import ./plans { Plan }
-import ./reservations { is_reserved, reserved_reviewer }
+import ./reservations { is_reserved, reservation_holder }
 
 pub type Reviewer =
   | proposed(PersonId)
@@ -62,11 +62,11 @@ pub fn propose_reviews(board: Board, date: Date) -> List<Review> {
 
   knowledge = Knowledge(board, date)
   waiting = board.cards.filter(card => card.is_in(:review))
-  var busy = waiting.filter_map(card => reserved_reviewer(board, card))
+  var busy = waiting.filter_map(card => reservation_holder(board, card))
   var reviews = List<Review>()
   for card in waiting {
     reviewer = choose_reviewer(board, date, card, knowledge, busy)
-    if reviewer is :proposed(person) and card.asked_reviewer != person { busy.push(person) }
+    if reviewer is :proposed(person) and card.reserved_reviewer != person { busy.push(person) }
     reviews.push(Review { card, reviewer })
   }
 
@@ -136,7 +136,7 @@ fn choose_reviewer(
 
   best = available_reviewers(board, date, card).min_by(
     person => (
-      card.asked_reviewer != person,
+      card.reserved_reviewer != person,
       busy.count(other => other == person),
       -card.parts.sum(part => knowledge.percent(person, part)),
     )

@@ -33,9 +33,9 @@ test "two reviews go to two people" {
   expect reviewers(board) == [:proposed(di), :proposed(cy)]
 }
 
-test "someone who was asked is proposed until they build the card" {
+test "someone who's reserved is proposed until they build the card" {
   var board = in_review()
-  board.cards[0].asked_reviewer = cy
+  board.cards[0].reserved_reviewer = cy
   expect reviewers(board) == [:proposed(cy)]
   record(edit board, march(3), [(cy, refunds)])
   expect reviewers(board) == [:proposed(di)]
@@ -53,7 +53,7 @@ test "when nobody can review, the reason is given" {
 test "a void reservation doesn't count as one of its person's reviews" {
   var board = in_review()
   board.cards[2] = Card { ..board.cards[2], stage: :review, other_builders: [ada, ben, di] }
-  board.cards[2].asked_reviewer = di
+  board.cards[2].reserved_reviewer = di
   expect reviewers(board) == [:proposed(di), :proposed(cy)]
 }
 

@@ -66,7 +66,7 @@ pub fn allowed_by_the_model(board: Board) -> List<Plan> {
 
   // These come last, so they can't cost a card its last pair.
   for card in board.cards {
-    person = card.asked_reviewer else continue
+    person = card.reserved_reviewer else continue
     if could_review_it(board, person, card) {
       plans.retain(plan => not plan.is_on(person, card.id))
     }
@@ -126,7 +126,7 @@ pub fn as_one_card(take board: Board, merge: Merge) -> Board {
   board.cards[Int(merge.gone)].is_removed = true
   edit kept = board.cards[Int(merge.kept)]
   kept.other_builders += gone.other_builders
-  if kept.asked_reviewer is none { kept.asked_reviewer = gone.asked_reviewer }
+  if kept.reserved_reviewer is none { kept.reserved_reviewer = gone.reserved_reviewer }
   for edit session in board.sessions {
     session.plan = fixtures.plan_of(
       session.plan.seats.map(

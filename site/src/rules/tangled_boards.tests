@@ -50,6 +50,6 @@ pub fn board_short_of_reviewers(seed: Int) -> Board {
 pub fn board_with_reservations(seed: Int) -> Board {
   var board = if seed % 2 == 0 { tangled_board(seed) } else { board_short_of_reviewers(seed) }
   var rng = random.new(u16(seed + 2))
-  for edit card in board.cards { card.asked_reviewer = board.people.get(rng.below(8))?.id }
+  for edit card in board.cards { card.reserved_reviewer = board.people.get(rng.below(8))?.id }
   board
 }

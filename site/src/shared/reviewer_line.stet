@@ -73,7 +73,7 @@ view Picker(review: Review, proposed: Person) {
     for id in available_reviewers(state.board, state.today, review.card) {
       <menus.Option
         selected={id == proposed.id}
-        on.click={state.change(:card(review.card.id, :ask_to_review(id)))}
+        on.click={state.change(:card(review.card.id, :reserve(id)))}
       >
         {state.board.name_of(id)}
       </menus.Option>

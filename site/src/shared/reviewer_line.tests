@@ -82,7 +82,7 @@ test "someone who's picked in Review stays reserved, after a reload and in a dow
 
 test "the question of who built it notes that ticking the reserved person voids that" {
   var board = after_monday()
-  board.cards[0].asked_reviewer = di
+  board.cards[0].reserved_reviewer = di
   tab = on_the_board(board, day: 1)
   tab.click("Send Refunds to Review")
   expect not tab.has_text(css("dialog"), "voids")

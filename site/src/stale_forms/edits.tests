@@ -31,7 +31,7 @@ fn CardEdit.make(self, edit board: Board) {
     :add_part => card.parts.push(search)
     :drop_part => card.parts.retain(part => part != billing)
     :builder => card.other_builders.push(cy)
-    :reviewer => card.asked_reviewer = di
+    :reviewer => card.reserved_reviewer = di
   }
 }
 

@@ -1,3 +1,4 @@
+// The dialog that asks "Who built it?" whenever work is about to enter Review.
 import extra/sortable
 import widgets/dialog
 import ../pairs/day
@@ -8,8 +9,9 @@ import ../shared/words
 import ../state
 import ./builder_choices { BuilderChoices }
 
-// Asks who built a card before it enters Review. If it was dragged there, `move` says to where.
-pub view ReviewQuestion(card: Card, move: sortable.Move<CardId>?, on.close) {
+// Asks the question, and then sends the card to Review with the answer. If it was dragged there,
+// `move` says to where.
+pub view SendToReview(card: Card, move: sortable.Move<CardId>?, on.close) {
   var edition = state.edition
 
   fn send(answer: Handover) {
@@ -20,16 +22,17 @@ pub view ReviewQuestion(card: Card, move: sortable.Move<CardId>?, on.close) {
   <BuildersQuestion key={card.id} card={card} on.answer={send(value)} on.cancel={on.close()}/>
 }
 
-// If the card is being merged into one that's in Review, that one is `kept`.
+// Only asks, and leaves its caller to save the answer. If the card is being merged into one that's
+// in Review, that one is `kept`.
 pub view BuildersQuestion(card: Card, kept: Card? = none, on.answer: Handover, on.cancel) {
   var proposed = day.unconfirmed_crew(card.id)
   var ticks = Map.of(card.other_builders + @proposed, person => (person, true))
 
   live unrecorded = @proposed.filter(person => not state.board.has_built(person, card))
-  live reserved: PersonId? = if kept?.asked_reviewer is some(id) {
+  live reserved: PersonId? = if kept?.reserved_reviewer is some(id) {
     id
   } else {
-    state.board.card(card.id)?.asked_reviewer
+    state.board.card(card.id)?.reserved_reviewer
   }
 
   <dialog.AlertDialog aria-label="Who built it?" on.close={on.cancel()}>
