@@ -8,7 +8,7 @@ import ./board/board_screen { BoardScreen }
 import ./board/builders_question { BuildersQuestion }
 import ./knowledge/knowledge_screen { KnowledgeScreen }
 import ./pairs/pairs_screen { PairsScreen }
-import ./rules/edits { Handover }
+import ./rules/builders { BuildersAnswer }
 import ./state
 import ./team/team_screen { SampleNotice, TeamScreen }
 
@@ -31,8 +31,8 @@ claim before state.submit(wanted, _) {
 
 claim before backup.delete_unread(_) { dialog.confirm returned true }
 
-// Work needs a Handover to enter Review, and only the question of who built it can make one.
-claim never uses Handover.new except [BuildersQuestion]
+// Work needs a BuildersAnswer to enter Review, and only the question of who built it can make one.
+claim never uses BuildersAnswer.new except [BuildersQuestion]
 
 // What comes from a form or a question has to say which edition of the board that was opened on.
 claim before state.change(wanted) {

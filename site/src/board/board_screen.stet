@@ -1,6 +1,7 @@
 // The cards, in a column for each stage.
 import icons { Icon }
 import extra/sortable
+import ../rules/builders { has_built }
 import ../rules/cards { Card, CardId, Stage }
 import ../shared/badges { Face, PartTags }
 import ../shared/reviewer_line { LastReviewer, ReservationLine, ReviewerLine }
@@ -70,7 +71,7 @@ pub view BoardScreen() {
 
 view Ticket(card: Card, on.open, on.send: Stage) {
   live crew = state.board.confirmed_on(state.today)?.crew(card.id) else []
-  live builders = state.board.people.filter(person => state.board.has_built(person.id, card))
+  live builders = state.board.people.filter(person => has_built(state.board, person.id, card))
 
   <div class="ticket">
     <h3>{card.title}</h3>

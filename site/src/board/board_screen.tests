@@ -51,10 +51,10 @@ test "a card can be dragged to an empty stage" {
   expect tab.texts(css(".lane-done h3")) == ["Filters"]
 }
 
-test "a card's other builders are kept through a new title, until one is unticked" {
+test "a card's ticked builders are kept through a new title, until one is unticked" {
   var board = monday_board()
   board.cards[0].stage = :review
-  board.cards[0].other_builders = [cy, di]
+  board.cards[0].ticked_builders = [cy, di]
   tab = on_the_board(board)
   tab.click("Edit Refunds")
   expect tab.is_checked("Cy") and tab.is_checked("Di")

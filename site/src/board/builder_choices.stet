@@ -1,4 +1,4 @@
-import ../rules/boards
+import ../rules/builders
 import ../rules/cards { Card }
 import ../rules/people { PersonId }
 import ../state
@@ -27,10 +27,10 @@ pub view BuilderChoices(card: read Card?, edit ticks: Map<PersonId, Bool>, reser
 }
 
 fn is_recorded(card: read Card?, person: PersonId) -> Bool {
-  card is some(it) and boards.is_recorded(state.board.sessions, person, it.id)
+  card is some(it) and builders.is_recorded(state.board.sessions, person, it.id)
 }
 
 pub fn is_ticked(card: read Card?, ticks: Map<PersonId, Bool>, person: PersonId) -> Bool {
-  was_ticked = card?.other_builders.has(person) == true
+  was_ticked = card?.ticked_builders.has(person) == true
   is_recorded(card, person) or (ticks.get(person) else was_ticked)
 }

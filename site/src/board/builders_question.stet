@@ -2,8 +2,8 @@
 import extra/sortable
 import widgets/dialog
 import ../pairs/day
+import ../rules/builders { BuildersAnswer, has_built }
 import ../rules/cards { Card, CardId }
-import ../rules/edits { Handover }
 import ../rules/people { PersonId }
 import ../shared/words
 import ../state
@@ -14,7 +14,7 @@ import ./builder_choices { BuilderChoices }
 pub view SendToReview(card: Card, move: sortable.Move<CardId>?, on.close) {
   var edition = state.edition
 
-  fn send(answer: Handover) {
+  fn send(answer: BuildersAnswer) {
     state.submit(:enter_review(answer, move), @edition)
     on.close()
   }
@@ -24,11 +24,11 @@ pub view SendToReview(card: Card, move: sortable.Move<CardId>?, on.close) {
 
 // Only asks, and leaves its caller to save the answer. If the card is being merged into one that's
 // in Review, that one is `kept`.
-pub view BuildersQuestion(card: Card, kept: Card? = none, on.answer: Handover, on.cancel) {
+pub view BuildersQuestion(card: Card, kept: Card? = none, on.answer: BuildersAnswer, on.cancel) {
   var proposed = day.unconfirmed_crew(card.id)
-  var ticks = Map.of(card.other_builders + @proposed, person => (person, true))
+  var ticks = Map.of(card.ticked_builders + @proposed, person => (person, true))
 
-  live unrecorded = @proposed.filter(person => not state.board.has_built(person, card))
+  live unrecorded = @proposed.filter(person => not has_built(state.board, person, card))
   live reserved: PersonId? = if kept?.reserved_reviewer is some(id) {
     id
   } else {
@@ -36,7 +36,7 @@ pub view BuildersQuestion(card: Card, kept: Card? = none, on.answer: Handover, o
   }
 
   <dialog.AlertDialog aria-label="Who built it?" on.close={on.cancel()}>
-    <form on.submit={on.answer(Handover(state.board, card.id, @ticks))}>
+    <form on.submit={on.answer(BuildersAnswer(state.board, card.id, @ticks))}>
       <h2>"Who built {card.title}?"</h2>
       if kept is some(other) {
         <p>"It's joining “{other.title}”, which is in Review and keeps its own builders."</p>

@@ -112,7 +112,7 @@ test "pairs that are being chosen again count as unconfirmed" {
 
 test "someone who was ticked on the card's form starts ticked, and can be unticked" {
   var board = after_monday()
-  board.cards[0].other_builders = [cy]
+  board.cards[0].ticked_builders = [cy]
   tab = open_board(board, day: 1)
   ask_about_refunds(tab)
   expect ticked(tab) == ["Ada", "Ben", "Cy"]
@@ -155,7 +155,7 @@ test "whoever was shown ticked outlasts every day's pairs, wherever the card has
   var board = small_board()
   record(edit board, march(1), [(ada, refunds), (ben, refunds)])
   record(edit board, march(1), [(ada, refunds), (di, filters)])
-  board.cards[0].other_builders = [cy]
+  board.cards[0].ticked_builders = [cy]
   tab = open_board(board, day: 1)
   ask_about_refunds(tab)
   shown = ticked(tab)
@@ -178,7 +178,7 @@ test "whoever was shown ticked outlasts every day's pairs, wherever the card has
   expect saved_board(tab).sessions.is_empty() and ticked(tab) == shown
 }
 
-test "naming a card's builders doesn't change how their days are shown" {
+test "saying who built a card doesn't change how their days are shown" {
   tab = open_board(after_swapping(), day: 2)
   tuesday = tab.texts(css(".who"))
   expect tuesday.has("Di joins")
@@ -189,7 +189,7 @@ test "naming a card's builders doesn't change how their days are shown" {
   expect tab.texts(css(".who")) == ["Ada starts", "Ben starts", "Cy starts", "Di starts"]
 }
 
-test "a card that was in Review before builders were named keeps them too, as the question says" {
+test "a card that was in Review before ticks were deferred keeps its builders, as the question says" {
   var board = after_monday()
   set_stage(edit board, refunds, :review)
   text = json.encode(board).replace(`"named_builders":[],`, "")

@@ -2,8 +2,9 @@ import icons { Icon }
 import unicode
 import widgets/dialog
 import widgets/menus { Menu, MenuItem }
+import ../rules/builders { BuildersAnswer }
 import ../rules/cards { Card }
-import ../rules/edits { CardEntry, Handover, Opened }
+import ../rules/edits { CardEntry, Opened }
 import ../rules/merges { Merge, merge_targets }
 import ../rules/people { PersonId }
 import ../shared/parts_field { PartsField }
@@ -17,7 +18,7 @@ pub view CardForm(card: Card?, on.close) {
   var opened = card.map(it => Opened { id: it.id, shown: entry_for(it) })
   var entry = @opened?.shown else CardEntry { title: "", parts: [] }
   var asking: (Card, Card)? = none  // The card that goes and the one that stays.
-  var answer: Handover? = none
+  var answer: BuildersAnswer? = none
 
   live possible =
     state.board.team().map(it => it.id).filter(id => not is_ticked(card, @entry.ticks, id))

@@ -52,7 +52,7 @@ test "a reservation is saved with the rest of the form, as one step" {
 
 test "only possible reviewers are offered, in or away, going by the form's own ticks" {
   var board = after_monday()
-  board.cards[0].other_builders = [cy]
+  board.cards[0].ticked_builders = [cy]
   board.people[3].mark_away(march(2))
   tab = on_the_board(board, day: 2)
   tab.click("Edit Refunds")

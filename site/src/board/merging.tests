@@ -142,7 +142,7 @@ test "cards are offered with their stages, in the order of the columns" {
 
 test "a reviewer who built the card that went is replaced, until the merge is undone" {
   var board = after_monday(board: three_ready())
-  board.cards[0].other_builders = [cy]
+  board.cards[0].ticked_builders = [cy]
   (board.cards[2].stage, board.cards[2].reserved_reviewer) = (:review, ada)
   tab = on_the_board(board, day: 2)
   merge(tab, "Refunds", "Money back")

@@ -309,8 +309,8 @@ fn only_di_could_review() -> Board {
   board.cards.truncate(2)
   record(edit board, march(1), [(ada, refunds), (ben, refunds), (cy, filters)])
   record(edit board, march(2), [(ben, refunds), (cy, filters), (ada, filters)])
-  board.cards[0].other_builders = [cy]
-  board.cards[1].other_builders = [ben]
+  board.cards[0].ticked_builders = [cy]
+  board.cards[1].ticked_builders = [ben]
   board
 }
 

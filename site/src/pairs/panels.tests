@@ -26,7 +26,7 @@ test "only people who didn't build a card are offered as its reviewer" {
 test "the page says so when everyone has built a card" {
   var board = monday_board()
   board.cards[0].stage = :review
-  board.cards[0].other_builders = [cy, di]
+  board.cards[0].ticked_builders = [cy, di]
   expect open_board(board).texts(css(".reviewer"))
     == ["No reviewer exists: everyone on the team helped to build it."]
 }

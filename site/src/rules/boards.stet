@@ -199,14 +199,6 @@ pub fn Board.last_pair(self, card: CardId, date: Date) -> List<PersonId> {
 
 pub fn Session.day(self) -> Int { @date.day_number() }
 
-pub fn is_recorded(sessions: [Session], person: PersonId, card: CardId) -> Bool {
-  sessions.any(session => session.plan.is_on(person, card))
-}
-
-pub fn Board.has_built(self, person: PersonId, card: Card) -> Bool {
-  card.other_builders.has(person) or is_recorded(@sessions, person, card.id)
-}
-
 // Today, or else the next day that someone works, so that a weekend shows Monday's pairs.
 pub fn Board.working_day(self, today: Date) -> Date {
   for ahead in 0..7 {

@@ -19,12 +19,11 @@ pub data Card {
   title: Text,
   parts: List<PartId> = [],
   stage: Stage = :ready,
-  // People who built some of it on days that weren't recorded here.
-  other_builders: List<PersonId> = [],
-  // People in its confirmed pairs whom the team has also named as having built it. They become
-  // other builders if those pairs are taken back. Any sooner, and their first day on the card would
-  // show them as returning to it.
-  named_builders: List<PersonId> = [],
+  // People who count as builders because they were ticked. builders.stet has the rules for both
+  // of these lists.
+  ticked_builders: List<PersonId> = [],
+  // People in its confirmed pairs, whose ticks only count if those pairs are taken back.
+  deferred_ticks: List<PersonId> = [],
   // Who's reserved to review it, though that may be void (reservations.stet).
   reserved_reviewer: PersonId? = none,
   // A card that's taken off the board is kept, since people still know what it taught them.
@@ -32,14 +31,13 @@ pub data Card {
 }
 
 // Saved boards and downloaded files have the names that these fields began with.
-pub Card is Json { reserved_reviewer as "asked_reviewer" }
+pub Card is Json {
+  ticked_builders as "other_builders"
+  deferred_ticks as "named_builders"
+  reserved_reviewer as "asked_reviewer"
+}
 
 pub fn Card.is_in(self, stage: Stage) -> Bool { @stage == stage and not @is_removed }
-
-// Whether they were ticked on its form, or shown ticked in an answer to who built it.
-pub spec fn Card.names(self, person: PersonId) -> Bool {
-  @other_builders.has(person) or @named_builders.has(person)
-}
 
 // Whether pairs may be put on it.
 pub fn Card.is_open(self) -> Bool { @is_in(:ready) or @is_in(:building) }

@@ -1,10 +1,11 @@
 // Every change that the page can make to the board, so that one claim can cover them all.
 import time { Date }
 import extra/sortable/moves
-import ./boards { Board, Edition, is_recorded }
+import ./boards { Board, Edition }
+import ./builders { BuildersAnswer, has_built, has_tick, is_recorded, keeps_tick }
 import ./cards { Card, CardId, Stage }
 import ./days
-import ./edits { CardEntry, Handover, Opened, PersonEntry, keeps }
+import ./edits { CardEntry, Opened, PersonEntry }
 import ./files { BoardFile }
 import ./merges { Merge }
 import ./mornings { Morning }
@@ -16,9 +17,9 @@ pub type Change =
   | take_back(Date, Plan)
   | save_card(Opened<CardId, CardEntry>?, CardEntry)
   | drag_card(moves.Move<CardId>, Stage)
-  | enter_review(Handover, moves.Move<CardId>?)
+  | enter_review(BuildersAnswer, moves.Move<CardId>?)
   | card(CardId, CardChange)
-  | merge_cards(Merge, Handover?)
+  | merge_cards(Merge, BuildersAnswer?)
   | save_person(Opened<PersonId, PersonEntry>?, PersonEntry, today: Date)
   | person(PersonId, PersonChange)
   | clear_sample
@@ -38,7 +39,7 @@ pub type PersonChange =
   | come_back
 
 // What the team said when they were asked who built a card, if the change comes with that.
-spec fn answer_in(change: Change) -> Handover? {
+spec fn answer_in(change: Change) -> BuildersAnswer? {
   match change {
     :enter_review(answer, _) => answer
     :merge_cards(_, answer) => answer
@@ -65,7 +66,7 @@ spec fn unticks(change: Change, person: PersonId, card: CardId) -> Bool {
 spec fn may_forget(change: Change, before: Board, person: PersonId, card: Card) -> Bool {
   match change {
     :take_back(_, plan) => not card.is_in(:review)
-      and not card.names(person)
+      and not has_tick(card, person)
       and any session in before.sessions {
         session.as_confirmed() == plan and session.plan.is_on(person, card.id)
       }
@@ -158,18 +159,18 @@ fn Change.apply(self, edit board: Board) {
   claim is_replaced or every card in before.cards {
     any now in board.cards {
       now.id == card.id and every person: PersonId {
-        if before.has_built(person, card) {
-          board.has_built(person, now) or may_forget(self, before, person, card)
+        if has_built(before, person, card) {
+          has_built(board, person, now) or may_forget(self, before, person, card)
         }
       }
     }
   }
 
-  // Whoever is named on a card stays named until they're unticked there.
+  // Whoever has a tick on a card keeps it until they're unticked there.
   claim is_replaced or every card in before.cards {
     any now in board.cards {
       now.id == card.id and every person: PersonId {
-        if card.names(person) { now.names(person) or unticks(self, person, card.id) }
+        if has_tick(card, person) { has_tick(now, person) or unticks(self, person, card.id) }
       }
     }
   }
@@ -216,7 +217,7 @@ fn Change.apply(self, edit board: Board) {
     }
   }
 
-  // Whoever they tick is then named on the card that has the work, and counts as having built it.
+  // Whoever they tick then has a tick on the card that has the work, and counts as having built it.
   claim if succeeds and answer_in(self) is some(answer) {
     board.card(successor(self, answer.card)) is some(card)
       and (card.stage == :review or self is :merge_cards(_, _))
@@ -266,7 +267,7 @@ fn Change.apply(self, edit board: Board) {
   }
 }
 
-fn enter_review(edit board: Board, answer: Handover, drop: moves.Move<CardId>?) {
+fn enter_review(edit board: Board, answer: BuildersAnswer, drop: moves.Move<CardId>?) {
   spec before = old board
   claim fails == (before.card(answer.card)?.is_removed != false)
   claim if fails { identical(board, before) }
@@ -295,18 +296,19 @@ fn enter_review(edit board: Board, answer: Handover, drop: moves.Move<CardId>?) 
   prove every card in moved.cards { before.cards.has(card) }
 }
 
-spec fn follows_answer(answer: Handover, card: Card, now: Card) -> Bool {
+spec fn follows_answer(answer: BuildersAnswer, card: Card, now: Card) -> Bool {
   now.id == card.id
     and now.reserved_reviewer == card.reserved_reviewer
     and now.is_removed == card.is_removed
     and (now.stage == card.stage or card.id == answer.card)
     and every person: PersonId {
-      keeps(card, now, person) or (card.id == answer.card and answer.ticks.get(person) == false)
+      keeps_tick(card, now, person)
+        or (card.id == answer.card and answer.ticks.get(person) == false)
     }
 }
 
 // The ticks are for the card that goes, so the one that stays keeps its own builders.
-fn merge_cards(edit board: Board, merge: Merge, answer: Handover?) {
+fn merge_cards(edit board: Board, merge: Merge, answer: BuildersAnswer?) {
   spec before = old board
   spec change = Change.merge_cards(merge, answer)
   claim fails == is_refused(change, before)
@@ -330,8 +332,12 @@ fn merge_cards(edit board: Board, merge: Merge, answer: Handover?) {
   claim every at in 0..before.cards.size {
     (card, now) = (before.cards[at], board.cards[at])
     every person: PersonId {
-      (card.id == merge.gone or not before.has_built(person, card) or board.has_built(person, now))
-        and (not card.names(person) or now.names(person) or unticks(change, person, card.id))
+      (card.id == merge.gone
+          or not has_built(before, person, card)
+          or has_built(board, person, now))
+        and (not has_tick(card, person)
+          or has_tick(now, person)
+          or unticks(change, person, card.id))
     }
   }
 
@@ -350,7 +356,7 @@ fn merge_cards(edit board: Board, merge: Merge, answer: Handover?) {
   spec answered = board
   merge.apply(edit board)
   prove every at in 0..before.cards.size {
-    every person: PersonId { keeps(answered.cards[at], board.cards[at], person) }
+    every person: PersonId { keeps_tick(answered.cards[at], board.cards[at], person) }
   }
 
   prove every person: PersonId {

@@ -3,11 +3,12 @@
 import time { Date }
 import ./anchors { has_anchor }
 import ./boards { Board }
+import ./builders { has_built }
 import ./cards { Card, CardId }
 import ./mornings { Morning }
 import ./moves { Move }
 import ./people { Person, PersonId }
-import ./plans { Plan, Seat }
+import ./plans { Plan }
 
 // Whether they're available, and were in the last pair that built the card before this date.
 spec fn could_stay(board: Board, date: Date, id: PersonId, card: CardId) -> Bool {
@@ -222,7 +223,7 @@ pub proof fn a_ready_card_goes_to_its_last_pair(board: Board, date: Date, plan: 
 }
 
 pub spec fn has_a_builder(board: Board, plan: Plan, card: Card) -> Bool {
-  any seat in plan.seats { seat.card == card.id and board.has_built(seat.person, card) }
+  any seat in plan.seats { seat.card == card.id and has_built(board, seat.person, card) }
 }
 
 // Whether the other card has been in no pairs since this one last was, today's included.

@@ -1,9 +1,8 @@
 // Confirming a day's pairs, and taking them back.
 import time { Date }
 import ./boards { Board, Session }
+import ./builders { differs_only_in_ticks, has_built, has_tick, keep_ticked_builders, keeps_tick }
 import ./cards { Card }
-import ./edits { differs_only_in_builders, keep_named_builders, keeps }
-import ./lists { add_missing }
 import ./mornings { Morning }
 import ./people { PersonId }
 import ./planner
@@ -68,8 +67,8 @@ pub fn confirm(edit board: Board, date: Date, plan: Plan) -> Bool {
   true
 }
 
-// Forgets the last session of this date, as if it had never been worked, though whoever the team
-// has named stays a builder. It does nothing if those aren't the pairs that were seen, as when
+// Forgets the last session of this date, as if it had never been worked, though whoever has a tick
+// stays a builder. It does nothing if those aren't the pairs that were seen, as when
 // another tab has confirmed new ones.
 pub fn take_back(edit board: Board, date: Date, seen: Plan) {
   spec before = old board.sessions
@@ -79,14 +78,15 @@ pub fn take_back(edit board: Board, date: Date, seen: Plan) {
     else => identical(board, old board)
   }
 
-  // Whoever the team has named stays a builder, and so does every builder of a card in Review.
+  // Whoever has a tick stays a builder, and so does every builder of a card in Review.
   claim board.cards.size == (old board.cards).size
   claim every at in 0..board.cards.size {
     (card, now) = ((old board.cards)[at], board.cards[at])
-    differs_only_in_builders(Card { ..card, stage: now.stage }, now) and every person: PersonId {
-      is_named = card.names(person) or card.is_in(:review)
-      keeps(card, now, person)
-        and (not (is_named and (old board).has_built(person, card)) or board.has_built(person, now))
+    differs_only_in_ticks(Card { ..card, stage: now.stage }, now) and every person: PersonId {
+      stays_builder = has_tick(card, person) or card.is_in(:review)
+      keeps_tick(card, now, person)
+        and (not (stays_builder and has_built(old board, person, card))
+          or has_built(board, person, now))
     }
   }
 
@@ -99,28 +99,25 @@ pub fn take_back(edit board: Board, date: Date, seen: Plan) {
       })
   }
 
-  // A card in Review was there already, and only its lists of builders may have changed.
+  // A card in Review was there already, and only its ticks may have changed.
   claim every now in board.cards {
-    now.stage != :review or any card in old board.cards { differs_only_in_builders(card, now) }
+    now.stage != :review or any card in old board.cards { differs_only_in_ticks(card, now) }
   }
 
   at = board.sessions.find_last_where(session => session.date == date) else return
   if board.sessions[at].as_confirmed() != seen { return }
   taken = board.sessions.remove(at)
   for edit card in board.cards {
-    if taken.plan.is_staffed(card.id) {
-      // These were named as the card entered Review, though an older board didn't note it.
-      if card.is_in(:review) {
-        add_missing(edit card.named_builders, taken.plan.crew(card.id))
-      }
-
-      keep_named_builders(edit card, board.sessions)
-    }
-
-    if not taken.started.has(card.id) or card.stage != :building { continue }
-    is_carried_on = board.sessions.any(it => it.date > date and it.plan.is_staffed(card.id))
-    if not is_carried_on { card.stage = :ready }
+    keep_ticked_builders(edit card, taken, board.sessions)
+    if goes_back_to_ready(card, taken, board.sessions) { card.stage = :ready }
   }
+}
+
+// Whether the session started the card, which has neither moved on nor been built on a later day.
+fn goes_back_to_ready(card: Card, taken_back: Session, remaining: [Session]) -> Bool {
+  taken_back.started.has(card.id)
+    and card.stage == :building
+    and not remaining.any(it => it.date > taken_back.date and it.plan.is_staffed(card.id))
 }
 
 // A day is closed once a later day's pairs have followed from it.

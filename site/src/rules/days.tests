@@ -1,3 +1,4 @@
+import ./builders { has_built }
 import ./fixtures { ada, ben, cy, march, plan_of, receipts, record, refunds, small_board }
 
 test "confirming starts a Ready card, and taking it back undoes that" {
@@ -47,15 +48,15 @@ test "a later session closes a day, unless a wrong clock put it in the future" {
 test "a forecast saves each card's last reviewer, day after day" {
   board = forecast(fixtures.one_reviewer_each(), march(3), march(10))
   expect board.sessions.size == 7
-  expect not board.has_built(fixtures.di, board.cards[0])
-    and not board.has_built(ada, board.cards[1])
+  expect not has_built(board, fixtures.di, board.cards[0])
+    and not has_built(board, ada, board.cards[1])
 }
 
-test "a card that's back from Review keeps whom the team named, but not those who joined it later" {
+test "a card that's back from Review keeps whom the team ticked, but not those who joined it later" {
   var board = fixtures.after_monday()
-  edits.Handover(board, refunds, Map()).apply(edit board)
+  builders.BuildersAnswer(board, refunds, Map()).apply(edit board)
   record(edit board, march(2), [(ada, refunds), (cy, refunds)])
   for session in board.sessions.reversed() { take_back(edit board, session.date, session.plan) }
   expect board.sessions.is_empty()
-  expect board.cards.map(card => card.other_builders) == [[ada, ben], [], []]
+  expect board.cards.map(card => card.ticked_builders) == [[ada, ben], [], []]
 }

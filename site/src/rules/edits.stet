@@ -2,9 +2,9 @@
 // doesn't undo what has happened to the rest since the form was opened.
 import time { Date }
 import unicode
-import ./boards { Board, HeadStart, Session, is_recorded }
+import ./boards { Board, HeadStart }
+import ./builders { save_ticks }
 import ./cards { Card, CardId, Part, PartId }
-import ./lists { add_missing }
 import ./people { Person, PersonId }
 
 pub fn is_same_name(one: Str, other: Str) -> Bool {
@@ -54,8 +54,8 @@ pub data CardEntry {
 pub fn save_card(edit board: Board, opened: Opened<CardId, CardEntry>?, entry: CardEntry) {
   claim every card in old board.cards {
     any now in board.cards {
-      now.id == card.id and every person in card.other_builders {
-        now.other_builders.has(person)
+      now.id == card.id and every person in card.ticked_builders {
+        now.ticked_builders.has(person)
           or (opened?.id == card.id and entry.ticks.get(person) == false)
       }
     }
@@ -71,89 +71,9 @@ pub fn save_card(edit board: Board, opened: Opened<CardId, CardEntry>?, entry: C
   if edit board.card(id) is some(card) {
     if entry.title != shown?.title { card.title = unicode.trim(entry.title) }
     apply_list_edits(edit card.parts, shown_parts, parts)
-    tick(edit card.other_builders, entry.ticks)
+    save_ticks(edit card, entry.ticks)
     if entry.reviewer != shown?.reviewer { card.reserved_reviewer = entry.reviewer }
   }
-}
-
-fn tick(edit builders: List<PersonId>, ticks: Map<PersonId, Bool>) {
-  claim every person: PersonId {
-    builders.has(person) == (ticks.get(person) else (old builders).has(person))
-  }
-
-  builders.retain(person => ticks.get(person) != false)
-  builders.append(ticks.keys().filter(it => ticks.get(it) == true and not builders.has(it)))
-}
-
-// The team's answer, when they were asked who built a card whose work was on its way to Review.
-pub type Handover { pub readonly card: CardId, pub readonly ticks: Map<PersonId, Bool> }
-
-// Those whom confirmed pairs have on the card were shown ticked too, in boxes that are locked.
-pub fn Handover.new(board: Board, card: CardId, ticks: Map<PersonId, Bool>) -> Handover {
-  claim result.card == card
-  claim every id: PersonId {
-    is_locked = board.team().any(it => it.id == id) and is_recorded(board.sessions, id, card)
-    result.ticks.get(id) == if is_locked { some(true) } else { ticks.get(id) }
-  }
-
-  var shown = copy ticks
-  for person in board.team() {
-    if is_recorded(board.sessions, person.id, card) { shown[person.id] = true }
-  }
-
-  Handover { card, ticks: shown }
-}
-
-pub fn Handover.apply(self, edit board: Board) {
-  spec before = old board
-  claim identical(board, Board { ..before, cards: board.cards })
-  claim board.cards.size == before.cards.size
-  claim every at in 0..before.cards.size {
-    (card, now) = (before.cards[at], board.cards[at])
-    differs_only_in_builders(card, now) and every person: PersonId {
-      (card.id == @card and @ticks.get(person) == false) or keeps(card, now, person)
-    }
-  }
-
-  claim if board.card(@card) is some(card) { @is_kept_on(card, board) }
-
-  if edit board.cards.first_where(it => it.id == @card) is some(card) {
-    card.other_builders.retain(person => @ticks.get(person) != false)
-    tick(edit card.named_builders, @ticks)
-    keep_named_builders(edit card, board.sessions)
-  }
-}
-
-// Whether everyone who was ticked is named on this card, and counts as having built it.
-pub spec fn Handover.is_kept_on(self, card: Card, board: Board) -> Bool {
-  every person: PersonId {
-    if @ticks.get(person) == true { card.names(person) and board.has_built(person, card) }
-  }
-}
-
-pub spec fn differs_only_in_builders(card: Card, now: Card) -> Bool {
-  now == Card { ..card, other_builders: now.other_builders, named_builders: now.named_builders }
-}
-
-// Whether someone who was ticked on the card still is, and someone who was named still is.
-pub spec fn keeps(card: Card, now: Card, person: PersonId) -> Bool {
-  (not card.other_builders.has(person) or now.other_builders.has(person))
-    and (not card.names(person) or now.names(person))
-}
-
-// Whoever the team has named is a builder, even if no confirmed pairs have them on the card.
-pub fn keep_named_builders(edit card: Card, sessions: [Session]) {
-  claim differs_only_in_builders(old card, card)
-  claim every person: PersonId {
-    keeps(old card, card, person)
-      and (not card.names(person)
-        or card.other_builders.has(person)
-        or is_recorded(sessions, person, card.id))
-  }
-
-  unrecorded = card.named_builders.filter(person => not is_recorded(sessions, person, card.id))
-  add_missing(edit card.other_builders, unrecorded)
-  card.named_builders.retain(person => not unrecorded.has(person))
 }
 
 pub data PersonEntry {

@@ -3,6 +3,7 @@
 import time { Date }
 import ./anchors { choose_anchors, has_anchor, is_only_anchors }
 import ./boards { Board }
+import ./builders { has_built }
 import ./cards { Card, CardId }
 import ./continuity { has_a_builder, is_as_fresh, spares_builders }
 import ./mornings { Morning }
@@ -58,7 +59,7 @@ pub fn strict_morning(board: Board, date: Date) -> Morning {
 spec fn are_builders(board: Board, seats: [Seat]) -> Bool {
   every seat in seats {
     every card in board.cards {
-      if card.id == seat.card { board.has_built(seat.person, card) }
+      if card.id == seat.card { has_built(board, seat.person, card) }
     }
   }
 }
@@ -74,7 +75,7 @@ spec fn offers_every_builder(board: Board, morning: Morning, strict: Morning) ->
     if card.is_in(:building) and not morning.anchors.is_staffed(card.id) {
       yields_only_to_fresher_cards(board, morning.anchors, strict.anchors, strict.familiar, card.id)
         and every person in morning.present {
-          not board.has_built(person.id, card)
+          not has_built(board, person.id, card)
             or strict.familiar.has(Seat { person: person.id, card: card.id })
         }
     }
@@ -161,11 +162,11 @@ fn builders_seats(board: Board, cards: [Card], present: [Person]) -> List<Seat> 
   claim every seat: Seat {
     result.has(seat)
       == (present.any(it => it.id == seat.person)
-        and any card in cards { card.id == seat.card and board.has_built(seat.person, card) })
+        and any card in cards { card.id == seat.card and has_built(board, seat.person, card) })
   }
 
   cards.flat_map(card => {
-    builders = present.filter(person => board.has_built(person.id, card))
+    builders = present.filter(person => has_built(board, person.id, card))
     builders.map(person => Seat { person: person.id, card: card.id })
   })
 }

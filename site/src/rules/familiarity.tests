@@ -10,7 +10,7 @@ test "a proposal gives builders to the same cards as the model does" {
   for seed in 0..3000 {
     var board = tangled_board(seed), rng = random.new(u16(seed + 1))
     for edit card in board.cards {
-      if rng.below(3) == 0 { card.other_builders = [PersonId(rng.below(4))] }
+      if rng.below(3) == 0 { card.ticked_builders = [PersonId(rng.below(4))] }
     }
 
     served = [planner.propose(board, march(8)), proposable_by_the_model(board)[0]].map(plan => {

@@ -105,6 +105,6 @@ pub fn one_reviewer_each() -> Board {
 pub fn money_back_in_review() -> Board {
   var board = three_ready()
   (board.cards[0].stage, board.cards[1].stage, board.cards[2].stage) = (:building, :done, :review)
-  board.cards[2].other_builders = [cy, di]
+  board.cards[2].ticked_builders = [cy, di]
   board
 }

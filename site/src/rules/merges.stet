@@ -1,5 +1,6 @@
 // Two cards that are the same work can be made one.
 import ./boards { Board, Session }
+import ./builders { add_ticks_of, has_built }
 import ./cards { Card, CardId }
 import ./lists { add_missing, is_union }
 import ./people { PersonId }
@@ -78,7 +79,7 @@ pub fn Merge.apply(self, edit board: Board) {
   claim if succeeds and before.card(@gone) is some(other) {
     every at in 0..before.cards.size {
       every person: PersonId {
-        has_built = before.has_built(person, before.cards[at]) or before.has_built(person, other)
+        has_built = has_built(before, person, before.cards[at]) or has_built(before, person, other)
         not (before.cards[at].id == @kept
           and has_built
           and could_review(board, person, board.cards[at]))
@@ -120,13 +121,13 @@ spec fn has_absorbed(card: Card, other: Card, now: Card) -> Bool {
   now == Card {
     ..card,
     parts: now.parts,
-    other_builders: now.other_builders,
-    named_builders: now.named_builders,
+    ticked_builders: now.ticked_builders,
+    deferred_ticks: now.deferred_ticks,
     reserved_reviewer: reviewer,
   }
     and is_union(now.parts, card.parts, other.parts)
-    and is_union(now.other_builders, card.other_builders, other.other_builders)
-    and is_union(now.named_builders, card.named_builders, other.named_builders)
+    and is_union(now.ticked_builders, card.ticked_builders, other.ticked_builders)
+    and is_union(now.deferred_ticks, card.deferred_ticks, other.deferred_ticks)
 }
 
 spec fn Merge.carries_over(self, session: Session, now: Session) -> Bool {
@@ -145,7 +146,6 @@ fn absorb(edit card: Card, other: Card) {
   claim has_absorbed(old card, other, card)
 
   add_missing(edit card.parts, other.parts)
-  add_missing(edit card.other_builders, other.other_builders)
-  add_missing(edit card.named_builders, other.named_builders)
+  add_ticks_of(edit card, other)
   if card.reserved_reviewer is none { card.reserved_reviewer = other.reserved_reviewer }
 }

@@ -20,11 +20,11 @@ import ./tangled_boards { board_with_reservations, card_ids }
 
 test "the picked card gains the parts and ticks that it lacked, and the other leaves the board" {
   var board = small_board()
-  board.cards[1].other_builders = [ada]
-  board.cards[2].other_builders = [ben, ada]
+  board.cards[1].ticked_builders = [ada]
+  board.cards[2].ticked_builders = [ben, ada]
   var expected = copy board
   expected.cards[1].parts = [search, billing]
-  expected.cards[1].other_builders = [ada, ben]
+  expected.cards[1].ticked_builders = [ada, ben]
   expected.cards[2].is_removed = true
 
   Merge { gone: receipts, kept: filters }.apply(edit board)

@@ -58,7 +58,7 @@ test "someone who's partway to knowing a part is worth more as a learner" {
 test "having built a card counts for it, and each day in a row counts against" {
   var board = small_board()
   for edit card in board.cards { card.parts = [] }
-  board.cards[0].other_builders = [ben]
+  board.cards[0].ticked_builders = [ben]
   record(edit board, march(3), [(cy, refunds)])
   record(edit board, march(4), [(ada, refunds)])
   record(edit board, march(5), [(ada, refunds)])

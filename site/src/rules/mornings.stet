@@ -2,6 +2,7 @@
 import time { Date }
 import ./anchors { choose_anchors, has_anchor }
 import ./boards { Board }
+import ./builders { has_built }
 import ./cards { Card, CardId }
 import ./people { Person, PersonId, shared_minutes }
 import ./plans { Plan, Seat }
@@ -44,7 +45,7 @@ pub fn Morning.new(board: Board, date: Date) -> Morning {
   // Whoever is reserved for a card hasn't built it, and so is never needed to anchor it.
   claim every seat in result.reserved {
     any card in board.cards {
-      card.id == seat.card and not board.has_built(seat.person, card)
+      card.id == seat.card and not has_built(board, seat.person, card)
     }
   }
 

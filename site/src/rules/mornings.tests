@@ -108,7 +108,7 @@ test "someone who's reserved can't build the card, though they can build another
 
 test "a reservation binds nothing while its person counts as a builder" {
   var board = after_friday()
-  board.cards[0].other_builders = [di]
+  board.cards[0].ticked_builders = [di]
   board.cards[0].reserved_reviewer = each(ada, di)
   expect monday_allows(board, [(ada, refunds), (di, refunds)])
 }

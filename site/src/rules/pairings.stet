@@ -1,6 +1,7 @@
 // Describes a plan card by card, with what each pair stands to gain.
 import time { Date }
 import ./boards { Board }
+import ./builders { has_built }
 import ./cards { Card, CardId, Part }
 import ./knowledge { Knowledge }
 import ./people { Person }
@@ -159,8 +160,8 @@ fn missed_by(board: Board, date: Date, plan: Plan, card: CardId) -> List<Person>
 fn role_of(board: Board, date: Date, person: Person, card: Card) -> Role {
   if board.last_pair(card.id, date).has(person.id) { return :stays }
   if board.plan_on(date)?.is_on(person.id, card.id) == true { return :stays }
-  if board.has_built(person.id, card) { return :returns }
-  if board.people.any(other => board.has_built(other.id, card)) { :joins } else { :starts }
+  if has_built(board, person.id, card) { return :returns }
+  if board.people.any(other => has_built(board, other.id, card)) { :joins } else { :starts }
 }
 
 fn note_on_part(knowledge: Knowledge, part: Part, crew: [Person]) -> Note? {

@@ -1,5 +1,6 @@
 import random
 import ./boards { HeadStart, Session }
+import ./builders { has_built }
 import ./cards { Card, CardId, Stage }
 import ./days
 import ./fixtures {
@@ -102,7 +103,7 @@ test "a pair, or a more urgent card, is worth more than a reviewer" {
   var board = small_board()
   board.people.truncate(2)
   for edit card in board.cards { card.stage = :ready }
-  board.cards[1].other_builders = [ada, ben]
+  board.cards[1].ticked_builders = [ada, ben]
   expect propose(board, march(1)).crew(refunds).size == 2
 }
 
@@ -146,7 +147,7 @@ fn twelve_weeks(seed: u16) -> List<Bool> {
       days_left[card.id] -= 1
       if days_left[card.id] > 0 { continue }
       set_stage(edit board, card.id, :done)
-      finished.push(board.people.any(person => not board.has_built(person.id, card)))
+      finished.push(board.people.any(person => not has_built(board, person.id, card)))
     }
   }
 
@@ -307,7 +308,7 @@ fn crowded_board(seed: Int, people: Int) -> Board {
     var card = Card { id: CardId(id), title: "", stage: Stage.all[rng.below(2)] }
     last = [PersonId(rng.below(3)), PersonId(rng.below(3))]
     if rng.below(2) == 0 {
-      card.other_builders = board.people.map(it => it.id).filter(it => not last.has(it))
+      card.ticked_builders = board.people.map(it => it.id).filter(it => not last.has(it))
     }
 
     if rng.below(2) == 0 { card.reserved_reviewer = PersonId(rng.below(3)) }
@@ -337,7 +338,7 @@ test "a team that's too large to try every seating saves its reviewers too" {
   board.people = List.filled_by(16, id => Person { id: PersonId(id), name: "P{id}" })
   for id in 0..8 {
     others = board.people.map(it => it.id).filter(it => it != PersonId(2 * id))
-    board.cards.push(Card { id: CardId(id), title: "", other_builders: others })
+    board.cards.push(Card { id: CardId(id), title: "", ticked_builders: others })
   }
 
   plan = propose(board, march(1))

@@ -1,6 +1,7 @@
 // A card's reviewer can be reserved, which keeps them from building it. The truth comes first, so
 // the reservation is void while they couldn't review it anyway.
 import ./boards { Board }
+import ./builders { has_built }
 import ./cards { Card }
 import ./people { PersonId }
 import ./reviews { could_review }
@@ -17,11 +18,11 @@ pub fn reservation(board: Board, card: Card) -> Reservation? {
   claim result?.person == card.reserved_reviewer
   claim if result is some(it) {
     (it.standing == :holds) == is_reserved(board, it.person, card)
-      and (it.standing == :has_built) == board.has_built(it.person, card)
+      and (it.standing == :has_built) == has_built(board, it.person, card)
   }
 
   person = try card.reserved_reviewer
-  standing: Standing = if board.has_built(person, card) {
+  standing: Standing = if has_built(board, person, card) {
     :has_built
   } else if board.people.any(it => it.id == person and not it.has_left) {
     :holds

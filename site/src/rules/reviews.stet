@@ -2,7 +2,8 @@
 // takes nobody out of their pair.
 import time { Date }
 import ./boards { Board }
-import ./cards { Card, CardId }
+import ./builders { has_built }
+import ./cards { Card }
 import ./knowledge { Knowledge }
 import ./people { PersonId }
 import ./plans { Plan }
@@ -17,7 +18,7 @@ pub data Review { card: Card, reviewer: Reviewer }
 
 // This is the rule as the brief gives it, and is kept apart from the code that it checks.
 spec fn never_built(board: Board, person: PersonId, card: Card) -> Bool {
-  not card.other_builders.has(person) and every session in board.sessions {
+  not card.ticked_builders.has(person) and every session in board.sessions {
     every seat in session.plan.seats { seat.person != person or seat.card != card.id }
   }
 }
@@ -78,7 +79,7 @@ pub fn possible_reviewers(board: Board, card: Card) -> List<PersonId> {
   claim every id: PersonId { result.has(id) == could_review(board, id, card) }
   claim if board.repeats_no_id() { result.all_distinct(id => id) }
 
-  able = board.people.filter(it => not it.has_left and not board.has_built(it.id, card))
+  able = board.people.filter(it => not it.has_left and not has_built(board, it.id, card))
   able.map(person => person.id)
 }
 
@@ -118,7 +119,7 @@ pub fn newly_used_up(board: Board, before: Plan, after: Plan) -> List<Card> {
 pub fn available_reviewers(board: Board, date: Date, card: Card) -> List<PersonId> {
   claim every id: PersonId { result.has(id) == is_right(board, date, card, :proposed(id)) }
 
-  able = board.people.filter(it => it.is_available(date) and not board.has_built(it.id, card))
+  able = board.people.filter(it => it.is_available(date) and not has_built(board, it.id, card))
   able.map(person => person.id)
 }
 
@@ -143,7 +144,7 @@ fn choose_reviewer(
   )
   if best is some(person) { return :proposed(person) }
 
-  if board.team().all(person => board.has_built(person.id, card)) {
+  if board.team().all(person => has_built(board, person.id, card)) {
     :everyone_built_it
   } else {
     :others_are_away

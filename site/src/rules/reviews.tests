@@ -29,7 +29,7 @@ test "the reviewer knows the card's parts, but didn't build it" {
 test "two reviews go to two people" {
   var board = in_review()
   set_stage(edit board, receipts, :review)
-  board.cards[2].other_builders = [ada, ben]
+  board.cards[2].ticked_builders = [ada, ben]
   expect reviewers(board) == [:proposed(di), :proposed(cy)]
 }
 
@@ -43,7 +43,7 @@ test "someone who's reserved is proposed until they build the card" {
 
 test "when nobody can review, the reason is given" {
   var board = in_review()
-  board.cards[0].other_builders = [cy]
+  board.cards[0].ticked_builders = [cy]
   change_person(edit board, di, person => person.mark_away(march(3)))
   expect reviewers(board) == [:others_are_away]
   change_person(edit board, di, person => person.has_left = true)
@@ -52,7 +52,7 @@ test "when nobody can review, the reason is given" {
 
 test "a void reservation doesn't count as one of its person's reviews" {
   var board = in_review()
-  board.cards[2] = Card { ..board.cards[2], stage: :review, other_builders: [ada, ben, di] }
+  board.cards[2] = Card { ..board.cards[2], stage: :review, ticked_builders: [ada, ben, di] }
   board.cards[2].reserved_reviewer = di
   expect reviewers(board) == [:proposed(di), :proposed(cy)]
 }

@@ -77,13 +77,13 @@ pub fn allowed_by_the_model(board: Board) -> List<Plan> {
 
 fn could_review_it(board: Board, person: PersonId, card: Card) -> Bool {
   board.people.any(it => it.id == person and not it.has_left)
-    and not card.other_builders.has(person)
+    and not card.ticked_builders.has(person)
     and not board.sessions.any(it => it.plan.is_on(person, card.id))
 }
 
 pub fn is_built_by_one_of(board: Board, card: Card, plan: Plan) -> Bool {
   plan.crew(card.id).any(person => {
-    card.other_builders.has(person) or board.sessions.any(it => it.plan.is_on(person, card.id))
+    card.ticked_builders.has(person) or board.sessions.any(it => it.plan.is_on(person, card.id))
   })
 }
 
@@ -125,7 +125,7 @@ pub fn as_one_card(take board: Board, merge: Merge) -> Board {
   gone = copy board.cards[Int(merge.gone)]
   board.cards[Int(merge.gone)].is_removed = true
   edit kept = board.cards[Int(merge.kept)]
-  kept.other_builders += gone.other_builders
+  kept.ticked_builders += gone.ticked_builders
   if kept.reserved_reviewer is none { kept.reserved_reviewer = gone.reserved_reviewer }
   for edit session in board.sessions {
     session.plan = fixtures.plan_of(

@@ -40,7 +40,7 @@ pub fn tangled_board(seed: Int) -> Board {
 pub fn board_short_of_reviewers(seed: Int) -> Board {
   var board = tangled_board(seed), rng = random.new(u16(seed + 1))
   for edit card in board.cards {
-    card.other_builders = board.people.map(it => it.id).filter(_ => rng.below(3) == 0)
+    card.ticked_builders = board.people.map(it => it.id).filter(_ => rng.below(3) == 0)
   }
 
   board

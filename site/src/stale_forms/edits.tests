@@ -30,7 +30,7 @@ fn CardEdit.make(self, edit board: Board) {
     :title => card.title = "Returns"
     :add_part => card.parts.push(search)
     :drop_part => card.parts.retain(part => part != billing)
-    :builder => card.other_builders.push(cy)
+    :builder => card.ticked_builders.push(cy)
     :reviewer => card.reserved_reviewer = di
   }
 }
@@ -101,7 +101,7 @@ test "saving a card keeps a builder whom another tab ticked while the form was o
   board.cards[0].stage = :review
   tab = on_the_board(board)
   tab.click("Edit Refunds")
-  board.cards[0].other_builders = [cy]
+  board.cards[0].ticked_builders = [cy]
   save_elsewhere(tab, board, is_heard: each(true, false))
   tab.type("Title", "Returns")
   tab.click("Save")

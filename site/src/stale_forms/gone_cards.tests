@@ -15,7 +15,7 @@ test "an answer or an edit for a card that has gone changes nothing, and the pag
   set_time_limit(120s)
   var board = three_ready()
   board.cards[0].stage = :building
-  (board.cards[2].stage, board.cards[2].other_builders) = (:review, [ada, ben])
+  (board.cards[2].stage, board.cards[2].ticked_builders) = (:review, [ada, ben])
   tab = open_board(board, day: 1)
   answer = each("Send to Review", "Save")
   if answer == "Save" {
