@@ -70,7 +70,7 @@ pub view BoardScreen() {
 }
 
 view Ticket(card: Card, on.open, on.send: Stage) {
-  live crew = state.board.confirmed_on(state.today)?.crew(card.id) else []
+  live crew = state.board.last_session_on(state.today)?.as_confirmed().crew(card.id) else []
   live builders = state.board.people.filter(person => has_built(state.board, person.id, card))
 
   <div class="ticket">

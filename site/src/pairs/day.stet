@@ -52,13 +52,14 @@ live board = if @date > state.today {
   state.board
 }
 
-live recorded = state.board.confirmed_on(@date)
+live is_confirmed = state.board.is_confirmed(@date)
+live recorded = state.board.last_session_on(@date)?.as_confirmed()
 
 pub live morning = Morning(@board, @date)
 pub live is_closed = days.is_closed(state.board, @date, state.today)
-pub live is_pairing_again = @is_today and @pairing_again == @date and @recorded is not none
+pub live is_pairing_again = @is_today and @pairing_again == @date and @is_confirmed
 
-pub live status: Status = if @recorded is not none and not @is_pairing_again {
+pub live status: Status = if @is_confirmed and not @is_pairing_again {
   :confirmed
 } else if @date > state.today {
   :forecast
@@ -113,7 +114,7 @@ pub fn last_reviewers(card: Card) -> List<PersonId> {
 // Who's on a card in today's pairs, if those aren't confirmed, whichever day is being shown.
 pub fn unconfirmed_crew(card: CardId) -> List<PersonId> {
   today = state.today
-  if state.board.plan_on(today) is not none and @pairing_again != today { return [] }
+  if state.board.is_confirmed(today) and @pairing_again != today { return [] }
   draft = @by_hand.get(today)?.plan_for(Morning(state.board, today))
   (draft else planner.propose(state.board, today)).crew(card)
 }
@@ -124,7 +125,7 @@ pub fn show_today() { @chosen_date = none }
 pub fn step(direction: Int) {
   for distance in 1..=7 {
     next = @date.plus_days(direction * distance) else return
-    if state.board.working_day(next) == next or state.board.plan_on(next) is not none {
+    if state.board.working_day(next) == next or state.board.is_confirmed(next) {
       @chosen_date = next
       return
     }
@@ -139,7 +140,7 @@ pub fn confirm() {
   (day, chosen) = (@date, copy @plan)
   state.change(:confirm(day, chosen))
   @pairing_again = none
-  if state.board.plan_on(day) != chosen {
+  if state.board.last_session_on(day)?.as_merged != chosen {
     toasts.show("The board has just changed, so look over the pairs again.", kind: :warning)
   }
 }

@@ -118,7 +118,7 @@ test "a change by hand stays for as long as it fits, and the page says when it d
     :absence => board.people[1].mark_away(march(8))
     :newcomer => board.people.push(Person { id: PersonId(5), name: "Eve" })
     :reserved_for_own_card => {
-      board.sessions[1].plan.place(cy, none)
+      board.sessions[1].as_merged.place(cy, none)
       board.cards[1].reserved_reviewer = cy
     }
     :reserved_for_other_card => board.cards[0].reserved_reviewer = di
@@ -128,7 +128,7 @@ test "a change by hand stays for as long as it fits, and the page says when it d
   expect tab.has_text(css("main"), "Your changes by hand no longer fit") == not still_fits(made)
   tab.click("Confirm pairs")
   saved = saved_board(tab)
-  plan = saved.plan_on(march(8)) else panic("nothing was confirmed")
+  plan = saved.last_session_on(march(8))?.as_merged else panic("nothing was confirmed")
   is_kept =
     [ada, ben, cy, di].map(person => plan.card_of(person)) == [refunds, refunds, filters, filters]
   expect (is_kept and plan.seats.size == 4) == still_fits(made)

@@ -139,7 +139,8 @@ test "taking back yesterday's pairs leaves a card in Building if today's have ju
   other.click("Confirm pairs")
   tab.click("Take them back")
   saved = saved_board(tab)
-  expect saved.plan_on(march(8)) is none and saved.plan_on(march(9))?.is_staffed(receipts) == true
+  expect not saved.is_confirmed(march(8))
+    and saved.last_session_on(march(9))?.as_merged.is_staffed(receipts) == true
   expect saved.card(receipts)?.stage == :building
 }
 
@@ -164,7 +165,7 @@ test "each pair that's drawn is what gets saved, over the sample team's next day
 
     tab.click("Confirm pairs")
     board = saved_board(tab)
-    plan = board.sessions.last()?.plan else panic("nothing was confirmed")
+    plan = board.sessions.last()?.as_merged else panic("nothing was confirmed")
     saved = board.cards.filter(card => plan.is_staffed(card.id)).map(card => {
       (card.title, plan.crew(card.id).map(id => board.name_of(id)).sorted())
     })

@@ -6,19 +6,30 @@ import ./people { Person, PersonId }
 import ./plans { Plan }
 
 // Pairs that were confirmed. A day has several sessions if the team paired again partway through.
-pub data Session is Json {
+//
+// A session can be read in two ways, which differ only once one of its cards has been merged away.
+// Use `as_merged` to ask who has built a card, as the rules about builders and last pairs do. Use
+// `as_confirmed()` to ask what happened that day, as Knowledge and the pairs on the screen do.
+pub data Session {
   date: Date,
-  // Who built which card. A merge passes a card's people on to the one that stays, so the rules
-  // about builders and last pairs see the two as one.
-  plan: Plan,
+  // Who counts as having built which card. A merge moves a card's people to the one that stays.
+  as_merged: Plan,
   // The cards that it took from Ready, which go back there if it's taken back, unless a later day
   // has built them.
   started: List<CardId> = [],
+  // The pairs as they were confirmed, which are only saved apart once a merge has moved anyone.
   before_merges: Plan? = none,
 }
 
+// Saved boards and downloaded files have the name that this field began with.
+pub Session is Json { as_merged as "plan" }
+
+pub fn Session.new(date: Date, plan: Plan) -> Session { Session { date, as_merged: plan } }
+
 // Who sat with whom, and on which card, whatever has been merged since.
-pub fn Session.as_confirmed(self) -> read Plan { @before_merges else @plan }
+pub fn Session.as_confirmed(self) -> read Plan { @before_merges else @as_merged }
+
+pub fn Session.day(self) -> Int { @date.day_number() }
 
 // Someone said on this date that they already knew a part.
 pub data HeadStart is Json { person: PersonId, part: PartId, date: Date }
@@ -94,15 +105,11 @@ pub fn Board.parts_of(self, card: Card) -> List<Part> {
   @parts.filter(part => card.parts.has(part.id))
 }
 
-// Who built which card in this date's last session.
-pub fn Board.plan_on(self, date: Date) -> Plan? {
-  @sessions.last_where(session => session.date == date)?.plan
+pub fn Board.last_session_on(self, date: Date) -> read Session? {
+  @sessions.last_where(session => session.date == date)
 }
 
-// The pairs that were confirmed last for this date, as the page shows them.
-pub fn Board.confirmed_on(self, date: Date) -> Plan? {
-  @sessions.last_where(session => session.date == date)?.as_confirmed()
-}
+pub fn Board.is_confirmed(self, date: Date) -> Bool { @last_session_on(date) is not none }
 
 // Whether one position in `sessions` was worked no earlier than another. A forgotten day may be
 // confirmed late, so the dates count first.
@@ -114,13 +121,13 @@ pub spec fn Board.is_as_recent(self, at: Int, other: Int) -> Bool {
 pub spec fn Board.is_earlier_build(self, at: Int, card: CardId, date: Date) -> Bool {
   0 <= at < @sessions.size
     and @sessions[at].day() < date.day_number()
-    and any seat in @sessions[at].plan.seats { seat.card == card }
+    and any seat in @sessions[at].as_merged.seats { seat.card == card }
 }
 
 // Whether anyone who was on the card at this position in `sessions` is available on the date.
 pub spec fn Board.has_someone_in(self, at: Int, card: CardId, date: Date) -> Bool {
   any person in @people {
-    @sessions[at].plan.is_on(person.id, card) and person.is_available(date)
+    @sessions[at].as_merged.is_on(person.id, card) and person.is_available(date)
   }
 }
 
@@ -143,7 +150,7 @@ pub spec fn Board.takes_precedence(self, at: Int, other: Int, card: CardId, date
 
 pub spec fn Board.was_in_last_pair(self, person: PersonId, card: CardId, date: Date) -> Bool {
   any at in 0..@sessions.size {
-    @is_last_build(at, card, date) and @sessions[at].plan.is_on(person, card)
+    @is_last_build(at, card, date) and @sessions[at].as_merged.is_on(person, card)
   }
 }
 
@@ -175,12 +182,13 @@ pub fn Board.last_build(self, card: CardId, date: Date) -> Int? {
       later = @sessions[found]
       if session.date < later.date { continue }
       if session.date == later.date
-          and (@could_keep(later.plan, card, date) or not @could_keep(session.plan, card, date)) {
+          and (@could_keep(later.as_merged, card, date)
+            or not @could_keep(session.as_merged, card, date)) {
         continue
       }
     }
 
-    if session.date < date and session.plan.is_staffed(card) { latest = at }
+    if session.date < date and session.as_merged.is_staffed(card) { latest = at }
   }
 
   latest
@@ -194,10 +202,8 @@ pub fn Board.last_pair(self, card: CardId, date: Date) -> List<PersonId> {
   claim every person: PersonId { result.has(person) == @was_in_last_pair(person, card, date) }
 
   at = @last_build(card, date) else return []
-  @sessions[at].plan.crew(card)
+  @sessions[at].as_merged.crew(card)
 }
-
-pub fn Session.day(self) -> Int { @date.day_number() }
 
 // Today, or else the next day that someone works, so that a weekend shows Monday's pairs.
 pub fn Board.working_day(self, today: Date) -> Date {

@@ -15,7 +15,7 @@ pub fn has_built(board: Board, person: PersonId, card: Card) -> Bool {
 
 // Whether confirmed pairs have them on the card, or on one that was merged into it.
 pub fn is_recorded(sessions: [Session], person: PersonId, card: CardId) -> Bool {
-  sessions.any(session => session.plan.is_on(person, card))
+  sessions.any(session => session.as_merged.is_on(person, card))
 }
 
 // Whether they have a tick on the card, deferred or not.
@@ -46,11 +46,11 @@ pub fn add_ticks_of(edit card: Card, other: Card) {
 
 // Keeps whoever has a tick as a builder, now that a session has been taken back.
 pub fn keep_ticked_builders(edit card: Card, taken_back: Session, remaining: [Session]) {
-  if not taken_back.plan.is_staffed(card.id) { return }
+  if not taken_back.as_merged.is_staffed(card.id) { return }
 
   // These people were shown ticked as the card entered Review, but an older board didn't save that.
   if card.is_in(:review) {
-    add_missing(edit card.deferred_ticks, taken_back.plan.crew(card.id))
+    add_missing(edit card.deferred_ticks, taken_back.as_merged.crew(card.id))
   }
 
   settle_deferred_ticks(edit card, remaining)

@@ -68,7 +68,7 @@ spec fn may_forget(change: Change, before: Board, person: PersonId, card: Card) 
     :take_back(_, plan) => not card.is_in(:review)
       and not has_tick(card, person)
       and any session in before.sessions {
-        session.as_confirmed() == plan and session.plan.is_on(person, card.id)
+        session.as_confirmed() == plan and session.as_merged.is_on(person, card.id)
       }
     :merge_cards(merge, _) => merge.gone == card.id  // They pass to the card that stays.
     else => unticks(change, person, card.id)
@@ -82,7 +82,7 @@ spec fn may_halt(change: Change, after: Board, card: CardId) -> Bool {
     :card(id, :send_to(_) | :remove) => id == card
     :merge_cards(merge, _) => merge.gone == card
     :take_back(date, _) => every session in after.sessions {
-      session.date <= date or not session.plan.is_staffed(card)
+      session.date <= date or not session.as_merged.is_staffed(card)
     }
     else => false
   }
@@ -189,7 +189,7 @@ fn Change.apply(self, edit board: Board) {
     :confirm(date, plan) if Morning(before, date).allows(plan) => board.sessions.size
         == before.sessions.size + 1
       and board.sessions[..before.sessions.size] == before.sessions
-      and board.sessions.last()?.plan == plan
+      and board.sessions.last()?.as_merged == plan
     :take_back(_, _) => every session in board.sessions { before.sessions.has(session) }
     :merge_cards(_, _) => board.sessions.size == before.sessions.size
       and every at in 0..before.sessions.size {

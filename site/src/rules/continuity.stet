@@ -98,7 +98,7 @@ pub proof fn the_latest_cards_are_always_kept(board: Board, date: Date, plan: Pl
     board.sessions[at].day() >= date.day_number() or board.is_as_recent(last, at)
   }
 
-  spec yesterday = board.sessions[last].plan
+  spec yesterday = board.sessions[last].as_merged
   claim every card in board.cards {
     every person in board.people {
       if card.is_in(:building)
@@ -164,9 +164,9 @@ pub proof fn nobody_leaves_a_card_needlessly(
 spec fn built_on_its_last_day(board: Board, date: Date, id: PersonId, card: CardId) -> Bool {
   any session in board.sessions {
     session.day() < date.day_number()
-      and session.plan.is_on(id, card)
+      and session.as_merged.is_on(id, card)
       and every other in board.sessions {
-        not (session.day() < other.day() < date.day_number() and other.plan.is_staffed(card))
+        not (session.day() < other.day() < date.day_number() and other.as_merged.is_staffed(card))
       }
   }
 }
@@ -229,8 +229,8 @@ pub spec fn has_a_builder(board: Board, plan: Plan, card: Card) -> Bool {
 // Whether the other card has been in no pairs since this one last was, today's included.
 pub spec fn is_as_fresh(board: Board, card: CardId, other: CardId) -> Bool {
   every other_at in 0..board.sessions.size {
-    not board.sessions[other_at].plan.is_staffed(other) or any at in 0..board.sessions.size {
-      board.sessions[at].plan.is_staffed(card) and board.is_as_recent(at, other_at)
+    not board.sessions[other_at].as_merged.is_staffed(other) or any at in 0..board.sessions.size {
+      board.sessions[at].as_merged.is_staffed(card) and board.is_as_recent(at, other_at)
     }
   }
 }

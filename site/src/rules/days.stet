@@ -19,7 +19,7 @@ pub fn confirm(edit board: Board, date: Date, plan: Plan) -> Bool {
     board.sessions.size == old board.sessions.size + 1
       and board.sessions[..old board.sessions.size] == old board.sessions
       and board.sessions.last() is some(added)
-      and added.plan == plan
+      and added.as_merged == plan
       and added.date == date
   }
 
@@ -55,7 +55,7 @@ pub fn confirm(edit board: Board, date: Date, plan: Plan) -> Bool {
     }
   }
 
-  var session = Session { date, plan }
+  var session = Session(date, plan)
   for edit card in board.cards {
     if card.is_in(:ready) and plan.is_staffed(card.id) {
       card.stage = :building
@@ -95,7 +95,7 @@ pub fn take_back(edit board: Board, date: Date, seen: Plan) {
     (card, now) = ((old board.cards)[at], board.cards[at])
     now.stage == card.stage
       or (now.stage == :ready and every session in board.sessions {
-        session.date <= date or not session.plan.is_staffed(card.id)
+        session.date <= date or not session.as_merged.is_staffed(card.id)
       })
   }
 
@@ -117,7 +117,7 @@ pub fn take_back(edit board: Board, date: Date, seen: Plan) {
 fn goes_back_to_ready(card: Card, taken_back: Session, remaining: [Session]) -> Bool {
   taken_back.started.has(card.id)
     and card.stage == :building
-    and not remaining.any(it => it.date > taken_back.date and it.plan.is_staffed(card.id))
+    and not remaining.any(it => it.date > taken_back.date and it.as_merged.is_staffed(card.id))
 }
 
 // A day is closed once a later day's pairs have followed from it.
@@ -125,7 +125,8 @@ pub fn is_closed(board: Board, date: Date, today: Date) -> Bool {
   board.sessions.any(session => date < session.date <= today)
 }
 
-// The board as it stood just before this date's last session, as far as that session is concerned.
+// The board as it stood just before this date's last session. It's only right about that session's
+// own cards, and so is only fit for describing its pairs.
 pub fn before_confirming(take board: Board, date: Date) -> Board {
   claim result.people == old board.people
   claim result.cards.map(card => card.id) == (old board.cards).map(card => card.id)
@@ -133,6 +134,9 @@ pub fn before_confirming(take board: Board, date: Date) -> Board {
   at = board.sessions.find_last_where(session => session.date == date) else return board
   last = board.sessions.remove(at)
   board.sessions.retain(session => session.date <= date)
+
+  // Whatever has become of them since, the session's cards were in Ready if it started them, and
+  // otherwise in Building. No other card is shown, so the stage that this gives it doesn't matter.
   for edit card in board.cards {
     card.stage = if last.started.has(card.id) { :ready } else { :building }
   }
@@ -146,7 +150,7 @@ fn unmerge(edit sessions: List<Session>, shown: Plan) {
   for edit session in sessions {
     seats = session.before_merges?.seats else continue
     for seat in seats {
-      if shown.is_staffed(seat.card) { session.plan.place(seat.person, seat.card) }
+      if shown.is_staffed(seat.card) { session.as_merged.place(seat.person, seat.card) }
     }
   }
 }
@@ -157,7 +161,7 @@ pub fn forecast(take board: Board, today: Date, morning: Date) -> Board {
   claim result.cards.map(card => card.id) == (old board.cards).map(card => card.id)
 
   for date in today.through(morning) {
-    if date == morning or board.plan_on(date) is not none { continue }
+    if date == morning or board.is_confirmed(date) { continue }
     plan = planner.propose(board, date)
     if not plan.seats.is_empty() { _ = confirm(edit board, date, plan) }
   }

@@ -56,7 +56,10 @@ test "a card that's back from Review keeps whom the team ticked, but not those w
   var board = fixtures.after_monday()
   builders.BuildersAnswer(board, refunds, Map()).apply(edit board)
   record(edit board, march(2), [(ada, refunds), (cy, refunds)])
-  for session in board.sessions.reversed() { take_back(edit board, session.date, session.plan) }
+  for session in board.sessions.reversed() {
+    take_back(edit board, session.date, session.as_confirmed())
+  }
+
   expect board.sessions.is_empty()
   expect board.cards.map(card => card.ticked_builders) == [[ada, ben], [], []]
 }

@@ -188,11 +188,11 @@ fn freshest_first(board: Board, cards: [Card]) -> List<Card> {
 // Unlike a card's last pair, this may be from today, and it doesn't matter who's in.
 fn latest_session(board: Board, card: CardId) -> Size? {
   claim if result is some(at) {
-    at < board.sessions.size and board.sessions[at].plan.is_staffed(card)
+    at < board.sessions.size and board.sessions[at].as_merged.is_staffed(card)
   }
 
   claim every other in 0..board.sessions.size {
-    if board.sessions[other].plan.is_staffed(card) {
+    if board.sessions[other].as_merged.is_staffed(card) {
       result is some(at) and board.is_as_recent(at, other)
     }
   }
@@ -200,7 +200,7 @@ fn latest_session(board: Board, card: CardId) -> Size? {
   var latest: Size? = none
   for at, session in board.sessions {
     is_older = latest is some(found) and session.date < board.sessions[found].date
-    if session.plan.is_staffed(card) and not is_older { latest = at }
+    if session.as_merged.is_staffed(card) and not is_older { latest = at }
   }
 
   latest

@@ -33,7 +33,8 @@ pub fn read_file(text: Str) -> BoardFile {
   BoardFile { board }
 }
 
-// Unlike a Plan, these seats can be read even if they break its rule.
+// A file's sessions, by their saved names. Unlike a Plan's, these seats can be read even if they
+// break its rule.
 data Outline is Json { sessions: List<SessionOutline> }
 data SessionOutline is Json { plan: PlanOutline, before_merges: PlanOutline? = none }
 data PlanOutline is Json { seats: List<Seat> }

@@ -59,7 +59,7 @@ pub fn plan_of(seats: [(PersonId, CardId)]) -> Plan {
 }
 
 pub fn record(edit board: Board, date: Date, seats: [(PersonId, CardId)]) {
-  board.sessions.push(Session { date, plan: plan_of(seats) })
+  board.sessions.push(Session(date, plan_of(seats)))
 }
 
 pub fn change_person(edit board: Board, id: PersonId, change: fn(edit Person)) {

@@ -73,7 +73,7 @@ fn days_by_the_model(board: Board, person: PersonId, part: PartId, last_day: Int
   for day in 1..=last_day {
     total /= 2.0.pow(1.0 / F64(board.settings.half_life))
     confirmed = board.sessions.filter(it => it.date == march(day))
-    worked = confirmed.filter_map(it => it.plan.card_of(person))
+    worked = confirmed.filter_map(it => it.as_merged.card_of(person))
     on_part = worked.count(id => board.cards.any(card => card.id == id and card.parts.has(part)))
     if on_part > 0 { total += F64(on_part) / F64(confirmed.size) }
     if board.head_starts.has(HeadStart { person, part, date: march(day) }) {

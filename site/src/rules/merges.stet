@@ -95,9 +95,9 @@ pub fn Merge.apply(self, edit board: Board) {
   }
 
   for edit session in board.sessions {
-    if not session.plan.is_staffed(@gone) { continue }
-    if session.before_merges is none { session.before_merges = session.plan }
-    session.plan.move_crew(@gone, @kept)
+    if not session.as_merged.is_staffed(@gone) { continue }
+    if session.before_merges is none { session.before_merges = session.as_merged }
+    session.as_merged.move_crew(@gone, @kept)
   }
 
   prove every at in 0..before.sessions.size {
@@ -105,8 +105,10 @@ pub fn Merge.apply(self, edit board: Board) {
   }
 
   prove every person: PersonId {
-    if before.sessions.any(it => it.plan.is_on(person, @gone) or it.plan.is_on(person, @kept)) {
-      board.sessions.any(it => it.plan.is_on(person, @kept))
+    if before.sessions.any(
+      it => it.as_merged.is_on(person, @gone) or it.as_merged.is_on(person, @kept)
+    ) {
+      board.sessions.any(it => it.as_merged.is_on(person, @kept))
     }
   }
 }
@@ -135,10 +137,10 @@ spec fn Merge.carries_over(self, session: Session, now: Session) -> Bool {
     and now.started == session.started
     and now.as_confirmed() == session.as_confirmed()
     and every seat: Seat {
-      now.plan.seats.has(seat)
+      now.as_merged.seats.has(seat)
         == (seat.card != @gone
-          and (session.plan.seats.has(seat)
-            or (seat.card == @kept and session.plan.is_on(seat.person, @gone))))
+          and (session.as_merged.seats.has(seat)
+            or (seat.card == @kept and session.as_merged.is_on(seat.person, @gone))))
     }
 }
 

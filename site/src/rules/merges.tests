@@ -76,7 +76,8 @@ test "whoever built either card can't review it, however many merges follow" {
   expect possible_reviewers(board, board.cards[2]) == [cy, di]
   Merge { gone: receipts, kept: filters }.apply(edit board)
   expect possible_reviewers(board, board.cards[1]).is_empty()
-  expect board.confirmed_on(march(1)) == after_monday().confirmed_on(march(1))
+  expect board.last_session_on(march(1))?.as_confirmed()
+    == after_monday().last_session_on(march(1))?.as_confirmed()
 }
 
 test "a merged card keeps one of the pair that built either card last" {
@@ -113,12 +114,12 @@ test "days on the card that went count for its own parts, and the other's for th
 test "taking back pairs from before a merge forgets that they built the merged card" {
   var board = after_monday()
   Merge { gone: refunds, kept: receipts }.apply(edit board)
-  days.take_back(edit board, march(1), after_monday().sessions[0].plan)
+  days.take_back(edit board, march(1), after_monday().sessions[0].as_confirmed())
   expect possible_reviewers(board, board.cards[2]) == [ada, ben, cy, di]
 }
 
 fn roles_on_tuesday(board: Board) -> List<(Text, PersonId, pairings.Role)> {
-  plan = board.confirmed_on(march(2)) else panic("Tuesday is confirmed")
+  plan = board.last_session_on(march(2))?.as_confirmed() else panic("Tuesday is confirmed")
   pairs = pairings.describe(days.before_confirming(board, march(2)), march(2), plan)
   pairs.flat_map(pair => pair.members.map(it => (pair.card.title, it.person.id, it.role)))
 }

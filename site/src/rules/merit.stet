@@ -73,7 +73,7 @@ pub fn Merit.new(board: Board, date: Date, present: [Person]) -> Merit {
     queue: queue.map(card => card.id),
     reviewers,
     points,
-    earlier_today: board.plan_on(date) else Plan(),
+    earlier_today: board.last_session_on(date)?.as_merged else Plan(),
   }
 }
 

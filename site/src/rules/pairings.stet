@@ -159,7 +159,7 @@ fn missed_by(board: Board, date: Date, plan: Plan, card: CardId) -> List<Person>
 
 fn role_of(board: Board, date: Date, person: Person, card: Card) -> Role {
   if board.last_pair(card.id, date).has(person.id) { return :stays }
-  if board.plan_on(date)?.is_on(person.id, card.id) == true { return :stays }
+  if board.last_session_on(date)?.as_merged.is_on(person.id, card.id) == true { return :stays }
   if has_built(board, person.id, card) { return :returns }
   if board.people.any(other => has_built(board, other.id, card)) { :joins } else { :starts }
 }

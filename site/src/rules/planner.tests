@@ -169,7 +169,7 @@ test "two weeks of proposals spread a part, and pair everyone with everyone" {
   // Eve could review either card, so none of the four has to be saved for that.
   board.people.push(Person { id: PersonId(5), name: "Eve", weekdays: [7] })
   for day in [1, 2, 3, 4, 5, 8, 9, 10, 11, 12] {
-    board.sessions.push(Session { date: march(day), plan: propose(board, march(day)) })
+    board.sessions.push(Session(march(day), propose(board, march(day))))
   }
 
   expect Knowledge(board, march(12)).holders(billing).size >= 3
@@ -216,7 +216,7 @@ fn run_team(seed: u16, check: fn(Board, Date, Plan)) {
       if rng.below(6) == 0 { card.stage = Stage.all[rng.below(4)] }
     }
 
-    board.sessions.push(Session { date: march(day), plan })
+    board.sessions.push(Session(march(day), plan))
   }
 }
 
@@ -260,10 +260,8 @@ fn board_with_backlog(seed: Int) -> Board {
     if seed >= 1000 and rng.below(4) > 0 { card.reserved_reviewer = PersonId(rng.below(3)) }
     if board.people.is_empty() or rng.below(5) == 0 { continue }
     builder = board.people[rng.below(min(2, board.people.size))]
-    board.sessions.push(Session {
-      date: march(1 + rng.below(5)),
-      plan: fixtures.plan_of([(builder.id, card.id)]),
-    })
+    plan = fixtures.plan_of([(builder.id, card.id)])
+    board.sessions.push(Session(march(1 + rng.below(5)), plan))
   }
 
   board

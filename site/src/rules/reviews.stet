@@ -19,7 +19,7 @@ pub data Review { card: Card, reviewer: Reviewer }
 // This is the rule as the brief gives it, and is kept apart from the code that it checks.
 spec fn never_built(board: Board, person: PersonId, card: Card) -> Bool {
   not card.ticked_builders.has(person) and every session in board.sessions {
-    every seat in session.plan.seats { seat.person != person or seat.card != card.id }
+    every seat in session.as_merged.seats { seat.person != person or seat.card != card.id }
   }
 }
 

@@ -23,6 +23,7 @@ pub fn Rotation.new(board: Board, date: Date) -> Rotation {
   rotation
 }
 
+// Two pairs whose cards were merged later never sat together, so this goes by the confirmed pairs.
 fn Rotation.note_partners(edit self, session: Session) {
   pairs = session.as_confirmed()
   for seat in pairs.seats {
@@ -33,16 +34,16 @@ fn Rotation.note_partners(edit self, session: Session) {
   }
 }
 
-// A streak outlasts a session that had neither the person nor the card, such as a colleague's
-// Saturday.
+// Merged cards are one card, so a streak on the one that went carries on to the one that stays. It
+// also outlasts a session that had neither the person nor the card, such as a colleague's Saturday.
 fn Rotation.note_streaks(edit self, session: Session) {
+  plan = session.as_merged
   @streaks.retain((seat, _) => {
-    is_untouched =
-      session.plan.card_of(seat.person) is none and not session.plan.is_staffed(seat.card)
-    is_untouched or session.plan.seats.has(seat)
+    is_untouched = plan.card_of(seat.person) is none and not plan.is_staffed(seat.card)
+    is_untouched or plan.seats.has(seat)
   })
 
-  for seat in session.plan.seats { add_day(edit @streaks.get_or_insert(seat, []), session.date) }
+  for seat in plan.seats { add_day(edit @streaks.get_or_insert(seat, []), session.date) }
 }
 
 fn add_day(edit days: List<Date>, date: Date) {

@@ -65,7 +65,7 @@ pub fn sample_board(today: Date) -> Board {
   board.people[team.size - 1].absences.push(Absence { first: date, last: shifted(date, 2) })
   for row in diary.reversed() {
     date = shifted(date, if date.weekday() == 1 { -3 } else { -1 })
-    board.sessions.insert(0, Session { date, plan: read_row(row) })
+    board.sessions.insert(0, Session(date, read_row(row)))
   }
 
   board

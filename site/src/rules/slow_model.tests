@@ -33,9 +33,9 @@ fn ties_of(board: Board, present: [PersonId]) -> List<Tie> {
   earlier = board.sessions.filter(session => session.date < march(8))
   for session in earlier.sorted_by(it => it.date.day).reversed() {
     for card in board.cards {
-      if not session.plan.is_staffed(card.id) or ties.any(tie => tie.card == card) { continue }
+      if not session.as_merged.is_staffed(card.id) or ties.any(tie => tie.card == card) { continue }
       if last_days.get_or_insert(card.id, session.date) != session.date { continue }
-      people = session.plan.crew(card.id).filter(person => present.has(person))
+      people = session.as_merged.crew(card.id).filter(person => present.has(person))
       if not people.is_empty() { ties.push(Tie { card, people }) }
     }
   }
@@ -78,12 +78,13 @@ pub fn allowed_by_the_model(board: Board) -> List<Plan> {
 fn could_review_it(board: Board, person: PersonId, card: Card) -> Bool {
   board.people.any(it => it.id == person and not it.has_left)
     and not card.ticked_builders.has(person)
-    and not board.sessions.any(it => it.plan.is_on(person, card.id))
+    and not board.sessions.any(it => it.as_merged.is_on(person, card.id))
 }
 
 pub fn is_built_by_one_of(board: Board, card: Card, plan: Plan) -> Bool {
   plan.crew(card.id).any(person => {
-    card.ticked_builders.has(person) or board.sessions.any(it => it.plan.is_on(person, card.id))
+    card.ticked_builders.has(person)
+      or board.sessions.any(it => it.as_merged.is_on(person, card.id))
   })
 }
 
@@ -92,7 +93,7 @@ pub fn is_built_by_one_of(board: Board, card: Card, plan: Plan) -> Bool {
 pub fn proposable_by_the_model(board: Board) -> List<Plan> {
   building = board.cards.filter(card => card.is_in(:building))
   latest_first = board.sessions.sorted_by(it => it.date.day).reversed()
-  built = latest_first.flat_map(it => building.filter(card => it.plan.is_staffed(card.id)))
+  built = latest_first.flat_map(it => building.filter(card => it.as_merged.is_staffed(card.id)))
   var plans = allowed_by_the_model(board)
   for card in built + building {
     served = plans.filter(plan => is_built_by_one_of(board, card, plan))
@@ -128,8 +129,8 @@ pub fn as_one_card(take board: Board, merge: Merge) -> Board {
   kept.ticked_builders += gone.ticked_builders
   if kept.reserved_reviewer is none { kept.reserved_reviewer = gone.reserved_reviewer }
   for edit session in board.sessions {
-    session.plan = fixtures.plan_of(
-      session.plan.seats.map(
+    session.as_merged = fixtures.plan_of(
+      session.as_merged.seats.map(
         it => (it.person, if it.card == merge.gone { merge.kept } else { it.card })
       )
     )

@@ -30,7 +30,7 @@ pub fn tangled_board(seed: Int) -> Board {
       if plan.crew(card).size < 2 { plan.place(person.id, card) }
     }
 
-    board.sessions.push(Session { date: march([4, 5, 5, 6, 8, 9][rng.below(6)]), plan })
+    board.sessions.push(Session(march([4, 5, 5, 6, 8, 9][rng.below(6)]), plan))
   }
 
   board
