@@ -5,10 +5,9 @@ import time { Date }
 import extra/undo
 import widgets/toasts
 import ./rules/boards { Board, Edition }
-import ./rules/changes { Change, OffTheBoard, Replaced, Unasked }
+import ./rules/changes { Change }
 import ./rules/files
 import ./rules/knowledge { Knowledge }
-import ./rules/merges { CardHasGone }
 import ./rules/reviews { propose_reviews }
 import ./rules/sample { sample_board }
 
@@ -70,15 +69,7 @@ pub fn submit(wanted: Change, seen: Edition) {
     unchanged
   }) catch refusal {
     @saved.read_again()
-    reason = match refusal {
-      Replaced(_) => "The board has been cleared or replaced, so nothing was saved."
-      OffTheBoard(_) => "That card is no longer on the board, so nothing was saved."
-      Unasked(_) => "One of those cards has just moved, so nothing was changed. Merge them again."
-      CardHasGone(_) =>
-        "One of those cards has been removed, merged away or finished, so nothing was changed."
-    }
-
-    toasts.show(reason, kind: :warning)
+    toasts.show(refusal.reason, kind: :warning)
     return
   }
 

@@ -11,6 +11,7 @@ import ./merges { Merge }
 import ./mornings { Morning }
 import ./people { Absence, Person, PersonId }
 import ./plans { Plan }
+import ./refusals { ChangeRefusal }
 
 pub type Change =
   | confirm(Date, Plan)
@@ -126,20 +127,11 @@ spec fn is_refused(change: Change, board: Board) -> Bool {
   }
 }
 
-// Another tab has removed the card, merged it away, or undone its adding.
-pub data OffTheBoard {}
-
-// A merge would bring work into Review, and the team hasn't said who built it.
-pub data Unasked {}
-
-// The change was meant for a board that has since been cleared or replaced.
-pub data Replaced {}
-
 pub fn Change.apply_to_edition(self, edit board: Board, seen: Edition) {
   claim fails == (old board.edition() != seen or is_refused(self, old board))
   claim if fails { identical(board, old board) }
 
-  if board.edition() != seen { fail Replaced {} }
+  if board.edition() != seen { fail ChangeRefusal.board_replaced }
   @apply(edit board)
 }
 
@@ -238,27 +230,14 @@ fn Change.apply(self, edit board: Board) {
   // Clearing or replacing the board makes a new edition, and nothing else does.
   claim board.replacements == before.replacements + if is_replaced { 1 } else { 0 }
 
+  if @is_for_a_gone_card(board) { fail ChangeRefusal.card_off_the_board }
   match self {
     :confirm(date, plan) => _ = days.confirm(edit board, date, plan)
     :take_back(date, plan) => days.take_back(edit board, date, plan)
-    :save_card(opened, entry) => {
-      if opened is some(it) and board.card(it.id)?.is_removed == true { fail OffTheBoard {} }
-      edits.save_card(edit board, opened, entry)
-    }
-    :drag_card(move, stage) => {
-      check_on_board(board, move.id)
-
-      // A card that was dragged within Review may have just been taken out of it by another tab.
-      is_in_review = board.cards.any(card => card.id == move.id and card.is_in(:review))
-      if stage == :review and not is_in_review { return }
-      move.apply(edit board.cards, card => card.id)
-      if edit board.card(move.id) is some(card) { card.stage = stage }
-    }
+    :save_card(opened, entry) => edits.save_card(edit board, opened, entry)
+    :drag_card(move, stage) => drag_card(edit board, move, stage)
     :enter_review(answer, drop) => enter_review(edit board, answer, drop)
-    :card(id, change) => {
-      check_on_board(board, id)
-      if edit board.card(id) is some(card) { change.apply(edit card) }
-    }
+    :card(id, change) => if edit board.card(id) is some(card) { change.apply(edit card) }
     :merge_cards(merge, answer) => merge_cards(edit board, merge, answer)
     :save_person(opened, entry, today) => edits.save_person(edit board, opened, entry, today)
     :person(id, change) => if edit board.person(id) is some(person) { change.apply(edit person) }
@@ -267,10 +246,32 @@ fn Change.apply(self, edit board: Board) {
   }
 }
 
+// A card has gone if it was removed or merged away, or if Undo has taken it away altogether.
+fn Change.is_for_a_gone_card(self, board: Board) -> Bool {
+  match self {
+    :drag_card(move, _) => not is_on_board(board, move.id)
+    :enter_review(answer, _) => not is_on_board(board, answer.card)
+    :card(id, _) => not is_on_board(board, id)
+    // A form has all of its card, so it can put back one that Undo has taken away.
+    :save_card(opened, _) => opened is some(it) and board.card(it.id)?.is_removed == true
+    :merge_cards(_, _) => false  // A merge checks both of its cards, and has its own refusal.
+    :confirm(_, _) | :take_back(_, _) | :save_person(_, _, _) | :person(_, _) => false
+    :clear_sample | :open_file(_) => false
+  }
+}
+
+fn is_on_board(board: Board, id: CardId) -> Bool { board.card(id)?.is_removed == false }
+
+fn drag_card(edit board: Board, move: moves.Move<CardId>, stage: Stage) {
+  // A card that was dragged within Review may have just been taken out of it by another tab.
+  is_in_review = board.cards.any(card => card.id == move.id and card.is_in(:review))
+  if stage == :review and not is_in_review { return }
+  move.apply(edit board.cards, card => card.id)
+  if edit board.card(move.id) is some(card) { card.stage = stage }
+}
+
 fn enter_review(edit board: Board, answer: BuildersAnswer, drop: moves.Move<CardId>?) {
   spec before = old board
-  claim fails == (before.card(answer.card)?.is_removed != false)
-  claim if fails { identical(board, before) }
   claim identical(board, Board { ..before, cards: board.cards })
   claim if before.repeats_no_id() { board.repeats_no_id() }
   claim every card in before.cards {
@@ -281,13 +282,12 @@ fn enter_review(edit board: Board, answer: BuildersAnswer, drop: moves.Move<Card
     any card in before.cards { follows_answer(answer, card, now) }
   }
 
-  claim if succeeds {
+  claim if before.card(answer.card) is not none {
     board.card(answer.card) is some(card)
       and card.stage == :review
       and answer.is_kept_on(card, board)
   }
 
-  check_on_board(board, answer.card)
   if drop is some(move) { move.apply(edit board.cards, card => card.id) }
   spec moved = board
   answer.apply(edit board)
@@ -347,10 +347,10 @@ fn merge_cards(edit board: Board, merge: Merge, answer: BuildersAnswer?) {
 
   merge.check(board)
   if answer is some(it) {
-    if it.card != merge.gone { fail Unasked {} }
+    if it.card != merge.gone { fail ChangeRefusal.builders_not_asked }
     it.apply(edit board)
   } else if merge.enters_review(board) {
-    fail Unasked {}
+    fail ChangeRefusal.builders_not_asked
   }
 
   spec answered = board
@@ -366,10 +366,6 @@ fn merge_cards(edit board: Board, merge: Merge, answer: BuildersAnswer?) {
       }
     }
   }
-}
-
-fn check_on_board(board: Board, id: CardId) {
-  if board.card(id)?.is_removed != false { fail OffTheBoard {} }
 }
 
 fn CardChange.apply(self, edit card: Card) {

@@ -5,12 +5,10 @@ import ./cards { Card, CardId }
 import ./lists { add_missing, is_union }
 import ./people { PersonId }
 import ./plans { Seat }
+import ./refusals { ChangeRefusal }
 import ./reviews { could_review }
 
 pub data Merge { gone: CardId, kept: CardId }
-
-// One of the two has been removed, merged away or finished since the merge was asked for.
-pub data CardHasGone {}
 
 fn can_merge(card: Card) -> Bool { card.is_open() or card.is_in(:review) }
 
@@ -38,9 +36,12 @@ pub fn merge_targets(board: Board, id: CardId) -> List<Card> {
 }
 
 pub fn Merge.check(self, board: Board) {
-  gone = board.card(@gone) else fail CardHasGone {}
-  kept = board.card(@kept) else fail CardHasGone {}
-  if @gone == @kept or not can_merge(gone) or not can_merge(kept) { fail CardHasGone {} }
+  are_mergeable = @gone != @kept
+    and board.card(@gone) is some(gone)
+    and board.card(@kept) is some(kept)
+    and can_merge(gone)
+    and can_merge(kept)
+  if not are_mergeable { fail ChangeRefusal.cards_not_mergeable }
 }
 
 // Whether it takes work into Review, so that the team has to say who built the card that goes.

@@ -58,7 +58,7 @@ test "a merge is offered and made just when both cards are in Ready, Building or
     merge.apply(edit board)
     expect board.cards[2].is_removed and board.cards[0].stage == before.cards[0].stage
   } else {
-    expect merge.apply(edit board) fails CardHasGone {}
+    expect merge.apply(edit board) fails ChangeRefusal.cards_not_mergeable
     expect board == before
   }
 }
@@ -66,7 +66,7 @@ test "a merge is offered and made just when both cards are in Ready, Building or
 test "a card isn't merged with itself, or with one that Undo has taken away" {
   var board = small_board()
   (gone, kept) = each((refunds, refunds), (refunds, CardId(9)), (CardId(9), refunds))
-  expect Merge { gone, kept }.apply(edit board) fails CardHasGone {}
+  expect Merge { gone, kept }.apply(edit board) fails ChangeRefusal.cards_not_mergeable
   expect board == small_board()
 }
 
