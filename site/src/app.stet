@@ -12,8 +12,8 @@ import ./rules/builders { BuildersAnswer }
 import ./state
 import ./team/team_screen { SampleNotice, TeamScreen }
 
-// No handler can go around the first three to save the board. What a change may do is proved in
-// rules/changes.stet. The last two only look after boards that couldn't be read.
+// No handler can go around the first three to save the board. What a change may do is in
+// rules/promises.stet. The last two only look after boards that couldn't be read.
 claim never uses Storage.set except [
   state.submit,
   state.undo_change,
