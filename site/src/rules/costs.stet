@@ -20,8 +20,9 @@ pub fn costs_of_reserving(board: Board, date: Date, morning: Morning, plan: Plan
   if morning.reserved.is_empty() or not morning.allows(plan) { return Costs {} }
 
   idle = morning.reserved.filter(seat => has_nowhere_to_go(seat.person, morning, plan))
-  most_pairs = min(morning.present.size / 2, morning.present.size - morning.anchors.seats.size)
-  if idle.is_empty() and count_pairs(plan) == most_pairs { return Costs {} }
+
+  // Proposing is slow, and isn't needed if nobody is idle and there couldn't be more pairs.
+  if idle.is_empty() and count_pairs(plan) == morning.ceiling_on_pairs() { return Costs {} }
 
   unreserved = planner.propose(released(board), date)
   wanted = morning.reserved.filter(seat => unreserved.seats.has(seat))

@@ -57,7 +57,7 @@ pub fn Merit.new(board: Board, date: Date, present: [Person]) -> Merit {
   var points = Map<(CardId, PersonId, PersonId), Int>()
   reviewers = queue.map(card => possible_reviewers(board, card))
   for position, card in queue {
-    builders = present.map(person => person.id).filter(id => not reviewers[position].has(id))
+    builders = builders_among(present, reviewers[position])
     for one in present {
       for other in present {
         points[(card.id, one.id, other.id)] = if one.id == other.id {
@@ -77,21 +77,43 @@ pub fn Merit.new(board: Board, date: Date, present: [Person]) -> Merit {
   }
 }
 
-// Enough of Ready for everyone to have a card. One that was built before may have to wait for its
-// last pair, so it doesn't count toward that. Nor do those that a pair may be reserved to review.
+// Everyone who's in is on the team, and so has either built a card or could review it. Going by its
+// possible reviewers saves a second search through all the sessions.
+fn builders_among(present: [Person], reviewers: [PersonId]) -> List<PersonId> {
+  present.map(person => person.id).filter(id => not reviewers.has(id))
+}
+
+// Enough of Ready for everyone to have a card, so that a long backlog doesn't slow the search. That
+// takes as many cards as there are people, counting only those that a pair is sure to be allowed.
 fn top_of_ready(board: Board, date: Date, people: Int) -> List<Card> {
-  var top = List<Card>(), fresh = 0, reserved = Map<PersonId, Int>()
+  var top = List<Card>(), fresh = FreshCards {}
   for card in board.cards {
-    most_closed_to_a_pair = reserved.values().sorted().reversed()[..min(2, reserved.size)].sum()
-    if fresh - most_closed_to_a_pair == people { break }
     if not card.is_in(:ready) { continue }
+    if fresh.fewest_open_to_a_pair() == people { break }
     top.push(card)
-    if board.last_build(card.id, date) is not none { continue }
-    fresh += 1
-    if reservation_holder(board, card) is some(person) { reserved.get_or_insert(person, 0) += 1 }
+
+    // One that was built before may have to wait for its last pair, so it isn't counted.
+    if board.last_build(card.id, date) is none { fresh.add(reservation_holder(board, card)) }
   }
 
   top
+}
+
+// Counts the cards that have no last pair, and how many of them each person is reserved to review.
+type FreshCards { total: Int = 0, reserved: Map<PersonId, Int> = Map() }
+
+fn FreshCards.add(edit self, reviewer: PersonId?) {
+  @total += 1
+  if reviewer is some(person) { @reserved.get_or_insert(person, 0) += 1 }
+}
+
+// A pair can't take a card that either of them is reserved for, so the two people with the most
+// reservations have the least choice. If Ada has 3 of 10 cards, Ben 2 and Cy 1, Ada and Ben have 5.
+fn FreshCards.fewest_open_to_a_pair(self) -> Int {
+  var counts = @reserved.values().sorted()
+  most = counts.pop() else 0
+  second_most = counts.pop() else 0
+  @total - most - second_most
 }
 
 pub fn Merit.rate(self, plan: Plan) -> Rating {

@@ -178,6 +178,16 @@ pub fn Morning.can_pair(self, one: PersonId, other: PersonId) -> Bool {
   shared_minutes(first, second) >= @least_shared_minutes
 }
 
+// No allowed plan has more pairs than this, with or without the reservations. It may have fewer, as
+// when hours don't overlap.
+pub fn Morning.ceiling_on_pairs(self) -> Int {
+  // Each pair takes two people, and a card of its own.
+  most = min(@present.size / 2, @building.size + @ready.size)
+
+  // Each anchored card takes one person, and every pair then needs at least one of the rest.
+  min(most, @present.size - @anchors.seats.size)
+}
+
 pub fn Morning.allows(self, plan: Plan) -> Bool {
   @keeps_reservations(plan) and @allows_but_for_reservations(plan)
 }

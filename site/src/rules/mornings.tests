@@ -3,6 +3,8 @@ import ./fixtures {
   small_board,
 }
 import ./people { Hours }
+import ./slow_model { allowed_by_the_model, count_pairs }
+import ./tangled_boards { tangled_board }
 
 // Ada and Ben built Refunds on Friday.
 fn after_friday() -> Board {
@@ -111,4 +113,13 @@ test "a reservation binds nothing while its person counts as a builder" {
   board.cards[0].ticked_builders = [di]
   board.cards[0].reserved_reviewer = each(ada, di)
   expect monday_allows(board, [(ada, refunds), (di, refunds)])
+}
+
+test "no plan that the slow model allows has more pairs than the ceiling" {
+  set_time_limit(120s)
+  for seed in 0..1000 {
+    board = tangled_board(seed)
+    ceiling = Morning(board, march(8)).ceiling_on_pairs()
+    expect (seed, allowed_by_the_model(board).filter(it => count_pairs(it) > ceiling)) == (seed, [])
+  }
 }

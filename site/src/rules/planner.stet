@@ -74,8 +74,7 @@ fn with_another_pair(plan: Plan, moves: [Move], morning: Morning, merit: Merit) 
   claim if result is some(better) { morning.allows(better) }
 
   pairs = merit.rate(plan).pairs
-  spare = morning.present.size - morning.anchors.seats.size
-  if pairs == min(spare, min(morning.present.size / 2, merit.queue.size)) { return none }
+  if pairs == morning.ceiling_on_pairs() { return none }
 
   var detours: List<Plan> = [plan], seen = Set.of([loose_ends(plan, morning)])
   for at in 0..max_detours {
