@@ -3,7 +3,7 @@
 import time { Date }
 import unicode
 import ./boards { Board, HeadStart }
-import ./builders { save_ticks }
+import ./builders { keeps_tick, save_ticks }
 import ./cards { Card, CardId, Part, PartId }
 import ./people { Person, PersonId }
 
@@ -54,8 +54,8 @@ pub data CardEntry {
 pub fn save_card(edit board: Board, opened: Opened<CardId, CardEntry>?, entry: CardEntry) {
   claim every card in old board.cards {
     any now in board.cards {
-      now.id == card.id and every person in card.ticked_builders {
-        now.ticked_builders.has(person)
+      now.id == card.id and every person: PersonId {
+        keeps_tick(card, now, person)
           or (opened?.id == card.id and entry.ticks.get(person) == false)
       }
     }
