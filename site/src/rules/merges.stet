@@ -80,9 +80,10 @@ pub fn Merge.apply(self, edit board: Board) {
   claim if succeeds and before.card(@gone) is some(other) {
     every at in 0..before.cards.size {
       every person: PersonId {
-        has_built = has_built(before, person, before.cards[at]) or has_built(before, person, other)
+        built_either =
+          has_built(before, person, before.cards[at]) or has_built(before, person, other)
         not (before.cards[at].id == @kept
-          and has_built
+          and built_either
           and could_review(board, person, board.cards[at]))
       }
     }
