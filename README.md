@@ -40,9 +40,9 @@ Each subject lists its proved rules first, and then those that are left to tests
 
 Every proposal, change by hand and confirmation is proved to keep these **rules of the day**:
 
-- Nobody is in two pairs at once, or in any unless they're in. Only cards in Ready or Building are built. A card has at most two people, who share enough hours. The page's setting for that is three.
+- Nobody is in two pairs at once, and only those who are in get a card. Only cards in Ready or Building are built. A card has at most two people, who share enough hours. The page's setting for that is three.
 - Every card in Building keeps one of its last pair if either is in, whenever that can be done for all the cards at once. The cards in the latest pairs from before that day always do.
-- Otherwise a card goes without only for the sake of one that was built at least as recently, so someone who's wanted on two cards stays on the one that they built last. When a card goes without, each of its last pair who's in is the only one staying on another card in Building.
+- Otherwise a card goes without only for the sake of one that was built at least as recently. So if two cards can only be kept by the same person, that person stays on the one that they built last. When a card goes without, each of its last pair who's in is the only one staying on another card in Building.
 - If a card in Building had several pairs on its last day, and any of those people is in, one of them is on it, or on another card in Building that they built on that card's last day.
 - A card in Ready may wait, even if it has been built. If it's taken up while one of its last pair is in, one of them is on it.
 
@@ -55,7 +55,7 @@ These are proved too:
 These are left to tests:
 
 - When two cards want the same person, and were last built at the same time, the more urgent one has them.
-- Once cards have their builders, a proposal wants the most pairs, then the most urgent cards, and then to use up the fewest. After that it weighs familiarity, rare knowledge, fresh partners and shared hours. Someone left over works alone, and nobody is left idle who could take a card. Forecasts and "Pair again" choose in the same way.
+- Once cards have their builders, a proposal wants the most pairs, then the most urgent cards, and then to use up the fewest cards. After that it weighs familiarity, rare knowledge, fresh partners and shared hours. Someone left over works alone, and nobody is left idle who could take a card. Forecasts and "Pair again" choose in the same way.
 - A change by hand stays for as long as it keeps the rules and the same people are in. Otherwise the page sets it aside, and says so. It isn't saved until it's confirmed, so a reload drops it, and so does clearing or replacing the board.
 - Confirmed pairs don't change by themselves. If today's stop fitting, the page says so.
 

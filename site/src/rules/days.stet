@@ -68,8 +68,8 @@ pub fn confirm(edit board: Board, date: Date, plan: Plan) -> Bool {
 }
 
 // Forgets the last session of this date, as if it had never been worked, though whoever has a tick
-// stays a builder. It does nothing if those aren't the pairs that were seen, as when
-// another tab has confirmed new ones.
+// stays a builder. It does nothing if those aren't the pairs that were seen, as when another tab
+// has confirmed new ones.
 pub fn take_back(edit board: Board, date: Date, seen: Plan) {
   spec before = old board.sessions
   claim match before.find_last_where(session => session.date == date) {
